@@ -1,0 +1,15 @@
+test "prices are compared exactly, even where they're shown alike" {
+  third = UnitPrice { micros: 1_000_000, unit_months: 3 }
+  nearly = UnitPrice { micros: 333_333, unit_months: 1 }
+  expect third.rounded() == nearly.rounded()
+  expect nearly.is_below(third) and not third.is_below(nearly)
+  expect third.equals(UnitPrice { micros: 2_000_000, unit_months: 6 })
+}
+
+test "the largest prices can be compared" {
+  top = Int.max_value()
+  expect UnitPrice { micros: top - 1, unit_months: top }.is_below(UnitPrice {
+    micros: top,
+    unit_months: top,
+  })
+}

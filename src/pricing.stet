@@ -1,0 +1,64 @@
+// Reduces a contract's ramp, free months and credits to one effective unit price.
+import ./price { FineUsd, NonNegative, Positive, UnitPrice, Usd, micros_per_cent }
+
+pub type Rate = FineUsd where it >= 0
+pub type Credit = Usd where it >= 0
+
+// A run of months with the same quantity. `unit_price` is for one unit for one month.
+pub data Step { months: Positive, quantity: NonNegative, unit_price: Rate }
+
+// One month of a contract.
+pub data Month { quantity: NonNegative, unit_price: Rate }
+
+pub table Problem      | message: Str {
+  no_units             | "its ramp has no units"
+  too_many_free_months | "it has more free months than months"
+  credits_exceed_fees  | "its credits are more than its fees"
+  too_large            | "its fees or quantities are too large to add up"
+}
+
+// Lists the ramp a month at a time.
+pub fn months_of(ramp: [Step]) -> List<Month> {
+  claim result.size == ramp.sum(step => step.months)
+
+  var months = List<Month>()
+  for step in ramp {
+    months.grow_by(step.months, Month { quantity: step.quantity, unit_price: step.unit_price })
+  }
+
+  months
+}
+
+spec fn fees_in_micros(months: [Month]) -> Int {
+  months.sum(month => month.quantity * month.unit_price.units)
+}
+
+// All that the customer pays, over all that they get. The first `free_months` cost nothing, but
+// their units count.
+pub fn effective_price(months: [Month], free_months: NonNegative, credits: [Credit]) -> UnitPrice {
+  claim if succeeds {
+    result.unit_months == months.sum(month => month.quantity)
+      and result.micros
+        == fees_in_micros(months[free_months..]) - credits.sum(c => c.units) * micros_per_cent
+  }
+
+  if free_months > months.size { fail Problem.too_many_free_months }
+
+  var unit_months = 0
+  for month in months {
+    unit_months = unit_months.checked_add(month.quantity) else fail Problem.too_large
+  }
+
+  var micros: NonNegative = 0
+  for month in months[free_months..] {
+    fee = month.quantity.checked_mul(month.unit_price.units) else fail Problem.too_large
+    micros = micros.checked_add(fee) else fail Problem.too_large
+  }
+
+  for credit in credits {
+    if credit.units > micros / micros_per_cent { fail Problem.credits_exceed_fees }
+    micros -= credit.units * micros_per_cent
+  }
+
+  UnitPrice { micros, unit_months: Positive.of(unit_months) else fail Problem.no_units }
+}

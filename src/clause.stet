@@ -1,0 +1,85 @@
+// A best-price clause, and its definition of a comparable buyer.
+import unicode
+import ./price { Positive }
+
+// A name in the form that's compared, so that "EMEA" and "emea " are the same region.
+pub type Name { key: Text }
+
+pub fn Name.new(written: Str) -> Name { Name { key: unicode.name_key(written) } }
+
+// Dates span 10,000 years, so no term is longer.
+pub type TermMonths = Int where 1 <= it <= 120_000
+
+// All that a clause can ask about a contract.
+pub data Profile {
+  customer: Name,
+  product: Name,
+  attributes: Map<Text, Name>,
+  months: TermMonths,
+  unit_months: Positive,
+}
+
+// A promise to match any other buyer of the same product who passes all of these tests.
+pub data Clause { tests: List<Test> }
+
+pub type Test =
+  | same(Attribute)   // the buyer's attribute is the same as the holder's
+  | one_of(Choices)   // the buyer's attribute is one of these
+  | none_of(Choices)  // the buyer's attribute is none of these
+  | volume(Band)      // the buyer's average monthly quantity, against the holder's
+  | term(Band)        // the buyer's number of months, against the holder's
+
+pub data Attribute { attribute: Text }
+pub data Choices { attribute: Text, values: List<Text> }
+
+// A range of percentages of the holder's own figure. Both ends are included.
+pub data Band { min_percent: u32 = 0, max_percent: u32? = none }
+  where min_percent <= (max_percent else min_percent), "min_percent is above max_percent"
+
+// This has room for a Profile's unit-months times another's months.
+type Figure = i128 where 1 <= it < 1 << 80
+
+fn Band.allows(self, buyers: Figure, holders: Figure) -> Bool {
+  if buyers * 100 < holders * @min_percent { return false }
+  limit = @max_percent else return true
+  buyers * 100 <= holders * limit
+}
+
+fn Choices.has(self, name: Name) -> Bool { @values.any(value => Name(value) == name) }
+
+// Returns the attribute that this test reads, if it reads one.
+pub fn Test.attribute(self) -> Str? {
+  match self {
+    :same(comparison) => comparison.attribute
+    :one_of(choices) | :none_of(choices) => choices.attribute
+    :volume(_) | :term(_) => none
+  }
+}
+
+// A buyer who lacks an attribute passes no test of it.
+pub fn Test.is_met(self, holder: Profile, buyer: Profile) -> Bool {
+  match self {
+    :same(comparison) => buyer.attributes.get(comparison.attribute) is some(theirs)
+      and holder.attributes.get(comparison.attribute) is some(ours)
+      and theirs == ours
+    :one_of(choices) => buyer.attributes.get(choices.attribute) is some(name) and choices.has(name)
+    :none_of(choices) =>
+      buyer.attributes.get(choices.attribute) is some(name) and not choices.has(name)
+    // Both averages are multiplied by both terms, so that nothing is divided.
+    :volume(band) =>
+      band.allows(i128(buyer.unit_months) * holder.months, i128(holder.unit_months) * buyer.months)
+    :term(band) => band.allows(buyer.months, holder.months)
+  }
+}
+
+// Says whether `buyer` is comparable under this clause, which belongs to `holder`.
+pub fn Clause.covers(self, holder: Profile, buyer: Profile) -> Bool {
+  claim result
+    == (buyer.product == holder.product
+      and buyer.customer != holder.customer
+      and every comparison in @tests { comparison.is_met(holder, buyer) })
+
+  buyer.product == holder.product
+    and buyer.customer != holder.customer
+    and @tests.all(comparison => comparison.is_met(holder, buyer))
+}

@@ -1,0 +1,58 @@
+fn profile(customer: Str, region: Str = "EMEA", seats: Int = 100, months: Int = 12) -> Profile {
+  Profile {
+    customer: Name(customer),
+    product: Name("Seats"),
+    attributes: Map.of_pairs([("region", Name(region))]),
+    months,
+    unit_months: seats * months,
+  }
+}
+
+// The holder has 100 seats in EMEA for 12 months.
+fn is_covered(buyer: Profile, tests: [Test]) -> Bool {
+  Clause { tests }.covers(profile("Acme"), buyer)
+}
+
+const same_region = Test.same(Attribute { attribute: "region" })
+const half_to_double = Band { min_percent: 50, max_percent: 200 }
+
+test "a clause with no tests covers every other buyer of the product" {
+  expect is_covered(profile("Birch", "APAC", 1, 1), [])
+  expect not is_covered(profile(" ACME"), [])
+  expect not is_covered(Profile { ..profile("Birch"), product: Name("Storage") }, [])
+}
+
+test "attributes are compared whatever their case" {
+  west = Choices { attribute: "region", values: ["emea", "Americas"] }
+  expect is_covered(profile("Birch", "emea "), [same_region])
+  expect not is_covered(profile("Birch", "APAC"), [same_region])
+  expect is_covered(profile("Birch", "AMERICAS"), [:one_of(west)])
+  expect not is_covered(profile("Birch", "APAC"), [:one_of(west)])
+  expect is_covered(profile("Birch", "APAC"), [:none_of(west)])
+  expect not is_covered(profile("Birch", "EMEA"), [:none_of(west)])
+}
+
+test "a band of volumes includes its ends, and goes by the monthly average" {
+  seats = each(49, 50, 200, 201)
+  buyer = profile("Birch", seats: seats, months: each(1, 12, 36))
+  expect is_covered(buyer, [:volume(half_to_double)]) == (seats is 50 | 200)
+  expect is_covered(buyer, [:volume(Band { min_percent: 50 })]) == (seats != 49)
+}
+
+test "a band of terms includes its ends" {
+  months = each(5, 6, 24, 25)
+  expect is_covered(profile("Birch", months: months), [:term(half_to_double)]) == (months is 6 | 24)
+}
+
+test "one failed test is enough to rule a buyer out" {
+  tests: List<Test> = [same_region, :volume(half_to_double), :term(half_to_double)]
+  expect is_covered(profile("Birch"), tests)
+  expect not is_covered(profile("Birch", region: "APAC"), tests)
+  expect not is_covered(profile("Birch", seats: 500), tests)
+  expect not is_covered(profile("Birch", months: 36), tests)
+}
+
+test "the largest figures can be compared" {
+  huge = Profile { ..profile("Birch"), months: 120_000, unit_months: Int.max_value() }
+  expect Test.volume(Band { min_percent: 100, max_percent: u32.max_value() }).is_met(huge, huge)
+}

@@ -30,7 +30,7 @@ pub type Test =
   | term(Band)        // the buyer's number of months, against the holder's
 
 pub data Attribute { attribute: Text }
-pub data Choices { attribute: Text, values: List<Text> }
+pub data Choices { attribute: Text, values: List<Name> }
 
 // A range of percentages of the holder's own figure. Both ends are included.
 pub data Band { min_percent: u32 = 0, max_percent: u32? = none }
@@ -44,8 +44,6 @@ fn Band.allows(self, buyers: Figure, holders: Figure) -> Bool {
   limit = @max_percent else return true
   buyers * 100 <= holders * limit
 }
-
-fn Choices.has(self, name: Name) -> Bool { @values.any(value => Name(value) == name) }
 
 // Returns the attribute that this test reads, if it reads one.
 pub fn Test.attribute(self) -> Str? {
@@ -62,9 +60,10 @@ pub fn Test.is_met(self, holder: Profile, buyer: Profile) -> Bool {
     :same(comparison) => buyer.attributes.get(comparison.attribute) is some(theirs)
       and holder.attributes.get(comparison.attribute) is some(ours)
       and theirs == ours
-    :one_of(choices) => buyer.attributes.get(choices.attribute) is some(name) and choices.has(name)
+    :one_of(choices) =>
+      buyer.attributes.get(choices.attribute) is some(name) and choices.values.has(name)
     :none_of(choices) =>
-      buyer.attributes.get(choices.attribute) is some(name) and not choices.has(name)
+      buyer.attributes.get(choices.attribute) is some(name) and not choices.values.has(name)
     // Both averages are multiplied by both terms, so that nothing is divided.
     :volume(band) =>
       band.allows(i128(buyer.unit_months) * holder.months, i128(holder.unit_months) * buyer.months)

@@ -23,7 +23,7 @@ test "a clause with no tests covers every other buyer of the product" {
 }
 
 test "attributes are compared whatever their case" {
-  west = Choices { attribute: "region", values: ["emea", "Americas"] }
+  west = Choices { attribute: "region", values: [Name("emea"), Name("Americas")] }
   expect is_covered(profile("Birch", "emea "), [same_region])
   expect not is_covered(profile("Birch", "APAC"), [same_region])
   expect is_covered(profile("Birch", "AMERICAS"), [:one_of(west)])

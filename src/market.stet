@@ -69,8 +69,9 @@ pub fn Market.settle(self, in_force: [Bool]) -> List<Standing> {
   // A price that was cut is never below that of every comparable buyer.
   claim every at in 0..result.size { is_not_too_low(result, at) }
 
-  // Each price comes from a signed contract, by a true chain of promises.
-  claim every at in 0..result.size { is_explained(@contracts, in_force, at, result[at]) }
+  // Each price comes from a signed contract, by a true chain of promises that are in force.
+  claim every at in 0..result.size { is_explained(@contracts, at, result[at]) }
+  claim every at in 0..result.size { is_in_force(in_force, at, result[at]) }
 
   var standings = @contracts.map(contract => Standing { price: contract.price, chain: [] })
   for source in 0..@contracts.size {
@@ -226,25 +227,27 @@ pub spec fn is_not_too_low(standings: [Standing], at: Int) -> Bool {
   }
 }
 
-// The price is the one that the chain's first contract was signed at. Each contract in the chain is
-// in force and has to match the one before it, and so has the contract `at`, which ends it.
-pub spec fn is_explained(
-  contracts: [Contract],
-  in_force: [Bool],
-  at: Int,
-  standing: Standing,
-) -> Bool {
+// The price is the one that the chain's first contract was signed at. Each contract in the chain
+// has to match the one before it, and so has the contract `at`, which ends it.
+pub spec fn is_explained(contracts: [Contract], at: Int, standing: Standing) -> Bool {
   chain = standing.chain
   if chain.is_empty() { return standing.price == contracts[at].price }
-  (every link in chain { 0 <= link < contracts.size and in_force[link] })
+  0 <= chain[0] < contracts.size
     and standing.price == contracts[chain[0]].price
     and (every step in 1..chain.size { is_promised(contracts, chain[step], chain[step - 1]) })
-    and in_force[at]
     and is_promised(contracts, at, chain[chain.size - 1])
+}
+
+// If this contract was cut, it's in force, and so is the whole of its chain.
+pub spec fn is_in_force(in_force: [Bool], at: Int, standing: Standing) -> Bool {
+  every link in standing.chain {
+    0 <= link < in_force.size and in_force[link] and in_force[at]
+  }
 }
 
 spec fn is_justified(contracts: [Contract], in_force: [Bool], standings: [Standing]) -> Bool {
   (every at in 0..standings.size { not contracts[at].price.is_below(standings[at].price) })
     and (every at in 0..standings.size { is_not_too_low(standings, at) })
-    and (every at in 0..standings.size { is_explained(contracts, in_force, at, standings[at]) })
+    and (every at in 0..standings.size { is_explained(contracts, at, standings[at]) })
+    and (every at in 0..standings.size { is_in_force(in_force, at, standings[at]) })
 }

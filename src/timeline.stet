@@ -1,0 +1,176 @@
+// Finds the price cuts on each day of a deal's term, by settling the market with the deal and
+// without it.
+import ./contract { Contract }
+import ./days { Days }
+import ./market { Market, Standing, is_explained }
+import ./price { UnitPrice }
+
+// A run of days on which a contract's price drops from `before`, all for the same reason.
+pub data Cut { days: Days, before: UnitPrice, after: Standing }
+
+// One contract's cuts, in order of date.
+pub data History {
+  earlier: List<Cut> = [],  // from its signed price, and due whether or not there's a deal
+  caused: List<Cut> = [],   // the further drop that the deal brings
+}
+
+// Returns a history for each contract of the market, in which `deal` is the new one.
+pub fn histories(market: Market, deal: Int) -> List<History> {
+  require 0 <= deal < market.contracts.size
+
+  spec term = market.contracts[deal].days
+  claim result.size == market.contracts.size
+  claim every holder in 0..result.size {
+    are_sound(market.contracts, holder, result[holder].earlier, term)
+      and are_sound(market.contracts, holder, result[holder].caused, term)
+  }
+
+  contracts = market.contracts
+  var found = List.filled(contracts.size, History {})
+  var first = contracts[deal].days.first
+  while first < contracts[deal].days.end {
+    invariant found.size == contracts.size and term.first <= first <= term.end
+    invariant every holder in 0..found.size {
+      is_sound_until(contracts, holder, found[holder], term, first)
+    }
+
+    decreases term.end - first
+
+    days = steady_days(contracts, Days { first, end: contracts[deal].days.end })
+    record_days(market, deal, days, edit found)
+    first = days.end
+  }
+
+  found
+}
+
+// Returns the start of `rest`, up to the first day on which a contract begins or ends.
+fn steady_days(contracts: [Contract], rest: Days) -> Days {
+  claim result.first == rest.first and result.end <= rest.end
+
+  // No contract is in force for just a part of these days.
+  claim every contract in contracts {
+    contract.days.covers(result)
+      or contract.days.end <= result.first
+      or result.end <= contract.days.first
+  }
+
+  var end = rest.end
+  for contract in contracts {
+    if rest.first < contract.days.first { end = min(end, contract.days.first) }
+    if rest.first < contract.days.end { end = min(end, contract.days.end) }
+  }
+
+  Days { first: rest.first, end }
+}
+
+fn record_days(market: Market, deal: Int, days: Days, edit found: List<History>) {
+  spec contracts = market.contracts
+  spec term = contracts[deal].days
+  proved require 0 <= deal < market.contracts.size and found.size == market.contracts.size
+  proved require term.covers(days)
+  proved require every at in 0..found.size {
+    is_sound_until(contracts, at, found[at], term, days.first)
+  }
+
+  claim found.size == contracts.size
+  claim every at in 0..found.size { is_sound_until(contracts, at, found[at], term, days.end) }
+
+  var in_force = market.contracts.map(contract => contract.days.covers(days))
+  with_deal = market.settle(in_force)
+  in_force[deal] = false
+  without_deal = market.settle(in_force)
+
+  for holder, contract in market.contracts {
+    invariant found.size == contracts.size
+    invariant every at in 0..holder { is_sound_until(contracts, at, found[at], term, days.end) }
+    invariant every at in holder..found.size {
+      is_sound_until(contracts, at, found[at], term, days.first)
+    }
+
+    before = without_deal[holder]
+    after = with_deal[holder]
+    if before.price.is_below(contract.price) {
+      cut = Cut { days, before: contract.price, after: before }
+      prove is_sound(contracts, holder, cut, term)
+      proof appending_is_sound(contracts, holder, found[holder].earlier, cut, term)
+      append(edit found[holder].earlier, cut)
+    }
+
+    if after.price.is_below(before.price) {
+      cut = Cut { days, before: before.price, after }
+      prove is_sound(contracts, holder, cut, term)
+      proof appending_is_sound(contracts, holder, found[holder].caused, cut, term)
+      append(edit found[holder].caused, cut)
+    }
+
+    prove is_sound_until(contracts, holder, found[holder], term, days.end)
+  }
+}
+
+// Adds a cut, or lengthens the last one if this just carries it on.
+fn append(edit cuts: List<Cut>, take cut: Cut) {
+  claim cuts == appended(old cuts, old cut)
+
+  if edit cuts.last() is some(last) and cut.continues(last) {
+    last.days = Days { first: last.days.first, end: cut.days.end }
+  } else {
+    cuts.push(cut)
+  }
+}
+
+fn Cut.continues(self, last: Cut) -> Bool {
+  last.days.end == @days.first and last.before.equals(@before) and last.after == @after
+}
+
+// Each cut is sound, and no day is in two of them.
+pub spec fn are_sound(contracts: [Contract], holder: Int, cuts: [Cut], term: Days) -> Bool {
+  (every cut in cuts { is_sound(contracts, holder, cut, term) })
+    and (every at in 1..cuts.size { cuts[at - 1].days.end <= cuts[at].days.first })
+}
+
+// The cut lowers the price, by a true chain of promises. On each of its days the holder, the deal
+// and the whole chain are in force.
+pub spec fn is_sound(contracts: [Contract], holder: Int, cut: Cut, term: Days) -> Bool {
+  cut.after.price.is_below(cut.before)
+    and not contracts[holder].price.is_below(cut.before)
+    and is_explained(contracts, holder, cut.after)
+    and term.covers(cut.days)
+    and contracts[holder].days.covers(cut.days)
+    and every link in cut.after.chain {
+      0 <= link < contracts.size and contracts[link].days.covers(cut.days)
+    }
+}
+
+spec fn is_sound_until(
+  contracts: [Contract],
+  holder: Int,
+  history: History,
+  term: Days,
+  end: Int,
+) -> Bool {
+  are_sound(contracts, holder, history.earlier, term)
+    and are_sound(contracts, holder, history.caused, term)
+    and (every cut in history.earlier { cut.days.end <= end })
+    and (every cut in history.caused { cut.days.end <= end })
+}
+
+spec fn appended(cuts: [Cut], cut: Cut) -> [Cut] {
+  if cuts.last() is some(last) and cut.continues(last) {
+    cuts.with_item_at(cuts.size - 1, Cut {
+      ..last,
+      days: Days { first: last.days.first, end: cut.days.end },
+    })
+  } else {
+    cuts + [cut]
+  }
+}
+
+proof fn appending_is_sound(contracts: [Contract], holder: Int, cuts: [Cut], cut: Cut, term: Days) {
+  require 0 <= holder < contracts.size
+  require are_sound(contracts, holder, cuts, term) and is_sound(contracts, holder, cut, term)
+  require every past in cuts { past.days.end <= cut.days.first }
+
+  claim are_sound(contracts, holder, appended(cuts, cut), term)
+  claim every past in appended(cuts, cut) { past.days.end <= cut.days.end }
+}

@@ -2,7 +2,7 @@
 import time { Date }
 import ./clause { Clause, Name, Profile, TermMonths }
 import ./days { Days }
-import ./price { NonNegative, UnitPrice }
+import ./price { NonNegative, UnitPrice, Usage, Usd, parts_per_unit_month }
 import ./pricing { Credit, Step }
 
 pub type Label = Text where not it.is_blank(), "can't be blank"
@@ -25,29 +25,62 @@ pub type Contract {
   pub readonly profile: Profile,
   pub readonly days: Days,        // when it's in force
   pub readonly price: UnitPrice,  // its effective price as signed, before any matching
+  months: List<ContractMonth>,
 }
+
+data ContractMonth { days: Days, quantity: NonNegative }
 
 pub fn Contract.new(terms: Terms) -> Contract fails pricing.Problem {
   // The term is checked first, since a list of its months has to fit in memory.
-  months = term_in_months(terms.ramp)
-  end = terms.start.plus_months(months) else fail :ends_too_late
-  days = Days { first: terms.start.day_number(), end: end.day_number() }
+  term = term_in_months(terms.ramp)
+  days = days_of_months(terms.start, 0, term)
+  schedule = pricing.months_of(terms.ramp)
+  var months = List<ContractMonth>()
+  for at, month in schedule {
+    months.push(ContractMonth {
+      days: days_of_months(terms.start, at, at + 1),
+      quantity: month.quantity,
+    })
+  }
 
-  price = pricing.effective_price(pricing.months_of(terms.ramp), terms.free_months, terms.credits)
+  price = pricing.effective_price(schedule, terms.free_months, terms.credits)
   profile = Profile {
     customer: Name(terms.customer),
     product: Name(terms.product),
     attributes: Map.of_pairs(terms.attributes.map((name, value) => (name, Name(value)))),
-    months,
+    months: term,
     unit_months: price.unit_months,
   }
 
-  Contract { terms, profile, days, price }
+  Contract { terms, profile, days, price, months }
 }
 
 fn term_in_months(ramp: [Step]) -> TermMonths fails pricing.Problem {
   if ramp.is_empty() { fail :no_units }
   TermMonths.of(ramp.sum(step => i128(step.months))) else fail :ends_too_late
+}
+
+// Months are counted from the start each time, so one that began on a 31st returns to the 31st
+// after a short month.
+fn days_of_months(start: Date, from: Int, to: Int) -> Days fails pricing.Problem {
+  first = start.plus_months(from) else fail :ends_too_late
+  end = start.plus_months(to) else fail :ends_too_late
+  Days { first: first.day_number(), end: end.day_number() }
+}
+
+// What the customer buys on these days. Each month's quantity is spread evenly over its days.
+fn Contract.usage(self, days: Days) -> Usage {
+  @months.sum(month => {
+    shared_days = month.days.overlap(days) else return 0
+    i128(month.quantity) * shared_days.size() * (parts_per_unit_month / month.days.size())
+  })
+}
+
+// How much less the customer pays for these days at `after` than at `before`.
+pub fn Contract.saving(self, days: Days, before: UnitPrice, after: UnitPrice) -> Usd {
+  require after.is_below(before) and not @price.is_below(before)
+
+  before.saving(after, @usage(days)) else panic("a saving is no more than the contract's fees")
 }
 
 // Says whether this customer was promised a price that's no higher than `buyer`'s.

@@ -1,3 +1,4 @@
+import ./pricing { Rate }
 import ./samples { date, matching, plain }
 
 test "a contract is in force for whole months from its start" {
@@ -23,4 +24,47 @@ test "only a contract with a clause has to match another" {
   expect Contract(matching(plain("A", 60), ["B"])).must_match(buyer)
   expect not Contract(matching(plain("A", 60), ["C"])).must_match(buyer)
   expect not Contract(plain("A", 60)).must_match(buyer)
+}
+
+// The saving from `first` through `last`, if the price drops to `lower`.
+fn saving_of(terms: Terms, lower: Rate, first: Str, last: Str) -> Usd {
+  contract = Contract(terms)
+  days = Days { first: date(first).day_number(), end: date(last).day_number() + 1 }
+  contract.saving(days, contract.price, UnitPrice { micros: lower.units, unit_months: 1 })
+}
+
+test "part of a month is counted by that month's own days" {
+  expect saving_of(plain("A", 60), 50, "2027-02-01", "2027-02-28") == 100
+  expect saving_of(plain("A", 60), 50, "2027-02-01", "2027-02-14") == 50
+  expect saving_of(plain("A", 60), 50, "2027-04-16", "2027-05-31") == 150
+  expect saving_of(plain("A", 60, "2027-01-31"), 50, "2027-02-28", "2027-03-30") == 100
+}
+
+test "a saving follows the ramp's quantities" {
+  ramp: List<Step> = [
+    Step { months: 6, quantity: 10, unit_price: 60 },
+    Step { months: 6, quantity: 50, unit_price: 60 },
+  ]
+  expect saving_of(Terms { ..plain("A", 60), ramp }, 50, "2027-06-01", "2027-07-31") == 600
+}
+
+test "a drop to nothing for the whole term saves just what was to be paid" {
+  terms = Terms {
+    ..plain("A", 60, each("2027-01-31", "2028-02-29")),
+    free_months: 1,
+    credits: [0.07],
+  }
+
+  expect saving_of(terms, 0, "2020-01-01", "2040-01-01") == 6599.93
+}
+
+test "every month's days add up to its quantity" (start: Date, months: u8) {
+  terms = Terms { ..plain("A", 60, months: Int(months) + 1), start }
+  if start.plus_months(Int(months) + 1) is none {
+    expect Contract(terms) fails :ends_too_late
+    return
+  }
+
+  contract = Contract(terms)
+  expect contract.usage(contract.days) == i128(contract.price.unit_months) * parts_per_unit_month
 }

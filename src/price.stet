@@ -1,5 +1,6 @@
 // Money, and effective unit prices. A price is an exact fraction, so rounding never decides whether
 // one contract undercuts another.
+import big { Integer }
 
 pub type Usd = Decimal(2)
 
@@ -27,3 +28,29 @@ pub fn UnitPrice.equals(self, other: UnitPrice) -> Bool {
 
 // The price to six places, for showing. Nothing is worked out from this.
 pub fn UnitPrice.rounded(self) -> FineUsd { FineUsd.units(@micros).div(@unit_months, :half_up) }
+
+// Usage is counted in parts of a unit-month. This number divides by 28, 29, 30 and 31, so a day of
+// any month is a whole number of parts.
+pub const parts_per_unit_month = 377_580
+
+pub type Usage = i128 where it >= 0
+
+// How much less `usage` costs at the price `lower`. It's rounded down to a cent, so that rounding
+// never takes a customer below that price. Returns none if it's too large for a Usd.
+pub fn UnitPrice.saving(self, lower: UnitPrice, usage: Usage) -> Usd? {
+  require lower.is_below(self)
+
+  // The exact saving, in cents, is `top / bottom`.
+  spec top = (@micros * lower.unit_months - lower.micros * @unit_months) * usage
+  spec bottom = @unit_months * lower.unit_months * (parts_per_unit_month * micros_per_cent)
+  claim if result is some(saved) {
+    saved >= 0 and saved.units * bottom <= top < (saved.units + 1) * bottom
+  }
+
+  gap = i128(@micros) * lower.unit_months - i128(lower.micros) * @unit_months
+  dividend = Integer.from_i128(gap).mul(Integer.from_i128(usage))
+  divisor = Integer.from_i128(i128(@unit_months) * lower.unit_months)
+    .mul_int(parts_per_unit_month * micros_per_cent)
+  cents = dividend.div_rem_floor(divisor) else panic("a price has some unit-months")
+  Usd.units(try cents.quotient.to_int())
+}

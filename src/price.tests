@@ -13,3 +13,11 @@ test "the largest prices can be compared" {
     unit_months: top,
   })
 }
+
+test "a saving is rounded down to a cent" {
+  dollar = UnitPrice { micros: 1_000_000, unit_months: 1 }
+  third = UnitPrice { micros: 1_000_000, unit_months: 3 }
+  expect dollar.saving(third, parts_per_unit_month) == 0.66
+  expect dollar.saving(third, parts_per_unit_month * 3) == 2
+  expect dollar.saving(third, 0) == 0
+}

@@ -17,6 +17,7 @@ pub data Terms {
   ramp: List<Step>,
   free_months: NonNegative = 0,
   credits: List<Credit> = [],
+  paid_through: Date? = none,  // the last day that the customer has paid for
   clause: Clause? = none,
 }
 
@@ -81,6 +82,21 @@ pub fn Contract.saving(self, days: Days, before: UnitPrice, after: UnitPrice) ->
   require after.is_below(before) and not @price.is_below(before)
 
   before.saving(after, @usage(days)) else panic("a saving is no more than the contract's fees")
+}
+
+// Returns those of `days` that the customer has paid for, or none if there aren't any. Unless the
+// terms say otherwise, they've paid for the days before `as_of`.
+pub fn Contract.paid_days(self, days: Days, as_of: Date) -> Days? {
+  claim if result is some(paid) { days.covers(paid) }
+
+  unpaid_from = if @terms.paid_through is some(last) {
+    last.day_number() + 1
+  } else {
+    as_of.day_number()
+  }
+
+  end = min(days.end, unpaid_from)
+  if days.first < end { Days { first: days.first, end } } else { none }
 }
 
 // Says whether this customer was promised a price that's no higher than `buyer`'s.

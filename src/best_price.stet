@@ -1,0 +1,173 @@
+// The library's entry point. `assess` finds what a new deal costs under best-price clauses.
+import time { Date }
+import ./contract { Contract, Terms }
+import ./market { Market }
+import ./price { FineUsd, Usd }
+import ./pricing
+import ./timeline { Cut }
+
+pub data Assessment {
+  as_of: Date,
+  deal: Party,
+  refunds: Usd,
+  future_revenue_lost: Usd,
+  triggered: List<Triggered>,
+  earlier_cuts: List<EarlierCut>,  // due without the deal, and in none of the amounts
+}
+
+// A contract, with its effective unit price as signed.
+pub data Party { contract: Text, customer: Text, effective_price: FineUsd }
+
+// A promise that the deal triggers, by itself or through others.
+pub data Triggered {
+  holder: Party,
+  refund: Usd,
+  future_revenue_lost: Usd,
+  reductions: List<Reduction>,
+}
+
+pub data Reduction { cut: PriceCut, refund: Usd, future_revenue_lost: Usd }
+
+pub data EarlierCut { holder: Party, cut: PriceCut }
+
+// The chain starts at the contract that was signed at `price_after`, and ends at the one that's
+// cut.
+pub data PriceCut {
+  first_day: Date,
+  last_day: Date,
+  price_before: FineUsd,
+  price_after: FineUsd,
+  chain: List<Text>,
+}
+
+pub type Refusal =
+  | bad_contract(id: Text, problem: pricing.Problem)
+  | repeated_id(id: Text)
+  | missing_attribute(id: Text, attribute: Text, holder: Text)
+  | totals_too_large
+
+pub fn Refusal.message(self) -> Text {
+  match self {
+    :bad_contract(id, problem) => "contract {id}: {problem.message}"
+    :repeated_id(id) => "two contracts have the id {id}"
+    :missing_attribute(id, attribute, holder) =>
+      "contract {id} has no attribute \"{attribute}\", which the clause of {holder} tests"
+    :totals_too_large => "the amounts are too large to add up"
+  }
+}
+
+// Assesses `deal` against the `existing` contracts. A cut is a refund on the days that have been
+// paid for, which by default are those before `as_of`, and is lost revenue on the rest.
+pub fn assess(existing: [Terms], deal: Terms, as_of: Date) -> Assessment fails Refusal {
+  book = checked_contracts(existing + [deal])
+  signed = book[existing.size]
+
+  // No other contract can be in a chain with the deal.
+  market = Market(book.filter(contract => {
+    contract.profile.product == signed.profile.product
+      and contract.days.overlap(signed.days) is not none
+  }))
+
+  check_attributes(market.contracts)
+  deal_at = market.contracts.find_where(contract => contract.terms.id == deal.id)
+    else panic("the deal is in its own market")
+
+  var triggered = List<Triggered>(), earlier_cuts = List<EarlierCut>()
+  for at, history in timeline.histories(market, deal_at) {
+    holder = market.contracts[at]
+    if not history.caused.is_empty() {
+      triggered.push(triggered_promise(market, holder, history.caused, as_of))
+    }
+
+    for cut in history.earlier {
+      earlier_cuts.push(EarlierCut { holder: party(holder), cut: price_cut(market, holder, cut) })
+    }
+  }
+
+  triggered.sort_by(promise => promise.holder.contract[..])
+  earlier_cuts.sort_by(earlier => earlier.holder.contract[..])
+  Assessment {
+    as_of,
+    deal: party(signed),
+    refunds: total(triggered.map(promise => promise.refund)),
+    future_revenue_lost: total(triggered.map(promise => promise.future_revenue_lost)),
+    triggered,
+    earlier_cuts,
+  }
+}
+
+fn checked_contracts(book: [Terms]) -> List<Contract> fails Refusal {
+  var contracts = List<Contract>(), ids = Set<Text>()
+  for terms in book {
+    if not ids.add(terms.id) { fail :repeated_id(terms.id) }
+    contracts.push(Contract(terms) catch problem { fail :bad_contract(terms.id, problem) })
+  }
+
+  contracts
+}
+
+// Guessing at an attribute that was left out or misspelled could hide a refund.
+fn check_attributes(contracts: [Contract]) fails Refusal {
+  for holder in contracts {
+    promise = holder.terms.clause else continue
+    for comparison in promise.tests {
+      attribute = comparison.attribute() else continue
+      lacking = contracts.first_where(contract => {
+        is_read = if contract.terms.id == holder.terms.id {
+          comparison is :same(_)
+        } else {
+          contract.profile.customer != holder.profile.customer
+            and contract.days.overlap(holder.days) is not none
+        }
+
+        is_read and not contract.profile.attributes.has(attribute)
+      }) else continue
+
+      fail :missing_attribute(lacking.terms.id, attribute, holder.terms.id)
+    }
+  }
+}
+
+fn triggered_promise(market: Market, holder: Contract, cuts: [Cut], as_of: Date) -> Triggered
+    fails Refusal {
+  reductions = cuts.map(cut => {
+    saving = holder.saving(cut.days, cut.before, cut.after.price)
+    refund = if holder.paid_days(cut.days, as_of) is some(paid) {
+      holder.saving(paid, cut.before, cut.after.price)
+    } else {
+      0
+    }
+
+    // The future is what's left, so that the sum of the two is rounded just once.
+    Reduction { cut: price_cut(market, holder, cut), refund, future_revenue_lost: saving - refund }
+  })
+
+  Triggered {
+    holder: party(holder),
+    refund: total(reductions.map(reduction => reduction.refund)),
+    future_revenue_lost: total(reductions.map(reduction => reduction.future_revenue_lost)),
+    reductions,
+  }
+}
+
+fn party(contract: Contract) -> Party {
+  Party {
+    contract: contract.terms.id,
+    customer: contract.terms.customer,
+    effective_price: contract.price.rounded(),
+  }
+}
+
+fn price_cut(market: Market, holder: Contract, cut: Cut) -> PriceCut {
+  PriceCut {
+    first_day: cut.days.first_date(),
+    last_day: cut.days.last_date(),
+    price_before: cut.before.rounded(),
+    price_after: cut.after.price.rounded(),
+    chain: cut.after.chain.map(link => Text(market.contracts[link].terms.id)) + [holder.terms.id],
+  }
+}
+
+fn total(amounts: [Usd]) -> Usd fails Refusal {
+  Usd.units(Int.of(amounts.sum(amount => i128(amount.units))) else fail :totals_too_large)
+}

@@ -1,0 +1,90 @@
+import ./clause { Attribute, Clause }
+import ./pricing { Step }
+import ./samples { date, matching, plain }
+
+const april = date("2027-04-01")
+
+// A and B each have 10 seats for 2027. A has to match the deal D, and B has to match A.
+const chained: List<Terms> = [matching(plain("B", 55), ["A"]), matching(plain("A", 60), ["D"])]
+
+fn amounts(assessment: Assessment) -> List<Text> {
+  assessment.triggered.map(promise => {
+    "{promise.holder.contract} {promise.refund} {promise.future_revenue_lost}"
+  })
+}
+
+test "a deal's cuts are split into refunds and future revenue lost" {
+  assessment = assess(chained, plain("D", 50, "2027-02-01"), april)
+  expect amounts(assessment) == ["A 200.00 900.00", "B 100.00 450.00"]
+  expect assessment.refunds == 300 and assessment.future_revenue_lost == 1350
+  expect assessment.triggered[1].reductions.map(reduction => reduction.cut) == [
+    PriceCut {
+      first_day: date("2027-02-01"),
+      last_day: date("2027-12-31"),
+      price_before: 55,
+      price_after: 50,
+      chain: ["D", "A", "B"],
+    },
+  ]
+}
+
+test "free months can undercut a lower stated price" {
+  deal = Terms { ..plain("D", 76), free_months: 3 }
+  expect amounts(assess(chained, deal, april)) == ["A 90.00 270.00"]
+}
+
+test "nothing is refunded before the deal starts, and everything is once it's over" {
+  deal = plain("D", 58, "2027-07-01")
+  expect amounts(assess(chained, deal, date(each("0000-01-01", "2027-07-01")))) == ["A 0.00 120.00"]
+  expect amounts(assess(chained, deal, date(each("2028-01-01", "9999-12-31")))) == ["A 120.00 0.00"]
+}
+
+test "days that were paid for in advance are refunded" {
+  prepaid = Terms { ..chained[1], paid_through: date("2027-09-30") }
+  expect amounts(assess([prepaid], plain("D", 50, "2027-07-01"), april)) == ["A 300.00 300.00"]
+}
+
+test "a second deal is charged only with the further drop" {
+  holder = matching(plain("A", 60), ["D", "E"])
+  assessment = assess([holder, plain("D", 50)], plain("E", 49), april)
+  expect amounts(assessment) == ["A 30.00 90.00"]
+  expect assessment.earlier_cuts.map(earlier => earlier.cut.chain) == [["D", "A"]]
+}
+
+test "a deal for another product, or with no contracts before it, costs nothing" {
+  expect assess(chained, Terms { ..plain("D", 1), product: "Storage" }, april).triggered == []
+  expect assess([], plain("D", 1), april).refunds == 0
+}
+
+test "a faulty contract or a repeated id is refused" {
+  expect assess(chained, plain("A", 50), april) fails :repeated_id("A")
+  expect assess(chained, Terms { ..plain("D", 50), free_months: 13 }, april) fails :bad_contract(
+    "D",
+    :too_many_free_months,
+  )
+}
+
+test "an attribute is needed just where a clause would read it" {
+  bare = Terms { ..plain("D", 50), attributes: Map() }
+  expect assess([chained[1]], bare, april) fails :missing_attribute("D", "name", "A")
+  expect assess(chained, Terms { ..bare, start: date("2028-01-01") }, april).triggered == []
+
+  holder = Terms { ..chained[1], attributes: Map() }
+  expect assess([holder], plain("D", 50), april).refunds == 300
+  same_name = Clause { tests: [:same(Attribute { attribute: "name" })] }
+  expect assess(
+    [Terms { ..holder, clause: same_name }],
+    plain("D", 50),
+    april,
+  ) fails :missing_attribute("A", "name", "A")
+}
+
+test "the largest contract can be refunded in full" {
+  ramp: List<Step> = [Step { months: 1, quantity: Int.max_value(), unit_price: 0.000001 }]
+  holder = Terms { ..chained[1], ramp }
+  expect assess([holder], plain("D", 0), april).refunds == 9_223_372_036_854.77
+}
+
+test "a total that doesn't fit is refused" {
+  expect total([Usd.units(Int.max_value()), 0.01]) fails :totals_too_large
+}

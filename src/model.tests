@@ -1,0 +1,272 @@
+// Compares `assess` with a slow model that works a day at a time. The model is written from the
+// spec's words, and uses only the library's types, so that it can't share a mistake with the code.
+import random
+import time { Date }
+import ./best_price { Assessment, Reduction, assess }
+import ./clause { Attribute, Band, Choices, Clause, Name, Test }
+import ./contract { Terms }
+import ./price { FineUsd, Usd }
+import ./pricing { Step }
+import ./samples { date }
+
+// Dollars for each unit-month.
+data Fraction { top: i128, bottom: i128 }
+
+fn is_less(a: Fraction, b: Fraction) -> Bool { a.top * b.bottom < b.top * a.bottom }
+
+fn shown(price: Fraction) -> FineUsd {
+  FineUsd.units(Int((price.top * 2_000_000 + price.bottom) / (price.bottom * 2)))
+}
+
+// The step that applies in each month.
+fn schedule(terms: Terms) -> List<Step> {
+  terms.ramp.flat_map(step => List.filled(step.months, step))
+}
+
+fn units(terms: Terms) -> Int { schedule(terms).sum(step => step.quantity) }
+
+fn fees_in_micros(terms: Terms) -> Int {
+  schedule(terms)[terms.free_months..].sum(step => step.quantity * step.unit_price.units)
+    - terms.credits.sum(credit => credit.units * 10_000)
+}
+
+fn month_start(terms: Terms, month: Int) -> Date {
+  terms.start.plus_months(month) else panic("it's near 2028")
+}
+
+fn is_in_force(terms: Terms, day: Date) -> Bool {
+  terms.start <= day and day < month_start(terms, terms.ramp.sum(step => step.months))
+}
+
+fn is_within(band: Band, theirs: Fraction, ours: Fraction) -> Bool {
+  percent = Fraction { top: 100 * theirs.top * ours.bottom, bottom: theirs.bottom * ours.top }
+  not is_less(percent, Fraction { top: band.min_percent, bottom: 1 })
+    and not (band.max_percent is some(limit)
+      and is_less(Fraction { top: limit, bottom: 1 }, percent))
+}
+
+fn is_comparable(holder: Terms, buyer: Terms) -> Bool {
+  promise = holder.clause else return false
+  if buyer.product != holder.product or buyer.customer == holder.customer { return false }
+  region = buyer.attributes.get("region") else panic("every contract has one")
+  (theirs, ours) = (schedule(buyer).size, schedule(holder).size)
+  promise.tests.all(comparison => match comparison {
+    :same(_) => holder.attributes.get("region") == region
+    :one_of(choices) => choices.values.has(Name(region))
+    :none_of(choices) => not choices.values.has(Name(region))
+    :volume(band) => is_within(
+      band,
+      Fraction { top: units(buyer), bottom: theirs },
+      Fraction { top: units(holder), bottom: ours },
+    )
+    :term(band) =>
+      is_within(band, Fraction { top: theirs, bottom: 1 }, Fraction { top: ours, bottom: 1 })
+  })
+}
+
+fn signed_price(terms: Terms) -> Fraction {
+  Fraction { top: fees_in_micros(terms), bottom: units(terms) * 1_000_000 }
+}
+
+// Matches one broken promise after another, until there are none.
+fn prices_on(day: Date, book: [Terms]) -> List<Fraction> {
+  var prices = book.map(signed_price), has_changed = true
+  while has_changed {
+    has_changed = false
+    for h, holder in book {
+      for b, buyer in book {
+        if is_less(prices[b], prices[h])
+            and is_in_force(holder, day)
+            and is_in_force(buyer, day)
+            and is_comparable(holder, buyer) {
+          prices[h] = prices[b]
+          has_changed = true
+        }
+      }
+    }
+  }
+
+  prices
+}
+
+// What the drop from `before` to `after` is worth on these days, in whole cents.
+fn worth(terms: Terms, days: [Date], before: Fraction, after: Fraction) -> Usd {
+  whole = 28 * 29 * 30 * 31
+  var used = 0
+  for month, step in schedule(terms) {
+    (first, end) = (month_start(terms, month), month_start(terms, month + 1))
+    used += days.count(day => first <= day and day < end) * step.quantity * whole
+      / time.days_between(first, end)
+  }
+
+  drop = before.top * after.bottom - after.top * before.bottom
+  Usd.units(Int(drop * used * 100 / (before.bottom * after.bottom * whole)))
+}
+
+// Few values are used, so that ties, circles and contracts that just touch are common.
+fn random_terms(edit rng: random.Rng, id: Str) -> Terms {
+  regions = ["north", "south", "east"]
+  ramp = List.filled_by(1 + rng.below(2), _ => Step {
+    months: 1 + rng.below(3),
+    quantity: 1 + rng.below(3),
+    unit_price: FineUsd(10 + rng.below(4)),
+  })
+
+  tests = List.filled_by(rng.below(3), _ => {
+    choices = Choices { attribute: "region", values: [Name(regions[rng.below(3)])] }
+    band = Band {
+      min_percent: u32(50 * rng.below(3)),
+      max_percent: if rng.below(3) == 0 { none } else { u32(100 + 50 * rng.below(3)) },
+    }
+
+    match rng.below(5) {
+      0 => Test.same(Attribute { attribute: "region" })
+      1 => :one_of(choices)
+      2 => :none_of(choices)
+      3 => :volume(band)
+      else => :term(band)
+    }
+  })
+
+  Terms {
+    id,
+    customer: "customer {rng.below(12)}",
+    product: if rng.below(12) == 0 { "Storage" } else { "Seats" },
+    attributes: Map.of_pairs([("region", Text(regions[rng.below(3)]))]),
+    start: random_day(edit rng),
+    free_months: if ramp.size > 1 and rng.below(4) == 0 { 1 } else { 0 },
+    ramp,
+    credits: if rng.below(4) == 0 { [Usd.units(rng.below(1000))] } else { [] },
+    paid_through: if rng.below(4) == 0 { random_day(edit rng) } else { none },
+    clause: if rng.below(5) == 0 { none } else { Clause { tests } },
+  }
+}
+
+fn random_day(edit rng: random.Rng) -> Date {
+  date(
+    [
+      "2027-12-31", "2028-01-01", "2028-01-30", "2028-01-31", "2028-02-01", "2028-02-29",
+      "2028-03-01", "2028-04-15",
+    ][rng.below(8)]
+  )
+}
+
+// The deal is the last of the book.
+fn expect_true_chain(reduction: Reduction, id: Str, book: [Terms]) {
+  cut = reduction.cut
+  chain =
+    cut.chain.map(link => book.first_where(terms => terms.id == link) else panic("unknown id"))
+  expect cut.chain.has(book[book.size - 1].id) and cut.chain[cut.chain.size - 1] == id
+  expect Set.of(cut.chain).size == chain.size
+  expect shown(signed_price(chain[0])) == cut.price_after
+  expect chain.all(terms => is_in_force(terms, cut.first_day) and is_in_force(terms, cut.last_day))
+  for link in 1..chain.size { expect is_comparable(chain[link], chain[link - 1]) }
+}
+
+fn expect_matches_model(assessment: Assessment, book: [Terms], as_of: Date) {
+  existing = book[..book.size - 1]
+  calendar = date("2027-12-30").through(date("2028-10-16"))
+  before = calendar.map(day => prices_on(day, existing) + [signed_price(book[existing.size])])
+  after = calendar.map(day => prices_on(day, book))
+  var refunds: Usd = 0, lost: Usd = 0
+  for at, terms in book {
+    promise = assessment.triggered.first_where(found => found.holder.contract == terms.id)
+    reductions = promise?.reductions else []
+    earlier = assessment.earlier_cuts
+      .filter(found => found.holder.contract == terms.id)
+      .map(found => found.cut)
+    for d, day in calendar {
+      (signed, was, now) = (signed_price(terms), before[d][at], after[d][at])
+      expect prices_reported(reductions.map(reduction => reduction.cut), day)
+        == if is_less(now, was) { [(shown(was), shown(now))] } else { [] }
+
+      is_relevant =
+        is_in_force(book[existing.size], day) and terms.product == book[existing.size].product
+      expect prices_reported(earlier, day)
+        == if is_relevant and is_less(was, signed) { [(shown(signed), shown(was))] } else { [] }
+    }
+
+    for reduction in reductions {
+      expect_true_chain(reduction, terms.id, book)
+      days = reduction.cut.first_day.through(reduction.cut.last_day)
+      paid =
+        days.filter(day => if terms.paid_through is some(last) { day <= last } else { day < as_of })
+      d = time.days_between(calendar[0], days[0])
+      expect reduction.refund == worth(terms, paid, before[d][at], after[d][at])
+      expect reduction.refund + reduction.future_revenue_lost
+        == worth(terms, days, before[d][at], after[d][at])
+    }
+
+    found = promise else continue
+    expect found.holder.effective_price == shown(signed_price(terms)) and not reductions.is_empty()
+    expect found.refund == reductions.sum(reduction => reduction.refund)
+    expect found.future_revenue_lost == reductions.sum(reduction => reduction.future_revenue_lost)
+    refunds += found.refund
+    lost += found.future_revenue_lost
+  }
+
+  expect assessment.refunds == refunds and assessment.future_revenue_lost == lost
+}
+
+fn prices_reported(cuts: [best_price.PriceCut], day: Date) -> List<(FineUsd, FineUsd)> {
+  cuts
+    .filter(cut => cut.first_day <= day and day <= cut.last_day)
+    .map(cut => (cut.price_before, cut.price_after))
+}
+
+fn random_book(edit rng: random.Rng) -> List<Terms> {
+  List.filled_by(2 + rng.below(6), at => random_terms(edit rng, "C{at}"))
+}
+
+test "an assessment agrees with a model that goes day by day" {
+  set_time_limit(120s)
+  var chained = 0, after_earlier = 0
+  for seed in 0..400 {
+    var rng = random.new(u64(seed))
+    book = random_book(edit rng)
+    as_of = random_day(edit rng)
+    assessment = assess(book[..book.size - 1], book[book.size - 1], as_of)
+    expect_matches_model(assessment, book, as_of)
+    for promise in assessment.triggered {
+      chained += promise.reductions.count(reduction => reduction.cut.chain.size > 2)
+      after_earlier += promise.reductions.count(
+        reduction => reduction.cut.price_before < promise.holder.effective_price
+      )
+    }
+  }
+
+  // The books have to reach the hard cases.
+  expect chained >= 30 and after_earlier >= 30
+}
+
+test "the order of the contracts makes no difference" (seed: u64) {
+  var rng = random.new(seed)
+  var existing = random_book(edit rng)
+  deal = random_terms(edit rng, "deal")
+  assessment = assess(existing, deal, date("2028-03-01"))
+  rng.shuffle(edit existing)
+  expect assess(existing, deal, date("2028-03-01")) == assessment
+}
+
+test "deal after deal never gives back more than a contract's fees" (seed: u64) {
+  var rng = random.new(seed)
+  free = Terms {
+    ..random_terms(edit rng, "free"),
+    ramp: [Step { months: 9, quantity: 2, unit_price: 0 }],
+    credits: [],
+  }
+
+  book = random_book(edit rng) + [free]
+  var given_back = Map<Text, Usd>()
+  for at, deal in book {
+    for promise in assess(book[..at], deal, random_day(edit rng)).triggered {
+      expect promise.refund >= 0 and promise.future_revenue_lost >= 0
+      given_back.get_or_insert(promise.holder.contract, 0) += promise.refund
+        + promise.future_revenue_lost
+    }
+  }
+
+  for terms in book {
+    expect (given_back.get(terms.id) else 0).units * 10_000 <= fees_in_micros(terms)
+  }
+}

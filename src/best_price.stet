@@ -1,4 +1,5 @@
 // The library's entry point. `assess` finds what a new deal costs under best-price clauses.
+import json { Json }
 import time { Date }
 import ./contract { Contract, Terms }
 import ./market { Market }
@@ -14,6 +15,8 @@ pub data Assessment {
   triggered: List<Triggered>,
   earlier_cuts: List<EarlierCut>,  // due without the deal, and in none of the amounts
 }
+
+pub Assessment is Json
 
 // A contract, with its effective unit price as signed.
 pub data Party { contract: Text, customer: Text, effective_price: FineUsd }

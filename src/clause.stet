@@ -1,4 +1,5 @@
 // A best-price clause, and its definition of a comparable buyer.
+import json { Json }
 import unicode
 import ./price { Positive }
 
@@ -6,6 +7,14 @@ import ./price { Positive }
 pub type Name { key: Text }
 
 pub fn Name.new(written: Str) -> Name { Name { key: unicode.name_key(written) } }
+
+pub Name is Shown {
+  fn text(self) -> Text { @key }
+}
+
+pub Name is FromText {
+  fn read(text: Str) -> Name? { Name(text) }
+}
 
 // Dates span 10,000 years, so no term is longer.
 pub type TermMonths = Int where 1 <= it <= 120_000
@@ -28,6 +37,8 @@ pub type Test =
   | none_of(Choices)  // the buyer's attribute is none of these
   | volume(Band)      // the buyer's average monthly quantity, against the holder's
   | term(Band)        // the buyer's number of months, against the holder's
+
+pub Test is Json { tag = :member("test") }
 
 pub data Attribute { attribute: Text }
 pub data Choices { attribute: Text, values: List<Name> }

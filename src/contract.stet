@@ -1,4 +1,5 @@
 // A contract as the legal team supplies it, and the checked form that everything else uses.
+import json { Json }
 import time { Date }
 import ./clause { Clause, Name, Profile, TermMonths }
 import ./days { Days }
@@ -20,6 +21,8 @@ pub data Terms {
   paid_through: Date? = none,  // the last day that the customer has paid for
   clause: Clause? = none,
 }
+
+pub Terms is Json
 
 pub type Contract {
   pub readonly terms: Terms,

@@ -1,6 +1,7 @@
 // The library's entry point. `assess` finds what a new deal costs under best-price clauses.
 import json { Json }
 import time { Date }
+import ./clause { Clause, Test }
 import ./contract { Contract, Terms }
 import ./market { Market }
 import ./price { FineUsd, Usd }
@@ -13,6 +14,7 @@ pub data Assessment {
   refunds: Usd,
   future_revenue_lost: Usd,
   triggered: List<Triggered>,
+  untriggered: List<Untriggered>,
   earlier_cuts: List<EarlierCut>,  // due without the deal, and in none of the amounts
 }
 
@@ -30,6 +32,21 @@ pub data Triggered {
 }
 
 pub data Reduction { cut: PriceCut, refund: Usd, future_revenue_lost: Usd }
+
+// A promise in an existing contract that neither the deal nor any of its cuts triggers.
+pub data Untriggered { holder: Party, reason: Reason }
+
+// Why the deal itself doesn't trigger a promise. The first that applies is given.
+pub type Reason =
+  | other_product
+  | same_customer
+  | no_shared_days
+  | not_comparable(FailedTests)
+  | not_cheaper
+
+pub data FailedTests { failed: List<Test> }
+
+pub Reason is Json { tag = :member("kind") }
 
 pub data EarlierCut { holder: Party, cut: PriceCut }
 
@@ -94,6 +111,7 @@ pub fn assess(existing: [Terms], deal: Terms, as_of: Date) -> Assessment fails R
     deal: party(signed),
     refunds: total(triggered.map(promise => promise.refund)),
     future_revenue_lost: total(triggered.map(promise => promise.future_revenue_lost)),
+    untriggered: untriggered_promises(book[..existing.size], signed, triggered),
     triggered,
     earlier_cuts,
   }
@@ -151,6 +169,30 @@ fn triggered_promise(market: Market, holder: Contract, cuts: [Cut], as_of: Date)
     future_revenue_lost: total(reductions.map(reduction => reduction.future_revenue_lost)),
     reductions,
   }
+}
+
+fn untriggered_promises(
+  existing: [Contract],
+  deal: Contract,
+  triggered: [Triggered],
+) -> List<Untriggered> {
+  triggered_ids = Set.of(triggered.map(promise => promise.holder.contract))
+  var untriggered = List<Untriggered>()
+  for holder in existing {
+    if holder.terms.clause is some(promise) and not triggered_ids.has(holder.terms.id) {
+      untriggered.push(Untriggered { holder: party(holder), reason: reason(holder, promise, deal) })
+    }
+  }
+
+  untriggered.sorted_by(promise => promise.holder.contract[..])
+}
+
+fn reason(holder: Contract, promise: Clause, deal: Contract) -> Reason {
+  if deal.profile.product != holder.profile.product { return :other_product }
+  if deal.profile.customer == holder.profile.customer { return :same_customer }
+  if deal.days.overlap(holder.days) is none { return :no_shared_days }
+  failed = promise.tests.filter(comparison => not comparison.is_met(holder.profile, deal.profile))
+  if failed.is_empty() { :not_cheaper } else { :not_comparable(FailedTests { failed }) }
 }
 
 fn party(contract: Contract) -> Party {

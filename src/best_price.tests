@@ -1,4 +1,4 @@
-import ./clause { Attribute, Clause }
+import ./clause { Attribute, Band, Clause }
 import ./pricing { Step }
 import ./samples { date, matching, plain }
 
@@ -54,6 +54,31 @@ test "a second deal is charged only with the further drop" {
 test "a deal for another product, or with no contracts before it, costs nothing" {
   expect assess(chained, Terms { ..plain("D", 1), product: "Storage" }, april).triggered == []
   expect assess([], plain("D", 1), april).refunds == 0
+}
+
+test "each promise that isn't triggered has its reason" {
+  short = Test.term(Band { max_percent: 50 })
+  large = Test.volume(Band { min_percent: 200 })
+  existing = [
+    matching(plain("triggered", 60), ["D"]),
+    plain("no clause", 60),
+    Terms { ..matching(plain("1", 60), ["D"]), product: "Storage" },
+    Terms { ..matching(plain("2", 60), ["D"]), customer: "d" },
+    matching(plain("3", 60, "2026-01-01"), ["D"]),
+    Terms { ..plain("4", 60), clause: Clause { tests: [short, :term(Band {}), large] } },
+    matching(plain("5", 50), ["D"]),
+    matching(plain("6", 60), ["D", "5"]),
+  ]
+  expect assess(existing.reversed(), plain("D", 50), april).untriggered
+      .map(promise => promise.reason)
+    == [
+      :other_product,
+      :same_customer,
+      :no_shared_days,
+      :not_comparable(FailedTests { failed: [short, large] }),
+      :not_cheaper,
+      :not_cheaper,
+    ]
 }
 
 test "a faulty contract or a repeated id is refused" {

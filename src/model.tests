@@ -197,6 +197,9 @@ fn expect_matches_model(assessment: Assessment, book: [Terms], as_of: Date) {
         == worth(terms, days, before[d][at], after[d][at])
     }
 
+    expect assessment.untriggered.count(found => found.holder.contract == terms.id)
+      == Int(at < existing.size and terms.clause is not none and promise is none)
+
     found = promise else continue
     expect found.holder.effective_price == shown(signed_price(terms)) and not reductions.is_empty()
     expect found.refund == reductions.sum(reduction => reduction.refund)

@@ -1,4 +1,4 @@
-// best-price [FILE]
+// best-price [--json] [FILE]
 //
 // Reads the contracts and a new deal as JSON, and prints what the deal costs.
 import cli
@@ -8,13 +8,15 @@ import system
 import time { Date }
 import ./best_price
 import ./contract { Terms }
+import ./report
 
 // Finds the refunds and lost revenue that a new deal causes under best-price clauses.
 data Options {
   file: cli.FileOrDash?,  // the contracts and the deal, as JSON (default: standard input)
+  is_json: Bool,          // print the assessment as JSON
 }
 
-Options is cli.Cli { file as "FILE" }
+Options is cli.Cli { file as "FILE", is_json as "--json" }
 
 data Input is Json { as_of: Date, deal: Terms, contracts: List<Terms> }
 
@@ -39,7 +41,12 @@ fn main() -> u8 {
     return report_error(invalid_input, refusal.message())
   }
 
-  output = json.pretty(json.encode(assessment)) + "\n"
+  output = if options.is_json {
+    json.pretty(json.encode(assessment)) + "\n"
+  } else {
+    report.text(assessment)
+  }
+
   io.with_stdout(add => add(output)) catch e {
     return report_error(lost_output, "the output is incomplete: {e}")
   }

@@ -19,14 +19,23 @@ fn refusal_of(from: Str, to: Str) -> Text {
 
 test "the example is assessed, from a file or standard input" with scenarios {
   with_tool(() => {
-    outcome = run_command("deal.json")
-    expect outcome.exit_code == 0 and run_command(each("", "-"), input: example()) == outcome
+    outcome = run_command("--json deal.json")
+    expect outcome.exit_code == 0
+      and run_command(each("--json", "--json -"), input: example()) == outcome
 
     // Acme drops $8 on 150 seats and Birch $5 on 200, from February to December. Acme has paid for
     // two of those months, and Birch for five.
     assessment = json.decode<Assessment>(outcome.stdout)
     expect assessment.deal.effective_price == 50
     expect assessment.refunds == 7400 and assessment.future_revenue_lost == 16_800
+  })
+}
+
+const example_report: [u8] = embed "../examples/deal.txt"
+
+test "the report is for people unless JSON is asked for" with scenarios {
+  with_tool(() => {
+    expect run_command("deal.json") == CommandResult { stdout: example_report.utf8_lossy() }
   })
 }
 

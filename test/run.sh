@@ -20,6 +20,9 @@ expect_text() {
 
 cp "$(dirname "$0")/../examples/deal.json" deal.json
 expect_exit 0 "$PROGRAM" deal.json
+diff "$(dirname "$0")/../examples/deal.txt" out
+
+expect_exit 0 "$PROGRAM" --json deal.json
 expect_text out '"refunds": 7400.00'
 
 echo '{' > broken.json

@@ -1,0 +1,86 @@
+// Writes an assessment for people to read.
+import printf
+import ./best_price { Assessment, Party, PriceCut, Reason }
+import ./clause { Band, Choices, Test }
+import ./price { FineUsd, Usd }
+
+pub fn text(assessment: Assessment) -> Text {
+  var lines: List<Text> = [
+    "Deal {party(assessment.deal)}",
+    "As of {assessment.as_of}: {amounts(assessment.refunds, assessment.future_revenue_lost)}",
+    "Prices are effective prices, for one unit for one month.",
+    "",
+    if assessment.triggered.is_empty() { "No promise is triggered." } else { "Triggered" },
+  ]
+  for promise in assessment.triggered {
+    lines.push("  {party(promise.holder)}: {amounts(promise.refund, promise.future_revenue_lost)}")
+    for reduction in promise.reductions {
+      lines.push("    {price_cut(reduction.cut)}")
+      if promise.reductions.size > 1 {
+        lines.push("      {amounts(reduction.refund, reduction.future_revenue_lost)}")
+      }
+    }
+  }
+
+  if not assessment.untriggered.is_empty() { lines.extend(["", "Not triggered"]) }
+  for promise in assessment.untriggered {
+    lines.push("  {party(promise.holder)}: {reason(promise.reason)}")
+  }
+
+  if not assessment.earlier_cuts.is_empty() {
+    lines.extend(["", "Already due without this deal, and not counted above"])
+  }
+
+  for earlier in assessment.earlier_cuts {
+    lines.push("  {party(earlier.holder)}: {price_cut(earlier.cut)}")
+  }
+
+  // Names come from the input, and mustn't be able to add a line or control the terminal.
+  lines.map(line => printf.replace_control_chars(line) + "\n").join("")
+}
+
+fn party(party: Party) -> Text {
+  "{party.contract} ({party.customer}), signed at {unit_price(party.effective_price)}"
+}
+
+fn amounts(refund: Usd, lost: Usd) -> Text {
+  "refund ${refund.text().with_commas()}, future revenue lost ${lost.text().with_commas()}"
+}
+
+fn price_cut(cut: PriceCut) -> Text {
+  prices = "{unit_price(cut.price_before)} to {unit_price(cut.price_after)}"
+  "{cut.first_day} to {cut.last_day}: cut from {prices}, by {cut.chain.join(" -> ")}"
+}
+
+// Shows two places, or all six if it needs more.
+fn unit_price(price: FineUsd) -> Text {
+  digits = price.text()
+  "${digits.trim_suffix("0000").with_commas()}"
+}
+
+fn reason(reason: Reason) -> Text {
+  match reason {
+    :other_product => "the deal is for another product"
+    :same_customer => "the deal is with the same customer"
+    :no_shared_days => "the deal is never in force at the same time"
+    :not_comparable(tests) => "the clause needs {tests.failed.map(requirement).join(", and ")}"
+    :not_cheaper => "the deal is comparable, but no cheaper than what this customer already gets"
+  }
+}
+
+fn requirement(comparison: Test) -> Text {
+  match comparison {
+    :same(same) => "the same {same.attribute}"
+    :one_of(choices) => "{choices.attribute} to be one of {values(choices)}"
+    :none_of(choices) => "{choices.attribute} to be none of {values(choices)}"
+    :volume(band) => "a volume of {percentages(band)} of this contract's"
+    :term(band) => "a term of {percentages(band)} of this contract's"
+  }
+}
+
+fn values(choices: Choices) -> Text { "[{choices.values.map(value => "{value}").join(", ")}]" }
+
+fn percentages(band: Band) -> Text {
+  limit = band.max_percent else return "at least {band.min_percent}%"
+  if band.min_percent == 0 { "at most {limit}%" } else { "{band.min_percent}% to {limit}%" }
+}

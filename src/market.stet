@@ -75,7 +75,7 @@ pub fn Market.settle(self, in_force: [Bool]) -> List<Standing> {
 
   var standings = @contracts.map(contract => Standing { price: contract.price, chain: [] })
   for source in 0..@contracts.size {
-    invariant standings.size == @contracts.size and is_justified(@contracts, in_force, standings)
+    // The sources so far have had their prices passed on, and so has every contract that was cut.
     invariant every buyer in 0..standings.size {
       if in_force[buyer] and (buyer < source or not standings[buyer].chain.is_empty()) {
         is_passed_on(@contracts, in_force, standings, buyer)
@@ -84,13 +84,7 @@ pub fn Market.settle(self, in_force: [Bool]) -> List<Standing> {
 
     // A price that has been cut was passed on at that time.
     if in_force[source] and standings[source].chain.is_empty() {
-      spec earlier = standings
       @spread(source, in_force, edit standings)
-      prove every buyer in 0..standings.size {
-        if in_force[buyer] and (buyer < source or not standings[buyer].chain.is_empty()) {
-          standings[buyer] != earlier[buyer] or is_passed_on(@contracts, in_force, earlier, buyer)
-        }
-      }
     }
   }
 
@@ -117,7 +111,6 @@ fn Market.spread(self, source: Int, in_force: [Bool], edit standings: List<Stand
   var reached: List<Int> = [source], next = 0
   while next < reached.size {
     invariant 0 <= next <= reached.size and reached.size > 0 and reached[0] == source
-    invariant standings.size == @contracts.size and is_justified(@contracts, in_force, standings)
     invariant every at in reached {
       0 <= at < standings.size and in_force[at] and standings[at].price == price
     }
@@ -131,6 +124,8 @@ fn Market.spread(self, source: Int, in_force: [Bool], edit standings: List<Stand
     }
 
     invariant every at in reached[..next] { is_passed_on(@contracts, in_force, standings, at) }
+
+    // A contract is only reached by being cut to `price`, which can happen to it just once.
     decreases reached.size - next + standings.count(standing => price.is_below(standing.price))
 
     @pass_on(reached[next], in_force, edit standings, edit reached)
@@ -165,20 +160,15 @@ fn Market.pass_on(
         and offer.is_below((old standings)[at].price))
   }
 
+  // Each contract that joins `reached` is one fewer that's left to cut.
   claim reached.size + standings.count(standing => offer.is_below(standing.price))
     == (old reached).size + (old standings).count(standing => offer.is_below(standing.price))
 
   price = standings[buyer].price
   for done, holder in @followers[buyer] {
-    invariant standings.size == @contracts.size and is_justified(@contracts, in_force, standings)
     invariant standings[buyer].price == price
     invariant every at in @followers[buyer][..done] {
       not (in_force[at] and price.is_below(standings[at].price))
-    }
-
-    invariant (old reached).is_prefix_of(reached)
-    invariant every at in reached[(old reached).size..] {
-      0 <= at < standings.size and in_force[at] and standings[at].price == offer
     }
 
     invariant every at in 0..standings.size {

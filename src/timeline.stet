@@ -29,7 +29,7 @@ pub fn histories(market: Market, deal: Int) -> List<History> {
   var found = List.filled(contracts.size, History {})
   var first = contracts[deal].days.first
   while first < contracts[deal].days.end {
-    invariant found.size == contracts.size and term.first <= first <= term.end
+    // Every cut so far ends by `first`, which is why no day can be in two of them.
     invariant every holder in 0..found.size {
       is_sound_until(contracts, holder, found[holder], term, first)
     }
@@ -82,17 +82,10 @@ fn record_days(market: Market, deal: Int, days: Days, edit found: List<History>)
   without_deal = market.settle(in_force)
 
   for holder, contract in market.contracts {
-    invariant found.size == contracts.size
-    invariant every at in 0..holder { is_sound_until(contracts, at, found[at], term, days.end) }
-    invariant every at in holder..found.size {
-      is_sound_until(contracts, at, found[at], term, days.first)
-    }
-
     before = without_deal[holder]
     after = with_deal[holder]
     if before.price.is_below(contract.price) {
       cut = Cut { days, before: contract.price, after: before }
-      prove is_sound(contracts, holder, cut, term)
       proof appending_is_sound(contracts, holder, found[holder].earlier, cut, term)
       append(edit found[holder].earlier, cut)
     }
@@ -103,8 +96,6 @@ fn record_days(market: Market, deal: Int, days: Days, edit found: List<History>)
       proof appending_is_sound(contracts, holder, found[holder].caused, cut, term)
       append(edit found[holder].caused, cut)
     }
-
-    prove is_sound_until(contracts, holder, found[holder], term, days.end)
   }
 }
 

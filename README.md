@@ -85,8 +85,9 @@ fn main() {
 
 ## What's proved, and what's tested
 Proved, for every input:
-- An effective price is exactly the fees less credits over the unit-months, given the ramp's months,
-  and prices are compared with no rounding.
+- If a list of months is accepted, its effective price is exactly the fees less credits over the
+  unit-months, and prices are compared with no rounding. Listing a ramp's months, and which
+  contracts are refused, are only tested.
 - A clause covers a buyer only if all of its tests are met, and always does if they are and it's
   another customer for the same product. What each kind of test means is only tested.
 - Among contracts that are in force together, matching always ends and never raises a price. It
@@ -95,7 +96,8 @@ Proved, for every input:
 - Each cut that's found lowers the price to one that some contract was signed at, by a true chain of
   promises. The holder, the deal and the whole chain are in force on each of its days, and no day is
   in two of the deal's cuts to one contract.
-- The saving on a given usage is the exact amount, rounded down to a cent.
+- The saving on a given usage is the exact amount, rounded down to a cent. That it fits in a dollar
+  amount is checked on every call.
 
 Only tested, against examples and a separate model that goes day by day:
 - that no cut is missed over the deal's term, that the price before a cut is the one due without the

@@ -56,6 +56,22 @@ test "a deal for another product, or with no contracts before it, costs nothing"
   expect assess([], plain("D", 1), april).refunds == 0
 }
 
+test "a product is the same however it's spelled" {
+  deal = Terms { ..plain("D", 50), product: each("seats ", " SEATS") }
+  expect amounts(assess(chained, deal, april)) == ["A 300.00 900.00", "B 150.00 450.00"]
+}
+
+test "earlier cuts are listed by contract, and then by date" {
+  existing = [
+    matching(plain("B", 55), ["X", "Y"]),
+    matching(plain("A", 60), ["X", "Y"]),
+    plain("X", 40, "2027-07-01", 1),
+    plain("Y", 45, "2027-03-01", 1),
+  ]
+  expect assess(existing, plain("D", 50), april).earlier_cuts.map(earlier => earlier.cut.chain)
+    == [["Y", "A"], ["X", "A"], ["Y", "B"], ["X", "B"]]
+}
+
 test "each promise that isn't triggered has its reason" {
   short = Test.term(Band { max_percent: 50 })
   large = Test.volume(Band { min_percent: 200 })
@@ -104,6 +120,25 @@ test "an attribute is needed just where a clause would read it" {
   ) fails :missing_attribute("A", "name", "A")
 }
 
+test "a contract that a clause can't compare needs no attributes" {
+  holder = matching(plain("A", 60, months: 6), ["D"])
+  bare = Terms { ..plain("X", 40), attributes: Map() }
+  unread = each(
+    Terms { ..bare, customer: " a" },
+    Terms { ..bare, start: date("2027-07-01") },
+    Terms { ..bare, product: "Storage" },
+  )
+
+  expect amounts(assess([holder, unread], plain("D", 50), april)) == ["A 300.00 300.00"]
+
+  one_shared_day = Terms { ..bare, start: date("2027-06-30") }
+  expect assess([holder, one_shared_day], plain("D", 50), april) fails :missing_attribute(
+    "X",
+    "name",
+    "A",
+  )
+}
+
 test "the largest contract can be refunded in full" {
   ramp: List<Step> = [Step { months: 1, quantity: Int.max_value(), unit_price: 0.000001 }]
   holder = Terms { ..chained[1], ramp }
@@ -112,4 +147,15 @@ test "the largest contract can be refunded in full" {
 
 test "a total that doesn't fit is refused" {
   expect total([Usd.units(Int.max_value()), 0.01]) fails :totals_too_large
+}
+
+test "each refusal says what's wrong" {
+  expect Refusal.totals_too_large.message() == "the amounts are too large to add up"
+  expect pricing.Problem.all.map(problem => Refusal.bad_contract("A", problem).message()) == [
+    "contract A: its ramp has no units",
+    "contract A: it has more free months than months",
+    "contract A: its credits are more than its fees",
+    "contract A: its fees or quantities are too large to add up",
+    "contract A: it runs past the end of the calendar, in the year 9999",
+  ]
 }

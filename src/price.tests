@@ -6,6 +6,12 @@ test "prices are compared exactly, even where they're shown alike" {
   expect third.equals(UnitPrice { micros: 2_000_000, unit_months: 6 })
 }
 
+test "a price is shown to the nearest millionth, and a half goes up" {
+  expect UnitPrice { micros: 2, unit_months: 3 }.rounded() == 0.000001
+  expect UnitPrice { micros: 1, unit_months: 2 }.rounded() == 0.000001
+  expect UnitPrice { micros: 1, unit_months: 3 }.rounded() == 0
+}
+
 test "the largest prices can be compared" {
   top = Int.max_value()
   expect UnitPrice { micros: top - 1, unit_months: top }.is_below(UnitPrice {

@@ -36,4 +36,7 @@ test "a contract needs some units, and sums that fit" {
   expect price_of([Step { ..flat_year, quantity: 0 }]) fails :no_units
   expect price_of([Step { ..flat_year, quantity: Int.max_value(), unit_price: 0 }]) fails :too_large
   expect price_of([Step { ..flat_year, quantity: 1 << 40 }]) fails :too_large
+
+  // Here each month's fee fits, and only their sum doesn't.
+  expect price_of([Step { ..flat_year, quantity: 1 << 36 }]) fails :too_large
 }

@@ -1,4 +1,4 @@
-import ./clause { Clause, Name }
+import ./clause { Attribute, Clause, Name }
 import ./contract { Terms }
 import ./samples { date, matching, plain }
 
@@ -38,6 +38,43 @@ test "each test that the deal failed is spelled out" {
     "the clause needs name to be one of [x, y], and a volume of 10% to 50% of this contract's, "
       + "and a term of at least 200% of this contract's\n"
   )
+}
+
+test "each reason has its own words" {
+  holder = matching(plain("A", 60), ["D"])
+  existing = [
+    Terms { ..holder, id: "1", product: "Storage" },
+    Terms { ..holder, id: "2", customer: "D" },
+    Terms { ..holder, id: "3", start: date("2026-01-01") },
+    matching(plain("4", 50), ["D"]),
+  ]
+  expect report_on(existing, plain("D", 50)).lines()[4..] == [
+    "No promise is triggered.",
+    "",
+    "Not triggered",
+    "  1 (A), signed at $60.00: the deal is for another product",
+    "  2 (D), signed at $60.00: the deal is with the same customer",
+    "  3 (A), signed at $60.00: the deal is never in force at the same time",
+    "  4 (4), signed at $50.00: the deal is comparable, but no cheaper than what this customer "
+      + "already gets",
+  ]
+}
+
+const west = Choices { attribute: "region", values: [Name("EMEA"), Name("Americas")] }
+
+test requirement {
+  :same(Attribute { attribute: "region" })        => "the same region"
+  :one_of(west)                                   => "region to be one of [emea, americas]"
+  :none_of(west)                                  => "region to be none of [emea, americas]"
+  :volume(Band { max_percent: 50 })               => "a volume of at most 50% of this contract's"
+  :term(Band { min_percent: 1, max_percent: 50 }) => "a term of 1% to 50% of this contract's"
+}
+
+test unit_price {
+  0           => "$0.00"
+  10_000      => "$10,000.00"
+  0.001       => "$0.001000"
+  1234.000001 => "$1,234.000001"
 }
 
 test "a name can't add a line to the report" {

@@ -33,3 +33,11 @@ expect_text err 'no such file or folder'
 
 expect_exit 0 "$PROGRAM" --help
 expect_text out usage
+
+expect_exit 2 "$PROGRAM" --jsno deal.json
+
+# A report that couldn't be written mustn't look like a success.
+if [ -w /dev/full ]; then
+  expect_exit 3 sh -c '"$PROGRAM" deal.json > /dev/full'
+  expect_text err 'the output is incomplete'
+fi

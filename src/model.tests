@@ -2,7 +2,7 @@
 // spec's words, and uses only the library's types, so that it can't share a mistake with the code.
 import random
 import time { Date }
-import ./best_price { Assessment, Reduction, assess }
+import ./best_price { Assessment, FailedTests, Party, PriceCut, Reason, Untriggered, assess }
 import ./clause { Attribute, Band, Choices, Clause, Name, Test }
 import ./contract { Terms }
 import ./price { FineUsd, Usd }
@@ -45,15 +45,22 @@ fn is_within(band: Band, theirs: Fraction, ours: Fraction) -> Bool {
       and is_less(Fraction { top: limit, bottom: 1 }, percent))
 }
 
-fn is_comparable(holder: Terms, buyer: Terms) -> Bool {
-  promise = holder.clause else return false
-  if buyer.product != holder.product or buyer.customer == holder.customer { return false }
-  region = buyer.attributes.get("region") else panic("every contract has one")
+fn is_same_name(a: Str, b: Str) -> Bool { a.trim().equals_no_case_ascii(b.trim()) }
+
+fn region(terms: Terms) -> Text {
+  terms.attributes.get("region") else panic("every contract has one")
+}
+
+fn is_listed(choices: Choices, name: Str) -> Bool {
+  choices.values.any(value => is_same_name("{value}", name))
+}
+
+fn passes(comparison: Test, holder: Terms, buyer: Terms) -> Bool {
   (theirs, ours) = (schedule(buyer).size, schedule(holder).size)
-  promise.tests.all(comparison => match comparison {
-    :same(_) => holder.attributes.get("region") == region
-    :one_of(choices) => choices.values.has(Name(region))
-    :none_of(choices) => not choices.values.has(Name(region))
+  match comparison {
+    :same(_) => is_same_name(region(holder), region(buyer))
+    :one_of(choices) => is_listed(choices, region(buyer))
+    :none_of(choices) => not is_listed(choices, region(buyer))
     :volume(band) => is_within(
       band,
       Fraction { top: units(buyer), bottom: theirs },
@@ -61,7 +68,26 @@ fn is_comparable(holder: Terms, buyer: Terms) -> Bool {
     )
     :term(band) =>
       is_within(band, Fraction { top: theirs, bottom: 1 }, Fraction { top: ours, bottom: 1 })
-  })
+  }
+}
+
+fn is_comparable(holder: Terms, buyer: Terms) -> Bool {
+  holder.clause is some(promise)
+    and is_same_name(buyer.product, holder.product)
+    and not is_same_name(buyer.customer, holder.customer)
+    and promise.tests.all(comparison => passes(comparison, holder, buyer))
+}
+
+// If two contracts share a day, they share the day on which the later one starts.
+fn share_a_day(a: Terms, b: Terms) -> Bool { is_in_force(a, b.start) or is_in_force(b, a.start) }
+
+fn reason_not_triggered(holder: Terms, deal: Terms) -> Reason {
+  if not is_same_name(holder.product, deal.product) { return :other_product }
+  if is_same_name(holder.customer, deal.customer) { return :same_customer }
+  if not share_a_day(holder, deal) { return :no_shared_days }
+  promise = holder.clause else panic("only a promise has a reason")
+  failed = promise.tests.filter(comparison => not passes(comparison, holder, deal))
+  if failed.is_empty() { :not_cheaper } else { :not_comparable(FailedTests { failed }) }
 }
 
 fn signed_price(terms: Terms) -> Fraction {
@@ -103,6 +129,14 @@ fn worth(terms: Terms, days: [Date], before: Fraction, after: Fraction) -> Usd {
   Usd.units(Int(drop * used * 100 / (before.bottom * after.bottom * whole)))
 }
 
+fn spelled(edit rng: random.Rng, name: Str) -> Text {
+  match rng.below(4) {
+    0 => name.upper_ascii()
+    1 => " {name} "
+    else => name
+  }
+}
+
 // Few values are used, so that ties, circles and contracts that just touch are common.
 fn random_terms(edit rng: random.Rng, id: Str) -> Terms {
   regions = ["north", "south", "east"]
@@ -113,7 +147,8 @@ fn random_terms(edit rng: random.Rng, id: Str) -> Terms {
   })
 
   tests = List.filled_by(rng.below(3), _ => {
-    choices = Choices { attribute: "region", values: [Name(regions[rng.below(3)])] }
+    values = List.filled_by(1 + rng.below(2), _ => Name(spelled(edit rng, regions[rng.below(3)])))
+    choices = Choices { attribute: "region", values }
     band = Band {
       min_percent: u32(50 * rng.below(3)),
       max_percent: if rng.below(3) == 0 { none } else { u32(100 + 50 * rng.below(3)) },
@@ -130,9 +165,9 @@ fn random_terms(edit rng: random.Rng, id: Str) -> Terms {
 
   Terms {
     id,
-    customer: "customer {rng.below(12)}",
-    product: if rng.below(12) == 0 { "Storage" } else { "Seats" },
-    attributes: Map.of_pairs([("region", Text(regions[rng.below(3)]))]),
+    customer: spelled(edit rng, "customer {rng.below(12)}"),
+    product: spelled(edit rng, if rng.below(12) == 0 { "Storage" } else { "Seats" }),
+    attributes: Map.of_pairs([("region", spelled(edit rng, regions[rng.below(3)]))]),
     start: random_day(edit rng),
     free_months: if ramp.size > 1 and rng.below(4) == 0 { 1 } else { 0 },
     ramp,
@@ -151,43 +186,94 @@ fn random_day(edit rng: random.Rng) -> Date {
   )
 }
 
-// The deal is the last of the book.
-fn expect_true_chain(reduction: Reduction, id: Str, book: [Terms]) {
-  cut = reduction.cut
+fn expect_true_chain(cut: PriceCut, id: Str, book: [Terms]) {
   chain =
     cut.chain.map(link => book.first_where(terms => terms.id == link) else panic("unknown id"))
-  expect cut.chain.has(book[book.size - 1].id) and cut.chain[cut.chain.size - 1] == id
+  expect cut.chain[cut.chain.size - 1] == id
   expect Set.of(cut.chain).size == chain.size
   expect shown(signed_price(chain[0])) == cut.price_after
   expect chain.all(terms => is_in_force(terms, cut.first_day) and is_in_force(terms, cut.last_day))
   for link in 1..chain.size { expect is_comparable(chain[link], chain[link - 1]) }
 }
 
+// Of the contracts that could have cut `holder` to `price`, finds the one whose id sorts first, and
+// the size of a shortest chain from it. A chain only runs through contracts that it cuts.
+fn best_chain(holder: Int, price: Fraction, day: Date, book: [Terms]) -> (Text, Int) {
+  var sources = List<(Text, Int)>(), size = 1
+  var seen: List<Int> = [holder], frontier: List<Int> = [holder]
+  while not frontier.is_empty() {
+    size += 1
+    var next = List<Int>()
+    for b, buyer in book {
+      is_matched = frontier.any(h => is_comparable(book[h], buyer))
+      if seen.has(b) or not is_in_force(buyer, day) or not is_matched { continue }
+      seen.push(b)
+      if is_less(price, signed_price(buyer)) {
+        next.push(b)
+      } else {
+        sources.push((buyer.id, size))
+      }
+    }
+
+    frontier = next
+  }
+
+  sources.min() else panic("a price that was cut came from somewhere")
+}
+
+fn expect_best_chain(cuts: [PriceCut], holder: Int, price: Fraction, day: Date, book: [Terms]) {
+  for cut in cuts_on(day, cuts) {
+    expect (cut.chain[0], cut.chain.size) == best_chain(holder, price, day, book)
+  }
+}
+
+// Cuts are in order of date, and one that just carries on isn't reported as two.
+fn expect_whole_runs(cuts: [PriceCut]) {
+  for at in 1..cuts.size {
+    (last, cut) = (cuts[at - 1], cuts[at])
+    gap = time.days_between(last.last_day, cut.first_day)
+    expect gap > 1
+      or (gap == 1 and (last.price_before, last.chain) != (cut.price_before, cut.chain))
+  }
+}
+
+// The deal is the last of the book.
 fn expect_matches_model(assessment: Assessment, book: [Terms], as_of: Date) {
-  existing = book[..book.size - 1]
+  (existing, deal) = (book[..book.size - 1], book[book.size - 1])
+  expect assessment.as_of == as_of and assessment.deal == party(deal)
+  expect assessment.triggered.map(found => found.holder.contract).is_sorted()
+  expect assessment.untriggered.map(found => found.holder.contract).is_sorted()
+  expect assessment.earlier_cuts.map(found => found.holder.contract).is_sorted()
+
   calendar = date("2027-12-30").through(date("2028-10-16"))
-  before = calendar.map(day => prices_on(day, existing) + [signed_price(book[existing.size])])
+  before = calendar.map(day => prices_on(day, existing) + [signed_price(deal)])
   after = calendar.map(day => prices_on(day, book))
   var refunds: Usd = 0, lost: Usd = 0
   for at, terms in book {
     promise = assessment.triggered.first_where(found => found.holder.contract == terms.id)
     reductions = promise?.reductions else []
-    earlier = assessment.earlier_cuts
-      .filter(found => found.holder.contract == terms.id)
-      .map(found => found.cut)
+    caused = reductions.map(reduction => reduction.cut)
+    earlier =
+      assessment.earlier_cuts.filter(found => found.holder == party(terms)).map(found => found.cut)
     for d, day in calendar {
       (signed, was, now) = (signed_price(terms), before[d][at], after[d][at])
-      expect prices_reported(reductions.map(reduction => reduction.cut), day)
+      expect prices_reported(caused, day)
         == if is_less(now, was) { [(shown(was), shown(now))] } else { [] }
 
-      is_relevant =
-        is_in_force(book[existing.size], day) and terms.product == book[existing.size].product
+      is_relevant = is_in_force(deal, day) and is_same_name(terms.product, deal.product)
       expect prices_reported(earlier, day)
         == if is_relevant and is_less(was, signed) { [(shown(signed), shown(was))] } else { [] }
+
+      expect_best_chain(caused, at, now, day, book)
+      expect_best_chain(earlier, at, was, day, existing)
     }
 
+    expect_whole_runs(caused)
+    expect_whole_runs(earlier)
+    for cut in earlier { expect_true_chain(cut, terms.id, existing) }
     for reduction in reductions {
-      expect_true_chain(reduction, terms.id, book)
+      expect_true_chain(reduction.cut, terms.id, book)
+      expect reduction.cut.chain.has(deal.id)
       days = reduction.cut.first_day.through(reduction.cut.last_day)
       paid =
         days.filter(day => if terms.paid_through is some(last) { day <= last } else { day < as_of })
@@ -197,11 +283,16 @@ fn expect_matches_model(assessment: Assessment, book: [Terms], as_of: Date) {
         == worth(terms, days, before[d][at], after[d][at])
     }
 
-    expect assessment.untriggered.count(found => found.holder.contract == terms.id)
-      == Int(at < existing.size and terms.clause is not none and promise is none)
+    is_untriggered = at < existing.size and terms.clause is not none and promise is none
+    expect assessment.untriggered.filter(found => found.holder.contract == terms.id)
+      == if is_untriggered {
+        [Untriggered { holder: party(terms), reason: reason_not_triggered(terms, deal) }]
+      } else {
+        []
+      }
 
     found = promise else continue
-    expect found.holder.effective_price == shown(signed_price(terms)) and not reductions.is_empty()
+    expect found.holder == party(terms) and not reductions.is_empty()
     expect found.refund == reductions.sum(reduction => reduction.refund)
     expect found.future_revenue_lost == reductions.sum(reduction => reduction.future_revenue_lost)
     refunds += found.refund
@@ -211,10 +302,20 @@ fn expect_matches_model(assessment: Assessment, book: [Terms], as_of: Date) {
   expect assessment.refunds == refunds and assessment.future_revenue_lost == lost
 }
 
-fn prices_reported(cuts: [best_price.PriceCut], day: Date) -> List<(FineUsd, FineUsd)> {
-  cuts
-    .filter(cut => cut.first_day <= day and day <= cut.last_day)
-    .map(cut => (cut.price_before, cut.price_after))
+fn party(terms: Terms) -> Party {
+  Party {
+    contract: terms.id,
+    customer: terms.customer,
+    effective_price: shown(signed_price(terms)),
+  }
+}
+
+fn cuts_on(day: Date, cuts: [PriceCut]) -> List<PriceCut> {
+  cuts.filter(cut => cut.first_day <= day and day <= cut.last_day)
+}
+
+fn prices_reported(cuts: [PriceCut], day: Date) -> List<(FineUsd, FineUsd)> {
+  cuts_on(day, cuts).map(cut => (cut.price_before, cut.price_after))
 }
 
 fn random_book(edit rng: random.Rng) -> List<Terms> {
@@ -249,6 +350,29 @@ test "the order of the contracts makes no difference" (seed: u64) {
   assessment = assess(existing, deal, date("2028-03-01"))
   rng.shuffle(edit existing)
   expect assess(existing, deal, date("2028-03-01")) == assessment
+}
+
+test "a missing attribute is refused, or else its value couldn't have mattered" {
+  var accepted = 0, refused = 0
+  for seed in 0..400 {
+    var rng = random.new(u64(seed))
+    var book = random_book(edit rng)
+    (deal, bare) = (book.size - 1, rng.below(book.size))
+    book[bare].attributes = Map()
+    assessment = assess(book[..deal], book[deal], date("2028-03-01")) catch refusal {
+      expect refusal is :missing_attribute(id, "region", _) and id == book[bare].id
+      refused += 1
+      continue
+    }
+
+    accepted += 1
+    for guess in ["north", "south", "east"] {
+      book[bare].attributes["region"] = guess
+      expect assess(book[..deal], book[deal], date("2028-03-01")) == assessment
+    }
+  }
+
+  expect accepted >= 100 and refused >= 100
 }
 
 test "deal after deal never gives back more than a contract's fees" (seed: u64) {

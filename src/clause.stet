@@ -67,6 +67,11 @@ pub fn Test.attribute(self) -> Str? {
 
 // A buyer who lacks an attribute passes no test of it.
 pub fn Test.is_met(self, holder: Profile, buyer: Profile) -> Bool {
+  claim result == passes(self, holder, buyer)
+
+  // Nobody is made comparable by leaving something out.
+  claim if @attribute() is some(name) and not buyer.attributes.has(name) { not result }
+
   match self {
     :same(comparison) => buyer.attributes.get(comparison.attribute) is some(theirs)
       and holder.attributes.get(comparison.attribute) is some(ours)
@@ -87,9 +92,44 @@ pub fn Clause.covers(self, holder: Profile, buyer: Profile) -> Bool {
   claim result
     == (buyer.product == holder.product
       and buyer.customer != holder.customer
-      and every comparison in @tests { comparison.is_met(holder, buyer) })
+      and every comparison in @tests { passes(comparison, holder, buyer) })
 
   buyer.product == holder.product
     and buyer.customer != holder.customer
     and @tests.all(comparison => comparison.is_met(holder, buyer))
+}
+
+// What each kind of test means.
+pub spec fn passes(comparison: Test, holder: Profile, buyer: Profile) -> Bool {
+  match comparison {
+    :same(same) => holder.attributes.has(same.attribute)
+      and buyer.attributes.get(same.attribute) == holder.attributes.get(same.attribute)
+    :one_of(choices) => any value in choices.values {
+      buyer.attributes.get(choices.attribute) == value
+    }
+    :none_of(choices) => buyer.attributes.has(choices.attribute)
+      and every value in choices.values { buyer.attributes.get(choices.attribute) != value }
+    :volume(band) =>
+      is_within(band, buyer.unit_months * holder.months, buyer.months * holder.unit_months)
+    :term(band) => is_within(band, buyer.months, holder.months)
+  }
+}
+
+// The exact fraction `top / bottom`, as a percentage, is in the band or at one of its ends.
+spec fn is_within(band: Band, top: Int, bottom: Int) -> Bool {
+  band.min_percent * bottom <= 100 * top
+    and if band.max_percent is some(limit) { 100 * top <= limit * bottom } else { true }
+}
+
+// A longer term can't pass for a larger volume: if each buys a steady quantity, only those count.
+pub proof fn volume_ignores_the_term(
+  band: Band,
+  holder: Profile,
+  buyer: Profile,
+  ours: Int,
+  theirs: Int,
+) {
+  require holder.unit_months == ours * holder.months, buyer.unit_months == theirs * buyer.months
+
+  claim passes(:volume(band), holder, buyer) == is_within(band, theirs, ours)
 }

@@ -20,6 +20,7 @@ pub table Problem      | message: Str {
 
 // Lists the ramp a month at a time.
 pub fn months_of(ramp: [Step]) -> List<Month> {
+  claim result == schedule(ramp)
   claim result.size == ramp.sum(step => step.months)
 
   var months = List<Month>()
@@ -30,18 +31,14 @@ pub fn months_of(ramp: [Step]) -> List<Month> {
   months
 }
 
-spec fn fees_in_micros(months: [Month]) -> Int {
-  months.sum(month => month.quantity * month.unit_price.units)
-}
-
 // All that the customer pays, over all that they get. The first `free_months` cost nothing, but
 // their units count.
 pub fn effective_price(months: [Month], free_months: NonNegative, credits: [Credit]) -> UnitPrice {
   claim if succeeds {
-    result.unit_months == months.sum(month => month.quantity)
-      and result.micros
-        == fees_in_micros(months[free_months..]) - credits.sum(c => c.units) * micros_per_cent
+    result.unit_months == units(months) and result.micros == net_fees(months, free_months, credits)
   }
+
+  claim succeeds == has_a_price(months, free_months, credits)
 
   if free_months > months.size { fail Problem.too_many_free_months }
 
@@ -62,4 +59,30 @@ pub fn effective_price(months: [Month], free_months: NonNegative, credits: [Cred
   }
 
   UnitPrice { micros, unit_months: Positive.of(unit_months) else fail Problem.no_units }
+}
+
+// Each step of the ramp, once for each of its months.
+pub spec fn schedule(ramp: [Step]) -> [Month] {
+  ramp.flat_map(step => {
+    range_list(0, step.months)
+      .map(_ => Month { quantity: step.quantity, unit_price: step.unit_price })
+  })
+}
+
+pub spec fn units(months: [Month]) -> Int { months.sum(month => month.quantity) }
+
+// Both kinds of fees are in millionths of a dollar.
+spec fn gross_fees(months: [Month], free_months: Int) -> Int {
+  months[free_months.clamp(0, months.size)..].sum(month => month.quantity * month.unit_price.units)
+}
+
+pub spec fn net_fees(months: [Month], free_months: Int, credits: [Credit]) -> Int {
+  gross_fees(months, free_months) - credits.sum(credit => credit.units) * 10_000
+}
+
+pub spec fn has_a_price(months: [Month], free_months: Int, credits: [Credit]) -> Bool {
+  free_months <= months.size
+    and 0 < units(months) <= Int.max_value()
+    and gross_fees(months, free_months) <= Int.max_value()
+    and net_fees(months, free_months, credits) >= 0
 }

@@ -6,7 +6,13 @@ import ./price { Positive }
 // A name in the form that's compared, so that "EMEA" and "emea " are the same region.
 pub type Name { key: Text }
 
-pub fn Name.new(written: Str) -> Name { Name { key: unicode.name_key(written) } }
+pub fn Name.new(written: Str) -> Name {
+  claim result.is_for(written)
+
+  Name { key: unicode.name_key(written) }
+}
+
+pub spec fn Name.is_for(self, written: Str) -> Bool { @key == unicode.name_key(written) }
 
 pub Name is Shown {
   fn text(self) -> Text { @key }

@@ -4,7 +4,7 @@ import time { Date }
 import ./clause { Clause, Name, Profile, TermMonths }
 import ./days { Days }
 import ./price { NonNegative, UnitPrice, Usage, Usd, parts_per_unit_month }
-import ./pricing { Credit, Step }
+import ./pricing { Credit, Step, has_a_price, net_fees, schedule, units }
 
 pub type Label = Text where not it.is_blank(), "can't be blank"
 
@@ -31,23 +31,29 @@ pub type Contract {
   pub readonly price: UnitPrice,  // its effective price as signed, before any matching
   months: List<ContractMonth>,
 }
+  // Everything that's worked out agrees with the terms.
+  claim is_price_of(@terms, @price) and is_profile_of(@terms, @profile)
+  claim are_days_of(@terms, @days, @months)
 
 data ContractMonth { days: Days, quantity: NonNegative }
 
 pub fn Contract.new(terms: Terms) -> Contract fails pricing.Problem {
+  claim succeeds == is_valid(terms)
+  claim if succeeds { identical(result.terms, terms) }
+
   // The term is checked first, since a list of its months has to fit in memory.
   term = term_in_months(terms.ramp)
   days = days_of_months(terms.start, 0, term)
-  schedule = pricing.months_of(terms.ramp)
+  listed = pricing.months_of(terms.ramp)
   var months = List<ContractMonth>()
-  for at, month in schedule {
+  for at, month in listed {
     months.push(ContractMonth {
       days: days_of_months(terms.start, at, at + 1),
       quantity: month.quantity,
     })
   }
 
-  price = pricing.effective_price(schedule, terms.free_months, terms.credits)
+  price = pricing.effective_price(listed, terms.free_months, terms.credits)
   profile = Profile {
     customer: Name(terms.customer),
     product: Name(terms.product),
@@ -60,6 +66,9 @@ pub fn Contract.new(terms: Terms) -> Contract fails pricing.Problem {
 }
 
 fn term_in_months(ramp: [Step]) -> TermMonths fails pricing.Problem {
+  claim succeeds == (1 <= schedule(ramp).size <= 120_000)
+  claim if succeeds { result == schedule(ramp).size }
+
   if ramp.is_empty() { fail :no_units }
   TermMonths.of(ramp.sum(step => i128(step.months))) else fail :ends_too_late
 }
@@ -67,6 +76,13 @@ fn term_in_months(ramp: [Step]) -> TermMonths fails pricing.Problem {
 // Months are counted from the start each time, so one that began on a 31st returns to the 31st
 // after a short month.
 fn days_of_months(start: Date, from: Int, to: Int) -> Days fails pricing.Problem {
+  require 0 <= from < to <= 120_000
+
+  claim succeeds == is_in_calendar(start, to)
+  claim if succeeds {
+    result.first == month_start(start, from) and result.end == month_start(start, to)
+  }
+
   first = start.plus_months(from) else fail :ends_too_late
   end = start.plus_months(to) else fail :ends_too_late
   Days { first: first.day_number(), end: end.day_number() }
@@ -105,4 +121,54 @@ pub fn Contract.paid_days(self, days: Days, as_of: Date) -> Days? {
 // Says whether this customer was promised a price that's no higher than `buyer`'s.
 pub fn Contract.must_match(self, buyer: Contract) -> Bool {
   @terms.clause is some(promise) and promise.covers(@profile, buyer.profile)
+}
+
+// These are the terms that are accepted.
+pub spec fn is_valid(terms: Terms) -> Bool {
+  opaque
+  is_in_calendar(terms.start, schedule(terms.ramp).size)
+    and has_a_price(schedule(terms.ramp), terms.free_months, terms.credits)
+}
+
+spec fn is_in_calendar(start: Date, months: Int) -> Bool {
+  start.year + (start.month - 1 + months) / 12 <= 9999
+}
+
+// The number of the day that's this many months after `start`.
+spec fn month_start(start: Date, months: Int) -> Int {
+  if 0 <= months <= 120_000 and start.plus_months(months) is some(day) {
+    day.day_number()
+  } else {
+    0
+  }
+}
+
+pub spec fn is_price_of(terms: Terms, price: UnitPrice) -> Bool {
+  opaque
+  price.micros == net_fees(schedule(terms.ramp), terms.free_months, terms.credits)
+    and price.unit_months == units(schedule(terms.ramp))
+}
+
+spec fn is_profile_of(terms: Terms, profile: Profile) -> Bool {
+  opaque
+  profile.customer.is_for(terms.customer)
+    and profile.product.is_for(terms.product)
+    and profile.months == schedule(terms.ramp).size
+    and profile.unit_months == units(schedule(terms.ramp))
+    and (every name, _ in profile.attributes { terms.attributes.has(name) })
+    and every name, value in terms.attributes {
+      profile.attributes.get(name) is some(found) and found.is_for(value)
+    }
+}
+
+spec fn are_days_of(terms: Terms, days: Days, months: [ContractMonth]) -> Bool {
+  opaque
+  months.size == schedule(terms.ramp).size
+    and days.first == terms.start.day_number()
+    and days.end == month_start(terms.start, months.size)
+    and every at, month in months {
+      month.quantity == schedule(terms.ramp)[at].quantity
+        and month.days.first == month_start(terms.start, at)
+        and month.days.end == month_start(terms.start, at + 1)
+    }
 }

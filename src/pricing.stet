@@ -63,10 +63,11 @@ pub fn effective_price(months: [Month], free_months: NonNegative, credits: [Cred
 
 // Each step of the ramp, once for each of its months.
 pub spec fn schedule(ramp: [Step]) -> [Month] {
-  ramp.flat_map(step => {
-    range_list(0, step.months)
-      .map(_ => Month { quantity: step.quantity, unit_price: step.unit_price })
-  })
+  claim result.size == ramp.sum(step => step.months)
+
+  step = ramp.last() else return []
+  month = Month { quantity: step.quantity, unit_price: step.unit_price }
+  schedule(ramp[..ramp.size - 1]) + range_list(0, step.months).map(_ => month)
 }
 
 pub spec fn units(months: [Month]) -> Int { months.sum(month => month.quantity) }

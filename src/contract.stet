@@ -1,9 +1,11 @@
 // A contract as the legal team supplies it, and the checked form that everything else uses.
+part proofs/usage
+
 import json { Json }
 import time { Date }
-import ./clause { Clause, Name, Profile, TermMonths }
+import ./clause { Clause, Name, Profile, TermMonths, passes }
 import ./days { Days }
-import ./price { NonNegative, UnitPrice, Usage, Usd, parts_per_unit_month }
+import ./price { NonNegative, UnitPrice, Usage, Usd, is_saving, parts_per_unit_month }
 import ./pricing { Credit, Step, has_a_price, net_fees, schedule, units }
 
 pub type Label = Text where not it.is_blank(), "can't be blank"
@@ -90,6 +92,8 @@ fn days_of_months(start: Date, from: Int, to: Int) -> Days fails pricing.Problem
 
 // What the customer buys on these days. Each month's quantity is spread evenly over its days.
 fn Contract.usage(self, days: Days) -> Usage {
+  claim result == @used(days.first, days.end)
+
   @months.sum(month => {
     shared_days = month.days.overlap(days) else return 0
     i128(month.quantity) * shared_days.size() * (parts_per_unit_month / month.days.size())
@@ -100,6 +104,8 @@ fn Contract.usage(self, days: Days) -> Usage {
 pub fn Contract.saving(self, days: Days, before: UnitPrice, after: UnitPrice) -> Usd {
   require after.is_below(before) and not @price.is_below(before)
 
+  claim is_saving(result.units, before, after, @used(days.first, days.end))
+
   before.saving(after, @usage(days)) else panic("a saving is no more than the contract's fees")
 }
 
@@ -107,6 +113,9 @@ pub fn Contract.saving(self, days: Days, before: UnitPrice, after: UnitPrice) ->
 // terms say otherwise, they've paid for the days before `as_of`.
 pub fn Contract.paid_days(self, days: Days, as_of: Date) -> Days? {
   claim if result is some(paid) { days.covers(paid) }
+  claim every day: Int {
+    (result is some(paid) and paid.has(day)) == (days.has(day) and day <= @last_paid_day(as_of))
+  }
 
   unpaid_from = if @terms.paid_through is some(last) {
     last.day_number() + 1
@@ -120,7 +129,28 @@ pub fn Contract.paid_days(self, days: Days, as_of: Date) -> Days? {
 
 // Says whether this customer was promised a price that's no higher than `buyer`'s.
 pub fn Contract.must_match(self, buyer: Contract) -> Bool {
+  claim result
+    == (@terms.clause is some(promise)
+      and buyer.profile.product == @profile.product
+      and buyer.profile.customer != @profile.customer
+      and every comparison in promise.tests { passes(comparison, @profile, buyer.profile) })
+
   @terms.clause is some(promise) and promise.covers(@profile, buyer.profile)
+}
+
+pub spec fn Contract.last_paid_day(self, as_of: Date) -> Int {
+  if @terms.paid_through is some(last) { last.day_number() } else { as_of.day_number() - 1 }
+}
+
+// What the customer buys from the day `first` up to `end`, in parts of a unit-month.
+pub spec fn Contract.used(self, first: Int, end: Int) -> Int {
+  opaque
+  @months.sum(month => month.used(first, end))
+}
+
+spec fn ContractMonth.used(self, first: Int, end: Int) -> Int {
+  shared_days = max(min(end, @days.end) - max(first, @days.first), 0)
+  @quantity * shared_days * (parts_per_unit_month / (@days.end - @days.first))
 }
 
 // These are the terms that are accepted.
@@ -164,6 +194,7 @@ spec fn is_profile_of(terms: Terms, profile: Profile) -> Bool {
 spec fn are_days_of(terms: Terms, days: Days, months: [ContractMonth]) -> Bool {
   opaque
   months.size == schedule(terms.ramp).size
+    and is_in_calendar(terms.start, months.size)
     and days.first == terms.start.day_number()
     and days.end == month_start(terms.start, months.size)
     and every at, month in months {

@@ -6,7 +6,13 @@ pub data Days { first: DayNumber, end: DayNumber } where first < end
 
 pub fn Days.size(self) -> Int { @end - @first }
 
-pub fn Days.covers(self, other: Days) -> Bool { @first <= other.first and other.end <= @end }
+pub spec fn Days.has(self, day: Int) -> Bool { @first <= day < @end }
+
+pub fn Days.covers(self, other: Days) -> Bool {
+  claim result == (@has(other.first) and @has(other.end - 1))
+
+  @first <= other.first and other.end <= @end
+}
 
 // Returns the days that are in both, or none if there aren't any.
 pub fn Days.overlap(self, other: Days) -> Days? {
@@ -20,5 +26,14 @@ pub fn Days.overlap(self, other: Days) -> Days? {
   if first < end { Days { first, end } } else { none }
 }
 
-pub fn Days.first_date(self) -> Date { Date.from_day_number(@first) }
-pub fn Days.last_date(self) -> Date { Date.from_day_number(@end - 1) }
+pub fn Days.first_date(self) -> Date {
+  claim result.day_number() == @first by { time.date_round_trip_from_day(@first) }
+
+  Date.from_day_number(@first)
+}
+
+pub fn Days.last_date(self) -> Date {
+  claim result.day_number() == @end - 1 by { time.date_round_trip_from_day(@end - 1) }
+
+  Date.from_day_number(@end - 1)
+}

@@ -40,12 +40,7 @@ pub type Usage = i128 where it >= 0
 pub fn UnitPrice.saving(self, lower: UnitPrice, usage: Usage) -> Usd? {
   require lower.is_below(self)
 
-  // The exact saving, in cents, is `top / bottom`.
-  spec top = (@micros * lower.unit_months - lower.micros * @unit_months) * usage
-  spec bottom = @unit_months * lower.unit_months * (parts_per_unit_month * micros_per_cent)
-  claim if result is some(saved) {
-    saved >= 0 and saved.units * bottom <= top < (saved.units + 1) * bottom
-  }
+  claim if result is some(saved) { is_saving(saved.units, self, lower, usage) }
 
   gap = i128(@micros) * lower.unit_months - i128(lower.micros) * @unit_months
   dividend = Integer.from_i128(gap).mul(Integer.from_i128(usage))
@@ -53,4 +48,45 @@ pub fn UnitPrice.saving(self, lower: UnitPrice, usage: Usage) -> Usd? {
     .mul_int(parts_per_unit_month * micros_per_cent)
   cents = dividend.div_rem_floor(divisor) else panic("a price has some unit-months")
   Usd.units(try cents.quotient.to_int())
+}
+
+// `cents` is the exact saving on this usage, rounded down.
+pub spec fn is_saving(cents: Int, before: UnitPrice, after: UnitPrice, usage: Int) -> Bool {
+  opaque
+  top = (before.micros * after.unit_months - after.micros * before.unit_months) * usage
+  bottom = before.unit_months * after.unit_months * (parts_per_unit_month * micros_per_cent)
+  cents >= 0 and cents * bottom <= top < (cents + 1) * bottom
+}
+
+// `cents` is no more than this usage costs at `price`.
+pub spec fn is_within_cost(cents: Int, price: UnitPrice, usage: Int) -> Bool {
+  cents * price.unit_months * (parts_per_unit_month * micros_per_cent) <= price.micros * usage
+}
+
+pub proof fn saving_is_within_cost(
+  cents: Int,
+  signed: UnitPrice,
+  before: UnitPrice,
+  after: UnitPrice,
+  usage: Int,
+) {
+  require usage >= 0, is_saving(cents, before, after, usage), not signed.is_below(before)
+
+  claim cents >= 0 and is_within_cost(cents, signed, usage)
+
+  prove is_within_cost(cents, before, usage)
+}
+
+pub proof fn less_usage_saves_less(
+  before: UnitPrice,
+  after: UnitPrice,
+  part: Int,
+  usage: Int,
+  less: Int,
+  cents: Int,
+) {
+  require after.is_below(before), part <= usage
+  require is_saving(less, before, after, part), is_saving(cents, before, after, usage)
+
+  claim 0 <= less <= cents
 }

@@ -1,0 +1,95 @@
+// Lemmas about what a customer buys on a run of days.
+part of contract
+
+pub proof fn usage_adds_up(contract: Contract, first: Int, middle: Int, end: Int) {
+  require first <= middle <= end
+
+  claim contract.used(first, middle) + contract.used(middle, end) == contract.used(first, end)
+
+  prove every month in contract.months {
+    month.used(first, middle) + month.used(middle, end) == month.used(first, end)
+  }
+}
+
+pub proof fn usage_is_bounded(contract: Contract, first: Int, end: Int) {
+  claim 0 <= contract.used(first, end) <= contract.price.unit_months * parts_per_unit_month
+  claim if end <= first { contract.used(first, end) == 0 }
+
+  months_fill_the_term(contract)
+  prove every month in contract.months {
+    0 <= month.used(first, end) <= month.quantity * parts_per_unit_month
+  } by {
+    days_divide_a_month(month, first, end)
+  }
+}
+
+// No part of a month is lost by spreading it over its days.
+pub proof fn term_uses_every_unit(contract: Contract) {
+  spec days = contract.days
+  claim contract.used(days.first, days.end) == contract.price.unit_months * parts_per_unit_month
+
+  months_fill_the_term(contract)
+  prove every month in contract.months {
+    month.used(days.first, days.end) == month.quantity * parts_per_unit_month
+  } by {
+    days_divide_a_month(month, days.first, days.end)
+  }
+}
+
+proof fn days_divide_a_month(month: ContractMonth, first: Int, end: Int) {
+  require 28 <= month.days.end - month.days.first <= 31
+
+  claim 0 <= month.used(first, end) <= month.quantity * parts_per_unit_month
+  claim if first <= month.days.first and month.days.end <= end {
+    month.used(first, end) == month.quantity * parts_per_unit_month
+  }
+
+  size = month.days.end - month.days.first
+  shared_days = max(min(end, month.days.end) - max(first, month.days.first), 0)
+  parts = parts_per_unit_month / size
+  prove size * parts == parts_per_unit_month by { cases size - 28 }
+  mul_monotonic(shared_days, size, parts)
+  mul_monotonic(shared_days * parts, parts_per_unit_month, month.quantity)
+}
+
+proof fn months_fill_the_term(contract: Contract) {
+  claim contract.months.sum(month => month.quantity) == contract.price.unit_months
+  claim every month in contract.months {
+    28 <= month.days.end - month.days.first <= 31 and contract.days.covers(month.days)
+  }
+
+  start = contract.terms.start
+  prove contract.months.map(month => month.quantity)
+    == schedule(contract.terms.ramp).map(month => month.quantity)
+  prove every at, month in contract.months {
+    28 <= month.days.end - month.days.first <= 31 and contract.days.covers(month.days)
+  } by {
+    month_is_whole(start, at)
+    months_go_forward(start, 0, at)
+    months_go_forward(start, at + 1, contract.months.size)
+  }
+}
+
+proof fn month_is_whole(start: Date, at: Int) {
+  require 0 <= at, is_in_calendar(start, at + 1)
+
+  claim 28 <= month_start(start, at + 1) - month_start(start, at) <= 31
+
+  if start.plus_months(at) is some(first) and start.plus_months(at + 1) is some(end) {
+    time.year_length(first.year)
+    prove end.day_number() - first.day_number()
+        == time.month_length(first.year, first.month) + end.day - first.day by {
+      cases first.month
+    }
+  }
+}
+
+proof fn months_go_forward(start: Date, from: Int, to: Int) {
+  require 0 <= from <= to, is_in_calendar(start, to)
+
+  claim month_start(start, from) <= month_start(start, to)
+
+  if start.plus_months(from) is some(first) and start.plus_months(to) is some(end) {
+    time.epoch_day_is_monotonic(end, first)
+  }
+}

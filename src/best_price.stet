@@ -2,7 +2,7 @@
 import json { Json }
 import time { Date }
 import ./clause { Clause, Test }
-import ./contract { Contract, Terms }
+import ./contract { Contract, Terms, has_unique_ids }
 import ./market { Market }
 import ./price { FineUsd, Usd }
 import ./pricing
@@ -81,13 +81,7 @@ pub fn Refusal.message(self) -> Text {
 pub fn assess(existing: [Terms], deal: Terms, as_of: Date) -> Assessment fails Refusal {
   book = checked_contracts(existing + [deal])
   signed = book[existing.size]
-
-  // No other contract can be in a chain with the deal.
-  market = Market(book.filter(contract => {
-    contract.profile.product == signed.profile.product
-      and contract.days.overlap(signed.days) is not none
-  }))
-
+  market = market_for(signed, book)
   check_attributes(market.contracts)
   deal_at = market.contracts.find_where(contract => contract.terms.id == deal.id)
     else panic("the deal is in its own market")
@@ -118,6 +112,10 @@ pub fn assess(existing: [Terms], deal: Terms, as_of: Date) -> Assessment fails R
 }
 
 fn checked_contracts(book: [Terms]) -> List<Contract> fails Refusal {
+  claim if succeeds {
+    identical(result.map(contract => contract.terms), book) and has_unique_ids(result)
+  }
+
   var contracts = List<Contract>(), ids = Set<Text>()
   for terms in book {
     if not ids.add(terms.id) { fail :repeated_id(terms.id) }
@@ -125,6 +123,18 @@ fn checked_contracts(book: [Terms]) -> List<Contract> fails Refusal {
   }
 
   contracts
+}
+
+// No other contract can be in a chain with the deal.
+fn market_for(deal: Contract, book: [Contract]) -> Market {
+  proved require has_unique_ids(book)
+
+  claim has_unique_ids(result.contracts)
+
+  Market(book.filter(contract => {
+    contract.profile.product == deal.profile.product
+      and contract.days.overlap(deal.days) is not none
+  }))
 }
 
 // Guessing at an attribute that was left out or misspelled could hide a refund.

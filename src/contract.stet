@@ -203,3 +203,7 @@ spec fn are_days_of(terms: Terms, days: Days, months: [ContractMonth]) -> Bool {
         and month.days.end == month_start(terms.start, at + 1)
     }
 }
+
+pub spec fn has_unique_ids(contracts: [Contract]) -> Bool {
+  contracts.all_distinct(contract => contract.terms.id)
+}

@@ -23,6 +23,8 @@ pub type Market {
 pub data Standing { price: UnitPrice, chain: List<Int> }
 
 pub fn Market.new(take contracts: List<Contract>) -> Market {
+  claim is_permutation(result.contracts, old contracts)
+
   // With the cheapest first, `settle` cuts no price twice. The ids break ties, so that the order of
   // the input doesn't decide which chain is reported.
   contracts.sort_with((a, b) => {

@@ -1,7 +1,10 @@
 // Finds the price cuts on each day of a deal's term, by settling the market with the deal and
 // without it.
-import ./contract { Contract }
+part proofs/timeline
+
+import ./contract { Contract, has_unique_ids }
 import ./days { Days }
+import ./due { is_among, is_due_on, is_lowered }
 import ./market { Market, Standing, is_explained }
 import ./price { UnitPrice }
 
@@ -17,12 +20,19 @@ pub data History {
 // Returns a history for each contract of the market, in which `deal` is the new one.
 pub fn histories(market: Market, deal: Int) -> List<History> {
   require 0 <= deal < market.contracts.size
+  proved require has_unique_ids(market.contracts)
 
   spec term = market.contracts[deal].days
+  claim terminates
   claim result.size == market.contracts.size
   claim every holder in 0..result.size {
     are_sound(market.contracts, holder, result[holder].earlier, term)
       and are_sound(market.contracts, holder, result[holder].caused, term)
+  }
+
+  // No cut is missed, and each is from the price that was due to the one that now is.
+  claim every holder in 0..result.size {
+    is_exact_until(market.contracts, deal, holder, result[holder], term.end)
   }
 
   contracts = market.contracts
@@ -32,6 +42,10 @@ pub fn histories(market: Market, deal: Int) -> List<History> {
     // Every cut so far ends by `first`, which is why no day can be in two of them.
     invariant every holder in 0..found.size {
       is_sound_until(contracts, holder, found[holder], term, first)
+    }
+
+    invariant every holder in 0..found.size {
+      is_exact_until(contracts, deal, holder, found[holder], first)
     }
 
     decreases term.end - first
@@ -47,13 +61,7 @@ pub fn histories(market: Market, deal: Int) -> List<History> {
 // Returns the start of `rest`, up to the first day on which a contract begins or ends.
 fn steady_days(contracts: [Contract], rest: Days) -> Days {
   claim result.first == rest.first and result.end <= rest.end
-
-  // No contract is in force for just a part of these days.
-  claim every contract in contracts {
-    contract.days.covers(result)
-      or contract.days.end <= result.first
-      or result.end <= contract.days.first
-  }
+  claim is_steady(contracts, result)
 
   var end = rest.end
   for contract in contracts {
@@ -68,22 +76,59 @@ fn record_days(market: Market, deal: Int, days: Days, edit found: List<History>)
   spec contracts = market.contracts
   spec term = contracts[deal].days
   proved require 0 <= deal < market.contracts.size and found.size == market.contracts.size
-  proved require term.covers(days)
+  proved require has_unique_ids(contracts)
+  proved require term.covers(days) and is_steady(contracts, days)
   proved require every at in 0..found.size {
     is_sound_until(contracts, at, found[at], term, days.first)
   }
 
+  proved require every at in 0..found.size {
+    is_exact_until(contracts, deal, at, found[at], days.first)
+  }
+
   claim found.size == contracts.size
   claim every at in 0..found.size { is_sound_until(contracts, at, found[at], term, days.end) }
+  claim every at in 0..found.size { is_exact_until(contracts, deal, at, found[at], days.end) }
 
   var in_force = market.contracts.map(contract => contract.days.covers(days))
   with_deal = market.settle(in_force)
+  spec others = contracts.without(deal)
+  prove every at in 0..contracts.size {
+    is_due_on(contracts, days, contracts[at], with_deal[at].price)
+  } by {
+    settled_on_steady_days(contracts, in_force, with_deal, contracts, days, at)
+  }
+
   in_force[deal] = false
   without_deal = market.settle(in_force)
+  proof all_but_the_deal(contracts, deal)
+  prove every at in 0..contracts.size {
+    is_due_on(others, days, contracts[at], without_deal[at].price)
+  } by {
+    settled_on_steady_days(contracts, in_force, without_deal, others, days, at)
+  }
 
   for holder, contract in market.contracts {
+    invariant every at in 0..holder { is_exact_until(contracts, deal, at, found[at], days.end) }
+    invariant every at in holder..found.size {
+      is_exact_until(contracts, deal, at, found[at], days.first)
+    }
+
     before = without_deal[holder]
     after = with_deal[holder]
+    proof signed_is_due_on(days, contract)
+    proof recording_is_exact([], others, contract, found[holder].earlier, term.first, Cut {
+      days,
+      before: contract.price,
+      after: before,
+    })
+
+    proof recording_is_exact(others, contracts, contract, found[holder].caused, term.first, Cut {
+      days,
+      before: before.price,
+      after,
+    })
+
     if before.price.is_below(contract.price) {
       cut = Cut { days, before: contract.price, after: before }
       proof appending_is_sound(contracts, holder, found[holder].earlier, cut, term)
@@ -133,6 +178,50 @@ pub spec fn is_sound(contracts: [Contract], holder: Int, cut: Cut, term: Days) -
     }
 }
 
+// From the start of the deal's term up to `end`, the earlier cuts are just what the other contracts
+// take off the signed price, and those that the deal causes are just what it takes off the rest.
+pub spec fn is_exact_until(
+  contracts: [Contract],
+  deal: Int,
+  holder: Int,
+  history: History,
+  end: Int,
+) -> Bool {
+  first = contracts[deal].days.first
+  others = contracts.without(deal)
+  are_the_drops([], others, contracts[holder], history.earlier, first, end)
+    and are_the_drops(others, contracts, contracts[holder], history.caused, first, end)
+}
+
+// Each cut is from the price that's due among the contracts `before` to the one that's due among
+// those `after`. From `first` up to `end`, each day on which those differ is in a cut.
+pub spec fn are_the_drops(
+  before: [Contract],
+  after: [Contract],
+  holder: Contract,
+  cuts: [Cut],
+  first: Int,
+  end: Int,
+) -> Bool {
+  opaque
+  (every cut in cuts {
+    is_due_on(before, cut.days, holder, cut.before)
+      and is_due_on(after, cut.days, holder, cut.after.price)
+  })
+    and every day in first..end {
+      if is_lowered(before, after, day, holder) {
+        any cut in cuts { cut.days.has(day) }
+      }
+    }
+}
+
+// No contract is in force for just a part of these days.
+spec fn is_steady(contracts: [Contract], days: Days) -> Bool {
+  every contract in contracts {
+    contract.days.covers(days) or contract.days.end <= days.first or days.end <= contract.days.first
+  }
+}
+
 spec fn is_sound_until(
   contracts: [Contract],
   holder: Int,
@@ -155,13 +244,4 @@ spec fn appended(cuts: [Cut], cut: Cut) -> [Cut] {
   } else {
     cuts + [cut]
   }
-}
-
-proof fn appending_is_sound(contracts: [Contract], holder: Int, cuts: [Cut], cut: Cut, term: Days) {
-  require 0 <= holder < contracts.size
-  require are_sound(contracts, holder, cuts, term) and is_sound(contracts, holder, cut, term)
-  require every past in cuts { past.days.end <= cut.days.first }
-
-  claim are_sound(contracts, holder, appended(cuts, cut), term)
-  claim every past in appended(cuts, cut) { past.days.end <= cut.days.end }
 }

@@ -1,0 +1,177 @@
+// Lemmas about the price that's due.
+part of due
+
+import ../market { Standing, is_explained, is_in_force, is_passed_on, is_promised }
+
+// `in_force` marks just those of the market's `contracts` that are in `among` and in force that
+// day.
+pub spec fn marks(in_force: [Bool], contracts: [Contract], among: [Contract], day: Int) -> Bool {
+  in_force.size == contracts.size
+    and (every contract in among { is_among(contracts, contract) })
+    and every at, contract in contracts {
+      in_force[at] == (contract.days.has(day) and is_among(among, contract))
+    }
+}
+
+// These are the claims of `Market.settle` that fix each price.
+pub spec fn is_settled(contracts: [Contract], in_force: [Bool], standings: [Standing]) -> Bool {
+  opaque
+  standings.size == contracts.size
+    and in_force.size == contracts.size
+    and (every at in 0..standings.size { not contracts[at].price.is_below(standings[at].price) })
+    and (every at in 0..standings.size {
+      if in_force[at] { is_passed_on(contracts, in_force, standings, at) }
+    })
+    and (every at in 0..standings.size { is_explained(contracts, at, standings[at]) })
+    and (every at in 0..standings.size { is_in_force(in_force, at, standings[at]) })
+}
+
+// A settled price is due: its chain entitles the holder to it, and no chain leads any lower.
+pub proof fn settled_is_due(
+  contracts: [Contract],
+  in_force: [Bool],
+  standings: [Standing],
+  among: [Contract],
+  day: Int,
+  at: Int,
+) {
+  require standings.size == contracts.size, 0 <= at < contracts.size
+  require marks(in_force, contracts, among, day), is_settled(contracts, in_force, standings)
+
+  claim is_due(among, day, contracts[at], standings[at].price)
+
+  prove every price: UnitPrice {
+    if not price.is_below(standings[at].price) { is_entitled(among, day, contracts[at], price) }
+  } by {
+    chain_entitles(contracts, among, day, at, standings[at], price)
+  }
+
+  prove every price: UnitPrice {
+    every links: Int {
+      if is_entitled_within(links, among, day, contracts[at], price) {
+        not price.is_below(standings[at].price)
+      }
+    }
+  } by {
+    none_is_lower(contracts, in_force, standings, among, day, at, price, links)
+  }
+}
+
+proof fn chain_entitles(
+  contracts: [Contract],
+  among: [Contract],
+  day: Int,
+  at: Int,
+  standing: Standing,
+  price: UnitPrice,
+) {
+  require 0 <= at < contracts.size, is_explained(contracts, at, standing)
+  require not price.is_below(standing.price)
+  require every link in standing.chain {
+    0 <= link < contracts.size
+      and contracts[link].days.has(day)
+      and is_among(among, contracts[link])
+      and contracts[at].days.has(day)
+      and is_among(among, contracts[at])
+  }
+
+  claim is_entitled(among, day, contracts[at], price)
+
+  chain = standing.chain
+  if not chain.is_empty() {
+    link_is_entitled(contracts, among, day, chain, chain.size - 1, price)
+  }
+
+  prove is_entitled_within(chain.size, among, day, contracts[at], price)
+}
+
+proof fn link_is_entitled(
+  contracts: [Contract],
+  among: [Contract],
+  day: Int,
+  chain: [Int],
+  step: Int,
+  price: UnitPrice,
+) {
+  require 0 <= step < chain.size
+  require every link in chain {
+    0 <= link < contracts.size
+      and contracts[link].days.has(day)
+      and is_among(among, contracts[link])
+  }
+
+  require not price.is_below(contracts[chain[0]].price)
+  require every at in 1..chain.size { is_promised(contracts, chain[at], chain[at - 1]) }
+
+  claim is_entitled_within(step, among, day, contracts[chain[step]], price)
+
+  if step > 0 {
+    link_is_entitled(contracts, among, day, chain, step - 1, price)
+  }
+}
+
+proof fn none_is_lower(
+  contracts: [Contract],
+  in_force: [Bool],
+  standings: [Standing],
+  among: [Contract],
+  day: Int,
+  at: Int,
+  price: UnitPrice,
+  links: Int,
+) {
+  require standings.size == contracts.size, 0 <= at < contracts.size
+  require marks(in_force, contracts, among, day), is_settled(contracts, in_force, standings)
+  require is_entitled_within(links, among, day, contracts[at], price)
+  decreases links
+
+  claim not price.is_below(standings[at].price)
+
+  if price.is_below(contracts[at].price) {
+    prove every buyer in 0..contracts.size {
+      if is_entitled_within(links - 1, among, day, contracts[buyer], price) {
+        not price.is_below(standings[buyer].price)
+      }
+    } by {
+      none_is_lower(contracts, in_force, standings, among, day, buyer, price, links - 1)
+    }
+  }
+}
+
+// With no contracts to match, a customer is due what they signed for.
+pub proof fn signed_is_due(day: Int, holder: Contract) {
+  claim is_due([], day, holder, holder.price)
+
+  prove every price: UnitPrice {
+    if not price.is_below(holder.price) { is_entitled_within(0, [], day, holder, price) }
+  }
+}
+
+pub proof fn lowered_means_less_is_due(
+  before: [Contract],
+  after: [Contract],
+  day: Int,
+  holder: Contract,
+  was: UnitPrice,
+  now: UnitPrice,
+) {
+  require is_due(before, day, holder, was), is_due(after, day, holder, now)
+
+  claim is_lowered(before, after, day, holder) == now.is_below(was)
+
+  prove is_entitled(after, day, holder, now)
+}
+
+pub proof fn equal_price_is_due(
+  contracts: [Contract],
+  days: Days,
+  holder: Contract,
+  price: UnitPrice,
+  same: UnitPrice,
+) {
+  require is_due_on(contracts, days, holder, price), price.equals(same)
+
+  claim is_due_on(contracts, days, holder, same)
+
+  prove every other: UnitPrice { other.is_below(price) == other.is_below(same) }
+}

@@ -1,12 +1,17 @@
 // The library's entry point. `assess` finds what a new deal costs under best-price clauses.
+part proofs/best_price
+
 import json { Json }
 import time { Date }
 import ./clause { Clause, Test }
 import ./contract { Contract, Terms, has_unique_ids }
+import ./due { is_among }
+import ./days { Days }
 import ./market { Market }
+import ./owed
 import ./price { FineUsd, Usd }
 import ./pricing
-import ./timeline { Cut }
+import ./timeline { Cut, History }
 
 pub data Assessment {
   as_of: Date,
@@ -79,6 +84,13 @@ pub fn Refusal.message(self) -> Text {
 // Assesses `deal` against the `existing` contracts. A cut is a refund on the days that have been
 // paid for, which by default are those before `as_of`, and is lost revenue on the rest.
 pub fn assess(existing: [Terms], deal: Terms, as_of: Date) -> Assessment fails Refusal {
+  // `checked` is the existing contracts, and then the deal.
+  claim if succeeds {
+    checked_contracts(existing + [deal]) returns checked
+      and owed.has_true_totals(result)
+      and owed.gives_back_at_most_the_fees(result, checked)
+  }
+
   book = checked_contracts(existing + [deal])
   signed = book[existing.size]
   market = market_for(signed, book)
@@ -86,19 +98,18 @@ pub fn assess(existing: [Terms], deal: Terms, as_of: Date) -> Assessment fails R
   deal_at = market.contracts.find_where(contract => contract.terms.id == deal.id)
     else panic("the deal is in its own market")
 
-  var triggered = List<Triggered>(), earlier_cuts = List<EarlierCut>()
-  for at, history in timeline.histories(market, deal_at) {
-    holder = market.contracts[at]
-    if not history.caused.is_empty() {
-      triggered.push(triggered_promise(market, holder, history.caused, as_of))
-    }
+  histories = timeline.histories(market, deal_at)
+  triggered = triggered_promises(market, histories, as_of)
+  proof promises_are_within_fees(triggered, book, market.contracts, histories, signed.days, as_of)
 
+  var earlier_cuts = List<EarlierCut>()
+  for at, history in histories {
+    holder = market.contracts[at]
     for cut in history.earlier {
       earlier_cuts.push(EarlierCut { holder: party(holder), cut: price_cut(market, holder, cut) })
     }
   }
 
-  triggered.sort_by(promise => promise.holder.contract[..])
   earlier_cuts.sort_by(earlier => earlier.holder.contract[..])
   Assessment {
     as_of,
@@ -130,6 +141,7 @@ fn market_for(deal: Contract, book: [Contract]) -> Market {
   proved require has_unique_ids(book)
 
   claim has_unique_ids(result.contracts)
+  claim is_market_for(deal, book, result.contracts)
 
   Market(book.filter(contract => {
     contract.profile.product == deal.profile.product
@@ -159,26 +171,72 @@ fn check_attributes(contracts: [Contract]) fails Refusal {
   }
 }
 
+fn triggered_promises(market: Market, histories: [History], as_of: Date) -> List<Triggered>
+    fails Refusal {
+  proved require histories.size == market.contracts.size and has_unique_ids(market.contracts)
+
+  claim if succeeds { reports_all(result, market.contracts, histories, as_of) }
+  claim if succeeds { result.all_distinct(promise => promise.holder.contract) }
+
+  var triggered = List<Triggered>()
+  for at, history in histories {
+    invariant reports_all(triggered, market.contracts, histories[..at], as_of)
+    invariant triggered.all_distinct(promise => promise.holder.contract)
+
+    if not history.caused.is_empty() {
+      triggered.push(triggered_promise(market, market.contracts[at], history.caused, as_of))
+    }
+  }
+
+  triggered.sort_by(promise => promise.holder.contract[..])
+  triggered
+}
+
 fn triggered_promise(market: Market, holder: Contract, cuts: [Cut], as_of: Date) -> Triggered
     fails Refusal {
-  reductions = cuts.map(cut => {
-    saving = holder.saving(cut.days, cut.before, cut.after.price)
-    refund = if holder.paid_days(cut.days, as_of) is some(paid) {
-      holder.saving(paid, cut.before, cut.after.price)
-    } else {
-      0
-    }
+  claim if succeeds { reports(result, market.contracts, holder, cuts, as_of) }
 
-    // The future is what's left, so that the sum of the two is rounded just once.
-    Reduction { cut: price_cut(market, holder, cut), refund, future_revenue_lost: saving - refund }
-  })
-
+  reductions = cuts.map(cut => reduction_for(market, holder, cut, as_of))
   Triggered {
     holder: party(holder),
     refund: total(reductions.map(reduction => reduction.refund)),
     future_revenue_lost: total(reductions.map(reduction => reduction.future_revenue_lost)),
     reductions,
   }
+}
+
+fn reduction_for(market: Market, holder: Contract, cut: Cut, as_of: Date) -> Reduction {
+  claim copies_cut(result.cut, market.contracts, holder, cut)
+    and values_cut(result, holder, cut, as_of)
+
+  saving = holder.saving(cut.days, cut.before, cut.after.price)
+  refund = if holder.paid_days(cut.days, as_of) is some(paid) {
+    holder.saving(paid, cut.before, cut.after.price)
+  } else {
+    0
+  }
+
+  spec paid_end = min(cut.days.end, holder.last_paid_day(as_of) + 1)
+  proof contract.usage_is_bounded(holder, cut.days.first, paid_end)
+  proof contract.usage_is_bounded(holder, paid_end, cut.days.end)
+  proof contract.usage_is_bounded(holder, cut.days.first, cut.days.end)
+  prove holder.used(cut.days.first, paid_end) <= holder.used(cut.days.first, cut.days.end) by {
+    if cut.days.first <= paid_end {
+      contract.usage_adds_up(holder, cut.days.first, paid_end, cut.days.end)
+    }
+  }
+
+  proof price.less_usage_saves_less(
+    cut.before,
+    cut.after.price,
+    holder.used(cut.days.first, paid_end),
+    holder.used(cut.days.first, cut.days.end),
+    refund.units,
+    saving.units,
+  )
+
+  // The future is what's left, so that the sum of the two is rounded just once.
+  Reduction { cut: price_cut(market, holder, cut), refund, future_revenue_lost: saving - refund }
 }
 
 fn untriggered_promises(
@@ -206,6 +264,8 @@ fn reason(holder: Contract, promise: Clause, deal: Contract) -> Reason {
 }
 
 fn party(contract: Contract) -> Party {
+  claim owed.shows_party(result, contract)
+
   Party {
     contract: contract.terms.id,
     customer: contract.terms.customer,
@@ -214,6 +274,8 @@ fn party(contract: Contract) -> Party {
 }
 
 fn price_cut(market: Market, holder: Contract, cut: Cut) -> PriceCut {
+  claim copies_cut(result, market.contracts, holder, cut)
+
   PriceCut {
     first_day: cut.days.first_date(),
     last_day: cut.days.last_date(),
@@ -224,5 +286,12 @@ fn price_cut(market: Market, holder: Contract, cut: Cut) -> PriceCut {
 }
 
 fn total(amounts: [Usd]) -> Usd fails Refusal {
+  spec cents = amounts.sum(amount => amount.units)
+  claim if Int.min_value() <= cents <= Int.max_value() {
+    succeeds and result.units == cents
+  } else {
+    fails :totals_too_large
+  }
+
   Usd.units(Int.of(amounts.sum(amount => i128(amount.units))) else fail :totals_too_large)
 }

@@ -1,5 +1,7 @@
 // Money, and effective unit prices. A price is an exact fraction, so rounding never decides whether
 // one contract undercuts another.
+part proofs/price
+
 import big { Integer }
 
 pub type Usd = Decimal(2)
@@ -27,7 +29,17 @@ pub fn UnitPrice.equals(self, other: UnitPrice) -> Bool {
 }
 
 // The price to six places, for showing. Nothing is worked out from this.
-pub fn UnitPrice.rounded(self) -> FineUsd { FineUsd.units(@micros).div(@unit_months, :half_up) }
+pub fn UnitPrice.rounded(self) -> FineUsd {
+  claim @is_shown_as(result)
+
+  FineUsd.units(@micros).div(@unit_months, :half_up)
+}
+
+// `shown` is within half a millionth of a dollar of the price.
+pub spec fn UnitPrice.is_shown_as(self, shown: FineUsd) -> Bool {
+  opaque
+  (2 * shown.units - 1) * @unit_months <= 2 * @micros < (2 * shown.units + 1) * @unit_months
+}
 
 // Usage is counted in parts of a unit-month. This number divides by 28, 29, 30 and 31, so a day of
 // any month is a whole number of parts.
@@ -61,32 +73,4 @@ pub spec fn is_saving(cents: Int, before: UnitPrice, after: UnitPrice, usage: In
 // `cents` is no more than this usage costs at `price`.
 pub spec fn is_within_cost(cents: Int, price: UnitPrice, usage: Int) -> Bool {
   cents * price.unit_months * (parts_per_unit_month * micros_per_cent) <= price.micros * usage
-}
-
-pub proof fn saving_is_within_cost(
-  cents: Int,
-  signed: UnitPrice,
-  before: UnitPrice,
-  after: UnitPrice,
-  usage: Int,
-) {
-  require usage >= 0, is_saving(cents, before, after, usage), not signed.is_below(before)
-
-  claim cents >= 0 and is_within_cost(cents, signed, usage)
-
-  prove is_within_cost(cents, before, usage)
-}
-
-pub proof fn less_usage_saves_less(
-  before: UnitPrice,
-  after: UnitPrice,
-  part: Int,
-  usage: Int,
-  less: Int,
-  cents: Int,
-) {
-  require after.is_below(before), part <= usage
-  require is_saving(less, before, after, part), is_saving(cents, before, after, usage)
-
-  claim 0 <= less <= cents
 }

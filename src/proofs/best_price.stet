@@ -1,0 +1,169 @@
+// Lemmas that carry what's proved of the timeline over to the assessment.
+part of best_price
+
+// `shown` is `cut`, with dates for days and ids for positions.
+spec fn copies_cut(shown: PriceCut, contracts: [Contract], holder: Contract, cut: Cut) -> Bool {
+  opaque
+  chain = cut.after.chain
+  owed.shows_drop(shown, cut.days, cut.before, cut.after.price)
+    and shown.chain.size == chain.size + 1
+    and shown.chain[chain.size] == holder.terms.id
+    and every at, link in chain {
+      0 <= link < contracts.size and shown.chain[at] == contracts[link].terms.id
+    }
+}
+
+spec fn values_cut(reduction: Reduction, holder: Contract, cut: Cut, as_of: Date) -> Bool {
+  owed.has_amounts(reduction, holder, cut.days, cut.before, cut.after.price, as_of)
+}
+
+spec fn reports(
+  promise: Triggered,
+  contracts: [Contract],
+  holder: Contract,
+  cuts: [Cut],
+  as_of: Date,
+) -> Bool {
+  opaque
+  owed.shows_party(promise.holder, holder)
+    and owed.adds_up(promise)
+    and promise.reductions.size == cuts.size
+    and every at, reduction in promise.reductions {
+      copies_cut(reduction.cut, contracts, holder, cuts[at])
+        and values_cut(reduction, holder, cuts[at], as_of)
+    }
+}
+
+// There's a promise for each contract that the deal cuts, and for no other.
+spec fn reports_all(
+  triggered: [Triggered],
+  contracts: [Contract],
+  histories: [History],
+  as_of: Date,
+) -> Bool {
+  histories.size <= contracts.size
+    and (every promise in triggered {
+      any at in 0..histories.size {
+        not histories[at].caused.is_empty()
+          and promise.holder.contract == contracts[at].terms.id
+          and reports(promise, contracts, contracts[at], histories[at].caused, as_of)
+      }
+    })
+    and every at, history in histories {
+      history.caused.is_empty() or any promise in triggered {
+        reports(promise, contracts, contracts[at], history.caused, as_of)
+      }
+    }
+}
+
+// The market has just those contracts of the book that are for the deal's product in its term.
+spec fn is_market_for(deal: Contract, book: [Contract], contracts: [Contract]) -> Bool {
+  (every each in contracts { is_among(book, each) and owed.is_in_scope(each, deal) })
+    and every each in book {
+      if owed.is_in_scope(each, deal) { is_among(contracts, each) }
+    }
+}
+
+proof fn promises_are_within_fees(
+  triggered: [Triggered],
+  book: [Contract],
+  contracts: [Contract],
+  histories: [History],
+  term: Days,
+  as_of: Date,
+) {
+  require reports_all(triggered, contracts, histories, as_of)
+  require every each in contracts { is_among(book, each) }
+  require every at, history in histories { timeline.are_sound(contracts, at, history.caused, term) }
+
+  claim every promise in triggered {
+    owed.adds_up(promise) and any holder in book {
+      owed.shows_party(promise.holder, holder) and owed.is_within_fees(promise, holder)
+    }
+  }
+
+  prove every promise in triggered {
+    every at, history in histories {
+      if reports(promise, contracts, contracts[at], history.caused, as_of) {
+        owed.is_within_fees(promise, contracts[at])
+      }
+    }
+  } by {
+    savings_are_within_fees(promise, contracts, at, history.caused, term, as_of)
+  }
+}
+
+// No day is in two cuts, and each day's saving is no more than that day cost as signed.
+proof fn savings_are_within_fees(
+  promise: Triggered,
+  contracts: [Contract],
+  at: Int,
+  cuts: [Cut],
+  term: Days,
+  as_of: Date,
+) {
+  require 0 <= at < contracts.size, timeline.are_sound(contracts, at, cuts, term)
+  require reports(promise, contracts, contracts[at], cuts, as_of)
+
+  claim owed.is_within_fees(promise, contracts[at])
+
+  holder = contracts[at]
+  reductions = promise.reductions
+  savings_are_within_cost(reductions, holder, cuts, as_of, cuts.size, holder.days.end)
+  contract.term_uses_every_unit(holder)
+  prove reductions.sum(owed.cents) == promise.refund.units + promise.future_revenue_lost.units
+  price.whole_cost_is_the_fees(reductions.sum(owed.cents), holder.price)
+}
+
+proof fn savings_are_within_cost(
+  reductions: [Reduction],
+  holder: Contract,
+  cuts: [Cut],
+  as_of: Date,
+  count: Int,
+  end: Int,
+) {
+  require 0 <= count <= cuts.size, reductions.size == cuts.size
+  require every at, cut in cuts {
+    values_cut(reductions[at], holder, cut, as_of)
+      and not holder.price.is_below(cut.before)
+      and holder.days.covers(cut.days)
+  }
+
+  require every at in 1..cuts.size { cuts[at - 1].days.end <= cuts[at].days.first }
+  require count == 0 or cuts[count - 1].days.end <= end
+
+  claim price.is_within_cost(
+    reductions[..count].sum(owed.cents),
+    holder.price,
+    holder.used(holder.days.first, end),
+  )
+
+  contract.usage_is_bounded(holder, holder.days.first, end)
+  if count > 0 {
+    cut = cuts[count - 1]
+    days = cut.days
+    saved = owed.cents(reductions[count - 1])
+    savings_are_within_cost(reductions, holder, cuts, as_of, count - 1, days.first)
+    contract.usage_adds_up(holder, holder.days.first, days.first, end)
+    contract.usage_adds_up(holder, days.first, days.end, end)
+    contract.usage_is_bounded(holder, days.first, days.end)
+    contract.usage_is_bounded(holder, days.end, end)
+    price.saving_is_within_cost(
+      saved,
+      holder.price,
+      cut.before,
+      cut.after.price,
+      holder.used(days.first, days.end),
+    )
+    prove reductions[..count].sum(owed.cents) == reductions[..count - 1].sum(owed.cents) + saved
+    price.costs_add_up(
+      holder.price,
+      reductions[..count - 1].sum(owed.cents),
+      holder.used(holder.days.first, days.first),
+      saved,
+      holder.used(days.first, days.end),
+      holder.used(holder.days.first, end),
+    )
+  }
+}

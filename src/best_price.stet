@@ -1,5 +1,5 @@
 // The library's entry point. `assess` finds what a new deal costs under best-price clauses.
-part proofs/best_price
+part proofs/best_price, proofs/whole_book
 
 import json { Json }
 import time { Date }
@@ -87,6 +87,8 @@ pub fn assess(existing: [Terms], deal: Terms, as_of: Date) -> Assessment fails R
   // `checked` is the existing contracts, and then the deal.
   claim if succeeds {
     checked_contracts(existing + [deal]) returns checked
+      and owed.has_only_owed_cuts(result, checked, as_of)
+      and owed.misses_no_cut(result, checked)
       and owed.has_true_totals(result)
       and owed.gives_back_at_most_the_fees(result, checked)
   }
@@ -101,6 +103,8 @@ pub fn assess(existing: [Terms], deal: Terms, as_of: Date) -> Assessment fails R
   histories = timeline.histories(market, deal_at)
   triggered = triggered_promises(market, histories, as_of)
   proof promises_are_within_fees(triggered, book, market.contracts, histories, signed.days, as_of)
+  proof promises_are_owed(triggered, book, market.contracts, deal_at, histories, as_of)
+  proof no_promise_is_missed(triggered, book, market.contracts, deal_at, histories, as_of)
 
   var earlier_cuts = List<EarlierCut>()
   for at, history in histories {

@@ -1,9 +1,28 @@
-// Says what a right assessment holds. Only claims use this.
+// Says what a right assessment holds. Only claims use this. A `book` is all the existing contracts,
+// for every product, and then the deal.
 import time { Date }
 import ./best_price { Assessment, Party, PriceCut, Reduction, Triggered }
 import ./contract { Contract }
 import ./days { Days }
+import ./due { is_due_on, is_lowered }
 import ./price { UnitPrice, is_saving }
+
+pub spec fn has_only_owed_cuts(assessment: Assessment, book: [Contract], as_of: Date) -> Bool {
+  every promise in assessment.triggered {
+    any holder in book { is_owed(promise, holder, book, as_of) }
+  }
+}
+
+// If the deal lowers the price that any contract is due on any day, a reduction covers that day.
+pub spec fn misses_no_cut(assessment: Assessment, book: [Contract]) -> Bool {
+  every holder in book {
+    every day: Int {
+      if is_lowered(existing(book), book, day, holder) {
+        has_reduction(assessment.triggered, holder, day)
+      }
+    }
+  }
+}
 
 pub spec fn has_true_totals(assessment: Assessment) -> Bool {
   triggered = assessment.triggered
@@ -23,6 +42,82 @@ pub spec fn gives_back_at_most_the_fees(assessment: Assessment, book: [Contract]
     }
 }
 
+pub spec fn existing(book: [Contract]) -> [Contract] { book[..max(book.size - 1, 0)] }
+
+pub spec fn has_reduction(triggered: [Triggered], holder: Contract, day: Int) -> Bool {
+  any promise in triggered {
+    shows_party(promise.holder, holder)
+      and any reduction in promise.reductions { is_on(reduction.cut, day) }
+  }
+}
+
+pub spec fn is_on(cut: PriceCut, day: Int) -> Bool {
+  cut.first_day.day_number() <= day <= cut.last_day.day_number()
+}
+
+// Each of the promise's reductions is owed, and they're in order of date with no day in two.
+pub spec fn is_owed(promise: Triggered, holder: Contract, book: [Contract], as_of: Date) -> Bool {
+  opaque
+  reductions = promise.reductions
+  shows_party(promise.holder, holder)
+    and not reductions.is_empty()
+    and (every at in 1..reductions.size {
+      reductions[at - 1].cut.last_day.day_number() < reductions[at].cut.first_day.day_number()
+    })
+    and every reduction in reductions {
+      any drop: Drop {
+        is_caused_by_deal(reduction.cut, holder, drop, book)
+          and has_amounts(reduction, holder, drop, as_of)
+      }
+    }
+}
+
+// The exact days and prices behind a PriceCut.
+pub spec data Drop { days: Days, before: UnitPrice, after: UnitPrice }
+
+// On each of its days, the cut is from the price that's due without the deal to the lower one
+// that's due with it. The deal is part of the chain, and so is in force on all of them.
+pub spec fn is_caused_by_deal(
+  cut: PriceCut,
+  holder: Contract,
+  drop: Drop,
+  book: [Contract],
+) -> Bool {
+  opaque
+  shows_drop(cut, drop)
+    and drop.after.is_below(drop.before)
+    and not holder.price.is_below(drop.before)
+    and is_due_on(existing(book), drop.days, holder, drop.before)
+    and is_due_on(book, drop.days, holder, drop.after)
+    and is_true_chain(cut.chain, holder, drop, book)
+    and book.last() is some(deal)
+    and cut.chain.has(deal.terms.id)
+    and deal.days.covers(drop.days)
+    and holder.days.covers(drop.days)
+}
+
+// The chain runs from a contract that was signed at the new price to the holder. Each contract in
+// it has to match the one before, and is in force on all the days.
+pub spec fn is_true_chain(chain: [Text], holder: Contract, drop: Drop, book: [Contract]) -> Bool {
+  opaque
+  chain.size >= 2
+    and chain[chain.size - 1] == holder.terms.id
+    and (any source in book { source.terms.id == chain[0] and source.price == drop.after })
+    and every at in 1..chain.size { is_link(chain[at - 1], chain[at], drop.days, book) }
+}
+
+pub spec fn is_link(buyer_id: Text, holder_id: Text, days: Days, book: [Contract]) -> Bool {
+  any buyer in book {
+    any holder in book {
+      buyer.terms.id == buyer_id
+        and holder.terms.id == holder_id
+        and holder.must_match(buyer)
+        and buyer.days.covers(days)
+        and holder.days.covers(days)
+    }
+  }
+}
+
 // The contract is for the deal's product, and is in force at some time in the deal's term.
 pub spec fn is_in_scope(contract: Contract, deal: Contract) -> Bool {
   contract.profile.product == deal.profile.product
@@ -36,26 +131,20 @@ pub spec fn shows_party(party: Party, contract: Contract) -> Bool {
     and contract.price.is_shown_as(party.effective_price)
 }
 
-pub spec fn shows_drop(cut: PriceCut, days: Days, before: UnitPrice, after: UnitPrice) -> Bool {
-  cut.first_day.day_number() == days.first
-    and cut.last_day.day_number() == days.end - 1
-    and before.is_shown_as(cut.price_before)
-    and after.is_shown_as(cut.price_after)
+pub spec fn shows_drop(cut: PriceCut, drop: Drop) -> Bool {
+  cut.first_day.day_number() == drop.days.first
+    and cut.last_day.day_number() == drop.days.end - 1
+    and drop.before.is_shown_as(cut.price_before)
+    and drop.after.is_shown_as(cut.price_after)
 }
 
 // The refund is the saving on those of the days that have been paid for, and the two amounts
 // together are the saving on all of them.
-pub spec fn has_amounts(
-  reduction: Reduction,
-  holder: Contract,
-  days: Days,
-  before: UnitPrice,
-  after: UnitPrice,
-  as_of: Date,
-) -> Bool {
+pub spec fn has_amounts(reduction: Reduction, holder: Contract, drop: Drop, as_of: Date) -> Bool {
+  days = drop.days
   paid_end = min(days.end, holder.last_paid_day(as_of) + 1)
-  is_saving(reduction.refund.units, before, after, holder.used(days.first, paid_end))
-    and is_saving(cents(reduction), before, after, holder.used(days.first, days.end))
+  is_saving(reduction.refund.units, drop.before, drop.after, holder.used(days.first, paid_end))
+    and is_saving(cents(reduction), drop.before, drop.after, holder.used(days.first, days.end))
     and reduction.refund >= 0
     and reduction.future_revenue_lost >= 0
 }

@@ -175,3 +175,110 @@ pub proof fn equal_price_is_due(
 
   prove every other: UnitPrice { other.is_below(price) == other.is_below(same) }
 }
+
+pub proof fn no_chain_is_below_due(
+  contracts: [Contract],
+  among: [Contract],
+  day: Int,
+  at: Int,
+  standing: Standing,
+  price: UnitPrice,
+) {
+  require 0 <= at < contracts.size, is_explained(contracts, at, standing)
+  require is_due(among, day, contracts[at], price)
+  require contracts[at].days.has(day), is_among(among, contracts[at])
+  require every link in standing.chain {
+    0 <= link < contracts.size
+      and contracts[link].days.has(day)
+      and is_among(among, contracts[link])
+  }
+
+  claim not standing.price.is_below(price)
+
+  chain_entitles(contracts, among, day, at, standing, standing.price)
+}
+
+pub proof fn lowered_is_in_force(
+  before: [Contract],
+  after: [Contract],
+  day: Int,
+  holder: Contract,
+) {
+  require is_lowered(before, after, day, holder)
+
+  claim holder.days.has(day)
+
+  prove every price: UnitPrice {
+    if not price.is_below(holder.price) { is_entitled_within(0, before, day, holder, price) }
+  }
+}
+
+// The holder is entitled to the same prices among either list of contracts.
+pub spec fn are_alike(a: [Contract], b: [Contract], day: Int, holder: Contract) -> Bool {
+  every price: UnitPrice {
+    is_entitled(a, day, holder, price) == is_entitled(b, day, holder, price)
+  }
+}
+
+// Each contract of `a` that's for the holder's product and is in force that day is also in `b`.
+pub spec fn has_rivals_in(a: [Contract], b: [Contract], day: Int, holder: Contract) -> Bool {
+  every rival in a {
+    if rival.profile.product == holder.profile.product and rival.days.has(day) {
+      is_among(b, rival)
+    }
+  }
+}
+
+pub proof fn same_rivals_are_alike(a: [Contract], b: [Contract], day: Int, holder: Contract) {
+  require has_rivals_in(a, b, day, holder), has_rivals_in(b, a, day, holder)
+
+  claim are_alike(a, b, day, holder)
+
+  prove every price: UnitPrice {
+    every links: Int {
+      is_entitled_within(links, a, day, holder, price)
+        == is_entitled_within(links, b, day, holder, price)
+    }
+  } by {
+    entitlement_carries_over(links, a, b, day, holder, price)
+    entitlement_carries_over(links, b, a, day, holder, price)
+  }
+}
+
+proof fn entitlement_carries_over(
+  links: Int,
+  a: [Contract],
+  b: [Contract],
+  day: Int,
+  holder: Contract,
+  price: UnitPrice,
+) {
+  require has_rivals_in(a, b, day, holder)
+  decreases links
+
+  claim if is_entitled_within(links, a, day, holder, price) {
+    is_entitled_within(links, b, day, holder, price)
+  }
+
+  if links > 0 {
+    prove every buyer in a {
+      if holder.must_match(buyer) and is_entitled_within(links - 1, a, day, buyer, price) {
+        is_entitled_within(links - 1, b, day, buyer, price)
+      }
+    } by {
+      entitlement_carries_over(links - 1, a, b, day, buyer, price)
+    }
+  }
+}
+
+pub proof fn alike_are_due(
+  a: [Contract],
+  b: [Contract],
+  day: Int,
+  holder: Contract,
+  price: UnitPrice,
+) {
+  require are_alike(a, b, day, holder), is_due(a, day, holder, price)
+
+  claim is_due(b, day, holder, price)
+}

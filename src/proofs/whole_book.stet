@@ -1,0 +1,246 @@
+// Lemmas that carry what's proved of the deal's market over to the whole book.
+part of best_price
+
+// `contracts` is the market for the book's deal, which is at the position `deal` in it.
+spec fn is_drawn_from(book: [Contract], contracts: [Contract], deal: Int) -> Bool {
+  0 <= deal < contracts.size
+    and book.size > 0
+    and identical(contracts[deal], book[book.size - 1])
+    and has_unique_ids(book)
+    and has_unique_ids(contracts)
+    and is_market_for(contracts[deal], book, contracts)
+}
+
+// These are the claims of `timeline.histories`.
+spec fn are_histories(histories: [History], contracts: [Contract], deal: Int) -> Bool {
+  0 <= deal < contracts.size
+    and histories.size == contracts.size
+    and every at, history in histories {
+      term = contracts[deal].days
+      timeline.are_sound(contracts, at, history.earlier, term)
+        and timeline.are_sound(contracts, at, history.caused, term)
+        and timeline.is_exact_until(contracts, deal, at, history, term.end)
+    }
+}
+
+// In the deal's term, the contracts that were left out of its market can't affect one that's in it.
+proof fn market_stands_for_book(
+  book: [Contract],
+  contracts: [Contract],
+  deal: Int,
+  at: Int,
+  day: Int,
+) {
+  require is_drawn_from(book, contracts, deal),
+    0 <= at < contracts.size,
+    contracts[deal].days.has(day)
+
+  claim due.are_alike(contracts, book, day, contracts[at])
+  claim due.are_alike(contracts.without(deal), owed.existing(book), day, contracts[at])
+
+  timeline.all_but_the_deal(contracts, deal)
+  timeline.all_but_the_deal(book, book.size - 1)
+  prove identical(book.without(book.size - 1), owed.existing(book))
+  due.same_rivals_are_alike(contracts, book, day, contracts[at])
+  due.same_rivals_are_alike(contracts.without(deal), owed.existing(book), day, contracts[at])
+}
+
+proof fn promises_are_owed(
+  triggered: [Triggered],
+  book: [Contract],
+  contracts: [Contract],
+  deal: Int,
+  histories: [History],
+  as_of: Date,
+) {
+  require is_drawn_from(book, contracts, deal), are_histories(histories, contracts, deal)
+  require reports_all(triggered, contracts, histories, as_of)
+
+  claim every promise in triggered {
+    any holder in book { owed.is_owed(promise, holder, book, as_of) }
+  }
+
+  prove every promise in triggered {
+    every at, history in histories {
+      if not history.caused.is_empty()
+          and reports(promise, contracts, contracts[at], history.caused, as_of) {
+        owed.is_owed(promise, contracts[at], book, as_of)
+      }
+    }
+  } by {
+    promise_is_owed(promise, book, contracts, deal, histories, at, as_of)
+  }
+}
+
+proof fn promise_is_owed(
+  promise: Triggered,
+  book: [Contract],
+  contracts: [Contract],
+  deal: Int,
+  histories: [History],
+  at: Int,
+  as_of: Date,
+) {
+  require is_drawn_from(book, contracts, deal), are_histories(histories, contracts, deal)
+  require 0 <= at < contracts.size, not histories[at].caused.is_empty()
+  require reports(promise, contracts, contracts[at], histories[at].caused, as_of)
+
+  claim owed.is_owed(promise, contracts[at], book, as_of)
+
+  cuts = histories[at].caused
+  prove promise.reductions.size == cuts.size
+  prove every index, reduction in promise.reductions {
+    owed.is_caused_by_deal(reduction.cut, contracts[at], drop_of(cuts[index]), book)
+      and owed.has_amounts(reduction, contracts[at], drop_of(cuts[index]), as_of)
+      and owed.shows_drop(reduction.cut, drop_of(cuts[index]))
+  } by {
+    cut_is_caused_by_deal(reduction.cut, book, contracts, deal, at, cuts[index])
+  }
+}
+
+proof fn cut_is_caused_by_deal(
+  shown: PriceCut,
+  book: [Contract],
+  contracts: [Contract],
+  deal: Int,
+  at: Int,
+  cut: Cut,
+) {
+  require is_drawn_from(book, contracts, deal), 0 <= at < contracts.size
+  require copies_cut(shown, contracts, contracts[at], cut)
+  require timeline.is_sound(contracts, at, cut, contracts[deal].days)
+  require due.is_due_on(contracts.without(deal), cut.days, contracts[at], cut.before)
+  require due.is_due_on(contracts, cut.days, contracts[at], cut.after.price)
+
+  claim owed.is_caused_by_deal(shown, contracts[at], drop_of(cut), book)
+
+  prove every day in cut.days.first..cut.days.end {
+    due.is_due(owed.existing(book), day, contracts[at], cut.before)
+      and due.is_due(book, day, contracts[at], cut.after.price)
+  } by {
+    market_stands_for_book(book, contracts, deal, at, day)
+    due.alike_are_due(contracts.without(deal), owed.existing(book), day, contracts[at], cut.before)
+    due.alike_are_due(contracts, book, day, contracts[at], cut.after.price)
+  }
+
+  chain_is_true(shown, book, contracts, at, cut, contracts[deal].days)
+
+  // A chain that left the deal out would have made the lower price due already.
+  if at != deal and not cut.after.chain.has(deal) {
+    timeline.all_but_the_deal(contracts, deal)
+    due.no_chain_is_below_due(
+      contracts,
+      contracts.without(deal),
+      cut.days.first,
+      at,
+      cut.after,
+      cut.before,
+    )
+  }
+
+  prove shown.chain.has(contracts[deal].terms.id)
+}
+
+proof fn chain_is_true(
+  shown: PriceCut,
+  book: [Contract],
+  contracts: [Contract],
+  at: Int,
+  cut: Cut,
+  term: Days,
+) {
+  require 0 <= at < contracts.size, every each in contracts { is_among(book, each) }
+  require copies_cut(shown, contracts, contracts[at], cut),
+    timeline.is_sound(contracts, at, cut, term)
+
+  claim owed.is_true_chain(shown.chain, contracts[at], drop_of(cut), book)
+
+  links = cut.after.chain + [at]
+  prove links.size >= 2 and shown.chain.size == links.size
+  prove every step, link in links {
+    0 <= link < contracts.size
+      and shown.chain[step] == contracts[link].terms.id
+      and is_among(book, contracts[link])
+      and contracts[link].days.covers(cut.days)
+  }
+
+  prove every step in 1..links.size {
+    contracts[links[step]].must_match(contracts[links[step - 1]])
+  }
+
+  prove every step in 1..links.size {
+    owed.is_link(shown.chain[step - 1], shown.chain[step], cut.days, book)
+  }
+}
+
+proof fn no_promise_is_missed(
+  triggered: [Triggered],
+  book: [Contract],
+  contracts: [Contract],
+  deal: Int,
+  histories: [History],
+  as_of: Date,
+) {
+  require is_drawn_from(book, contracts, deal), are_histories(histories, contracts, deal)
+  require reports_all(triggered, contracts, histories, as_of)
+
+  claim every holder in book {
+    every day: Int {
+      if due.is_lowered(owed.existing(book), book, day, holder) {
+        owed.has_reduction(triggered, holder, day)
+      }
+    }
+  } by {
+    deal_lowers_only_its_market(book, day, holder)
+    prove every at in 0..contracts.size {
+      if identical(contracts[at], holder) { owed.has_reduction(triggered, holder, day) }
+    } by {
+      lowered_day_is_reported(triggered, book, contracts, deal, histories, as_of, at, day)
+    }
+  }
+}
+
+proof fn deal_lowers_only_its_market(book: [Contract], day: Int, holder: Contract) {
+  require book.size > 0, due.is_lowered(owed.existing(book), book, day, holder)
+
+  spec deal = book[book.size - 1]
+  claim deal.days.has(day) and owed.is_in_scope(holder, deal)
+
+  due.lowered_is_in_force(owed.existing(book), book, day, holder)
+  if not deal.days.has(day) or deal.profile.product != holder.profile.product {
+    prove every at in 0..book.size - 1 { identical(owed.existing(book)[at], book[at]) }
+    due.same_rivals_are_alike(owed.existing(book), book, day, holder)
+  }
+}
+
+proof fn lowered_day_is_reported(
+  triggered: [Triggered],
+  book: [Contract],
+  contracts: [Contract],
+  deal: Int,
+  histories: [History],
+  as_of: Date,
+  at: Int,
+  day: Int,
+) {
+  require is_drawn_from(book, contracts, deal), are_histories(histories, contracts, deal)
+  require reports_all(triggered, contracts, histories, as_of)
+  require 0 <= at < contracts.size, contracts[deal].days.has(day)
+  require due.is_lowered(owed.existing(book), book, day, contracts[at])
+
+  claim owed.has_reduction(triggered, contracts[at], day)
+
+  market_stands_for_book(book, contracts, deal, at, day)
+  prove due.is_lowered(contracts.without(deal), contracts, day, contracts[at])
+  cuts = histories[at].caused
+  prove any cut in cuts { cut.days.has(day) }
+  prove every promise in triggered {
+    every index, cut in cuts {
+      if reports(promise, contracts, contracts[at], cuts, as_of) and cut.days.has(day) {
+        owed.shows_party(promise.holder, contracts[at])
+          and index < promise.reductions.size
+          and owed.is_on(promise.reductions[index].cut, day)
+      }
+    }
+  }
+}

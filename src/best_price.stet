@@ -89,6 +89,7 @@ pub fn assess(existing: [Terms], deal: Terms, as_of: Date) -> Assessment fails R
     checked_contracts(existing + [deal]) returns checked
       and owed.has_only_owed_cuts(result, checked, as_of)
       and owed.misses_no_cut(result, checked)
+      and owed.has_the_earlier_cuts(result, checked)
       and owed.has_true_totals(result)
       and owed.gives_back_at_most_the_fees(result, checked)
   }
@@ -106,15 +107,10 @@ pub fn assess(existing: [Terms], deal: Terms, as_of: Date) -> Assessment fails R
   proof promises_are_owed(triggered, book, market.contracts, deal_at, histories, as_of)
   proof no_promise_is_missed(triggered, book, market.contracts, deal_at, histories, as_of)
 
-  var earlier_cuts = List<EarlierCut>()
-  for at, history in histories {
-    holder = market.contracts[at]
-    for cut in history.earlier {
-      earlier_cuts.push(EarlierCut { holder: party(holder), cut: price_cut(market, holder, cut) })
-    }
-  }
+  earlier_cuts = list_earlier_cuts(market, histories)
+  proof earlier_cuts_are_due(earlier_cuts, book, market.contracts, deal_at, histories)
+  proof no_earlier_cut_is_missed(earlier_cuts, book, market.contracts, deal_at, histories)
 
-  earlier_cuts.sort_by(earlier => earlier.holder.contract[..])
   Assessment {
     as_of,
     deal: party(signed),
@@ -241,6 +237,26 @@ fn reduction_for(market: Market, holder: Contract, cut: Cut, as_of: Date) -> Red
 
   // The future is what's left, so that the sum of the two is rounded just once.
   Reduction { cut: price_cut(market, holder, cut), refund, future_revenue_lost: saving - refund }
+}
+
+fn list_earlier_cuts(market: Market, histories: [History]) -> List<EarlierCut> {
+  proved require histories.size == market.contracts.size
+
+  claim lists_all(result, market.contracts, histories)
+
+  var listed = List<EarlierCut>()
+  for at, history in histories {
+    invariant lists_all(listed, market.contracts, histories[..at])
+
+    holder = market.contracts[at]
+    listed += history.earlier.map(cut => EarlierCut {
+      holder: party(holder),
+      cut: price_cut(market, holder, cut),
+    })
+  }
+
+  listed.sort_by(earlier => earlier.holder.contract[..])
+  listed
 }
 
 fn untriggered_promises(

@@ -1,7 +1,7 @@
 // Says what a right assessment holds. Only claims use this. A `book` is all the existing contracts,
 // for every product, and then the deal.
 import time { Date }
-import ./best_price { Assessment, Party, PriceCut, Reduction, Triggered }
+import ./best_price { Assessment, EarlierCut, Party, PriceCut, Reduction, Triggered }
 import ./contract { Contract }
 import ./days { Days }
 import ./due { is_due_on, is_lowered }
@@ -19,6 +19,24 @@ pub spec fn misses_no_cut(assessment: Assessment, book: [Contract]) -> Bool {
     every day: Int {
       if is_lowered(existing(book), book, day, holder) {
         has_reduction(assessment.triggered, holder, day)
+      }
+    }
+  }
+}
+
+// Each earlier cut was due without the deal, and none is missed for the deal's product and term.
+pub spec fn has_the_earlier_cuts(assessment: Assessment, book: [Contract]) -> Bool {
+  (every earlier in assessment.earlier_cuts {
+    any holder in book { was_due(earlier, holder, book) }
+  }) and misses_no_earlier_cut(assessment.earlier_cuts, book)
+}
+
+pub spec fn misses_no_earlier_cut(listed: [EarlierCut], book: [Contract]) -> Bool {
+  deal = book.last() else return false
+  every holder in book {
+    every day in deal.days.first..deal.days.end {
+      if is_in_scope(holder, deal) and is_lowered([], existing(book), day, holder) {
+        has_earlier_cut(listed, holder, day)
       }
     }
   }
@@ -48,6 +66,12 @@ pub spec fn has_reduction(triggered: [Triggered], holder: Contract, day: Int) ->
   any promise in triggered {
     shows_party(promise.holder, holder)
       and any reduction in promise.reductions { is_on(reduction.cut, day) }
+  }
+}
+
+pub spec fn has_earlier_cut(listed: [EarlierCut], holder: Contract, day: Int) -> Bool {
+  any earlier in listed {
+    shows_party(earlier.holder, holder) and is_on(earlier.cut, day)
   }
 }
 
@@ -94,6 +118,18 @@ pub spec fn is_caused_by_deal(
     and cut.chain.has(deal.terms.id)
     and deal.days.covers(drop.days)
     and holder.days.covers(drop.days)
+}
+
+// The cut is from the signed price to the lower one that's due among the existing contracts.
+pub spec fn was_due(earlier: EarlierCut, holder: Contract, book: [Contract]) -> Bool {
+  opaque
+  shows_party(earlier.holder, holder) and any drop: Drop {
+    shows_drop(earlier.cut, drop)
+      and drop.before.equals(holder.price)
+      and drop.after.is_below(drop.before)
+      and is_due_on(existing(book), drop.days, holder, drop.after)
+      and is_true_chain(earlier.cut.chain, holder, drop, book)
+  }
 }
 
 // The chain runs from a contract that was signed at the new price to the holder. Each contract in

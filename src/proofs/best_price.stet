@@ -60,6 +60,25 @@ spec fn reports_all(
     }
 }
 
+spec fn lists(earlier: EarlierCut, contracts: [Contract], holder: Contract, cut: Cut) -> Bool {
+  owed.shows_party(earlier.holder, holder) and copies_cut(earlier.cut, contracts, holder, cut)
+}
+
+// Each earlier cut of the histories is listed, and nothing else is.
+spec fn lists_all(listed: [EarlierCut], contracts: [Contract], histories: [History]) -> Bool {
+  histories.size <= contracts.size
+    and (every earlier in listed {
+      any at in 0..histories.size {
+        any cut in histories[at].earlier { lists(earlier, contracts, contracts[at], cut) }
+      }
+    })
+    and every at, history in histories {
+      every cut in history.earlier {
+        any earlier in listed { lists(earlier, contracts, contracts[at], cut) }
+      }
+    }
+}
+
 // The market has just those contracts of the book that are for the deal's product in its term.
 spec fn is_market_for(deal: Contract, book: [Contract], contracts: [Contract]) -> Bool {
   (every each in contracts { is_among(book, each) and owed.is_in_scope(each, deal) })

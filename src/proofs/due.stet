@@ -282,3 +282,17 @@ pub proof fn alike_are_due(
 
   claim is_due(b, day, holder, price)
 }
+
+pub proof fn one_price_is_due(
+  contracts: [Contract],
+  day: Int,
+  holder: Contract,
+  a: UnitPrice,
+  b: UnitPrice,
+) {
+  require is_due(contracts, day, holder, a), is_due(contracts, day, holder, b)
+
+  claim a.equals(b)
+
+  prove is_entitled(contracts, day, holder, a) and is_entitled(contracts, day, holder, b)
+}

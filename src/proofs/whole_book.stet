@@ -244,3 +244,91 @@ proof fn lowered_day_is_reported(
     }
   }
 }
+
+proof fn earlier_cuts_are_due(
+  listed: [EarlierCut],
+  book: [Contract],
+  contracts: [Contract],
+  deal: Int,
+  histories: [History],
+) {
+  require is_drawn_from(book, contracts, deal), are_histories(histories, contracts, deal)
+  require lists_all(listed, contracts, histories)
+
+  claim every earlier in listed {
+    any holder in book { owed.was_due(earlier, holder, book) }
+  }
+
+  prove every earlier in listed {
+    every at, history in histories {
+      every cut in history.earlier {
+        if lists(earlier, contracts, contracts[at], cut) {
+          owed.was_due(earlier, contracts[at], book)
+        }
+      }
+    }
+  } by {
+    earlier_cut_is_due(earlier, book, contracts, deal, at, cut)
+  }
+}
+
+proof fn earlier_cut_is_due(
+  earlier: EarlierCut,
+  book: [Contract],
+  contracts: [Contract],
+  deal: Int,
+  at: Int,
+  cut: Cut,
+) {
+  require is_drawn_from(book, contracts, deal), 0 <= at < contracts.size
+  require lists(earlier, contracts, contracts[at], cut)
+  require timeline.is_sound(contracts, at, cut, contracts[deal].days)
+  require due.is_due_on([], cut.days, contracts[at], cut.before)
+  require due.is_due_on(contracts.without(deal), cut.days, contracts[at], cut.after.price)
+
+  claim owed.was_due(earlier, contracts[at], book)
+
+  prove every day in cut.days.first..cut.days.end {
+    due.is_due(owed.existing(book), day, contracts[at], cut.after.price)
+  } by {
+    market_stands_for_book(book, contracts, deal, at, day)
+    due.alike_are_due(
+      contracts.without(deal),
+      owed.existing(book),
+      day,
+      contracts[at],
+      cut.after.price,
+    )
+  }
+
+  due.signed_is_due(cut.days.first, contracts[at])
+  due.one_price_is_due([], cut.days.first, contracts[at], cut.before, contracts[at].price)
+  chain_is_true(earlier.cut, book, contracts, at, cut, contracts[deal].days)
+  prove owed.shows_drop(earlier.cut, drop_of(cut))
+}
+
+proof fn no_earlier_cut_is_missed(
+  listed: [EarlierCut],
+  book: [Contract],
+  contracts: [Contract],
+  deal: Int,
+  histories: [History],
+) {
+  require is_drawn_from(book, contracts, deal), are_histories(histories, contracts, deal)
+  require lists_all(listed, contracts, histories)
+
+  claim owed.misses_no_earlier_cut(listed, book)
+
+  term = contracts[deal].days
+  prove every at, holder in contracts {
+    every day in term.first..term.end {
+      if due.is_lowered([], owed.existing(book), day, holder) {
+        owed.has_earlier_cut(listed, holder, day)
+      }
+    }
+  } by {
+    market_stands_for_book(book, contracts, deal, at, day)
+    prove due.is_lowered([], contracts.without(deal), day, holder)
+    prove any cut in histories[at].earlier { cut.days.has(day) }
+  }
+}

@@ -94,6 +94,18 @@ pub fn assess(existing: [Terms], deal: Terms, as_of: Date) -> Assessment fails R
       and owed.gives_back_at_most_the_fees(result, checked)
   }
 
+  // No refund rests on a guess at an attribute, and input is refused only for a fault that it has.
+  claim if succeeds {
+    checked_contracts(existing + [deal]) returns checked and owed.has_every_attribute(checked)
+  }
+
+  claim if fails refusal {
+    refusal is :totals_too_large
+      or owed.is_faulty(existing + [deal], refusal)
+      or (checked_contracts(existing + [deal]) returns checked
+        and owed.is_missing(checked, refusal))
+  }
+
   book = checked_contracts(existing + [deal])
   signed = book[existing.size]
   market = market_for(signed, book)
@@ -127,8 +139,14 @@ fn checked_contracts(book: [Terms]) -> List<Contract> fails Refusal {
     identical(result.map(contract => contract.terms), book) and has_unique_ids(result)
   }
 
+  claim if fails refusal { owed.is_faulty(book, refusal) }
+
   var contracts = List<Contract>(), ids = Set<Text>()
-  for terms in book {
+  for at, terms in book {
+    invariant every id in ids {
+      any earlier in 0..at { book[earlier].id == id }
+    }
+
     if not ids.add(terms.id) { fail :repeated_id(terms.id) }
     contracts.push(Contract(terms) catch problem { fail :bad_contract(terms.id, problem) })
   }
@@ -151,6 +169,22 @@ fn market_for(deal: Contract, book: [Contract]) -> Market {
 
 // Guessing at an attribute that was left out or misspelled could hide a refund.
 fn check_attributes(contracts: [Contract]) fails Refusal {
+  claim if succeeds {
+    every holder in contracts {
+      every other in contracts { owed.has_what_is_read(other, holder) }
+    }
+  }
+
+  claim if fails refusal {
+    refusal is :missing_attribute(id, attribute, holder_id) and any holder in contracts {
+      any other in contracts {
+        other.terms.id == id
+          and holder.terms.id == holder_id
+          and owed.lacks(other, attribute, holder)
+      }
+    }
+  }
+
   for holder in contracts {
     promise = holder.terms.clause else continue
     for comparison in promise.tests {
@@ -177,6 +211,7 @@ fn triggered_promises(market: Market, histories: [History], as_of: Date) -> List
 
   claim if succeeds { reports_all(result, market.contracts, histories, as_of) }
   claim if succeeds { result.all_distinct(promise => promise.holder.contract) }
+  claim if fails refusal { refusal is :totals_too_large }
 
   var triggered = List<Triggered>()
   for at, history in histories {
@@ -195,6 +230,7 @@ fn triggered_promises(market: Market, histories: [History], as_of: Date) -> List
 fn triggered_promise(market: Market, holder: Contract, cuts: [Cut], as_of: Date) -> Triggered
     fails Refusal {
   claim if succeeds { reports(result, market.contracts, holder, cuts, as_of) }
+  claim if fails refusal { refusal is :totals_too_large }
 
   reductions = cuts.map(cut => reduction_for(market, holder, cut, as_of))
   Triggered {

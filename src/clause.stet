@@ -64,6 +64,10 @@ fn Band.allows(self, buyers: Figure, holders: Figure) -> Bool {
 
 // Returns the attribute that this test reads, if it reads one.
 pub fn Test.attribute(self) -> Str? {
+  claim every name: Text {
+    (result is some(found) and found == name) == reads(self, name)
+  }
+
   match self {
     :same(comparison) => comparison.attribute
     :one_of(choices) | :none_of(choices) => choices.attribute
@@ -119,6 +123,12 @@ pub spec fn passes(comparison: Test, holder: Profile, buyer: Profile) -> Bool {
       is_within(band, buyer.unit_months * holder.months, buyer.months * holder.unit_months)
     :term(band) => is_within(band, buyer.months, holder.months)
   }
+}
+
+pub spec fn reads(comparison: Test, attribute: Str) -> Bool {
+  (comparison is :same(same) and same.attribute == attribute)
+    or (comparison is :one_of(allowed) and allowed.attribute == attribute)
+    or (comparison is :none_of(barred) and barred.attribute == attribute)
 }
 
 // The exact fraction `top / bottom`, as a percentage, is in the band or at one of its ends.

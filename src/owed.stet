@@ -1,8 +1,9 @@
 // Says what a right assessment holds. Only claims use this. A `book` is all the existing contracts,
 // for every product, and then the deal.
 import time { Date }
-import ./best_price { Assessment, EarlierCut, Party, PriceCut, Reduction, Triggered }
-import ./contract { Contract }
+import ./best_price { Assessment, EarlierCut, Party, PriceCut, Reduction, Refusal, Triggered }
+import ./clause { reads }
+import ./contract { Contract, Terms, is_valid }
 import ./days { Days }
 import ./due { is_due_on, is_lowered }
 import ./price { UnitPrice, is_saving }
@@ -199,4 +200,58 @@ pub spec fn is_within_fees(promise: Triggered, holder: Contract) -> Bool {
   promise.refund >= 0
     and promise.future_revenue_lost >= 0
     and (promise.refund.units + promise.future_revenue_lost.units) * 10_000 <= holder.price.micros
+}
+
+// The book really has the repeated id or the faulty contract that `refusal` names.
+pub spec fn is_faulty(book: [Terms], refusal: Refusal) -> Bool {
+  match refusal {
+    :repeated_id(id) => any at in 0..book.size {
+      book[at].id == id and any other in 0..at { book[other].id == id }
+    }
+    :bad_contract(id, _) => any terms in book { terms.id == id and not is_valid(terms) }
+    :missing_attribute(_, _, _) | :totals_too_large => false
+  }
+}
+
+pub spec fn has_every_attribute(book: [Contract]) -> Bool {
+  deal = book.last() else return false
+  every holder in book {
+    every other in book {
+      if is_in_scope(holder, deal) and is_in_scope(other, deal) { has_what_is_read(other, holder) }
+    }
+  }
+}
+
+// The book really lacks the attribute that `refusal` names, where a clause would read it.
+pub spec fn is_missing(book: [Contract], refusal: Refusal) -> Bool {
+  :missing_attribute(id, attribute, holder_id) = refusal else return false
+  deal = book.last() else return false
+  any holder in book {
+    any other in book {
+      other.terms.id == id
+        and holder.terms.id == holder_id
+        and is_in_scope(holder, deal)
+        and is_in_scope(other, deal)
+        and lacks(other, attribute, holder)
+    }
+  }
+}
+
+pub spec fn has_what_is_read(contract: Contract, holder: Contract) -> Bool {
+  opaque
+  every attribute: Text { not lacks(contract, attribute, holder) }
+}
+
+// The holder's clause would read this attribute of `contract`, which doesn't have it. A clause
+// reads those of other customers who share a day with it, and its holder's own to see if they're
+// the same.
+pub spec fn lacks(contract: Contract, attribute: Text, holder: Contract) -> Bool {
+  promise = holder.terms.clause else return false
+  is_own = contract.terms.id == holder.terms.id
+  is_rival = contract.profile.customer != holder.profile.customer
+    and contract.days.first < holder.days.end
+    and holder.days.first < contract.days.end
+  not contract.profile.attributes.has(attribute) and any comparison in promise.tests {
+    reads(comparison, attribute) and if is_own { comparison is :same(_) } else { is_rival }
+  }
 }

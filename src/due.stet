@@ -33,8 +33,13 @@ pub spec fn is_lowered(before: [Contract], after: [Contract], day: Int, holder: 
 
 spec fn is_entitled(contracts: [Contract], day: Int, holder: Contract, price: UnitPrice) -> Bool {
   opaque
-  any links: Int { is_entitled_within(links, contracts, day, holder, price) }
+  any links: Links {
+    is_entitled_within(links.count, contracts, day, holder, price)
+  }
 }
+
+// Unlike a plain Int, this has no limit.
+spec data Links { count: Int }
 
 // A customer need pay no more than `price` if they signed for no more, or if they have to match a
 // buyer who need pay no more, while both contracts are in force.
@@ -56,4 +61,74 @@ spec fn is_entitled_within(
 
 pub spec fn is_among(contracts: [Contract], contract: Contract) -> Bool {
   any each in contracts { identical(each, contract) }
+}
+
+// The three rules of matching follow from that definition, so it can't have been misworded in a way
+// that breaks one.
+pub proof fn due_is_never_above_signed(
+  contracts: [Contract],
+  day: Int,
+  holder: Contract,
+  price: UnitPrice,
+) {
+  require is_due(contracts, day, holder, price)
+
+  claim not holder.price.is_below(price)
+
+  within_is_entitled(0, contracts, day, holder, holder.price)
+}
+
+pub proof fn no_comparable_buyer_is_due_less(
+  contracts: [Contract],
+  day: Int,
+  holder: Contract,
+  buyer: Contract,
+  ours: UnitPrice,
+  theirs: UnitPrice,
+) {
+  require is_among(contracts, holder), is_among(contracts, buyer)
+  require holder.days.has(day), buyer.days.has(day), holder.must_match(buyer)
+  require is_due(contracts, day, holder, ours), is_due(contracts, day, buyer, theirs)
+
+  claim not theirs.is_below(ours)
+
+  prove is_entitled(contracts, day, buyer, theirs)
+  prove every links: Links {
+    if is_entitled_within(links.count, contracts, day, buyer, theirs) {
+      is_entitled(contracts, day, holder, theirs)
+    }
+  } by {
+    prove is_entitled_within(max(links.count, 0), contracts, day, buyer, theirs)
+    within_is_entitled(max(links.count, 0) + 1, contracts, day, holder, theirs)
+  }
+}
+
+pub proof fn cut_is_not_below_every_comparable_buyer(
+  contracts: [Contract],
+  day: Int,
+  holder: Contract,
+  ours: UnitPrice,
+) {
+  require is_due(contracts, day, holder, ours), ours.is_below(holder.price)
+
+  claim any buyer in contracts {
+    buyer.days.has(day) and holder.must_match(buyer) and every theirs: UnitPrice {
+      if is_due(contracts, day, buyer, theirs) { not ours.is_below(theirs) }
+    }
+  }
+
+  prove is_entitled(contracts, day, holder, ours)
+  prove every links: Links {
+    every buyer in contracts {
+      if is_entitled_within(links.count - 1, contracts, day, buyer, ours) {
+        is_entitled(contracts, day, buyer, ours)
+      }
+    }
+  } by {
+    within_is_entitled(links.count - 1, contracts, day, buyer, ours)
+  }
+
+  prove any buyer in contracts {
+    buyer.days.has(day) and holder.must_match(buyer) and is_entitled(contracts, day, buyer, ours)
+  }
 }

@@ -47,13 +47,13 @@ pub proof fn settled_is_due(
   }
 
   prove every price: UnitPrice {
-    every links: Int {
-      if is_entitled_within(links, among, day, contracts[at], price) {
+    every links: Links {
+      if is_entitled_within(links.count, among, day, contracts[at], price) {
         not price.is_below(standings[at].price)
       }
     }
   } by {
-    none_is_lower(contracts, in_force, standings, among, day, at, price, links)
+    none_is_lower(contracts, in_force, standings, among, day, at, price, links.count)
   }
 }
 
@@ -82,7 +82,7 @@ proof fn chain_entitles(
     link_is_entitled(contracts, among, day, chain, chain.size - 1, price)
   }
 
-  prove is_entitled_within(chain.size, among, day, contracts[at], price)
+  within_is_entitled(chain.size, among, day, contracts[at], price)
 }
 
 proof fn link_is_entitled(
@@ -143,7 +143,9 @@ pub proof fn signed_is_due(day: Int, holder: Contract) {
   claim is_due([], day, holder, holder.price)
 
   prove every price: UnitPrice {
-    if not price.is_below(holder.price) { is_entitled_within(0, [], day, holder, price) }
+    if not price.is_below(holder.price) { is_entitled([], day, holder, price) }
+  } by {
+    within_is_entitled(0, [], day, holder, price)
   }
 }
 
@@ -209,7 +211,9 @@ pub proof fn lowered_is_in_force(
   claim holder.days.has(day)
 
   prove every price: UnitPrice {
-    if not price.is_below(holder.price) { is_entitled_within(0, before, day, holder, price) }
+    if not price.is_below(holder.price) { is_entitled(before, day, holder, price) }
+  } by {
+    within_is_entitled(0, before, day, holder, price)
   }
 }
 
@@ -235,13 +239,13 @@ pub proof fn same_rivals_are_alike(a: [Contract], b: [Contract], day: Int, holde
   claim are_alike(a, b, day, holder)
 
   prove every price: UnitPrice {
-    every links: Int {
-      is_entitled_within(links, a, day, holder, price)
-        == is_entitled_within(links, b, day, holder, price)
+    every links: Links {
+      is_entitled_within(links.count, a, day, holder, price)
+        == is_entitled_within(links.count, b, day, holder, price)
     }
   } by {
-    entitlement_carries_over(links, a, b, day, holder, price)
-    entitlement_carries_over(links, b, a, day, holder, price)
+    entitlement_carries_over(links.count, a, b, day, holder, price)
+    entitlement_carries_over(links.count, b, a, day, holder, price)
   }
 }
 
@@ -295,4 +299,19 @@ pub proof fn one_price_is_due(
   claim a.equals(b)
 
   prove is_entitled(contracts, day, holder, a) and is_entitled(contracts, day, holder, b)
+}
+
+proof fn within_is_entitled(
+  count: Int,
+  contracts: [Contract],
+  day: Int,
+  holder: Contract,
+  price: UnitPrice,
+) {
+  require is_entitled_within(count, contracts, day, holder, price)
+
+  claim is_entitled(contracts, day, holder, price)
+
+  links = Links { count }
+  prove is_entitled_within(links.count, contracts, day, holder, price)
 }

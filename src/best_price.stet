@@ -252,24 +252,7 @@ fn reduction_for(market: Market, holder: Contract, cut: Cut, as_of: Date) -> Red
     0
   }
 
-  spec paid_end = min(cut.days.end, holder.last_paid_day(as_of) + 1)
-  proof contract.usage_is_bounded(holder, cut.days.first, paid_end)
-  proof contract.usage_is_bounded(holder, paid_end, cut.days.end)
-  proof contract.usage_is_bounded(holder, cut.days.first, cut.days.end)
-  prove holder.used(cut.days.first, paid_end) <= holder.used(cut.days.first, cut.days.end) by {
-    if cut.days.first <= paid_end {
-      contract.usage_adds_up(holder, cut.days.first, paid_end, cut.days.end)
-    }
-  }
-
-  proof price.less_usage_saves_less(
-    cut.before,
-    cut.after.price,
-    holder.used(cut.days.first, paid_end),
-    holder.used(cut.days.first, cut.days.end),
-    refund.units,
-    saving.units,
-  )
+  proof refund_is_part_of_saving(holder, cut, as_of, refund.units, saving.units)
 
   // The future is what's left, so that the sum of the two is rounded just once.
   Reduction { cut: price_cut(market, holder, cut), refund, future_revenue_lost: saving - refund }

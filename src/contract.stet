@@ -106,7 +106,15 @@ pub fn Contract.saving(self, days: Days, before: UnitPrice, after: UnitPrice) ->
 
   claim is_saving(result.units, before, after, @used(days.first, days.end))
 
-  before.saving(after, @usage(days)) else panic("a saving is no more than the contract's fees")
+  saved = before.saving(after, @usage(days))
+
+  // No input reaches the panic below.
+  prove saved is not none by {
+    usage_is_bounded(self, days.first, days.end)
+    price.cost_fits(@price, before, @used(days.first, days.end))
+  }
+
+  saved else panic("a saving is no more than the contract's fees")
 }
 
 // Returns those of `days` that the customer has paid for, or none if there aren't any. Unless the

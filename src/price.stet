@@ -53,6 +53,7 @@ pub fn UnitPrice.saving(self, lower: UnitPrice, usage: Usage) -> Usd? {
   require lower.is_below(self)
 
   claim if result is some(saved) { is_saving(saved.units, self, lower, usage) }
+  claim if result is none { is_within_cost(Int.max_value(), self, usage) }
 
   gap = i128(@micros) * lower.unit_months - i128(lower.micros) * @unit_months
   dividend = Integer.from_i128(gap).mul(Integer.from_i128(usage))

@@ -190,3 +190,35 @@ proof fn savings_are_within_cost(
     )
   }
 }
+
+proof fn refund_is_part_of_saving(
+  holder: Contract,
+  cut: Cut,
+  as_of: Date,
+  refund: Int,
+  saving: Int,
+) {
+  spec first = cut.days.first
+  spec paid_end = min(cut.days.end, holder.last_paid_day(as_of) + 1)
+  spec paid = holder.used(first, paid_end)
+  spec all = holder.used(first, cut.days.end)
+
+  require cut.after.price.is_below(cut.before),
+    price.is_saving(saving, cut.before, cut.after.price, all)
+  require if first < paid_end {
+    price.is_saving(refund, cut.before, cut.after.price, paid)
+  } else {
+    refund == 0
+  }
+
+  claim price.is_saving(refund, cut.before, cut.after.price, paid) and 0 <= refund <= saving
+
+  contract.usage_is_bounded(holder, first, paid_end)
+  contract.usage_is_bounded(holder, paid_end, cut.days.end)
+  contract.usage_is_bounded(holder, first, cut.days.end)
+  if first < paid_end {
+    contract.usage_adds_up(holder, first, paid_end, cut.days.end)
+  }
+
+  price.less_usage_saves_less(cut.before, cut.after.price, paid, all, refund, saving)
+}

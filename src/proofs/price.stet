@@ -48,3 +48,12 @@ pub proof fn whole_cost_is_the_fees(cents: Int, price: UnitPrice) {
 
   claim cents * micros_per_cent <= price.micros
 }
+
+pub proof fn cost_fits(signed: UnitPrice, price: UnitPrice, usage: Int) {
+  require 0 <= usage <= signed.unit_months * parts_per_unit_month, not signed.is_below(price)
+
+  claim not is_within_cost(Int.max_value(), price, usage)
+
+  prove price.micros * usage <= price.micros * signed.unit_months * parts_per_unit_month
+  prove price.micros * usage <= signed.micros * price.unit_months * parts_per_unit_month
+}

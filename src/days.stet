@@ -27,13 +27,13 @@ pub fn Days.overlap(self, other: Days) -> Days? {
 }
 
 pub fn Days.first_date(self) -> Date {
-  claim result.day_number() == @first by { time.date_round_trip_from_day(@first) }
+  claim result.day_number() == @first
 
   Date.from_day_number(@first)
 }
 
 pub fn Days.last_date(self) -> Date {
-  claim result.day_number() == @end - 1 by { time.date_round_trip_from_day(@end - 1) }
+  claim result.day_number() == @end - 1
 
   Date.from_day_number(@end - 1)
 }

@@ -74,8 +74,6 @@ pub proof fn due_is_never_above_signed(
   require is_due(contracts, day, holder, price)
 
   claim not holder.price.is_below(price)
-
-  within_is_entitled(0, contracts, day, holder, holder.price)
 }
 
 pub proof fn no_comparable_buyer_is_due_less(
@@ -98,7 +96,6 @@ pub proof fn no_comparable_buyer_is_due_less(
       is_entitled(contracts, day, holder, theirs)
     }
   } by {
-    prove is_entitled_within(max(links.count, 0), contracts, day, buyer, theirs)
     within_is_entitled(max(links.count, 0) + 1, contracts, day, holder, theirs)
   }
 }
@@ -117,18 +114,11 @@ pub proof fn cut_is_not_below_every_comparable_buyer(
     }
   }
 
-  prove is_entitled(contracts, day, holder, ours)
   prove every links: Links {
     every buyer in contracts {
       if is_entitled_within(links.count - 1, contracts, day, buyer, ours) {
         is_entitled(contracts, day, buyer, ours)
       }
     }
-  } by {
-    within_is_entitled(links.count - 1, contracts, day, buyer, ours)
-  }
-
-  prove any buyer in contracts {
-    buyer.days.has(day) and holder.must_match(buyer) and is_entitled(contracts, day, buyer, ours)
   }
 }

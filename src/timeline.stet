@@ -101,7 +101,6 @@ fn record_days(market: Market, deal: Int, days: Days, edit found: List<History>)
 
   in_force[deal] = false
   without_deal = market.settle(in_force)
-  proof all_but_the_deal(contracts, deal)
   prove every at in 0..contracts.size {
     is_due_on(others, days, contracts[at], without_deal[at].price)
   } by {
@@ -109,10 +108,8 @@ fn record_days(market: Market, deal: Int, days: Days, edit found: List<History>)
   }
 
   for holder, contract in market.contracts {
+    // The histories are brought up to the end of these days, one holder at a time.
     invariant every at in 0..holder { is_exact_until(contracts, deal, at, found[at], days.end) }
-    invariant every at in holder..found.size {
-      is_exact_until(contracts, deal, at, found[at], days.first)
-    }
 
     before = without_deal[holder]
     after = with_deal[holder]

@@ -170,7 +170,6 @@ proof fn savings_are_within_cost(
     savings_are_within_cost(reductions, holder, cuts, as_of, count - 1, days.first)
     contract.usage_adds_up(holder, holder.days.first, days.first, end)
     contract.usage_adds_up(holder, days.first, days.end, end)
-    contract.usage_is_bounded(holder, days.first, days.end)
     contract.usage_is_bounded(holder, days.end, end)
     price.saving_is_within_cost(
       saved,
@@ -178,15 +177,6 @@ proof fn savings_are_within_cost(
       cut.before,
       cut.after.price,
       holder.used(days.first, days.end),
-    )
-    prove reductions[..count].sum(owed.cents) == reductions[..count - 1].sum(owed.cents) + saved
-    price.costs_add_up(
-      holder.price,
-      reductions[..count - 1].sum(owed.cents),
-      holder.used(holder.days.first, days.first),
-      saved,
-      holder.used(days.first, days.end),
-      holder.used(holder.days.first, end),
     )
   }
 }
@@ -215,10 +205,7 @@ proof fn refund_is_part_of_saving(
 
   contract.usage_is_bounded(holder, first, paid_end)
   contract.usage_is_bounded(holder, paid_end, cut.days.end)
-  contract.usage_is_bounded(holder, first, cut.days.end)
   if first < paid_end {
     contract.usage_adds_up(holder, first, paid_end, cut.days.end)
   }
-
-  price.less_usage_saves_less(cut.before, cut.after.price, paid, all, refund, saving)
 }

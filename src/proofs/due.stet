@@ -149,6 +149,7 @@ pub proof fn signed_is_due(day: Int, holder: Contract) {
   }
 }
 
+// Nothing needs this, but it shows that `is_lowered` means what its comment says.
 pub proof fn lowered_means_less_is_due(
   before: [Contract],
   after: [Contract],
@@ -160,22 +161,6 @@ pub proof fn lowered_means_less_is_due(
   require is_due(before, day, holder, was), is_due(after, day, holder, now)
 
   claim is_lowered(before, after, day, holder) == now.is_below(was)
-
-  prove is_entitled(after, day, holder, now)
-}
-
-pub proof fn equal_price_is_due(
-  contracts: [Contract],
-  days: Days,
-  holder: Contract,
-  price: UnitPrice,
-  same: UnitPrice,
-) {
-  require is_due_on(contracts, days, holder, price), price.equals(same)
-
-  claim is_due_on(contracts, days, holder, same)
-
-  prove every other: UnitPrice { other.is_below(price) == other.is_below(same) }
 }
 
 pub proof fn no_chain_is_below_due(
@@ -212,8 +197,6 @@ pub proof fn lowered_is_in_force(
 
   prove every price: UnitPrice {
     if not price.is_below(holder.price) { is_entitled(before, day, holder, price) }
-  } by {
-    within_is_entitled(0, before, day, holder, price)
   }
 }
 
@@ -297,8 +280,6 @@ pub proof fn one_price_is_due(
   require is_due(contracts, day, holder, a), is_due(contracts, day, holder, b)
 
   claim a.equals(b)
-
-  prove is_entitled(contracts, day, holder, a) and is_entitled(contracts, day, holder, b)
 }
 
 proof fn within_is_entitled(
@@ -311,7 +292,4 @@ proof fn within_is_entitled(
   require is_entitled_within(count, contracts, day, holder, price)
 
   claim is_entitled(contracts, day, holder, price)
-
-  links = Links { count }
-  prove is_entitled_within(links.count, contracts, day, holder, price)
 }

@@ -26,22 +26,6 @@ proof fn recording_is_exact(
 
   spec recorded = if cut.after.price.is_below(cut.before) { appended(cuts, cut) } else { cuts }
   claim are_the_drops(before, after, holder, recorded, first, days.end)
-
-  prove every day in days.first..days.end {
-    is_lowered(before, after, day, holder) == cut.after.price.is_below(cut.before)
-  } by {
-    due.lowered_means_less_is_due(before, after, day, holder, cut.before, cut.after.price)
-  }
-
-  if cut.after.price.is_below(cut.before) {
-    if cuts.last() is some(last) and cut.continues(last) {
-      due.equal_price_is_due(before, days, holder, cut.before, last.before)
-      due.equal_price_is_due(after, days, holder, cut.after.price, last.after.price)
-    }
-
-    prove every at, past in cuts { recorded[at].days.covers(past.days) }
-    prove recorded[recorded.size - 1].days.covers(days)
-  }
 }
 
 proof fn settled_on_steady_days(
@@ -79,10 +63,5 @@ pub proof fn all_but_the_deal(contracts: [Contract], deal: Int) {
   claim every contract in contracts.without(deal) { is_among(contracts, contract) }
   claim every at, contract in contracts {
     is_among(contracts.without(deal), contract) == (at != deal)
-  }
-
-  prove every at in 0..deal { identical(contracts.without(deal)[at], contracts[at]) }
-  prove every at in deal + 1..contracts.size {
-    identical(contracts.without(deal)[at - 1], contracts[at])
   }
 }

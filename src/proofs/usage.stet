@@ -45,11 +45,8 @@ proof fn days_divide_a_month(month: ContractMonth, first: Int, end: Int) {
   }
 
   size = month.days.end - month.days.first
-  shared_days = max(min(end, month.days.end) - max(first, month.days.first), 0)
   parts = parts_per_unit_month / size
-  prove size * parts == parts_per_unit_month by { cases size - 28 }
-  mul_monotonic(shared_days, size, parts)
-  mul_monotonic(shared_days * parts, parts_per_unit_month, month.quantity)
+  prove size * parts == parts_per_unit_month
 }
 
 proof fn months_fill_the_term(contract: Contract) {
@@ -59,8 +56,6 @@ proof fn months_fill_the_term(contract: Contract) {
   }
 
   start = contract.terms.start
-  prove contract.months.map(month => month.quantity)
-    == schedule(contract.terms.ramp).map(month => month.quantity)
   prove every at, month in contract.months {
     28 <= month.days.end - month.days.first <= 31 and contract.days.covers(month.days)
   } by {
@@ -78,9 +73,7 @@ proof fn month_is_whole(start: Date, at: Int) {
   if start.plus_months(at) is some(first) and start.plus_months(at + 1) is some(end) {
     time.year_length(first.year)
     prove end.day_number() - first.day_number()
-        == time.month_length(first.year, first.month) + end.day - first.day by {
-      cases first.month
-    }
+      == time.month_length(first.year, first.month) + end.day - first.day
   }
 }
 
@@ -88,8 +81,4 @@ proof fn months_go_forward(start: Date, from: Int, to: Int) {
   require 0 <= from <= to, is_in_calendar(start, to)
 
   claim month_start(start, from) <= month_start(start, to)
-
-  if start.plus_months(from) is some(first) and start.plus_months(to) is some(end) {
-    time.epoch_day_is_monotonic(end, first)
-  }
 }

@@ -39,8 +39,6 @@ proof fn market_stands_for_book(
   claim due.are_alike(contracts.without(deal), owed.existing(book), day, contracts[at])
 
   timeline.all_but_the_deal(contracts, deal)
-  timeline.all_but_the_deal(book, book.size - 1)
-  prove identical(book.without(book.size - 1), owed.existing(book))
   due.same_rivals_are_alike(contracts, book, day, contracts[at])
   due.same_rivals_are_alike(contracts.without(deal), owed.existing(book), day, contracts[at])
 }
@@ -88,7 +86,6 @@ proof fn promise_is_owed(
   claim owed.is_owed(promise, contracts[at], book, as_of)
 
   cuts = histories[at].caused
-  prove promise.reductions.size == cuts.size
   prove every index, reduction in promise.reductions {
     owed.is_caused_by_deal(reduction.cut, contracts[at], drop_of(cuts[index]), book)
       and owed.has_amounts(reduction, contracts[at], drop_of(cuts[index]), as_of)
@@ -119,6 +116,8 @@ proof fn cut_is_caused_by_deal(
       and due.is_due(book, day, contracts[at], cut.after.price)
   } by {
     market_stands_for_book(book, contracts, deal, at, day)
+
+    // Both prices carry over from the market to the book.
     due.alike_are_due(contracts.without(deal), owed.existing(book), day, contracts[at], cut.before)
     due.alike_are_due(contracts, book, day, contracts[at], cut.after.price)
   }
@@ -156,16 +155,11 @@ proof fn chain_is_true(
   claim owed.is_true_chain(shown.chain, contracts[at], drop_of(cut), book)
 
   links = cut.after.chain + [at]
-  prove links.size >= 2 and shown.chain.size == links.size
   prove every step, link in links {
     0 <= link < contracts.size
       and shown.chain[step] == contracts[link].terms.id
       and is_among(book, contracts[link])
       and contracts[link].days.covers(cut.days)
-  }
-
-  prove every step in 1..links.size {
-    contracts[links[step]].must_match(contracts[links[step - 1]])
   }
 
   prove every step in 1..links.size {
@@ -208,7 +202,6 @@ proof fn deal_lowers_only_its_market(book: [Contract], day: Int, holder: Contrac
 
   due.lowered_is_in_force(owed.existing(book), book, day, holder)
   if not deal.days.has(day) or deal.profile.product != holder.profile.product {
-    prove every at in 0..book.size - 1 { identical(owed.existing(book)[at], book[at]) }
     due.same_rivals_are_alike(owed.existing(book), book, day, holder)
   }
 }
@@ -231,7 +224,6 @@ proof fn lowered_day_is_reported(
   claim owed.has_reduction(triggered, contracts[at], day)
 
   market_stands_for_book(book, contracts, deal, at, day)
-  prove due.is_lowered(contracts.without(deal), contracts, day, contracts[at])
   cuts = histories[at].caused
   prove any cut in cuts { cut.days.has(day) }
   prove every promise in triggered {
@@ -304,7 +296,6 @@ proof fn earlier_cut_is_due(
   due.signed_is_due(cut.days.first, contracts[at])
   due.one_price_is_due([], cut.days.first, contracts[at], cut.before, contracts[at].price)
   chain_is_true(earlier.cut, book, contracts, at, cut, contracts[deal].days)
-  prove owed.shows_drop(earlier.cut, drop_of(cut))
 }
 
 proof fn no_earlier_cut_is_missed(

@@ -61,6 +61,12 @@ test "a product is the same however it's spelled" {
   expect amounts(assess(chained, deal, april)) == ["A 300.00 900.00", "B 150.00 450.00"]
 }
 
+test "ids and attributes' names are compared exactly" {
+  expect assess(chained, Terms { ..plain("D", 50), id: "a" }, april).refunds == 450
+  misspelled = Terms { ..plain("D", 50), attributes: Map.of_pairs([("Name", Text("D"))]) }
+  expect assess([chained[1]], misspelled, april) fails :missing_attribute("D", "name", "A")
+}
+
 test "earlier cuts are listed by contract, and then by date" {
   existing = [
     matching(plain("B", 55), ["X", "Y"]),

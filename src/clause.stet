@@ -19,7 +19,11 @@ pub Name is Shown {
 }
 
 pub Name is FromText {
-  fn read(text: Str) -> Name? { Name(text) }
+  fn read(text: Str) -> Name? {
+    claim result is some(name) and name.is_for(text)
+
+    Name(text)
+  }
 }
 
 // Dates span 10,000 years, so no term is longer.

@@ -39,6 +39,14 @@ test "the report is for people unless JSON is asked for" with scenarios {
   })
 }
 
+test "a clause's values are read whatever their spelling" with scenarios {
+  with_tool(() => {
+    // Birch's cut comes through Acme, which is commercial.
+    outcome = run_command("", input: example().replace(`"education"`, `" COMMERCIAL "`))
+    expect outcome.stdout.contains("refund $2,400.00, future revenue lost $10,800.00\nPrices")
+  })
+}
+
 test "a mistake in the input is refused, and named" with scenarios {
   with_tool(() => {
     expect refusal_of("free_months", "free_month").contains("Did you mean free_months?")

@@ -139,6 +139,10 @@ fn checked_contracts(book: [Terms]) -> List<Contract> fails Refusal {
     identical(result.map(contract => contract.terms), book) and has_unique_ids(result)
   }
 
+  claim if succeeds {
+    every terms in book { contract.is_valid(terms) }
+  }
+
   claim if fails refusal { owed.is_faulty(book, refusal) }
 
   var contracts = List<Contract>(), ids = Set<Text>()

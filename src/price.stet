@@ -25,6 +25,8 @@ pub fn UnitPrice.is_below(self, other: UnitPrice) -> Bool {
 }
 
 pub fn UnitPrice.equals(self, other: UnitPrice) -> Bool {
+  claim result == (@micros * other.unit_months == other.micros * @unit_months)
+
   not @is_below(other) and not other.is_below(self)
 }
 

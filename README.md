@@ -84,29 +84,48 @@ fn main() {
 ```
 
 ## What's proved, and what's tested
+The main claims are on `assess` itself, and cover every call of it that returns or refuses. They're
+worded in two files that are never run: src/due.stet defines the price that a contract is due on a
+day, and src/owed.stet says what a right assessment holds.
+
 Proved, for every input:
-- If a list of months is accepted, its effective price is exactly the fees less credits over the
-  unit-months, and prices are compared with no rounding. Listing a ramp's months, and which
-  contracts are refused, are only tested.
-- A clause covers a buyer only if all of its tests are met, and always does if they are and it's
-  another customer for the same product. What each kind of test means is only tested.
-- Among contracts that are in force together, matching always ends and never raises a price. It
-  leaves no holder paying more than a comparable buyer, and cuts no price below that of the buyer
-  that it matched.
-- Each cut that's found lowers the price to one that some contract was signed at, by a true chain of
-  promises. The holder, the deal and the whole chain are in force on each of its days, and no day is
-  in two of the deal's cuts to one contract.
-- The saving on a given usage is the exact amount, rounded down to a cent. That it fits in a dollar
-  amount is checked on every call.
+- **Prices.** A contract's effective price is exactly its ramp's fees, less free months and credits,
+  over its unit-months. Prices are compared with no rounding, and shown to the nearest millionth.
+- **Comparable buyers.** A buyer is comparable just when it's another customer for the same product
+  and meets all of the clause's tests, each with the meaning in the table above.
+- **Matching.** It always ends. The price that's due is never above the signed one or above what a
+  comparable buyer is due, and it's only cut as far as some comparable buyer's.
+- **No cut is missed.** If the deal lowers the price that any contract is due on any day, a
+  reduction covers that day.
+- **Each reduction is owed.** On each of its days, it's from the price that's due without the deal
+  to the lower one that's due with it. Its chain is true and includes the deal, and every contract
+  in the chain is in force on all of those days.
+- **Amounts.** A refund is the saving on those of the reduction's days that have been paid for. With
+  the future revenue lost, it makes up the saving on all of them. Both savings are exact, rounded
+  down to a cent, and the totals are the sums of their parts.
+- **Never too much.** In one assessment, no contract is listed as triggered twice, and no day is in
+  two of its reductions. No amount is negative, and no contract gets back more than its fees.
+- **Earlier cuts.** Each is from the signed price to the one that's due without the deal, by a true
+  chain, and none is missed for the deal's product and term.
+- **Refusals.** Repeated ids, faulty terms and a missing attribute that a clause would read are
+  always refused. A refusal of one of those kinds names a contract that really has such a fault.
+
+The proofs take Stet's calendar, its big integers and `unicode.name_key` as they come, so which
+spellings count as the same name is only tested.
 
 Only tested, against examples and a separate model that goes day by day:
-- that no cut is missed over the deal's term, that the price before a cut is the one due without the
-  deal, and that each chain passes through the deal
-- a contract's dates, the usage on a run of days, the split between refund and future, the totals,
-  and copying the cuts into the assessment
-- that deal after deal never gives back more than a contract's fees
+- that deal after deal, each assessed by its own call, never gives back more than a contract's fees
+- which of several true chains is reported, that an earlier cut's chain leaves the deal out, that a
+  cut isn't split needlessly, and the order of contracts in each list
+- which promises are listed as not triggered, with their reasons, and the assessment's `deal` and
+  `as_of`
+- that an attribute which may be left out couldn't have changed the answer
 
-Reading the input, the reasons why a promise isn't triggered, and the report are tested by examples.
+Only tested by examples: reading the input, which problem is named for faulty terms, the refusal of
+totals that are too large, the report, the JSON and the exit codes.
+
+It isn't proved that `assess` never panics. Some of its indexes and sums, and that the deal is among
+the contracts that are compared, are checked on every call.
 
 Time grows with the contracts for the deal's product, times their clauses, times the dates in the
 deal's term on which one starts or ends. With a three-year deal, 10,000 contracts with 100 clauses

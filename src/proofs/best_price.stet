@@ -162,6 +162,7 @@ proof fn savings_are_within_cost(
     holder.used(holder.days.first, end),
   )
 
+  // With no cuts, it's enough that a cost is never negative.
   contract.usage_is_bounded(holder, holder.days.first, end)
   if count > 0 {
     cut = cuts[count - 1]

@@ -60,7 +60,11 @@ proof fn months_fill_the_term(contract: Contract) {
     28 <= month.days.end - month.days.first <= 31 and contract.days.covers(month.days)
   } by {
     month_is_whole(start, at)
+
+    // The month starts no sooner than the term does.
     months_go_forward(start, 0, at)
+
+    // It also ends no later.
     months_go_forward(start, at + 1, contract.months.size)
   }
 }

@@ -126,6 +126,14 @@ test "an attribute is needed just where a clause would read it" {
   ) fails :missing_attribute("A", "name", "A")
 }
 
+test "a blank attribute counts as a missing one" {
+  blank = Terms { ..plain("D", 50), attributes: Map.of_pairs([("name", Text(each("", " \t")))]) }
+  expect assess([chained[1]], blank, april) fails :missing_attribute("D", "name", "A")
+
+  // It does no harm where no clause reads it.
+  expect assess([Terms { ..chained[1], clause: Clause { tests: [] } }], blank, april).refunds == 300
+}
+
 test "a contract that a clause can't compare needs no attributes" {
   holder = matching(plain("A", 60, months: 6), ["D"])
   bare = Terms { ..plain("X", 40), attributes: Map() }

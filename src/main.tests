@@ -70,6 +70,17 @@ test "a mistake in the input is refused, and named" with scenarios {
   })
 }
 
+test "a blank isn't taken for an attribute's value" with scenarios {
+  with_tool(() => {
+    blank = each(`""`, `" "`, `"\u00a0\u200b"`)
+    expect refusal_of(`"EMEA"`, blank)
+      == `contract DELTA-27 has no attribute "region", which the clause of ACME-26 tests`
+    expect refusal_of(`"commercial"`, blank)
+      == `contract DELTA-27 has no attribute "segment", which the clause of BIRCH-26 tests`
+    expect refusal_of(`"education"`, blank).starts_with(`"contracts[1].clause.tests[0].values[1]"`)
+  })
+}
+
 test "a missing file exits with 2" with scenarios {
   with_tool(() => {
     expect run_command("x")

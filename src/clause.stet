@@ -7,6 +7,9 @@ import ./price { Positive }
 pub type Name { key: Text }
 
 pub fn Name.new(written: Str) -> Name {
+  // A blank says nothing of a contract, so it must never be compared as if it were a name.
+  proved require not written.is_blank()
+
   claim result.is_for(written)
 
   Name { key: unicode.name_key(written) }
@@ -20,7 +23,7 @@ pub Name is Shown {
 
 pub Name is FromText {
   fn read(text: Str) -> Name? {
-    claim result is some(name) and name.is_for(text)
+    claim if result is some(name) { name.is_for(text) } else { text.is_blank() }
 
     Name(text)
   }

@@ -193,10 +193,15 @@ spec fn is_profile_of(terms: Terms, profile: Profile) -> Bool {
     and profile.product.is_for(terms.product)
     and profile.months == schedule(terms.ramp).size
     and profile.unit_months == units(schedule(terms.ramp))
-    and (every name, _ in profile.attributes { terms.attributes.has(name) })
+    and (every name, _ in profile.attributes { states(terms, name) })
     and every name, value in terms.attributes {
-      profile.attributes.get(name) is some(found) and found.is_for(value)
+      value.is_blank() or (profile.attributes.get(name) is some(found) and found.is_for(value))
     }
+}
+
+// The terms give this attribute a value, and a blank isn't one.
+spec fn states(terms: Terms, attribute: Text) -> Bool {
+  terms.attributes.get(attribute) is some(value) and not value.is_blank()
 }
 
 spec fn are_days_of(terms: Terms, days: Days, months: [ContractMonth]) -> Bool {

@@ -352,13 +352,18 @@ test "the order of the contracts makes no difference" (seed: u64) {
   expect assess(existing, deal, date("2028-03-01")) == assessment
 }
 
-test "a missing attribute is refused, or else its value couldn't have mattered" {
+test "a missing or blank attribute is refused, or else its value couldn't have mattered" {
   var accepted = 0, refused = 0
   for seed in 0..400 {
     var rng = random.new(u64(seed))
     var book = random_book(edit rng)
     (deal, bare) = (book.size - 1, rng.below(book.size))
-    book[bare].attributes = Map()
+    book[bare].attributes = match rng.below(3) {
+      0 => Map()
+      1 => Map.of_pairs([("region", Text(""))])
+      else => Map.of_pairs([("region", Text(" "))])
+    }
+
     assessment = assess(book[..deal], book[deal], date("2028-03-01")) catch refusal {
       expect refusal is :missing_attribute(id, "region", _) and id == book[bare].id
       refused += 1

@@ -43,3 +43,4 @@ Each of these changes what's owed, and the legal team should confirm the answer 
   credits above its fees, fees above about $9 trillion, or an end that's past the year 9999.
 - It's also refused if a contract lacks an attribute that a clause would read, since a guess could
   hide a refund. That's checked among the contracts for the deal's product that overlap its term.
+  A blank value counts as a missing attribute, and a blank among a clause's `values` is refused.

@@ -107,8 +107,8 @@ Proved, for every input:
   two of its reductions. No amount is negative, and no contract gets back more than its fees.
 - **Earlier cuts.** Each is from the signed price to the one that's due without the deal, by a true
   chain, and none is missed for the deal's product and term.
-- **Refusals.** Repeated ids, faulty terms and a missing attribute that a clause would read are
-  always refused. A refusal of one of those kinds names a contract that really has such a fault.
+- **Refusals.** Repeated ids, faulty terms and a missing or blank attribute that a clause would read
+  are always refused. A refusal of one of those kinds names a contract that really has such a fault.
 
 The proofs take Stet's calendar, its big integers and `unicode.name_key` as they come, so which
 spellings count as the same name is only tested.

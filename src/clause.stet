@@ -22,10 +22,12 @@ pub Name is Shown {
 }
 
 pub Name is FromText {
+  misfit = "can't be blank"
+
   fn read(text: Str) -> Name? {
     claim if result is some(name) { name.is_for(text) } else { text.is_blank() }
 
-    Name(text)
+    if text.is_blank() { none } else { Name(text) }
   }
 }
 

@@ -59,12 +59,24 @@ pub fn Contract.new(terms: Terms) -> Contract fails pricing.Problem {
   profile = Profile {
     customer: Name(terms.customer),
     product: Name(terms.product),
-    attributes: Map.of_pairs(terms.attributes.map((name, value) => (name, Name(value)))),
+    attributes: stated_attributes(terms),
     months: term,
     unit_months: price.unit_months,
   }
 
   Contract { terms, profile, days, price, months }
+}
+
+// An attribute that was left blank is as good as missing.
+fn stated_attributes(terms: Terms) -> Map<Text, Name> {
+  claim are_attributes_of(terms, result)
+
+  var stated = Map<Text, Name>()
+  for name, value in terms.attributes {
+    if not value.is_blank() { stated[name] = Name(value) }
+  }
+
+  stated
 }
 
 fn term_in_months(ramp: [Step]) -> TermMonths fails pricing.Problem {
@@ -193,10 +205,14 @@ spec fn is_profile_of(terms: Terms, profile: Profile) -> Bool {
     and profile.product.is_for(terms.product)
     and profile.months == schedule(terms.ramp).size
     and profile.unit_months == units(schedule(terms.ramp))
-    and (every name, _ in profile.attributes { states(terms, name) })
-    and every name, value in terms.attributes {
-      value.is_blank() or (profile.attributes.get(name) is some(found) and found.is_for(value))
-    }
+    and are_attributes_of(terms, profile.attributes)
+}
+
+spec fn are_attributes_of(terms: Terms, attributes: Map<Text, Name>) -> Bool {
+  opaque
+  (every name, _ in attributes { states(terms, name) }) and every name, value in terms.attributes {
+    value.is_blank() or (attributes.get(name) is some(found) and found.is_for(value))
+  }
 }
 
 // The terms give this attribute a value, and a blank isn't one.

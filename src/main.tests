@@ -77,7 +77,8 @@ test "a blank isn't taken for an attribute's value" with scenarios {
       == `contract DELTA-27 has no attribute "region", which the clause of ACME-26 tests`
     expect refusal_of(`"commercial"`, blank)
       == `contract DELTA-27 has no attribute "segment", which the clause of BIRCH-26 tests`
-    expect refusal_of(`"education"`, blank).starts_with(`"contracts[1].clause.tests[0].values[1]"`)
+    expect refusal_of(`"education"`, blank)
+      == `"contracts[1].clause.tests[0].values[1]": can't be blank`
   })
 }
 

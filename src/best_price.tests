@@ -57,7 +57,11 @@ test "a deal for another product, or with no contracts before it, costs nothing"
 }
 
 test "a product is the same however it's spelled" {
-  deal = Terms { ..plain("D", 50), product: each("seats ", " SEATS") }
+  deal = Terms {
+    ..plain("D", 50),
+    product: each("seats ", " SEATS", "Seats\u{200b}", "\u{feff}Seats"),
+  }
+
   expect amounts(assess(chained, deal, april)) == ["A 300.00 900.00", "B 150.00 450.00"]
 }
 

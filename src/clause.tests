@@ -32,6 +32,15 @@ test "attributes are compared whatever their case" {
   expect not is_covered(profile("Birch", "EMEA"), [:none_of(west)])
 }
 
+test "a character around a name is ignored just if it would count as a blank" {
+  for code in 0..=0xffff {
+    padding = "{Char.of(u32(code)) else continue}"
+    for written in ["{padding}emea", "emea{padding}", " {padding} emea {padding} "] {
+      expect (Name(written) == Name("EMEA")) == padding.is_blank()
+    }
+  }
+}
+
 test "a band of volumes includes its ends, and goes by the monthly average" {
   seats = each(49, 50, 200, 201)
   buyer = profile("Birch", seats: seats, months: each(1, 12, 36))

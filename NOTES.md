@@ -36,8 +36,8 @@ Each of these changes what's owed, and the legal team should confirm the answer 
 - The deal may have a clause of its own. A cut to its price is counted, and is passed on.
 - Of equally low prices, the chain starts at the contract whose id sorts first, and is a shortest one
   from there. The order of the input never matters.
-- Customers, products and attributes' values are compared ignoring case and surrounding spaces. Ids
-  and attributes' names are compared exactly.
+- Customers, products and attributes' values are compared ignoring case and surrounding spaces, even
+  those with no width. Ids and attributes' names are compared exactly.
 - Earlier cuts are listed only for the deal's product, and for the days of the deal's term.
 - The input is refused if ids repeat, or if a contract has no units, more free months than months,
   credits above its fees, fees above about $9 trillion, or an end that's past the year 9999.

@@ -110,8 +110,8 @@ Proved, for every input:
 - **Refusals.** Repeated ids, faulty terms and a missing or blank attribute that a clause would read
   are always refused. A refusal of one of those kinds names a contract that really has such a fault.
 
-The proofs take Stet's calendar, its big integers and `unicode.name_key` as they come, so which
-spellings count as the same name is only tested.
+The proofs take Stet's calendar and its big integers as they come. They share `key_for`, in
+src/clause.stet, with the code, so which spellings count as the same name is only tested.
 
 Only tested, against examples and a separate model that goes day by day:
 - that deal after deal, each assessed by its own call, never gives back more than a contract's fees

@@ -12,10 +12,15 @@ pub fn Name.new(written: Str) -> Name {
 
   claim result.is_for(written)
 
-  Name { key: unicode.name_key(written) }
+  Name { key: key_for(written) }
 }
 
-pub spec fn Name.is_for(self, written: Str) -> Bool { @key == unicode.name_key(written) }
+pub spec fn Name.is_for(self, written: Str) -> Bool { @key == key_for(written) }
+
+// `name_key` would keep a zero-width space or a byte-order mark, which pasted text often has.
+fn key_for(written: Str) -> Text {
+  unicode.name_key(unicode.trim_where(written, char => "{char}".is_blank()))
+}
 
 pub Name is Shown {
   fn text(self) -> Text { @key }

@@ -1,3 +1,4 @@
+import tasks
 import ./clause { Attribute, Band, Clause }
 import ./pricing { Step }
 import ./samples { date, matching, plain }
@@ -161,6 +162,16 @@ test "the largest contract can be refunded in full" {
   ramp: List<Step> = [Step { months: 1, quantity: Int.max_value(), unit_price: 0.000001 }]
   holder = Terms { ..chained[1], ramp }
   expect assess([holder], plain("D", 0), april).refunds == 9_223_372_036_854.77
+}
+
+// A test that calls this fails if the assessment takes more than 16 MB.
+fn assess_in_little_memory(existing: [Terms], deal: Terms) -> Assessment {
+  tasks.isolated(limits: tasks.Limits { memory: 16 << 20 }, () => assess(existing, deal, april))
+}
+
+test "contracts that run almost for ever take little memory" {
+  existing = List.filled_by(40, at => matching(plain("C{at}", 60, months: 95_000), ["D"]))
+  expect assess_in_little_memory(existing, plain("D", 50)).refunds == 40 * 300
 }
 
 test "a total that doesn't fit is refused" {

@@ -174,6 +174,24 @@ test "contracts that run almost for ever take little memory" {
   expect assess_in_little_memory(existing, plain("D", 50)).refunds == 40 * 300
 }
 
+// A number is only a few bytes of input, however large it is.
+type StepMonths = Int where 1 <= it <= 47_000
+
+test "no number in a contract decides how much memory a book takes" (
+  months: StepMonths,
+  quantity: u16,
+  deal_months: StepMonths,
+  is_triggered: Bool,
+) {
+  step = Step { months, quantity: Int(quantity) + 1, unit_price: 60 }
+  existing = List.filled_by(10, at => {
+    Terms { ..matching(plain("C{at}", 60), ["D"]), ramp: [step, step] }
+  })
+
+  deal = plain("D", if is_triggered { 50 } else { 70 }, months: deal_months)
+  expect assess_in_little_memory(existing, deal).triggered.size == if is_triggered { 10 } else { 0 }
+}
+
 test "a total that doesn't fit is refused" {
   expect total([Usd.units(Int.max_value()), 0.01]) fails :totals_too_large
 }

@@ -31,13 +31,10 @@ pub type Contract {
   pub readonly profile: Profile,
   pub readonly days: Days,        // when it's in force
   pub readonly price: UnitPrice,  // its effective price as signed, before any matching
-  months: List<ContractMonth>,
 }
   // Everything that's worked out agrees with the terms.
   claim is_price_of(@terms, @price) and is_profile_of(@terms, @profile)
-  claim are_days_of(@terms, @days, @months)
-
-data ContractMonth { days: Days, quantity: NonNegative }
+  claim are_days_of(@terms, @days)
 
 pub fn Contract.new(terms: Terms) -> Contract fails pricing.Problem {
   claim succeeds == is_valid(terms)
@@ -46,16 +43,7 @@ pub fn Contract.new(terms: Terms) -> Contract fails pricing.Problem {
   // The term is checked first, since a list of its months has to fit in memory.
   term = term_in_months(terms.ramp)
   days = days_of_months(terms.start, 0, term)
-  listed = pricing.months_of(terms.ramp)
-  var months = List<ContractMonth>()
-  for at, month in listed {
-    months.push(ContractMonth {
-      days: days_of_months(terms.start, at, at + 1),
-      quantity: month.quantity,
-    })
-  }
-
-  price = pricing.effective_price(listed, terms.free_months, terms.credits)
+  price = pricing.effective_price(pricing.months_of(terms.ramp), terms.free_months, terms.credits)
   profile = Profile {
     customer: Name(terms.customer),
     product: Name(terms.product),
@@ -64,7 +52,7 @@ pub fn Contract.new(terms: Terms) -> Contract fails pricing.Problem {
     unit_months: price.unit_months,
   }
 
-  Contract { terms, profile, days, price, months }
+  Contract { terms, profile, days, price }
 }
 
 // An attribute that was left blank is as good as missing.
@@ -106,10 +94,26 @@ fn days_of_months(start: Date, from: Int, to: Int) -> Days fails pricing.Problem
 fn Contract.usage(self, days: Days) -> Usage {
   claim result == @used(days.first, days.end)
 
-  @months.sum(month => {
-    shared_days = month.days.overlap(days) else return 0
-    i128(month.quantity) * shared_days.size() * (parts_per_unit_month / month.days.size())
-  })
+  // The months aren't kept in the contract, since a few bytes of input can stand for 120,000.
+  var used: Usage = 0
+  for at, month in pricing.months_of(@terms.ramp) {
+    invariant used == @months()[..at].sum(each => each.used(days.first, days.end))
+
+    whole = days_of_months(@terms.start, at, at + 1) catch _ {
+      panic("a contract's term is in the calendar")
+    }
+
+    if whole.first >= days.end {
+      proof later_months_are_unused(self, at, days.first, days.end)
+      break
+    }
+
+    if whole.overlap(days) is some(shared_days) {
+      used += i128(month.quantity) * shared_days.size() * (parts_per_unit_month / whole.size())
+    }
+  }
+
+  used
 }
 
 // How much less the customer pays for these days at `after` than at `before`.
@@ -165,12 +169,25 @@ pub spec fn Contract.last_paid_day(self, as_of: Date) -> Int {
 // What the customer buys from the day `first` up to `end`, in parts of a unit-month.
 pub spec fn Contract.used(self, first: Int, end: Int) -> Int {
   opaque
-  @months.sum(month => month.used(first, end))
+  @months().sum(month => month.used(first, end))
+}
+
+// A month of the term, from the day `first` up to `end`.
+spec data ContractMonth { first: Int, end: Int, quantity: Int }
+
+spec fn Contract.months(self) -> [ContractMonth] {
+  listed = schedule(@terms.ramp)
+  range_list(0, listed.size).map(at => ContractMonth {
+    first: month_start(@terms.start, at),
+    end: month_start(@terms.start, at + 1),
+    quantity: listed[at].quantity,
+  })
 }
 
 spec fn ContractMonth.used(self, first: Int, end: Int) -> Int {
-  shared_days = max(min(end, @days.end) - max(first, @days.first), 0)
-  @quantity * shared_days * (parts_per_unit_month / (@days.end - @days.first))
+  shared_days = min(end, @end) - max(first, @first)
+  if shared_days <= 0 { return 0 }
+  @quantity * shared_days * (parts_per_unit_month / (@end - @first))
 }
 
 // These are the terms that are accepted.
@@ -220,17 +237,12 @@ spec fn states(terms: Terms, attribute: Text) -> Bool {
   terms.attributes.get(attribute) is some(value) and not value.is_blank()
 }
 
-spec fn are_days_of(terms: Terms, days: Days, months: [ContractMonth]) -> Bool {
+spec fn are_days_of(terms: Terms, days: Days) -> Bool {
   opaque
-  months.size == schedule(terms.ramp).size
-    and is_in_calendar(terms.start, months.size)
+  months = schedule(terms.ramp).size
+  is_in_calendar(terms.start, months)
     and days.first == terms.start.day_number()
-    and days.end == month_start(terms.start, months.size)
-    and every at, month in months {
-      month.quantity == schedule(terms.ramp)[at].quantity
-        and month.days.first == month_start(terms.start, at)
-        and month.days.end == month_start(terms.start, at + 1)
-    }
+    and days.end == month_start(terms.start, months)
 }
 
 pub spec fn has_unique_ids(contracts: [Contract]) -> Bool {

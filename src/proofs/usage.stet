@@ -6,7 +6,7 @@ pub proof fn usage_adds_up(contract: Contract, first: Int, middle: Int, end: Int
 
   claim contract.used(first, middle) + contract.used(middle, end) == contract.used(first, end)
 
-  prove every month in contract.months {
+  prove every month in contract.months() {
     month.used(first, middle) + month.used(middle, end) == month.used(first, end)
   }
 }
@@ -16,7 +16,7 @@ pub proof fn usage_is_bounded(contract: Contract, first: Int, end: Int) {
   claim if end <= first { contract.used(first, end) == 0 }
 
   months_fill_the_term(contract)
-  prove every month in contract.months {
+  prove every month in contract.months() {
     0 <= month.used(first, end) <= month.quantity * parts_per_unit_month
   } by {
     days_divide_a_month(month, first, end)
@@ -29,35 +29,55 @@ pub proof fn term_uses_every_unit(contract: Contract) {
   claim contract.used(days.first, days.end) == contract.price.unit_months * parts_per_unit_month
 
   months_fill_the_term(contract)
-  prove every month in contract.months {
+  prove every month in contract.months() {
     month.used(days.first, days.end) == month.quantity * parts_per_unit_month
   } by {
     days_divide_a_month(month, days.first, days.end)
   }
 }
 
+proof fn later_months_are_unused(contract: Contract, from: Int, first: Int, end: Int) {
+  spec months = contract.months()
+
+  require 0 <= from < months.size, end <= months[from].first
+
+  claim contract.used(first, end) == months[..from].sum(month => month.used(first, end))
+
+  prove every at in from..months.size { months[at].used(first, end) == 0 } by {
+    months_go_forward(contract.terms.start, from, at)
+  }
+
+  prove months[from..].sum(month => month.used(first, end)) == 0
+}
+
 proof fn days_divide_a_month(month: ContractMonth, first: Int, end: Int) {
-  require 28 <= month.days.end - month.days.first <= 31
+  require 28 <= month.end - month.first <= 31, month.quantity >= 0
 
   claim 0 <= month.used(first, end) <= month.quantity * parts_per_unit_month
-  claim if first <= month.days.first and month.days.end <= end {
+  claim if first <= month.first and month.end <= end {
     month.used(first, end) == month.quantity * parts_per_unit_month
   }
 
-  size = month.days.end - month.days.first
+  size = month.end - month.first
   parts = parts_per_unit_month / size
   prove size * parts == parts_per_unit_month
 }
 
 proof fn months_fill_the_term(contract: Contract) {
-  claim contract.months.sum(month => month.quantity) == contract.price.unit_months
-  claim every month in contract.months {
-    28 <= month.days.end - month.days.first <= 31 and contract.days.covers(month.days)
+  claim contract.months().sum(month => month.quantity) == contract.price.unit_months
+  claim every month in contract.months() {
+    28 <= month.end - month.first <= 31
+      and contract.days.first <= month.first
+      and month.end <= contract.days.end
+      and month.quantity >= 0
   }
 
   start = contract.terms.start
-  prove every at, month in contract.months {
-    28 <= month.days.end - month.days.first <= 31 and contract.days.covers(month.days)
+  prove every at, month in contract.months() {
+    28 <= month.end - month.first <= 31
+      and contract.days.first <= month.first
+      and month.end <= contract.days.end
+      and month.quantity >= 0
   } by {
     month_is_whole(start, at)
 
@@ -65,7 +85,7 @@ proof fn months_fill_the_term(contract: Contract) {
     months_go_forward(start, 0, at)
 
     // It also ends no later.
-    months_go_forward(start, at + 1, contract.months.size)
+    months_go_forward(start, at + 1, contract.months().size)
   }
 }
 

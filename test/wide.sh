@@ -32,3 +32,8 @@ expect_quick() {
 }
 
 expect_quick Seats 2027-01-01 ''
+
+# A promise that the deal can't reach costs no more than a contract with none.
+promise=',"clause":{"tests":[{"test":"same","attribute":"region"}]}'
+expect_quick Storage 2027-01-01 "$promise"
+expect_quick Seats 2020-01-01 "$promise"

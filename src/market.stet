@@ -31,23 +31,25 @@ pub fn Market.new(take contracts: List<Contract>) -> Market {
     if a.price.equals(b.price) { a.terms.id < b.terms.id } else { a.price.is_below(b.price) }
   })
 
+  // Most contracts have no clause, so those that do are picked out once, and not for each buyer.
+  holders = holders_in(contracts)
   var followers = List<List<Int>>()
-  for buyer in contracts { followers.push(followers_of(buyer, contracts)) }
+  for buyer in contracts {
+    followers.push(holders.filter(holder => contracts[holder].must_match(buyer)))
+  }
+
   Market { contracts, followers }
 }
 
-fn followers_of(buyer: Contract, contracts: [Contract]) -> List<Int> {
-  claim every holder in result {
-    0 <= holder < contracts.size and contracts[holder].must_match(buyer)
-  }
-
+fn holders_in(contracts: [Contract]) -> List<Int> {
+  claim every holder in result { 0 <= holder < contracts.size }
   claim every holder in 0..contracts.size {
-    if contracts[holder].must_match(buyer) { result.has(holder) }
+    if contracts[holder].terms.clause is not none { result.has(holder) }
   }
 
   var holders = List<Int>()
   for holder, contract in contracts {
-    if contract.must_match(buyer) { holders.push(holder) }
+    if contract.terms.clause is not none { holders.push(holder) }
   }
 
   holders

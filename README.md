@@ -109,6 +109,8 @@ Proved, for every input:
   chain, and none is missed for the deal's product and term.
 - **Refusals.** Repeated ids, faulty terms and a missing or blank attribute that a clause would read
   are always refused. A refusal of one of those kinds names a contract that really has such a fault.
+  The only other one is of totals that are too large, and it takes a book whose fees add up to more
+  than about $92 quadrillion.
 
 The proofs take Stet's calendar and its big integers as they come. They share `key_for`, in
 src/clause.stet, with the code, so which spellings count as the same name is only tested.
@@ -121,8 +123,8 @@ Only tested, against examples and a separate model that goes day by day:
   `as_of`
 - that an attribute which may be left out couldn't have changed the answer
 
-Only tested by examples: reading the input, which problem is named for faulty terms, the refusal of
-totals that are too large, the report, the JSON and the exit codes.
+Only tested by examples: reading the input, which problem is named for faulty terms, the report, the
+JSON and the exit codes.
 
 It isn't proved that `assess` never panics. Some of its indexes and sums, and that the deal is among
 the contracts that are compared, are checked on every call.

@@ -100,10 +100,9 @@ pub fn assess(existing: [Terms], deal: Terms, as_of: Date) -> Assessment fails R
   }
 
   claim if fails refusal {
-    refusal is :totals_too_large
-      or owed.is_faulty(existing + [deal], refusal)
+    owed.is_faulty(existing + [deal], refusal)
       or (checked_contracts(existing + [deal]) returns checked
-        and owed.is_missing(checked, refusal))
+        and (owed.is_missing(checked, refusal) or owed.is_too_large(checked, refusal)))
   }
 
   book = checked_contracts(existing + [deal])
@@ -116,6 +115,7 @@ pub fn assess(existing: [Terms], deal: Terms, as_of: Date) -> Assessment fails R
   histories = timeline.histories(market, deal_at)
   triggered = triggered_promises(market, histories, as_of)
   proof promises_are_within_fees(triggered, book, market.contracts, histories, signed.days, as_of)
+  proof totals_are_within_fees(triggered, book)
   proof promises_are_owed(triggered, book, market.contracts, deal_at, histories, as_of)
   proof no_promise_is_missed(triggered, book, market.contracts, deal_at, histories, as_of)
 
@@ -209,13 +209,11 @@ fn check_attributes(contracts: [Contract]) fails Refusal {
   }
 }
 
-fn triggered_promises(market: Market, histories: [History], as_of: Date) -> List<Triggered>
-    fails Refusal {
+fn triggered_promises(market: Market, histories: [History], as_of: Date) -> List<Triggered> {
   proved require histories.size == market.contracts.size and has_unique_ids(market.contracts)
 
-  claim if succeeds { reports_all(result, market.contracts, histories, as_of) }
-  claim if succeeds { result.all_distinct(promise => promise.holder.contract) }
-  claim if fails refusal { refusal is :totals_too_large }
+  claim reports_all(result, market.contracts, histories, as_of)
+  claim result.all_distinct(promise => promise.holder.contract)
 
   var triggered = List<Triggered>()
   for at, history in histories {
@@ -231,16 +229,15 @@ fn triggered_promises(market: Market, histories: [History], as_of: Date) -> List
   triggered
 }
 
-fn triggered_promise(market: Market, holder: Contract, cuts: [Cut], as_of: Date) -> Triggered
-    fails Refusal {
-  claim if succeeds { reports(result, market.contracts, holder, cuts, as_of) }
-  claim if fails refusal { refusal is :totals_too_large }
+fn triggered_promise(market: Market, holder: Contract, cuts: [Cut], as_of: Date) -> Triggered {
+  claim reports(result, market.contracts, holder, cuts, as_of)
 
+  // These sums are within one contract's fees, so they fit.
   reductions = cuts.map(cut => reduction_for(market, holder, cut, as_of))
   Triggered {
     holder: party(holder),
-    refund: total(reductions.map(reduction => reduction.refund)),
-    future_revenue_lost: total(reductions.map(reduction => reduction.future_revenue_lost)),
+    refund: reductions.sum(reduction => reduction.refund),
+    future_revenue_lost: reductions.sum(reduction => reduction.future_revenue_lost),
     reductions,
   }
 }

@@ -213,6 +213,14 @@ pub spec fn is_faulty(book: [Terms], refusal: Refusal) -> Bool {
   }
 }
 
+// The book's fees really add up to more than a Usd can hold, which is about $92 quadrillion.
+pub spec fn is_too_large(book: [Contract], refusal: Refusal) -> Bool {
+  refusal is :totals_too_large and fees(book) > Int.max_value() * 10_000
+}
+
+// In millionths of a dollar.
+pub spec fn fees(book: [Contract]) -> Int { book.sum(contract => contract.price.micros) }
+
 pub spec fn has_every_attribute(book: [Contract]) -> Bool {
   deal = book.last() else return false
   every holder in book {

@@ -116,6 +116,27 @@ proof fn promises_are_within_fees(
   }
 }
 
+// Each promise is within the fees of a different contract.
+proof fn totals_are_within_fees(triggered: [Triggered], book: [Contract]) {
+  require triggered.all_distinct(promise => promise.holder.contract)
+  require every promise in triggered {
+    any holder in book {
+      owed.shows_party(promise.holder, holder) and owed.is_within_fees(promise, holder)
+    }
+  }
+
+  spec refunds = triggered.sum(promise => promise.refund.units)
+  spec lost = triggered.sum(promise => promise.future_revenue_lost.units)
+  claim refunds >= 0 and lost >= 0 and (refunds + lost) * 10_000 <= owed.fees(book)
+
+  if triggered.last() is some(last)
+      and book.find_where(holder => {
+        owed.shows_party(last.holder, holder) and owed.is_within_fees(last, holder)
+      }) is some(at) {
+    totals_are_within_fees(triggered[..triggered.size - 1], book.without(at))
+  }
+}
+
 // No day is in two cuts, and each day's saving is no more than that day cost as signed.
 proof fn savings_are_within_fees(
   promise: Triggered,

@@ -116,6 +116,17 @@ test "a faulty contract or a repeated id is refused" {
   )
 }
 
+test "a term that ends on the calendar's last day is told the true limit" {
+  expect assess([], plain("D", 50, "9998-12-31"), april).refunds == 0
+
+  _ = assess([], plain("D", 50, "9999-01-01"), april) catch refusal {
+    expect refusal.message() == "contract D: its last day has to be before 9999-12-31"
+    return
+  }
+
+  panic("it should have been refused")
+}
+
 test "an attribute is needed just where a clause would read it" {
   bare = Terms { ..plain("D", 50), attributes: Map() }
   expect assess([chained[1]], bare, april) fails :missing_attribute("D", "name", "A")

@@ -19,6 +19,19 @@ test "a term has to fit in the calendar" {
   expect Contract(Terms { ..plain("A", 60), ramp: [] }) fails :no_units
 }
 
+test "the limit that a refusal gives is the first last day that's refused" {
+  var latest = date("9998-01-01")
+  for start in date("9998-12-01").through(date("9999-12-31")) {
+    for months in 1..=13 {
+      contract = Contract(plain("A", 60, "{start}", months)) catch :ends_too_late { continue }
+      latest = max(latest, contract.days.last_date())
+    }
+  }
+
+  limit = Date.from_day_number(latest.day_number() + 1)
+  expect pricing.Problem.ends_too_late.message.ends_with("before {limit}")
+}
+
 test "only a contract with a clause has to match another" {
   buyer = Contract(plain("B", 50))
   expect Contract(matching(plain("A", 60), ["B"])).must_match(buyer)

@@ -214,6 +214,6 @@ test "each refusal says what's wrong" {
     "contract A: it has more free months than months",
     "contract A: its credits are more than its fees",
     "contract A: its fees or quantities are too large to add up",
-    "contract A: it runs past the end of the calendar, in the year 9999",
+    "contract A: its last day has to be before 9999-12-31",
   ]
 }

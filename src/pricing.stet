@@ -15,7 +15,7 @@ pub table Problem      | message: Str {
   too_many_free_months | "it has more free months than months"
   credits_exceed_fees  | "its credits are more than its fees"
   too_large            | "its fees or quantities are too large to add up"
-  ends_too_late        | "it runs past the end of the calendar, in the year 9999"
+  ends_too_late        | "its last day has to be before 9999-12-31"
 }
 
 // Lists the ramp a month at a time.

@@ -27,8 +27,10 @@ Not triggered
   CEDAR-27 (Cedar Health), signed at $65.00: the clause needs the same region
 ```
 
-`--json` prints the same as JSON. With no file, it reads standard input. It exits with 1 for a
-mistake in the input, 2 for a wrong option or a file that can't be read, and 3 if output was lost.
+`--json` prints the same as JSON, as in [examples/assessment.json](examples/assessment.json). With
+no file, it reads standard input. It exits with 1 for a mistake in the input, 2 for a wrong option
+or a file that can't be read, and 3 if the report couldn't be written. A closed pipe ends it quietly
+with 141.
 
 ### The input
 [examples/deal.json](examples/deal.json) is a whole input. It has `contracts`, the new `deal`, and

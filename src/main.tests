@@ -39,6 +39,24 @@ test "the report is for people unless JSON is asked for" with scenarios {
   })
 }
 
+const example_assessment: [u8] = embed "../examples/assessment.json"
+
+test "the JSON keeps the names that other programs read" with scenarios {
+  with_tool(() => {
+    expect run_command("--json deal.json")
+      == CommandResult { stdout: example_assessment.utf8_lossy() }
+
+    // At this price Acme undercuts Birch without the deal, which undercuts neither.
+    outcome =
+      run_command("--json", input: example().replace(`"unit_price": 58`, `"unit_price": 45`))
+    printed = json.parse(outcome.stdout)
+    expect printed.at("untriggered").item(0).at("reason").at("kind").text() == "not_cheaper"
+    earlier = printed.at("earlier_cuts").item(0)
+    expect earlier.at("holder").at("contract").text() == "BIRCH-26"
+    expect earlier.at("cut").at("first_day").text() == "2027-02-01"
+  })
+}
+
 test "a clause's values are read whatever their spelling" with scenarios {
   with_tool(() => {
     // Birch's cut comes through Acme, which is commercial.

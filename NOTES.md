@@ -5,14 +5,28 @@ Each of these changes what's owed, and the legal team should confirm the answer 
 
 1. **Does a cut outlast the contract that caused it?** The spec limits refunds to the days when both
    contracts were in force, and is silent on future revenue. Here the same limit applies to both. A
-   cut that's passed along a chain lasts while every contract in that chain is in force.
+   cut that's passed along a chain lasts while every contract in that chain is in force. So a
+   one-month deal at $30 costs $300 against 10 seats at $60 for three years. If the cut lasted for
+   the rest of the holder's term, it would cost $10,800.
 2. **What if an older contract already undercuts a promise?** That promise is taken to have been
    kept, so the new deal is charged only with the further drop, and nothing is refunded twice. Such
-   earlier cuts are listed, without amounts, so that someone can check that they were honored.
+   earlier cuts are listed, without amounts, so that someone can check that they were honored. If
+   one wasn't, that money is owed too, and is in none of the totals.
 3. **Is a refund worked out from invoices or from effective prices?** From effective prices, which
    spread free months and credits over the whole term. So a day in a free month earns a refund like
-   any other, and early in a term a refund can exceed the cash that has been invoiced so far.
-4. **Is a customer's own second contract "a comparable buyer"?** Here it isn't.
+   any other, and early in a term a refund can exceed the cash that has been invoiced so far. With
+   10 seats at $60 and three of twelve months free, a deal at $30 refunds $450 before anything has
+   been paid. The alternative is to cap a refund at the cash, and count the rest as lost revenue.
+4. **Is a customer's own second contract "a comparable buyer"?** Here it isn't. But its price
+   can still come back to that customer's first contract, by way of another customer's clause.
+5. **Can a refund cover days that haven't come yet?** The spec says days when both contracts "were"
+   in force. Here `paid_through` alone decides. A customer who prepaid gets a refund now, even for a
+   deal that starts after `as_of`, and past days that are unpaid count as future revenue lost. The
+   alternative is to split at `as_of`, which moves money between the two totals but not their sum.
+6. **How alike must two names be?** Here only case and surrounding spaces are ignored. So a deal for
+   "Seat" triggers no promise on "Seats", and is reported as being for another product. "Birch Bank"
+   with a double or a no-break space in it is another customer, and can earn Birch Bank a refund.
+   The alternative is to supply lists of the known names, and refuse any other.
 
 ## Rules that must always hold
 1. A deal triggers my clause only if it meets every one of my clause's tests.
@@ -43,4 +57,4 @@ Each of these changes what's owed, and the legal team should confirm the answer 
   credits above its fees, fees above about $9 trillion, or a last day of 9999-12-31 or later.
 - It's also refused if a contract lacks an attribute that a clause would read, since a guess could
   hide a refund. That's checked among the contracts for the deal's product that overlap its term.
-  A blank value counts as a missing attribute, and a blank among a clause's `values` is refused.
+- A blank among a clause's `values` is refused.

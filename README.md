@@ -43,7 +43,7 @@ the date `as_of`. The deal and each contract have these fields, and unknown ones
 | `ramp` | A list of steps, each with `months`, `quantity` and `unit_price`, in dollars for one unit for one month, to six places. |
 | `free_months` | Optional. This many months at the start of the ramp cost nothing. For free months elsewhere, use a step with a price of 0. |
 | `credits` | Optional. A list of dollar amounts that come off the fees. |
-| `attributes` | Optional. Whatever the clauses ask about, such as `{"region": "EMEA"}`. |
+| `attributes` | Optional. Whatever the clauses ask about, such as `{"region": "EMEA"}`. A blank value counts as missing. |
 | `paid_through` | Optional. The last day that has been paid for, which by default is the day before `as_of`. A cut is a refund up to that day, and future revenue lost after it. |
 | `clause` | Optional. The promise, as `{"tests": [...]}`. |
 
@@ -121,6 +121,7 @@ Only tested, against examples and a separate model that goes day by day:
 - that deal after deal, each assessed by its own call, never gives back more than a contract's fees
 - which of several true chains is reported, that an earlier cut's chain leaves the deal out, that a
   cut isn't split needlessly, and the order of contracts in each list
+- that no earlier cut is listed twice, or for days outside the deal's term
 - which promises are listed as not triggered, with their reasons, and the assessment's `deal` and
   `as_of`
 - that an attribute which may be left out couldn't have changed the answer
@@ -133,4 +134,5 @@ the contracts that are compared, are checked on every call.
 
 Time grows with the contracts for the deal's product, times their clauses, times the dates in the
 deal's term on which one starts or ends. With a three-year deal, 10,000 contracts with 100 clauses
-took 2 seconds, and 100,000 took a minute and 350 MB.
+took 4 seconds, and 100,000 took a minute and 260 MB. With a clause in every one, 2,000 took 12
+seconds.

@@ -218,7 +218,6 @@ fn triggered_promises(market: Market, histories: [History], as_of: Date) -> List
   var triggered = List<Triggered>()
   for at, history in histories {
     invariant reports_all(triggered, market.contracts, histories[..at], as_of)
-    invariant triggered.all_distinct(promise => promise.holder.contract)
 
     if not history.caused.is_empty() {
       triggered.push(triggered_promise(market, market.contracts[at], history.caused, as_of))

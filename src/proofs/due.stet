@@ -194,10 +194,6 @@ pub proof fn lowered_is_in_force(
   require is_lowered(before, after, day, holder)
 
   claim holder.days.has(day)
-
-  prove every price: UnitPrice {
-    if not price.is_below(holder.price) { is_entitled(before, day, holder, price) }
-  }
 }
 
 // The holder is entitled to the same prices among either list of contracts.

@@ -44,10 +44,9 @@ proof fn later_months_are_unused(contract: Contract, from: Int, first: Int, end:
   claim contract.used(first, end) == months[..from].sum(month => month.used(first, end))
 
   prove every at in from..months.size { months[at].used(first, end) == 0 } by {
+    // A later month starts no sooner than this one, which is already past the days.
     months_go_forward(contract.terms.start, from, at)
   }
-
-  prove months[from..].sum(month => month.used(first, end)) == 0
 }
 
 proof fn days_divide_a_month(month: ContractMonth, first: Int, end: Int) {

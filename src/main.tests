@@ -1,6 +1,7 @@
 // These tests run the real main on a simulated machine.
 import server/scenarios { CommandResult, run_command }
 import ./best_price { Assessment }
+import ./pricing { Rate }
 
 const example_bytes: [u8] = embed "../examples/deal.json"
 
@@ -97,6 +98,109 @@ test "a blank isn't taken for an attribute's value" with scenarios {
       == `contract DELTA-27 has no attribute "segment", which the clause of BIRCH-26 tests`
     expect refusal_of(`"education"`, blank)
       == `"contracts[1].clause.tests[0].values[1]": can't be blank`
+  })
+}
+
+// A contract for 100 units for 12 months, as JSON. It's written out as text, since a Clause would
+// tidy its values before the command saw them.
+fn written(
+  id: Str,
+  customer: Str,
+  unit_price: Rate,
+  product: Str = "Team Seats",
+  attributes: [(Str, Str)] = [],
+  tests: Str? = none,
+) -> Text {
+  var stated = json.object()
+  for (name, value) in attributes { stated = stated.put(name, value) }
+  promise = if tests is some(listed) { ", \"clause\": \{\"tests\": [{listed}]}" } else { "" }
+  """
+    \{"id": "{id}", "customer": {json.quote(customer)}, "product": {json.quote(product)},
+    "attributes": {stated.finish()}, "start": "2027-01-01",
+    "ramp": [\{"months": 12, "quantity": 100, "unit_price": {unit_price}}]{promise}}
+    """
+}
+
+// Birch Bank pays $60 and has a clause, and Delta signs at $50.
+fn birch(tests: Str = "", product: Str = "Team Seats", attributes: [(Str, Str)] = []) -> Text {
+  written("A", "Birch Bank", 60, product, attributes, tests)
+}
+
+fn delta(product: Str = "Team Seats", attributes: [(Str, Str)] = []) -> Text {
+  written("D", "Delta", 50, product, attributes)
+}
+
+fn run_on(deal: Str, contracts: [Text], options: Str = "") -> CommandResult {
+  input = "\{\"as_of\": \"2027-04-01\", \"deal\": {deal}, \"contracts\": [{contracts.join(", ")}]}"
+  run_command(options, input: input)
+}
+
+// The lines of the report that give the totals, and what each holder gets.
+fn findings(deal: Str, contracts: [Text]) -> List<Text> {
+  outcome = run_on(deal, contracts)
+  expect outcome.exit_code == 0 and outcome.stderr == ""
+  outcome.stdout.lines()
+    .filter(line => line.starts_with("As of") or line.starts_with(" "))
+    .map(line => Text(line))
+}
+
+const nothing_owed: Text = "As of 2027-04-01: refund $0.00, future revenue lost $0.00"
+
+const birch_is_cut: List<Text> = [
+  "As of 2027-04-01: refund $3,000.00, future revenue lost $9,000.00",
+  "  A (Birch Bank), signed at $60.00: refund $3,000.00, future revenue lost $9,000.00",
+  "    2027-01-01 to 2027-12-31: cut from $60.00 to $50.00, by D -> A",
+]
+
+test "a stray space inside a product doesn't hide a refund" with scenarios {
+  with_tool(() => {
+    product = each("team  seats", "Team\u{a0}Seats", "Team\tSeats", "Team Se\u{200b}ats")
+    expect findings(delta(product), [birch()]) == birch_is_cut
+  })
+}
+
+test "a stray space inside a customer doesn't invent a refund" with scenarios {
+  with_tool(() => {
+    deal = written("D", "Birch\u{a0}Bank", 50)
+    expect findings(deal, [birch()])
+      == [nothing_owed, "  A (Birch Bank), signed at $60.00: the deal is with the same customer"]
+    expect run_on(deal, [birch()]).stdout.starts_with("Deal D (Birch\u{a0}Bank),")
+  })
+}
+
+test "a stray space inside an attribute doesn't get a buyer past none_of" with scenarios {
+  with_tool(() => {
+    holder = birch(`{"test": "none_of", "attribute": "segment", "values": ["public sector"]}`)
+    expect findings(delta(attributes: [("segment", "public  sector")]), [holder]) == [
+      nothing_owed,
+      "  A (Birch Bank), signed at $60.00: the clause needs segment to be none of [public sector]",
+    ]
+  })
+}
+
+test "stray spaces in attributes and a clause's values don't break a chain" with scenarios {
+  with_tool(() => {
+    deal = delta(attributes: [("region", "North\u{202f}America"), ("segment", "enterprise")])
+    holder = birch(`{"test": "same", "attribute": "region"}`, attributes: [
+      ("region", "North America"),
+      ("segment", "mid  market"),
+    ])
+
+    cedar = written(
+      "C",
+      "Cedar",
+      55,
+      attributes: [("region", "EMEA")],
+      tests: `{"test": "one_of", "attribute": "segment", "values": ["mid\u00a0market"]}`,
+    )
+
+    expect findings(deal, [holder, cedar]) == [
+      "As of 2027-04-01: refund $4,500.00, future revenue lost $13,500.00",
+      "  A (Birch Bank), signed at $60.00: refund $3,000.00, future revenue lost $9,000.00",
+      "    2027-01-01 to 2027-12-31: cut from $60.00 to $50.00, by D -> A",
+      "  C (Cedar), signed at $55.00: refund $1,500.00, future revenue lost $4,500.00",
+      "    2027-01-01 to 2027-12-31: cut from $55.00 to $50.00, by D -> A -> C",
+    ]
   })
 }
 

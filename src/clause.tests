@@ -1,3 +1,5 @@
+import ./samples { wide_spaces, zero_width_spaces }
+
 fn profile(customer: Str, region: Str = "EMEA", seats: Int = 100, months: Int = 12) -> Profile {
   Profile {
     customer: Name(customer),
@@ -40,6 +42,35 @@ test "a character around a name is ignored just if it would count as a blank" {
     }
   }
 }
+
+test "a character inside a name is a space, or nothing, just if it's ignored around one" {
+  for code in 0..=0xffff {
+    char = Char.of(u32(code)) else continue
+    (is_wide, has_no_width) = (wide_spaces.has(char), zero_width_spaces.has(char))
+    expect "{char}".is_blank() == (is_wide or has_no_width)
+    expect (Name("mid{char}market") == Name("mid market")) == is_wide
+    expect (Name("mid{char}{char}market") == Name("mid market")) == is_wide
+    expect (Name("mid{char}market") == Name("midmarket")) == has_no_width
+    expect (Name("mid {char} market") == Name("mid market")) == (is_wide or has_no_width)
+  }
+}
+
+test "a space with no width doesn't part a letter from its accent" {
+  expect Name("Cafe{each(zero_width_spaces)}\u{301} Bar") == Name("CAF\u{c9} BAR")
+}
+
+test "names that differ in a letter or a digit are the same only if it's in its case" {
+  var first_with_name = Map<Text, Char>()
+  for code in 0..=0x10ffff {
+    char = Char.of(u32(code)) else continue
+    if not unicode.is_letter(char) and not unicode.is_digit(char) { continue }
+    name = Name("plan {char} x")
+    expect name != Name("plan x") and name != Name("plan {char}{char} x")
+    expect capitals(first_with_name.get_or_insert(name.key, char)) == capitals(char)
+  }
+}
+
+fn capitals(char: Char) -> Text { unicode.nfd(unicode.upper(unicode.lower("{char}"))) }
 
 test "a band of volumes includes its ends, and goes by the monthly average" {
   seats = each(49, 50, 200, 201)

@@ -2,12 +2,14 @@
 // spec's words, and uses only the library's types, so that it can't share a mistake with the code.
 import random
 import time { Date }
-import ./best_price { Assessment, FailedTests, Party, PriceCut, Reason, Untriggered, assess }
+import ./best_price {
+  Assessment, FailedTests, Party, PriceCut, Reason, Reduction, Untriggered, assess,
+}
 import ./clause { Attribute, Band, Choices, Clause, Name, Test }
 import ./contract { Terms }
 import ./price { FineUsd, Usd }
 import ./pricing { Step }
-import ./samples { date }
+import ./samples { date, wide_spaces, zero_width_spaces }
 
 // Dollars for each unit-month.
 data Fraction { top: i128, bottom: i128 }
@@ -45,7 +47,21 @@ fn is_within(band: Band, theirs: Fraction, ours: Fraction) -> Bool {
       and is_less(Fraction { top: limit, bottom: 1 }, percent))
 }
 
-fn is_same_name(a: Str, b: Str) -> Bool { a.trim().equals_no_case_ascii(b.trim()) }
+// Any run of spaces counts as one, and those with no width count as nothing.
+fn tidied(name: Str) -> Text {
+  var tidy = ""
+  for char in name.chars {
+    if wide_spaces.has(char) {
+      if not tidy.ends_with(" ") { tidy.push(' ') }
+    } else if not zero_width_spaces.has(char) {
+      tidy.push_char(char)
+    }
+  }
+
+  tidy.trim()
+}
+
+fn is_same_name(a: Str, b: Str) -> Bool { tidied(a).equals_no_case_ascii(tidied(b)) }
 
 fn region(terms: Terms) -> Text {
   terms.attributes.get("region") else panic("every contract has one")
@@ -130,16 +146,26 @@ fn worth(terms: Terms, days: [Date], before: Fraction, after: Fraction) -> Usd {
 }
 
 fn spelled(edit rng: random.Rng, name: Str) -> Text {
-  match rng.below(4) {
+  wide = wide_spaces[rng.below(wide_spaces.size)]
+  unseen = zero_width_spaces[rng.below(zero_width_spaces.size)]
+  at = rng.below(name.size + 1)
+  match rng.below(8) {
     0 => name.upper_ascii()
     1 => " {name} "
+    2 => name.replace(" ", "  ")
+    3 => name.replace(" ", "{wide}")
+    4 => name.replace(" ", "{wide}{unseen} ")
+    5 => "{name[..at]}{unseen}{name[at..]}"
     else => name
   }
 }
 
+// Some of these differ only in whether they have a space, or in one letter.
+const regions: List<Text> = ["north east", "northeast", "south east"]
+const other_products: List<Text> = ["Storage", "TeamSeats", "Team Seat"]
+
 // Few values are used, so that ties, circles and contracts that just touch are common.
 fn random_terms(edit rng: random.Rng, id: Str) -> Terms {
-  regions = ["north", "south", "east"]
   ramp = List.filled_by(1 + rng.below(2), _ => Step {
     months: 1 + rng.below(3),
     quantity: 1 + rng.below(3),
@@ -163,10 +189,11 @@ fn random_terms(edit rng: random.Rng, id: Str) -> Terms {
     }
   })
 
+  product = if rng.below(12) == 0 { other_products[rng.below(3)] } else { "Team Seats" }
   Terms {
     id,
     customer: spelled(edit rng, "customer {rng.below(12)}"),
-    product: spelled(edit rng, if rng.below(12) == 0 { "Storage" } else { "Seats" }),
+    product: spelled(edit rng, product),
     attributes: Map.of_pairs([("region", spelled(edit rng, regions[rng.below(3)]))]),
     start: random_day(edit rng),
     free_months: if ramp.size > 1 and rng.below(4) == 0 { 1 } else { 0 },
@@ -352,6 +379,50 @@ test "the order of the contracts makes no difference" (seed: u64) {
   expect assess(existing, deal, date("2028-03-01")) == assessment
 }
 
+// Swaps each space that has a width for one or two of any kind.
+fn respaced(edit rng: random.Rng, name: Str) -> Text {
+  var changed = ""
+  for char in name.chars {
+    if wide_spaces.has(char) {
+      changed.add("{wide_spaces[rng.below(wide_spaces.size)]}".repeat(1 + rng.below(2)))
+    } else {
+      changed.push_char(char)
+    }
+  }
+
+  changed
+}
+
+// Who is triggered, with their cuts and amounts. The deal is the last of the book.
+fn owed_in(book: [Terms]) -> List<(Text, List<Reduction>)> {
+  assess(book[..book.size - 1], book[book.size - 1], date("2028-03-01")).triggered
+    .map(promise => (promise.holder.contract, promise.reductions))
+}
+
+test "doubling or swapping spaces never changes an amount or who is triggered" (seed: u64) {
+  var rng = random.new(seed)
+  var book = random_book(edit rng)
+  owed = owed_in(book)
+  for edit terms in book {
+    terms.customer = respaced(edit rng, terms.customer)
+    terms.product = respaced(edit rng, terms.product)
+    terms.attributes["region"] = respaced(edit rng, region(terms))
+    if edit terms.clause is some(promise) {
+      promise.tests = promise.tests.map(comparison => match comparison {
+        :one_of(choices) => Test.one_of(respaced_values(edit rng, choices))
+        :none_of(choices) => :none_of(respaced_values(edit rng, choices))
+        else => comparison
+      })
+    }
+  }
+
+  expect owed_in(book) == owed
+}
+
+fn respaced_values(edit rng: random.Rng, choices: Choices) -> Choices {
+  Choices { ..choices, values: choices.values.map(value => Name(respaced(edit rng, "{value}"))) }
+}
+
 test "a missing or blank attribute is refused, or else its value couldn't have mattered" {
   var accepted = 0, refused = 0
   for seed in 0..400 {
@@ -371,7 +442,7 @@ test "a missing or blank attribute is refused, or else its value couldn't have m
     }
 
     accepted += 1
-    for guess in ["north", "south", "east"] {
+    for guess in regions {
       book[bare].attributes["region"] = guess
       expect assess(book[..deal], book[deal], date("2028-03-01")) == assessment
     }

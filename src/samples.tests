@@ -4,6 +4,15 @@ import ./clause { Choices, Clause, Name }
 import ./contract { Terms }
 import ./pricing { Rate, Step }
 
+// Every space, tab and line break that has a width, and then every space that has none.
+pub const wide_spaces: List<Char> = (
+  " \t\n\u{b}\u{c}\r\u{85}\u{a0}\u{1680}\u{2000}\u{2001}\u{2002}"
+    + "\u{2003}\u{2004}\u{2005}\u{2006}\u{2007}\u{2008}\u{2009}\u{200a}\u{2028}\u{2029}\u{202f}"
+    + "\u{205f}\u{3000}"
+).char_list()
+
+pub const zero_width_spaces: List<Char> = "\u{200b}\u{200c}\u{200d}\u{2060}\u{feff}".char_list()
+
 pub fn date(text: Str) -> Date { Date.read(text) else panic("a test's date is valid") }
 
 // A contract for 10 seats. Its id is also its customer, and its attribute "name".

@@ -23,9 +23,8 @@ Each of these changes what's owed, and the legal team should confirm the answer 
    in force. Here `paid_through` alone decides. A customer who prepaid gets a refund now, even for a
    deal that starts after `as_of`, and past days that are unpaid count as future revenue lost. The
    alternative is to split at `as_of`, which moves money between the two totals but not their sum.
-6. **How alike must two names be?** Here only case and surrounding spaces are ignored. So a deal for
-   "Seat" triggers no promise on "Seats", and is reported as being for another product. "Birch Bank"
-   with a double or a no-break space in it is another customer, and can earn Birch Bank a refund.
+6. **How alike must two names be?** Here only case and stray spaces are ignored. So a deal for
+   "Seat" triggers no promise on "Seats", and is reported as being for another product.
    The alternative is to supply lists of the known names, and refuse any other.
 
 ## Rules that must always hold
@@ -36,6 +35,9 @@ Each of these changes what's owed, and the legal team should confirm the answer 
 5. A refund covers only days on which both contracts were in force.
 6. Every reduction comes with a true chain of promises that leads to it.
 7. We never give back more than a contract is worth, or give the same money back twice.
+8. Doubling a space in a customer, a product or a value, or swapping one kind of space with width
+   for another, never changes an amount or who is triggered.
+9. Names that differ in a letter or a digit, other than by its case, are never taken for the same.
 
 ## Other rules
 - All amounts are in one currency, and terms are whole months. There's no early termination.
@@ -50,8 +52,10 @@ Each of these changes what's owed, and the legal team should confirm the answer 
 - The deal may have a clause of its own. A cut to its price is counted, and is passed on.
 - Of equally low prices, the chain starts at the contract whose id sorts first, and is a shortest one
   from there. The order of the input never matters.
-- Customers, products and attributes' values are compared ignoring case and surrounding spaces, even
-  those with no width. Ids and attributes' names are compared exactly.
+- Customers, products, attributes' values and a clause's `values` are compared ignoring case and
+  surrounding spaces. Inside one, any run of spaces, tabs and line breaks counts as one space, and a
+  space with no width (U+200B to U+200D, U+2060 and U+FEFF) counts as nothing. Ids and attributes'
+  names are compared exactly.
 - Earlier cuts are listed only for the deal's product, and for the days of the deal's term.
 - The input is refused if ids repeat, or if a contract has no units, more free months than months,
   credits above its fees, fees above about $9 trillion, or a last day of 9999-12-31 or later.

@@ -17,9 +17,23 @@ pub fn Name.new(written: Str) -> Name {
 
 pub spec fn Name.is_for(self, written: Str) -> Bool { @key == key_for(written) }
 
-// `name_key` would keep a zero-width space or a byte-order mark, which pasted text often has.
+// A run of spaces counts as one, and a space with no width as nothing. `name_key` ignores case and
+// a space at either end. It comes last, so that it can join a letter to its accent.
 fn key_for(written: Str) -> Text {
-  unicode.name_key(unicode.trim_where(written, char => "{char}".is_blank()))
+  var tidy = ""
+  for char in written.chars {
+    if char.is_space() {
+      if not tidy.ends_with(" ") { tidy.push(' ') }
+    } else if not is_zero_width_space(char) {
+      tidy.push_char(char)
+    }
+  }
+
+  unicode.name_key(tidy)
+}
+
+fn is_zero_width_space(char: Char) -> Bool {
+  char is '\u{200b}'..='\u{200d}' | '\u{2060}' | '\u{feff}'
 }
 
 pub Name is Shown {

@@ -2,6 +2,7 @@
 // spec's words, and uses only the library's types, so that it can't share a mistake with the code.
 import random
 import time { Date }
+import unicode
 import ./best_price {
   Assessment, FailedTests, Party, PriceCut, Reason, Reduction, Untriggered, assess,
 }
@@ -48,20 +49,15 @@ fn is_within(band: Band, theirs: Fraction, ours: Fraction) -> Bool {
 }
 
 // Any run of spaces counts as one, and those with no width count as nothing.
-fn tidied(name: Str) -> Text {
-  var tidy = ""
-  for char in name.chars {
-    if wide_spaces.has(char) {
-      if not tidy.ends_with(" ") { tidy.push(' ') }
-    } else if not zero_width_spaces.has(char) {
-      tidy.push_char(char)
-    }
-  }
-
-  tidy.trim()
+fn words(name: Str) -> List<Text> {
+  visible = unicode.split_where(name, char => zero_width_spaces.has(char)).join("")
+  unicode
+    .split_where(visible, char => wide_spaces.has(char))
+    .filter(word => word != "")
+    .map(word => word.lower_ascii())
 }
 
-fn is_same_name(a: Str, b: Str) -> Bool { tidied(a).equals_no_case_ascii(tidied(b)) }
+fn is_same_name(a: Str, b: Str) -> Bool { words(a) == words(b) }
 
 fn region(terms: Terms) -> Text {
   terms.attributes.get("region") else panic("every contract has one")

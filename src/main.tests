@@ -204,6 +204,37 @@ test "stray spaces in attributes and a clause's values don't break a chain" with
   })
 }
 
+test "a one_of with no values is refused, whatever contract it's in" with scenarios {
+  with_tool(() => {
+    unfilled = `{"test": "one_of", "attribute": "region", "values": []}`
+    deal = delta(attributes: [("region", "EMEA")])
+    holder = each(
+      birch(unfilled),
+      birch(unfilled, product: "Disk"),
+      birch(unfilled).replace("2027-01-01", "2020-01-01"),
+    )
+
+    options = each("", "--json")
+    expect run_on(deal, [holder], options) == CommandResult {
+      exit_code: 1,
+      stderr: "best-price: \"contracts[0].clause.tests[0].values\": needs at least one value\n",
+    }
+
+    promising = written("D", "Delta", 50, attributes: [("region", "EMEA")], tests: unfilled)
+    expect run_on(promising, [birch()], options) == CommandResult {
+      exit_code: 1,
+      stderr: "best-price: \"deal.clause.tests[0].values\": needs at least one value\n",
+    }
+  })
+}
+
+test "a none_of with no values excludes nobody" with scenarios {
+  with_tool(() => {
+    holder = birch(`{"test": "none_of", "attribute": "region", "values": []}`)
+    expect findings(delta(attributes: [("region", "EMEA")]), [holder]) == birch_is_cut
+  })
+}
+
 test "a missing file exits with 2" with scenarios {
   with_tool(() => {
     expect run_command("x")

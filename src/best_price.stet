@@ -105,6 +105,11 @@ pub fn assess(existing: [Terms], deal: Terms, as_of: Date) -> Assessment fails R
         and (owed.is_missing(checked, refusal) or owed.is_too_large(checked, refusal)))
   }
 
+  // Nor does any assessment rest on a list that was left unfilled.
+  claim if succeeds {
+    every terms in existing + [deal] { owed.has_no_unfilled_list(terms) }
+  }
+
   book = checked_contracts(existing + [deal])
   signed = book[existing.size]
   market = market_for(signed, book)

@@ -202,6 +202,14 @@ pub spec fn is_within_fees(promise: Triggered, holder: Contract) -> Bool {
     and (promise.refund.units + promise.future_revenue_lost.units) * 10_000 <= holder.price.micros
 }
 
+// Each one_of test has a value, since otherwise nobody could pass it.
+pub spec fn has_no_unfilled_list(terms: Terms) -> Bool {
+  promise = terms.clause else return true
+  every comparison in promise.tests {
+    if comparison is :one_of(allowed) { allowed.values.size >= 1 }
+  }
+}
+
 // The book really has the repeated id or the faulty contract that `refusal` names.
 pub spec fn is_faulty(book: [Terms], refusal: Refusal) -> Bool {
   match refusal {

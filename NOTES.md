@@ -38,6 +38,7 @@ Each of these changes what's owed, and the legal team should confirm the answer 
 8. Doubling a space in a customer, a product or a value, or swapping one kind of space with width
    for another, never changes an amount or who is triggered.
 9. Names that differ in a letter or a digit, other than by its case, are never taken for the same.
+10. No assessment rests on a `one_of` test with no values.
 
 ## Other rules
 - All amounts are in one currency, and terms are whole months. There's no early termination.
@@ -61,4 +62,5 @@ Each of these changes what's owed, and the legal team should confirm the answer 
   credits above its fees, fees above about $9 trillion, or a last day of 9999-12-31 or later.
 - It's also refused if a contract lacks an attribute that a clause would read, since a guess could
   hide a refund. That's checked among the contracts for the deal's product that overlap its term.
-- A blank among a clause's `values` is refused.
+- A blank among a clause's `values` is refused. So is a `one_of` with no values, in the deal or in
+  any contract, whatever its product or dates.

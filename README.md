@@ -54,8 +54,8 @@ one of the clause's tests:
 | Test | The buyer's contract must have |
 |-|-|
 | `{"test": "same", "attribute": "region"}` | the same value as the clause's holder |
-| `{"test": "one_of", "attribute": "region", "values": ["EMEA"]}` | one of these values |
-| `{"test": "none_of", "attribute": "segment", "values": ["government"]}` | none of these values |
+| `{"test": "one_of", "attribute": "region", "values": ["EMEA"]}` | one of these values. There has to be at least one. |
+| `{"test": "none_of", "attribute": "segment", "values": ["government"]}` | none of these values. An empty list excludes nobody. |
 | `{"test": "volume", "min_percent": 50, "max_percent": 100}` | an average monthly quantity in this range of the holder's. Both ends are included, and either may be left out. |
 | `{"test": "term", "min_percent": 100}` | a number of months in such a range |
 
@@ -85,6 +85,10 @@ fn main() {
 }
 ```
 
+The rules for single values are in their types, so code that breaks one panics before it can call
+`assess`. For example, a `one_of` test holds an `Allowed`, whose `values` can't be empty. To check a
+list first, call `SomeNames.of(list)`, which returns none if it's empty.
+
 ## What's proved, and what's tested
 The main claims are on `assess` itself, and cover every call of it that returns or refuses. They're
 worded in two files that are never run: src/due.stet defines the price that a contract is due on a
@@ -113,6 +117,8 @@ Proved, for every input:
   are always refused. A refusal of one of those kinds names a contract that really has such a fault.
   The only other one is of totals that are too large, and it takes a book whose fees add up to more
   than about $92 quadrillion.
+- **Unfilled lists.** No assessment rests on a `one_of` with no values. The list's type rules that
+  out, and is checked wherever one is read or built.
 
 The proofs take Stet's calendar and its big integers as they come. They share `key_for`, in
 src/clause.stet, with the code, so which spellings count as the same name is only tested.

@@ -1,3 +1,4 @@
+import sim
 import tasks
 import ./clause { Attribute, Band, Clause }
 import ./pricing { Step }
@@ -148,6 +149,13 @@ test "a blank attribute counts as a missing one" {
 
   // It does no harm where no clause reads it.
   expect assess([Terms { ..chained[1], clause: Clause { tests: [] } }], blank, april).refunds == 300
+}
+
+test "a caller can't get an assessment from a one_of with no values" {
+  sim.allow_panics(1)
+  expect tasks.isolated(
+    () => assess([matching(plain("A", 60), [])], plain("D", 50), april)
+  ) fails tasks.StopReport { reason: :panic, .. }
 }
 
 test "a contract that a clause can't compare needs no attributes" {

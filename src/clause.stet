@@ -67,7 +67,7 @@ pub data Clause { tests: List<Test> }
 
 pub type Test =
   | same(Attribute)   // the buyer's attribute is the same as the holder's
-  | one_of(Choices)   // the buyer's attribute is one of these
+  | one_of(Allowed)   // the buyer's attribute is one of these
   | none_of(Choices)  // the buyer's attribute is none of these
   | volume(Band)      // the buyer's average monthly quantity, against the holder's
   | term(Band)        // the buyer's number of months, against the holder's
@@ -75,7 +75,11 @@ pub type Test =
 pub Test is Json { tag = :member("test") }
 
 pub data Attribute { attribute: Text }
+pub data Allowed { attribute: Text, values: SomeNames }
 pub data Choices { attribute: Text, values: List<Name> }
+
+// Nobody could pass a one_of with no values, so that list must have been left unfilled.
+pub type SomeNames = List<Name> where not it.is_empty(), "needs at least one value"
 
 // A range of percentages of the holder's own figure. Both ends are included.
 pub data Band { min_percent: u32 = 0, max_percent: u32? = none }
@@ -98,7 +102,8 @@ pub fn Test.attribute(self) -> Str? {
 
   match self {
     :same(comparison) => comparison.attribute
-    :one_of(choices) | :none_of(choices) => choices.attribute
+    :one_of(choices) => choices.attribute
+    :none_of(choices) => choices.attribute
     :volume(_) | :term(_) => none
   }
 }

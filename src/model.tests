@@ -6,7 +6,7 @@ import unicode
 import ./best_price {
   Assessment, FailedTests, Party, PriceCut, Reason, Reduction, Untriggered, assess,
 }
-import ./clause { Attribute, Band, Choices, Clause, Name, Test }
+import ./clause { Allowed, Attribute, Band, Choices, Clause, Name, Test }
 import ./contract { Terms }
 import ./price { FineUsd, Usd }
 import ./pricing { Step }
@@ -63,16 +63,16 @@ fn region(terms: Terms) -> Text {
   terms.attributes.get("region") else panic("every contract has one")
 }
 
-fn is_listed(choices: Choices, name: Str) -> Bool {
-  choices.values.any(value => is_same_name("{value}", name))
+fn is_listed(values: [Name], name: Str) -> Bool {
+  values.any(value => is_same_name("{value}", name))
 }
 
 fn passes(comparison: Test, holder: Terms, buyer: Terms) -> Bool {
   (theirs, ours) = (schedule(buyer).size, schedule(holder).size)
   match comparison {
     :same(_) => is_same_name(region(holder), region(buyer))
-    :one_of(choices) => is_listed(choices, region(buyer))
-    :none_of(choices) => not is_listed(choices, region(buyer))
+    :one_of(choices) => is_listed(choices.values, region(buyer))
+    :none_of(choices) => not is_listed(choices.values, region(buyer))
     :volume(band) => is_within(
       band,
       Fraction { top: units(buyer), bottom: theirs },
@@ -170,7 +170,6 @@ fn random_terms(edit rng: random.Rng, id: Str) -> Terms {
 
   tests = List.filled_by(rng.below(3), _ => {
     values = List.filled_by(1 + rng.below(2), _ => Name(spelled(edit rng, regions[rng.below(3)])))
-    choices = Choices { attribute: "region", values }
     band = Band {
       min_percent: u32(50 * rng.below(3)),
       max_percent: if rng.below(3) == 0 { none } else { u32(100 + 50 * rng.below(3)) },
@@ -178,8 +177,9 @@ fn random_terms(edit rng: random.Rng, id: Str) -> Terms {
 
     match rng.below(5) {
       0 => Test.same(Attribute { attribute: "region" })
-      1 => :one_of(choices)
-      2 => :none_of(choices)
+      1 => :one_of(Allowed { attribute: "region", values })
+      // Only this list may be empty.
+      2 => :none_of(Choices { attribute: "region", values: values[rng.below(2)..] })
       3 => :volume(band)
       else => :term(band)
     }
@@ -405,8 +405,10 @@ test "doubling or swapping spaces never changes an amount or who is triggered" (
     terms.attributes["region"] = respaced(edit rng, region(terms))
     if edit terms.clause is some(promise) {
       promise.tests = promise.tests.map(comparison => match comparison {
-        :one_of(choices) => Test.one_of(respaced_values(edit rng, choices))
-        :none_of(choices) => :none_of(respaced_values(edit rng, choices))
+        :one_of(choices) =>
+          Test.one_of(Allowed { ..choices, values: all_respaced(edit rng, choices.values) })
+        :none_of(choices) =>
+          :none_of(Choices { ..choices, values: all_respaced(edit rng, choices.values) })
         else => comparison
       })
     }
@@ -415,8 +417,8 @@ test "doubling or swapping spaces never changes an amount or who is triggered" (
   expect owed_in(book) == owed
 }
 
-fn respaced_values(edit rng: random.Rng, choices: Choices) -> Choices {
-  Choices { ..choices, values: choices.values.map(value => Name(respaced(edit rng, "{value}"))) }
+fn all_respaced(edit rng: random.Rng, values: [Name]) -> List<Name> {
+  values.map(value => Name(respaced(edit rng, "{value}")))
 }
 
 test "a missing or blank attribute is refused, or else its value couldn't have mattered" {

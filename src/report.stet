@@ -1,7 +1,7 @@
 // Writes an assessment for people to read.
 import printf
 import ./best_price { Assessment, Party, PriceCut, Reason }
-import ./clause { Band, Choices, Test }
+import ./clause { Band, Name, Test }
 import ./price { FineUsd, Usd }
 
 pub fn text(assessment: Assessment) -> Text {
@@ -71,14 +71,14 @@ fn reason(reason: Reason) -> Text {
 fn requirement(comparison: Test) -> Text {
   match comparison {
     :same(same) => "the same {same.attribute}"
-    :one_of(choices) => "{choices.attribute} to be one of {values(choices)}"
-    :none_of(choices) => "{choices.attribute} to be none of {values(choices)}"
+    :one_of(choices) => "{choices.attribute} to be one of {list(choices.values)}"
+    :none_of(choices) => "{choices.attribute} to be none of {list(choices.values)}"
     :volume(band) => "a volume of {percentages(band)} of this contract's"
     :term(band) => "a term of {percentages(band)} of this contract's"
   }
 }
 
-fn values(choices: Choices) -> Text { "[{choices.values.map(value => "{value}").join(", ")}]" }
+fn list(values: [Name]) -> Text { "[{values.map(value => "{value}").join(", ")}]" }
 
 fn percentages(band: Band) -> Text {
   limit = band.max_percent else return "at least {band.min_percent}%"

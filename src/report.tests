@@ -1,4 +1,4 @@
-import ./clause { Attribute, Clause, Name }
+import ./clause { Allowed, Attribute, Choices, Clause }
 import ./contract { Terms }
 import ./samples { date, matching, plain }
 
@@ -28,7 +28,7 @@ test "several reductions each show their amounts, and earlier cuts are set apart
 
 test "each test that the deal failed is spelled out" {
   tests: List<Test> = [
-    :one_of(Choices { attribute: "name", values: [Name("X"), Name("Y")] }),
+    :one_of(Allowed { attribute: "name", values: [Name("X"), Name("Y")] }),
     :volume(Band { min_percent: 10, max_percent: 50 }),
     :term(Band { min_percent: 200 }),
   ]
@@ -60,12 +60,13 @@ test "each reason has its own words" {
   ]
 }
 
-const west = Choices { attribute: "region", values: [Name("EMEA"), Name("Americas")] }
+const west = Allowed { attribute: "region", values: [Name("EMEA"), Name("Americas")] }
+const barred = Choices { attribute: "region", values: west.values }
 
 test requirement {
   :same(Attribute { attribute: "region" })        => "the same region"
   :one_of(west)                                   => "region to be one of [emea, americas]"
-  :none_of(west)                                  => "region to be none of [emea, americas]"
+  :none_of(barred)                                => "region to be none of [emea, americas]"
   :volume(Band { max_percent: 50 })               => "a volume of at most 50% of this contract's"
   :term(Band { min_percent: 1, max_percent: 50 }) => "a term of 1% to 50% of this contract's"
 }

@@ -1,6 +1,6 @@
 // Short ways to write contracts in tests.
 import time { Date }
-import ./clause { Choices, Clause, Name }
+import ./clause { Allowed, Clause, Name }
 import ./contract { Terms }
 import ./pricing { Rate, Step }
 
@@ -29,6 +29,6 @@ pub fn plain(id: Str, unit_price: Rate, start: Str = "2027-01-01", months: Int =
 
 // Adds a clause under which just these contracts are comparable.
 pub fn matching(terms: Terms, ids: [Str]) -> Terms {
-  choices = Choices { attribute: "name", values: ids.map(id => Name(id)) }
+  choices = Allowed { attribute: "name", values: ids.map(id => Name(id)) }
   Terms { ..terms, clause: Clause { tests: [:one_of(choices)] } }
 }

@@ -1,31 +1,11 @@
 # Notes
 
 ## Open questions about the spec
-Each of these changes what's owed, and the legal team should confirm the answer that was chosen.
-
-1. **Does a cut outlast the contract that caused it?** The spec limits refunds to the days when both
-   contracts were in force, and is silent on future revenue. Here the same limit applies to both. A
-   cut that's passed along a chain lasts while every contract in that chain is in force. So a
-   one-month deal at $30 costs $300 against 10 seats at $60 for three years. If the cut lasted for
-   the rest of the holder's term, it would cost $10,800.
-2. **What if an older contract already undercuts a promise?** That promise is taken to have been
-   kept, so the new deal is charged only with the further drop, and nothing is refunded twice. Such
-   earlier cuts are listed, without amounts, so that someone can check that they were honored. If
-   one wasn't, that money is owed too, and is in none of the totals.
-3. **Is a refund worked out from invoices or from effective prices?** From effective prices, which
-   spread free months and credits over the whole term. So a day in a free month earns a refund like
-   any other, and early in a term a refund can exceed the cash that has been invoiced so far. With
-   10 seats at $60 and three of twelve months free, a deal at $30 refunds $450 before anything has
-   been paid. The alternative is to cap a refund at the cash, and count the rest as lost revenue.
-4. **Is a customer's own second contract "a comparable buyer"?** Here it isn't. But its price
-   can still come back to that customer's first contract, by way of another customer's clause.
-5. **Can a refund cover days that haven't come yet?** The spec says days when both contracts "were"
-   in force. Here `paid_through` alone decides. A customer who prepaid gets a refund now, even for a
-   deal that starts after `as_of`, and past days that are unpaid count as future revenue lost. The
-   alternative is to split at `as_of`, which moves money between the two totals but not their sum.
-6. **How alike must two names be?** Here only case and stray spaces are ignored. So a deal for
-   "Seat" triggers no promise on "Seats", and is reported as being for another product.
-   The alternative is to supply lists of the known names, and refuse any other.
+1. **Is "ß" just another case of "ss"?** Here it is, as Unicode has it, so that "Weiß GmbH" and
+   "WEISS GMBH" are one customer. But then so is "Weiss GmbH", which rule 9 could be read to forbid,
+   and a deal with one would trigger no promise to the other. The same goes for ligatures, such as
+   "ﬁ" and "fi". The alternative is to keep them apart, and then a name with "ß" no longer matches
+   its own capitals.
 
 ## Rules that must always hold
 1. A deal triggers my clause only if it meets every one of my clause's tests.
@@ -41,6 +21,17 @@ Each of these changes what's owed, and the legal team should confirm the answer 
 10. No assessment rests on a `one_of` test with no values.
 
 ## Other rules
+- A cut lasts only while every contract in its chain is in force. That limits future revenue lost as
+  well as refunds.
+- A deal is charged only with the further drop that it causes. Cuts that were due without it are
+  listed with no amounts, so that someone can check that they were honored, and are in no total.
+- Amounts go by effective prices, and not by invoices. So a day in a free month earns a refund like
+  any other.
+- A customer's own second contract isn't a comparable buyer. But its price can still come back to
+  that customer's first contract, by way of another customer's clause.
+- `paid_through` alone divides refunds from future revenue lost. Prepaid days are refunded even if
+  they haven't come, and past days that are unpaid count as future revenue lost.
+- Beyond case and spaces, spelling is never guessed at, and there are no lists of known names.
 - All amounts are in one currency, and terms are whole months. There's no early termination.
 - A month runs from the start's day of the month. One that starts on a day that a month lacks, such
   as the 31st, turns over on that month's last day. Its quantity is spread evenly over its own days.

@@ -5,7 +5,7 @@ that no comparable buyer would pay less. It reduces free months, credits and ram
 prices, follows each price cut from clause to clause until nothing changes, and reports refunds,
 future revenue lost and the chain behind each reduction.
 
-NOTES.md starts with the readings of the spec that a legal team should confirm.
+NOTES.md has the rules that the spec leaves unsaid, and starts with any question that's still open.
 
 ## The command
 
@@ -58,6 +58,15 @@ one of the clause's tests:
 | `{"test": "none_of", "attribute": "segment", "values": ["government"]}` | none of these values. An empty list excludes nobody. |
 | `{"test": "volume", "min_percent": 50, "max_percent": 100}` | an average monthly quantity in this range of the holder's. Both ends are included, and either may be left out. |
 | `{"test": "term", "min_percent": 100}` | a number of months in such a range |
+
+### Before you rely on a report
+- **Early in a term, a refund can exceed the cash invoiced so far.** Amounts go by effective prices,
+  which spread free months and credits over the whole term. With 10 seats at $60 and the first three
+  of twelve months free, a deal at $30 refunds $450 for those three, before anything has been paid.
+- **Beyond case and spaces, names have to be spelled alike.** In a customer, a product or a value,
+  spaces at either end are ignored, any other run of them counts as one, and a space with no width
+  counts as nothing. But "Team Seat" and "TeamSeats" are other products than "Team Seats". There's
+  no list of known names, so a misspelling isn't refused, and can hide a refund or invent one.
 
 ## The library
 The entry point is `assess`, in src/best_price.stet. It uses no files and no clock. It returns an

@@ -46,6 +46,11 @@ test "days that were paid for in advance are refunded" {
   expect amounts(assess([prepaid], plain("D", 50, "2027-07-01"), april)) == ["A 300.00 300.00"]
 }
 
+test "a refund can exceed the cash that has been invoiced" {
+  holder = Terms { ..chained[1], free_months: 3 }
+  expect amounts(assess([holder], plain("D", 30), april)) == ["A 450.00 1350.00"]
+}
+
 test "a second deal is charged only with the further drop" {
   holder = matching(plain("A", 60), ["D", "E"])
   assessment = assess([holder, plain("D", 50)], plain("E", 49), april)

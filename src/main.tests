@@ -235,6 +235,17 @@ test "a none_of with no values excludes nobody" with scenarios {
   })
 }
 
+test "prepaid days are refunded even if they haven't come" with scenarios {
+  with_tool(() => {
+    prepaid = birch().replace(`"start"`, `"paid_through": "2027-12-31", "start"`)
+    expect findings(delta().replace("2027-01-01", "2027-07-01"), [prepaid]) == [
+      "As of 2027-04-01: refund $6,000.00, future revenue lost $0.00",
+      "  A (Birch Bank), signed at $60.00: refund $6,000.00, future revenue lost $0.00",
+      "    2027-07-01 to 2027-12-31: cut from $60.00 to $50.00, by D -> A",
+    ]
+  })
+}
+
 test "a missing file exits with 2" with scenarios {
   with_tool(() => {
     expect run_command("x")

@@ -67,6 +67,9 @@ one of the clause's tests:
   spaces at either end are ignored, any other run of them counts as one, and a space with no width
   counts as nothing. But "Team Seat" and "TeamSeats" are other products than "Team Seats". There's
   no list of known names, so a misspelling isn't refused, and can hide a refund or invent one.
+  So that you can spot a misspelled product, the report names both as they were written, with the
+  deal's first: `the deal is for another product ("Team Seat", not "Team Seats")`. In the library
+  and in JSON, the reason `other_product` has them as `deal_product` and `holder_product`.
 
 ## The library
 The entry point is `assess`, in src/best_price.stet. It uses no files and no clock. It returns an

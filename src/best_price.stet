@@ -43,11 +43,14 @@ pub data Untriggered { holder: Party, reason: Reason }
 
 // Why the deal itself doesn't trigger a promise. The first that applies is given.
 pub type Reason =
-  | other_product
+  | other_product(Products)
   | same_customer
   | no_shared_days
   | not_comparable(FailedTests)
   | not_cheaper
+
+// Both are as they were written, so that a reader can spot a misspelling.
+pub data Products { deal_product: Text, holder_product: Text }
 
 pub data FailedTests { failed: List<Test> }
 
@@ -300,7 +303,13 @@ fn untriggered_promises(
 }
 
 fn reason(holder: Contract, promise: Clause, deal: Contract) -> Reason {
-  if deal.profile.product != holder.profile.product { return :other_product }
+  if deal.profile.product != holder.profile.product {
+    return :other_product(Products {
+      deal_product: deal.terms.product,
+      holder_product: holder.terms.product,
+    })
+  }
+
   if deal.profile.customer == holder.profile.customer { return :same_customer }
   if deal.days.overlap(holder.days) is none { return :no_shared_days }
   failed = promise.tests.filter(comparison => not comparison.is_met(holder.profile, deal.profile))

@@ -105,7 +105,7 @@ test "each promise that isn't triggered has its reason" {
   expect assess(existing.reversed(), plain("D", 50), april).untriggered
       .map(promise => promise.reason)
     == [
-      :other_product,
+      :other_product(Products { deal_product: "Seats", holder_product: "Storage" }),
       :same_customer,
       :no_shared_days,
       :not_comparable(FailedTests { failed: [short, large] }),

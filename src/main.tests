@@ -204,6 +204,25 @@ test "stray spaces in attributes and a clause's values don't break a chain" with
   })
 }
 
+test "a misspelled product is another one, and both are named as they were written" with scenarios {
+  with_tool(() => {
+    product = each("Team Seat", "TeamSeats", " team\u{a0} SEAT")
+    expect findings(delta(product), [birch()]) == [
+      nothing_owed,
+      "  A (Birch Bank), signed at $60.00: the deal is for another product "
+        + "(\"{product}\", not \"Team Seats\")",
+    ]
+
+    printed = json.parse(run_on(delta(product), [birch()], "--json").stdout)
+    reason = printed.at("untriggered").item(0).at("reason")
+    expect reason.decode<Map<Text, Text>>() == Map.of_pairs([
+      ("kind", "other_product"),
+      ("deal_product", product),
+      ("holder_product", "Team Seats"),
+    ])
+  })
+}
+
 test "a one_of with no values is refused, whatever contract it's in" with scenarios {
   with_tool(() => {
     unfilled = `{"test": "one_of", "attribute": "region", "values": []}`

@@ -4,7 +4,7 @@ import random
 import time { Date }
 import unicode
 import ./best_price {
-  Assessment, FailedTests, Party, PriceCut, Reason, Reduction, Untriggered, assess,
+  Assessment, FailedTests, Party, PriceCut, Products, Reason, Reduction, Untriggered, assess,
 }
 import ./clause { Allowed, Attribute, Band, Choices, Clause, Name, Test }
 import ./contract { Terms }
@@ -94,7 +94,10 @@ fn is_comparable(holder: Terms, buyer: Terms) -> Bool {
 fn share_a_day(a: Terms, b: Terms) -> Bool { is_in_force(a, b.start) or is_in_force(b, a.start) }
 
 fn reason_not_triggered(holder: Terms, deal: Terms) -> Reason {
-  if not is_same_name(holder.product, deal.product) { return :other_product }
+  if not is_same_name(holder.product, deal.product) {
+    return :other_product(Products { deal_product: deal.product, holder_product: holder.product })
+  }
+
   if is_same_name(holder.customer, deal.customer) { return :same_customer }
   if not share_a_day(holder, deal) { return :no_shared_days }
   promise = holder.clause else panic("only a promise has a reason")

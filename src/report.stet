@@ -60,7 +60,8 @@ fn unit_price(price: FineUsd) -> Text {
 
 fn reason(reason: Reason) -> Text {
   match reason {
-    :other_product => "the deal is for another product"
+    :other_product(products) => "the deal is for another product "
+      + "(\"{products.deal_product}\", not \"{products.holder_product}\")"
     :same_customer => "the deal is with the same customer"
     :no_shared_days => "the deal is never in force at the same time"
     :not_comparable(tests) => "the clause needs {tests.failed.map(requirement).join(", and ")}"

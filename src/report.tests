@@ -52,7 +52,7 @@ test "each reason has its own words" {
     "No promise is triggered.",
     "",
     "Not triggered",
-    "  1 (A), signed at $60.00: the deal is for another product",
+    `  1 (A), signed at $60.00: the deal is for another product ("Seats", not "Storage")`,
     "  2 (D), signed at $60.00: the deal is with the same customer",
     "  3 (A), signed at $60.00: the deal is never in force at the same time",
     "  4 (4), signed at $50.00: the deal is comparable, but no cheaper than what this customer "
@@ -80,4 +80,8 @@ test unit_price {
 
 test "a name can't add a line to the report" {
   expect report_on([], plain("D\nTriggered", 50)).lines().size == 5
+
+  holder = Terms { ..matching(plain("A", 60), ["D"]), product: "Disk\nTriggered" }
+  expect report_on([holder], Terms { ..plain("D", 50), product: "Seats\nTriggered" }).lines().size
+    == 8
 }

@@ -99,7 +99,7 @@ fn main() {
 
 The rules for single values are in their types, so code that breaks one panics before it can call
 `assess`. For example, a `one_of` test holds an `Allowed`, whose `values` can't be empty. To check a
-list first, call `SomeNames.of(list)`, which returns none if it's empty.
+list first, call `clause.SomeNames.of(list)`, which returns none if it's empty.
 
 ## What's proved, and what's tested
 The main claims are on `assess` itself, and cover every call of it that returns or refuses. They're
@@ -133,7 +133,8 @@ Proved, for every input:
   out, and is checked wherever one is read or built.
 
 The proofs take Stet's calendar and its big integers as they come. They share `key_for`, in
-src/clause.stet, with the code, so which spellings count as the same name is only tested.
+src/clause.stet, with the code, so which spellings count as the same name is only tested. The tests
+try every kind of space, and every letter and digit, inside a name.
 
 Only tested, against examples and a separate model that goes day by day:
 - that deal after deal, each assessed by its own call, never gives back more than a contract's fees
@@ -143,6 +144,8 @@ Only tested, against examples and a separate model that goes day by day:
 - which promises are listed as not triggered, with their reasons, and the assessment's `deal` and
   `as_of`
 - that an attribute which may be left out couldn't have changed the answer
+- that doubling a space, or swapping one with width for another, changes no amount and nobody who
+  is triggered
 
 Only tested by examples: reading the input, which problem is named for faulty terms, the report, the
 JSON and the exit codes.

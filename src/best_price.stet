@@ -108,7 +108,8 @@ pub fn assess(existing: [Terms], deal: Terms, as_of: Date) -> Assessment fails R
         and (owed.is_missing(checked, refusal) or owed.is_too_large(checked, refusal)))
   }
 
-  // Nor does any assessment rest on a list that was left unfilled.
+  // No assessment rests on a list that was left unfilled. SomeNames sees to that, and this keeps
+  // it from being loosened.
   claim if succeeds {
     every terms in existing + [deal] { owed.has_no_unfilled_list(terms) }
   }

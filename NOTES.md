@@ -1,11 +1,10 @@
 # Notes
 
 ## Open questions about the spec
-1. **Is "ß" just another case of "ss"?** Here it is, as Unicode has it, so that "Weiß GmbH" and
-   "WEISS GMBH" are one customer. But then so is "Weiss GmbH", which rule 9 could be read to forbid,
-   and a deal with one would trigger no promise to the other. The same goes for ligatures, such as
-   "ﬁ" and "fi". The alternative is to keep them apart, and then a name with "ß" no longer matches
-   its own capitals.
+1. **Are "the contract's fees", which `given_back` can't exceed, before or after its credits?** Here
+   they're after free months and credits, since that's all that the contract is ever invoiced, and
+   rule 7 forbids giving back more. So a $72,000 contract with a $36,000 credit is refused if it has
+   been given back $36,000.01. The alternative is to accept up to $72,000, and show it as overpaid.
 
 ## Rules that must always hold
 1. A deal triggers my clause only if it meets every one of my clause's tests.
@@ -18,19 +17,24 @@
 8. Doubling a space in a customer, a product or a value, or swapping one kind of space with width
    for another, never changes an amount or who is triggered.
 9. Names that differ in a letter or a digit, other than by its case, are never taken for the same.
-10. No assessment rests on a `one_of` test with no values.
+10. No assessment or statement rests on a `one_of` test with no values.
+11. In every account, what's been given back, the refund now, the rebates and the closing refund add
+    up to exactly what's owed plus what's overpaid.
+12. No refund or rebate in a statement takes the total given back on a contract above what it has
+    been invoiced by then.
+13. Recording money as given back never changes a price, an assessment or another contract's account.
 
 ## Other rules
 - A cut lasts only while every contract in its chain is in force. That limits future revenue lost as
   well as refunds.
 - A deal is charged only with the further drop that it causes. Cuts that were due without it are
   listed with no amounts, so that someone can check that they were honored, and are in no total.
-- Amounts go by effective prices, and not by invoices. So a day in a free month earns a refund like
-  any other.
+- An assessment's amounts go by effective prices, and not by invoices. So a day in a free month earns
+  a refund like any other.
 - A customer's own second contract isn't a comparable buyer. But its price can still come back to
   that customer's first contract, by way of another customer's clause.
-- `paid_through` alone divides refunds from future revenue lost. Prepaid days are refunded even if
-  they haven't come, and past days that are unpaid count as future revenue lost.
+- In an assessment, `paid_through` alone divides refunds from future revenue lost. Prepaid days are
+  refunded even if they haven't come, and past days that are unpaid count as future revenue lost.
 - Beyond case and spaces, spelling is never guessed at, and there are no lists of known names.
 - All amounts are in one currency, and terms are whole months. There's no early termination.
 - A month runs from the start's day of the month. One that starts on a day that a month lacks, such
@@ -48,10 +52,37 @@
   surrounding spaces. Inside one, any run of spaces, tabs and line breaks counts as one space, and a
   space with no width (U+200B to U+200D, U+2060 and U+FEFF) counts as nothing. Ids and attributes'
   names are compared exactly.
+- "ß" is the same as "ss", and a ligature such as "ﬁ" is the same as its letters. Rule 9 counts those
+  as differences of case, so "Weiß GmbH" and "Weiss GmbH" are one customer.
 - Earlier cuts are listed only for the deal's product, and for the days of the deal's term.
 - The input is refused if ids repeat, or if a contract has no units, more free months than months,
-  credits above its fees, fees above about $9 trillion, or a last day of 9999-12-31 or later.
+  credits above its fees, fees above about $9 trillion, or a last day of 9999-12-31 or later. So is
+  an `invoice_months` below 1, or a `given_back` that has a negative amount or part of a cent, or
+  adds up to more than the fees.
 - It's also refused if a contract lacks an attribute that a clause would read, since a guess could
-  hide a refund. That's checked among the contracts for the deal's product that overlap its term.
+  hide a refund. An assessment checks that among the contracts for the deal's product that overlap
+  its term, and a statement checks it throughout the book.
 - A blank among a clause's `values` is refused. So is a `one_of` with no values, in the deal or in
   any contract, whatever its product or dates.
+
+## Other rules of a statement
+- It covers every product and every contract's whole term. A deal is just one more contract.
+- A contract is invoiced in advance, from its start, for `invoice_months` at a time, and the last
+  invoice may cover fewer. An invoice is for its months at the ramp's prices, with free months at
+  nothing. Credits come off the earliest invoices first, and take none below zero. The running total
+  is rounded down to a cent, and each invoice is the increase in it.
+- An invoice counts as paid, in full, if its first day has been paid for.
+- A contract has an account if it has a cut, or has been given back more than $0. Accounts are in
+  order of id. Cuts run from the signed effective price to the one that's due, in order of date.
+- An account is owed the exact saving over its whole term, rounded down once to a cent. So it can be
+  owed a few cents more than the sum of an assessment's reductions, which are each rounded.
+- At each invoice it has earned the smaller of the saving through that invoice's last day, rounded
+  down to a cent, and the sum of the invoices through that one.
+- The refund now is what it has earned at its last paid invoice, less `given_back`. It's never
+  negative, and is $0 if no invoice is paid.
+- Each unpaid invoice in turn gets a rebate of what's earned at it, less `given_back`, the refund now
+  and earlier rebates. A rebate is never negative, or above its invoice. Every unpaid invoice is
+  listed, even one for $0.
+- Whatever is still owed after that is a closing refund.
+- What's been given back beyond what's owed is shown as overpaid. It's never charged back, or set
+  against another contract.

@@ -60,9 +60,9 @@ test "a space with no width doesn't part a letter from its accent" {
   expect Name("Cafe{each(zero_width_spaces)}\u{301} Bar") == Name("CAF\u{c9} BAR")
 }
 
-// NOTES.md has an open question about this.
 test "a letter whose capital is two letters counts as those two" {
   expect Name("Wei\u{df}") == Name(each("WEISS", "Weiss"))
+  expect Name("\u{fb01}r") == Name(each("FIR", "Fir"))
 }
 
 test "names that differ in a letter or a digit are the same only if it's in its case" {

@@ -46,6 +46,8 @@ the date `as_of`. The deal and each contract have these fields, and unknown ones
 | `attributes` | Optional. Whatever the clauses ask about, such as `{"region": "EMEA"}`. A blank value counts as missing. |
 | `paid_through` | Optional. The last day that has been paid for, which by default is the day before `as_of`. A cut is a refund up to that day, and future revenue lost after it. |
 | `clause` | Optional. The promise, as `{"tests": [...]}`. |
+| `invoice_months` | Optional. How many months are invoiced at a time, in advance. By default it's 1. |
+| `given_back` | Optional. A list of dollar amounts already refunded or rebated under the clause. They change no price or invoice, and can't add up to more than the fees, after free months and credits. |
 
 The effective unit price is all the fees, less free months and credits, divided by all the
 unit-months. A buyer is comparable if it's another customer, buys the same product, and meets every

@@ -226,6 +226,7 @@ test "each refusal says what's wrong" {
     "contract A: its ramp has no units",
     "contract A: it has more free months than months",
     "contract A: its credits are more than its fees",
+    "contract A: its given_back adds up to more than its fees",
     "contract A: its fees or quantities are too large to add up",
     "contract A: its last day has to be before 9999-12-31",
   ]

@@ -5,7 +5,9 @@ import json { Json }
 import time { Date }
 import ./clause { Clause, Name, Profile, TermMonths, passes }
 import ./days { Days }
-import ./price { NonNegative, UnitPrice, Usage, Usd, is_saving, parts_per_unit_month }
+import ./price {
+  NonNegative, Positive, UnitPrice, Usage, Usd, is_saving, micros_per_cent, parts_per_unit_month,
+}
 import ./pricing { Credit, Step, has_a_price, net_fees, schedule, units }
 
 pub type Label = Text where not it.is_blank(), "can't be blank"
@@ -22,6 +24,8 @@ pub data Terms {
   credits: List<Credit> = [],
   paid_through: Date? = none,  // the last day that the customer has paid for
   clause: Clause? = none,
+  invoice_months: Positive = 1,   // how many months are invoiced at a time
+  given_back: List<Credit> = [],  // already refunded or rebated under the clause
 }
 
 pub Terms is Json
@@ -35,6 +39,7 @@ pub type Contract {
   // Everything that's worked out agrees with the terms.
   claim is_price_of(@terms, @price) and is_profile_of(@terms, @profile)
   claim are_days_of(@terms, @days)
+  claim cents_given_back(@terms) * 10_000 <= @price.micros
 
 pub fn Contract.new(terms: Terms) -> Contract fails pricing.Problem {
   claim succeeds == is_valid(terms)
@@ -44,6 +49,10 @@ pub fn Contract.new(terms: Terms) -> Contract fails pricing.Problem {
   term = term_in_months(terms.ramp)
   days = days_of_months(terms.start, 0, term)
   price = pricing.effective_price(pricing.months_of(terms.ramp), terms.free_months, terms.credits)
+  if terms.given_back.sum(amount => i128(amount.units)) > price.micros / micros_per_cent {
+    fail :given_back_exceeds_fees
+  }
+
   profile = Profile {
     customer: Name(terms.customer),
     product: Name(terms.product),
@@ -195,7 +204,11 @@ pub spec fn is_valid(terms: Terms) -> Bool {
   opaque
   is_in_calendar(terms.start, schedule(terms.ramp).size)
     and has_a_price(schedule(terms.ramp), terms.free_months, terms.credits)
+    and cents_given_back(terms) * 10_000
+      <= net_fees(schedule(terms.ramp), terms.free_months, terms.credits)
 }
+
+pub spec fn cents_given_back(terms: Terms) -> Int { terms.given_back.sum(amount => amount.units) }
 
 spec fn is_in_calendar(start: Date, months: Int) -> Bool {
   start.year + (start.month - 1 + months) / 12 <= 9999

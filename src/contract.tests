@@ -13,6 +13,15 @@ test "a contract's price takes in its free months and credits" {
   expect Contract(terms).price.rounded() == 44
 }
 
+test "no more can have been given back than the fees, after free months and credits" {
+  terms = Terms { ..plain("A", 60), free_months: 3, credits: [400] }
+  expect Contract(Terms { ..terms, given_back: [4000, 1000] }).price == Contract(terms).price
+  expect Contract(Terms { ..terms, given_back: [5000, 0.01] }) fails :given_back_exceeds_fees
+
+  most = Usd.units(Int.max_value())
+  expect Contract(Terms { ..terms, given_back: [most, most] }) fails :given_back_exceeds_fees
+}
+
 test "a term has to fit in the calendar" {
   expect Contract(plain("A", 60, "9999-01-01")) fails :ends_too_late
   expect Contract(plain("A", 60, months: Int.max_value())) fails :ends_too_late

@@ -265,6 +265,36 @@ test "prepaid days are refunded even if they haven't come" with scenarios {
   })
 }
 
+// Adds these fields to a contract that `written` returned.
+fn with_fields(contract: Str, fields: Str) -> Text {
+  contract.replace(`"start"`, "{fields}, \"start\"")
+}
+
+test "an assessment ignores how a contract is invoiced, and what it's been given back"
+    with scenarios {
+  with_tool(() => {
+    fields = each(`"invoice_months": 60`, `"given_back": [1000, 500]`, `"given_back": [72000]`)
+    expect findings(delta(), [with_fields(birch(), fields)]) == birch_is_cut
+  })
+}
+
+test "a bad invoice_months or given_back is refused, and named" with scenarios {
+  with_tool(() => {
+    (fields, message) = each(
+      (`"invoice_months": 0`, `"contracts[0].invoice_months": must be at least 1`),
+      (`"given_back": [-1]`, `"contracts[0].given_back[0]": must be at least 0`),
+      (
+        `"given_back": [1.005]`,
+        `"contracts[0].given_back[0]": must have at most 2 digits after the point`,
+      ),
+      (`"given_back": [72000, 0.01]`, "contract A: its given_back adds up to more than its fees"),
+    )
+
+    expect run_on(delta(), [with_fields(birch(), fields)])
+      == CommandResult { exit_code: 1, stderr: "best-price: {message}\n" }
+  })
+}
+
 test "a missing file exits with 2" with scenarios {
   with_tool(() => {
     expect run_command("x")

@@ -10,12 +10,13 @@ pub data Step { months: Positive, quantity: NonNegative, unit_price: Rate }
 // One month of a contract.
 pub data Month { quantity: NonNegative, unit_price: Rate }
 
-pub table Problem      | message: Str {
-  no_units             | "its ramp has no units"
-  too_many_free_months | "it has more free months than months"
-  credits_exceed_fees  | "its credits are more than its fees"
-  too_large            | "its fees or quantities are too large to add up"
-  ends_too_late        | "its last day has to be before 9999-12-31"
+pub table Problem         | message: Str {
+  no_units                | "its ramp has no units"
+  too_many_free_months    | "it has more free months than months"
+  credits_exceed_fees     | "its credits are more than its fees"
+  given_back_exceeds_fees | "its given_back adds up to more than its fees"
+  too_large               | "its fees or quantities are too large to add up"
+  ends_too_late           | "its last day has to be before 9999-12-31"
 }
 
 // Lists the ramp a month at a time.

@@ -99,6 +99,16 @@ fn days_of_months(start: Date, from: Int, to: Int) -> Days fails pricing.Problem
   Days { first: first.day_number(), end: end.day_number() }
 }
 
+// The days of the term's months from `from` up to `to`. Its first month is 0.
+pub fn Contract.days_in_months(self, from: Int, to: Int) -> Days {
+  require 0 <= from < to <= @profile.months
+
+  claim result.first == month_start(@terms.start, from)
+    and result.end == month_start(@terms.start, to)
+
+  days_of_months(@terms.start, from, to) catch _ { panic("a contract's term is in the calendar") }
+}
+
 // What the customer buys on these days. Each month's quantity is spread evenly over its days.
 fn Contract.usage(self, days: Days) -> Usage {
   claim result == @used(days.first, days.end)
@@ -108,10 +118,7 @@ fn Contract.usage(self, days: Days) -> Usage {
   for at, month in pricing.months_of(@terms.ramp) {
     invariant used == @months()[..at].sum(each => each.used(days.first, days.end))
 
-    whole = days_of_months(@terms.start, at, at + 1) catch _ {
-      panic("a contract's term is in the calendar")
-    }
-
+    whole = @days_in_months(at, at + 1)
     if whole.first >= days.end {
       proof later_months_are_unused(self, at, days.first, days.end)
       break

@@ -1,5 +1,5 @@
-// Finds the price cuts on each day of a deal's term, by settling the market with the deal and
-// without it.
+// Finds a market's price cuts, day by day. Those that a deal causes are found by settling the
+// market with the deal and without it.
 part proofs/timeline
 
 import ./contract { Contract, has_unique_ids }
@@ -56,6 +56,47 @@ pub fn histories(market: Market, deal: Int) -> List<History> {
   }
 
   found
+}
+
+// Returns each contract's cuts over its whole term, in order of date. They're from its signed price
+// to the one that's due.
+pub fn whole_term_cuts(market: Market) -> List<List<Cut>> {
+  contracts = market.contracts
+  var found = List.filled(contracts.size, List<Cut>())
+  span = span_of_promises(contracts) else return found
+  var first = span.first
+  while first < span.end {
+    days = steady_days(contracts, Days { first, end: span.end })
+    record_cuts(market, days, edit found)
+    first = days.end
+  }
+
+  found
+}
+
+// From the first day of any contract with a clause, to the last. Returns none if there's no clause.
+fn span_of_promises(contracts: [Contract]) -> Days? {
+  var span: Days? = none
+  for contract in contracts {
+    if contract.terms.clause is none { continue }
+    so_far = span else contract.days
+    span = Days {
+      first: min(so_far.first, contract.days.first),
+      end: max(so_far.end, contract.days.end),
+    }
+  }
+
+  span
+}
+
+fn record_cuts(market: Market, days: Days, edit found: List<List<Cut>>) {
+  standings = market.settle(market.contracts.map(contract => contract.days.covers(days)))
+  for holder, contract in market.contracts {
+    after = standings[holder]
+    if after.price.is_below(contract.price) {
+      append(edit found[holder], Cut { days, before: contract.price, after })
+    }
+  }
 }
 
 // Returns the start of `rest`, up to the first day on which a contract begins or ends.

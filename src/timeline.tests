@@ -68,3 +68,39 @@ test "the deal's own clause can cut its price, and that cut is passed on" {
   expect describe(book)
     == ["A 2027-01-01..2027-12-31 60 to 40 by X>D", "D 2027-01-01..2027-12-31 70 to 40 by X"]
 }
+
+fn describe_whole_terms(book: [Terms]) -> List<Text> {
+  market = Market(book.map(terms => Contract(terms)))
+  ids = market.contracts.map(contract => contract.terms.id)
+  var lines = List<Text>()
+  for holder, cuts in whole_term_cuts(market) {
+    for cut in cuts { lines.push("{ids[holder]} {describe_cut(cut, ids)}") }
+  }
+
+  lines.sorted()
+}
+
+test "over a whole term, each cut is from the signed price" {
+  book = [matching(plain("A", 60), ["D", "X"]), plain("X", 55), plain("D", 50, "2027-03-01", 2)]
+  expect describe_whole_terms(book) == [
+    "A 2027-01-01..2027-02-28 60 to 55 by X",
+    "A 2027-03-01..2027-04-30 60 to 50 by D",
+    "A 2027-05-01..2027-12-31 60 to 55 by X",
+  ]
+}
+
+test "every holder's term is covered, however far apart they are" {
+  book = [
+    matching(plain("A", 60, "0000-01-01"), ["X"]),
+    matching(plain("B", 55, "9998-01-01"), ["X"]),
+    plain("X", 50, "0000-01-01", 119_988),
+    plain("unrelated", 1, "9998-05-05", 1),
+  ]
+  expect describe_whole_terms(book)
+    == ["A 0000-01-01..0000-12-31 60 to 50 by X", "B 9998-01-01..9998-12-31 55 to 50 by X"]
+}
+
+test "with no clause there's no cut" {
+  expect describe_whole_terms([plain("A", 60), plain("D", 50)]) == []
+  expect describe_whole_terms([]) == []
+}

@@ -1,5 +1,5 @@
 // A contract as the legal team supplies it, and the checked form that everything else uses.
-part proofs/usage
+part meter, proofs/usage
 
 import json { Json }
 import time { Date }

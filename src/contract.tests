@@ -90,3 +90,17 @@ test "every month's days add up to its quantity" (start: Date, months: u8) {
   contract = Contract(terms)
   expect contract.usage(contract.days) == i128(contract.price.unit_months) * parts_per_unit_month
 }
+
+test "a meter reads the usage up to any day" {
+  ramp: List<Step> = [
+    Step { months: 2, quantity: 7, unit_price: 60 },
+    Step { months: 1, quantity: 0, unit_price: 60 },
+    Step { months: 2, quantity: 50, unit_price: 60 },
+  ]
+  contract = Contract(Terms { ..plain("A", 60, each("2027-01-01", "2027-12-31")), ramp })
+  meter = Meter(contract)
+  first = contract.days.first - 3
+  for end in first + 1..contract.days.end + 3 {
+    expect meter.usage_until(end) == contract.usage(Days { first, end })
+  }
+}

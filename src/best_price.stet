@@ -1,5 +1,6 @@
-// The library's entry point. `assess` finds what a new deal costs under best-price clauses.
-part proofs/best_price, proofs/whole_book
+// The library's entry points. `assess` finds what a new deal costs under best-price clauses, and
+// `statement`, which is in statement.stet, says what to pay back.
+part statement, proofs/best_price, proofs/whole_book
 
 import json { Json }
 import time { Date }

@@ -167,6 +167,12 @@ pub fn Contract.paid_days(self, days: Days, as_of: Date) -> Days? {
   if days.first < end { Days { first: days.first, end } } else { none }
 }
 
+pub fn Contract.given_back(self) -> Usd {
+  claim result.units == cents_given_back(@terms)
+
+  @terms.given_back.sum(amount => Usd(amount))
+}
+
 // Says whether this customer was promised a price that's no higher than `buyer`'s.
 pub fn Contract.must_match(self, buyer: Contract) -> Bool {
   claim result

@@ -1,0 +1,165 @@
+import ./clause { Attribute, Band, Clause }
+import ./pricing { Rate, Step }
+import ./samples { date, plain }
+
+const april_first = date("2027-04-01")
+
+// A contract for 100 seats.
+fn seats(id: Str, unit_price: Rate, start: Str = "2027-01-01", months: Int = 12) -> Terms {
+  Terms { ..plain(id, unit_price, start), ramp: [Step { months, quantity: 100, unit_price }] }
+}
+
+const acme = Terms { ..seats("A", 60), invoice_months: 3, clause: Clause { tests: [] } }
+
+fn only_account(book: [Terms], as_of: Date = april_first) -> Account {
+  [account] = statement(book, as_of).accounts else panic("there should be one account")
+  account
+}
+
+fn billed(account: Account) -> List<Usd> { account.invoices.map(invoice => invoice.amount) }
+
+fn rebates(account: Account) -> List<Usd> { account.invoices.map(invoice => invoice.rebate) }
+
+fn cuts_of(account: Account) -> List<Text> {
+  account.cuts.map(cut => {
+    prices = "{cut.price_before.to_int(:down)} to {cut.price_after.to_int(:down)}"
+    "{cut.first_day}..{cut.last_day} {prices} by {cut.chain.join(">")}"
+  })
+}
+
+fn totals(book: [Terms], as_of: Date = april_first) -> (Usd, Usd, Usd) {
+  found = statement(book, as_of)
+  (found.refund_now, found.due_later, found.overpaid)
+}
+
+test "what's been given back comes off the refund now, and then off the rebates" {
+  some_back = only_account([Terms { ..acme, given_back: [1000, 500] }, seats("D", 50)])
+  expect some_back.owed == 12_000 and billed(some_back) == [18_000, 18_000, 18_000]
+  expect some_back.given_back == 1500 and some_back.refund_now == 1500
+  expect rebates(some_back) == [3000, 3000, 3000]
+
+  more_back = only_account([Terms { ..acme, given_back: [4000] }, seats("D", 50)])
+  expect more_back.refund_now == 0 and rebates(more_back) == [2000, 3000, 3000]
+  expect [some_back, more_back].all(each => each.closing_refund == 0 and each.overpaid == 0)
+
+  too_much = only_account([Terms { ..acme, given_back: [13_000] }, seats("D", 50)])
+  expect too_much.refund_now == 0 and rebates(too_much) == [0, 0, 0]
+  expect too_much.closing_refund == 0 and too_much.overpaid == 1000
+  expect totals([Terms { ..acme, given_back: [72_000] }, seats("D", 50)]) == (0, 0, 60_000)
+}
+
+fn in_region(terms: Terms, region: Str) -> Terms {
+  Terms { ..terms, attributes: Map.of_pairs([("region", Text(region))]) }
+}
+
+fn six_contracts() -> List<Terms> {
+  same_region = Clause { tests: [:same(Attribute { attribute: "region" })] }
+  as_long = Clause { tests: [:term(Band { min_percent: 100 })] }
+  [
+    Terms { ..seats("G", 9), product: "Disk" },
+    Terms { ..seats("F", 10), product: "Disk", invoice_months: 12, clause: Clause { tests: [] } },
+    in_region(seats("E", 40, "2027-10-01", 3), "EU"),
+    in_region(seats("D", 50, months: 6), "EU"),
+    in_region(Terms { ..seats("B", 55), invoice_months: 12, clause: as_long }, "US"),
+    in_region(Terms { ..acme, clause: same_region }, "EU"),
+  ]
+}
+
+test "a statement covers every product, and every contract's whole term" {
+  [a, b, f] = statement(six_contracts(), april_first).accounts else panic("there should be three")
+  expect cuts_of(a)
+    == ["2027-01-01..2027-06-30 60 to 50 by D>A", "2027-10-01..2027-12-31 60 to 40 by E>A"]
+  expect a.owed == 12_000 and a.refund_now == 3000 and rebates(a) == [3000, 0, 6000]
+  expect cuts_of(b)
+    == ["2027-01-01..2027-06-30 55 to 50 by D>A>B", "2027-10-01..2027-12-31 55 to 40 by E>A>B"]
+  expect b.owed == 7500 and b.refund_now == 7500 and b.invoices == []
+  expect f.holder.contract == "F" and f.owed == 1200 and f.refund_now == 1200
+  expect totals(six_contracts()) == (11_700, 9000, 0)
+}
+
+test "a statement checks attributes throughout the book, where a clause would read them" {
+  var book = six_contracts()
+  book[2].attributes = Map()
+  expect statement(book, april_first) fails :missing_attribute("E", "region", "A")
+
+  book[2].start = date("2028-01-01")
+  expect totals(book) == (7200, 3000, 0)
+}
+
+test "a statement refuses a repeated id or a faulty contract, whatever its product" {
+  disk = Terms { ..seats("A", 60), product: "Disk" }
+  expect statement([acme, disk], april_first) fails :repeated_id("A")
+  expect statement(
+    [acme, Terms { ..disk, id: "F", free_months: 13 }],
+    april_first,
+  ) fails :bad_contract("F", :too_many_free_months)
+}
+
+test "a saving that no invoice has room for is a closing refund" {
+  ramp = [
+    Step { months: 9, quantity: 100, unit_price: 60 },
+    Step { months: 3, quantity: 100, unit_price: 0 },
+  ]
+  book = [Terms { ..acme, ramp }, seats("D", 30)]
+  account = only_account(book)
+  expect account.owed == 18_000 and account.closing_refund == 4500
+  expect billed(account) == [18_000, 18_000, 0] and rebates(account) == [4500, 4500, 0]
+  expect totals(book) == (4500, 13_500, 0)
+
+  rebated = Terms { ..acme, ramp, given_back: [4500, 4500, 4500] }
+  expect totals([rebated, seats("D", 30)], date("2028-01-01")) == (4500, 0, 0)
+}
+
+test "credits put off the rebates, and nothing is refunded while no invoice is paid" {
+  holder = Terms { ..acme, credits: [36_000], invoice_months: 5, paid_through: date("2026-12-31") }
+  account = only_account([holder, seats("D", 10)])
+  expect cuts_of(account) == ["2027-01-01..2027-12-31 30 to 10 by D>A"] and account.owed == 24_000
+  expect account.invoices.map(invoice => "{invoice.first_day}..{invoice.last_day}")
+    == ["2027-01-01..2027-05-31", "2027-06-01..2027-10-31", "2027-11-01..2027-12-31"]
+  expect billed(account) == [0, 24_000, 12_000] and rebates(account) == [0, 20_000, 4000]
+  expect totals([holder, seats("D", 10)]) == (0, 24_000, 0)
+}
+
+test "an invoice is paid once its first day is, and no cent is lost to rounding" {
+  ramp: List<Step> = [Step { months: 3, quantity: 1, unit_price: 10.005 }]
+  book = [Terms { ..acme, ramp, invoice_months: 1 }, seats("D", 0)]
+  unpaid = only_account(book, date("2027-01-01"))
+  expect unpaid.owed == 30.01 and billed(unpaid) == [10, 10.01, 10]
+  expect unpaid.invoices.all(invoice => invoice.to_pay == 0)
+  expect totals(book, date("2027-01-01")) == (0, 30.01, 0)
+
+  expect only_account(book, date("2027-01-02")).invoices == unpaid.invoices[1..]
+  expect totals(book, date("2027-01-02")) == (10, 20.01, 0)
+}
+
+test "one invoice may cover the whole term" {
+  account = only_account([Terms { ..acme, invoice_months: 60 }, seats("D", 50)])
+  expect account.invoices == [] and account.refund_now == 12_000 and account.closing_refund == 0
+}
+
+test "a contract with no cut has an account only if it's been given something back" {
+  account = only_account([Terms { ..acme, clause: none, given_back: [250] }, seats("D", 50)])
+  expect account.cuts == [] and account.owed == 0 and account.overpaid == 250
+  expect account.refund_now == 0 and rebates(account) == [0, 0, 0] and account.closing_refund == 0
+
+  book = [Terms { ..acme, clause: none, given_back: [0] }, seats("D", 50)]
+  expect statement(book[..each(0, 2)], april_first).accounts == []
+}
+
+test "an overpayment isn't set against the same customer's other contract" {
+  second = Terms { ..acme, id: "A2", given_back: [20_000] }
+  expect totals([acme, second, seats("D", 50)]) == (3000, 9000, 8000)
+}
+
+test "the largest contract can be paid back in full" {
+  ramp: List<Step> = [Step { months: 1, quantity: Int.max_value(), unit_price: 0.000001 }]
+  expect totals([Terms { ..acme, ramp }, seats("D", 0)]) == (9_223_372_036_854.77, 0, 0)
+}
+
+test "a statement whose totals don't fit is refused" {
+  ramp: List<Step> = [Step { months: 1, quantity: Int.max_value(), unit_price: 0.000001 }]
+  most = Terms { ..seats("A", 60), ramp, given_back: [9_223_372_036_854.77] }
+  book = List.filled_by(10_001, at => Terms { ..most, id: "C{at}" })
+  expect statement(book, april_first) fails :totals_too_large
+  expect totals(book[1..]) == (0, 0, 92_233_720_368_547_700)
+}

@@ -233,7 +233,7 @@ test "a one_of with no values is refused, whatever contract it's in" with scenar
       birch(unfilled).replace("2027-01-01", "2020-01-01"),
     )
 
-    options = each("", "--json")
+    options = each("", "--json", "--statement")
     expect run_on(deal, [holder], options) == CommandResult {
       exit_code: 1,
       stderr: "best-price: \"contracts[0].clause.tests[0].values\": needs at least one value\n",
@@ -290,8 +290,81 @@ test "a bad invoice_months or given_back is refused, and named" with scenarios {
       (`"given_back": [72000, 0.01]`, "contract A: its given_back adds up to more than its fees"),
     )
 
-    expect run_on(delta(), [with_fields(birch(), fields)])
+    expect run_on(delta(), [with_fields(birch(), fields)], each("", "--statement"))
       == CommandResult { exit_code: 1, stderr: "best-price: {message}\n" }
+  })
+}
+
+// Acme pays $60 a quarter at a time, has a clause, and gets three months free.
+fn acme() -> Text {
+  with_fields(written("A", "Acme", 60, tests: ""), `"invoice_months": 3, "free_months": 3`)
+}
+
+fn run_without_deal(contracts: [Text], options: Str) -> CommandResult {
+  run_command(
+    options,
+    input: "\{\"as_of\": \"2027-04-01\", \"contracts\": [{contracts.join(", ")}]}",
+  )
+}
+
+test "in a statement, the deal is just one more contract" with scenarios {
+  with_tool(() => {
+    deal = written("D", "Delta", 30)
+    outcome = run_on(deal, [acme()], "--statement")
+    expect run_without_deal([acme(), deal], "--statement") == outcome
+    expect outcome.exit_code == 0 and outcome.stderr == ""
+    expect outcome.stdout == """
+      Statement as of 2027-04-01: refund now $0.00, due later $18,000.00, overpaid $0.00
+      Prices are effective prices, for one unit for one month.
+
+      A (Acme), signed at $45.00: owed $18,000.00, given back $0.00
+        2027-01-01 to 2027-12-31: cut from $45.00 to $30.00, by D -> A
+        refund now $0.00
+        invoice 2027-04-01 to 2027-06-30: $18,000.00, rebate $9,000.00, to pay $9,000.00
+        invoice 2027-07-01 to 2027-09-30: $18,000.00, rebate $4,500.00, to pay $13,500.00
+        invoice 2027-10-01 to 2027-12-31: $18,000.00, rebate $4,500.00, to pay $13,500.00
+
+      """
+
+    expect findings(deal, [acme()])[0]
+      == "As of 2027-04-01: refund $4,500.00, future revenue lost $13,500.00"
+    expect run_without_deal([acme(), deal], "")
+      == CommandResult { exit_code: 1, stderr: "best-price: \"deal\": is needed\n" }
+  })
+}
+
+test "a statement with no accounts says that nothing is owed" with scenarios {
+  with_tool(() => {
+    expect run_on(written("D", "Delta", 60), [acme()], "--statement").stdout == """
+      Statement as of 2027-04-01: refund now $0.00, due later $0.00, overpaid $0.00
+      Prices are effective prices, for one unit for one month.
+
+      Nothing is owed.
+
+      """
+  })
+}
+
+test "a statement refuses a misspelled field, or a missing attribute" with scenarios {
+  with_tool(() => {
+    misspelled = run_without_deal([with_fields(birch(), `"givenback": [1]`)], "--statement")
+    expect misspelled.exit_code == 1 and misspelled.stderr.contains("Did you mean given_back?")
+
+    holder = birch(`{"test": "same", "attribute": "region"}`, attributes: [("region", "EU")])
+    expect run_without_deal([holder, written("E", "Echo", 40)], "--statement") == CommandResult {
+      exit_code: 1,
+      stderr: "best-price: contract E has no attribute \"region\", which the clause of A tests\n",
+    }
+  })
+}
+
+const example_book: [u8] = embed "../examples/book.json"
+const example_statement: [u8] = embed "../examples/statement.json"
+
+test "a statement's JSON keeps the names that other programs read" with scenarios {
+  with_tool(() => {
+    expect run_command("--statement --json", input: example_book.utf8_lossy())
+      == CommandResult { stdout: example_statement.utf8_lossy() }
   })
 }
 
@@ -308,4 +381,14 @@ test "damaged input is assessed or refused, and never panics" (position: u16, ne
   if new_byte is some(byte) { source[index] = byte } else { source.truncate(index) }
   input = json.decode_strict<Input>(source) catch _ { return }
   _ = best_price.assess(input.contracts, input.deal, input.as_of) catch _ { return }
+}
+
+test "a damaged book gets a statement or is refused, and never panics" (
+  position: u16,
+  new_byte: u8?,
+) {
+  var source = copy example_book
+  index = Int(position) % source.size
+  if new_byte is some(byte) { source[index] = byte } else { source.truncate(index) }
+  _ = statement_of(source, false) catch _ { return }
 }

@@ -1,14 +1,16 @@
-// Writes an assessment for people to read.
+// Writes an assessment or a statement for people to read.
 import printf
-import ./best_price { Assessment, Party, PriceCut, Reason }
+import ./best_price { Account, Assessment, Party, PriceCut, Reason, Statement }
 import ./clause { Band, Name, Test }
 import ./price { FineUsd, Usd }
+
+const about_prices: Text = "Prices are effective prices, for one unit for one month."
 
 pub fn text(assessment: Assessment) -> Text {
   var lines: List<Text> = [
     "Deal {party(assessment.deal)}",
     "As of {assessment.as_of}: {amounts(assessment.refunds, assessment.future_revenue_lost)}",
-    "Prices are effective prices, for one unit for one month.",
+    about_prices,
     "",
     if assessment.triggered.is_empty() { "No promise is triggered." } else { "Triggered" },
   ]
@@ -35,7 +37,45 @@ pub fn text(assessment: Assessment) -> Text {
     lines.push("  {party(earlier.holder)}: {price_cut(earlier.cut)}")
   }
 
-  // Names come from the input, and mustn't be able to add a line or control the terminal.
+  joined(lines)
+}
+
+pub fn statement_text(statement: Statement) -> Text {
+  heading: List<Text> = [
+    "Statement as of {statement.as_of}: refund now {dollars(statement.refund_now)}, "
+      + "due later {dollars(statement.due_later)}, overpaid {dollars(statement.overpaid)}",
+    about_prices,
+  ]
+  if statement.accounts.is_empty() { return joined(heading + ["", "Nothing is owed."]) }
+  var output = joined(heading)
+  for account in statement.accounts { output += joined(account_lines(account)) }
+  output
+}
+
+fn account_lines(account: Account) -> List<Text> {
+  var lines: List<Text> = [
+    "",
+    "{party(account.holder)}: owed {dollars(account.owed)}, given back {dollars(account.given_back)}",
+  ]
+  for cut in account.cuts { lines.push("  {price_cut(cut)}") }
+  lines.push("  refund now {dollars(account.refund_now)}")
+  for invoice in account.invoices {
+    lines.push(
+      "  invoice {invoice.first_day} to {invoice.last_day}: {dollars(invoice.amount)}, "
+        + "rebate {dollars(invoice.rebate)}, to pay {dollars(invoice.to_pay)}"
+    )
+  }
+
+  if account.closing_refund != 0 {
+    lines.push("  closing refund {dollars(account.closing_refund)}")
+  }
+
+  if account.overpaid != 0 { lines.push("  overpaid {dollars(account.overpaid)}") }
+  lines
+}
+
+// Names come from the input, and mustn't be able to add a line or control the terminal.
+fn joined(lines: [Text]) -> Text {
   lines.map(line => printf.replace_control_chars(line) + "\n").join("")
 }
 
@@ -44,8 +84,10 @@ fn party(party: Party) -> Text {
 }
 
 fn amounts(refund: Usd, lost: Usd) -> Text {
-  "refund ${refund.text().with_commas()}, future revenue lost ${lost.text().with_commas()}"
+  "refund {dollars(refund)}, future revenue lost {dollars(lost)}"
 }
+
+fn dollars(amount: Usd) -> Text { "${amount.text().with_commas()}" }
 
 fn price_cut(cut: PriceCut) -> Text {
   prices = "{unit_price(cut.price_before)} to {unit_price(cut.price_after)}"

@@ -1,5 +1,6 @@
 import ./clause { Allowed, Attribute, Choices, Clause }
 import ./contract { Terms }
+import ./pricing { Step }
 import ./samples { date, matching, plain }
 
 fn report_on(existing: [Terms], deal: Terms) -> Text {
@@ -84,4 +85,40 @@ test "a name can't add a line to the report" {
   holder = Terms { ..matching(plain("A", 60), ["D"]), product: "Disk\nTriggered" }
   expect report_on([holder], Terms { ..plain("D", 50), product: "Seats\nTriggered" }).lines().size
     == 8
+}
+
+fn statement_on(book: [Terms]) -> Text {
+  statement_text(best_price.statement(book, date("2027-04-01")))
+}
+
+test "an account ends with its closing refund or what's overpaid, if it has one" {
+  ramp: List<Step> = [
+    Step { months: 6, quantity: 100, unit_price: 90 },
+    Step { months: 6, quantity: 100, unit_price: 0 },
+  ]
+  book = [
+    Terms { ..plain("B", 600), invoice_months: 12, given_back: [1000] },
+    Terms { ..matching(plain("A", 60), ["D"]), ramp, invoice_months: 6 },
+    plain("D", 30),
+  ]
+  expect statement_on(book) == """
+    Statement as of 2027-04-01: refund now $9,000.00, due later $9,000.00, overpaid $1,000.00
+    Prices are effective prices, for one unit for one month.
+
+    A (A), signed at $45.00: owed $18,000.00, given back $0.00
+      2027-01-01 to 2027-12-31: cut from $45.00 to $30.00, by D -> A
+      refund now $9,000.00
+      invoice 2027-07-01 to 2027-12-31: $0.00, rebate $0.00, to pay $0.00
+      closing refund $9,000.00
+
+    B (B), signed at $600.00: owed $0.00, given back $1,000.00
+      refund now $0.00
+      overpaid $1,000.00
+
+    """
+}
+
+test "a name can't add a line to a statement" {
+  holder = Terms { ..plain("A\n", 60, months: 1), clause: Clause { tests: [] } }
+  expect statement_on([holder, plain("D\n  refund now $1.00", 50)]).lines().size == 6
 }

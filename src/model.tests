@@ -1,13 +1,16 @@
-// Compares `assess` with a slow model that works a day at a time. The model is written from the
-// spec's words, and uses only the library's types, so that it can't share a mistake with the code.
+// Compares `assess` and `statement` with a slow model that works a day at a time. The model is
+// written from the spec's words, and uses only the library's types, so that it can't share a
+// mistake with the code.
 import random
 import time { Date }
 import unicode
 import ./best_price {
-  Assessment, FailedTests, Party, PriceCut, Products, Reason, Reduction, Untriggered, assess,
+  Account, Assessment, FailedTests, Party, PriceCut, Products, Reason, Reduction, Statement,
+  Untriggered, assess, statement,
 }
 import ./clause { Allowed, Attribute, Band, Choices, Clause, Name, Test }
 import ./contract { Terms }
+import ./payback { Invoice }
 import ./price { FineUsd, Usd }
 import ./pricing { Step }
 import ./samples { date, wide_spaces, zero_width_spaces }
@@ -473,4 +476,238 @@ test "deal after deal never gives back more than a contract's fees" (seed: u64) 
   for terms in book {
     expect (given_back.get(terms.id) else 0).units * 10_000 <= fees_in_micros(terms)
   }
+}
+
+// Varies what only a statement reads. It also adds prices with parts of a cent, late months that
+// cost nothing, large credits and deep discounts, since those pull the invoices apart from the
+// savings.
+fn with_billing(edit rng: random.Rng, take terms: Terms) -> Terms {
+  for edit step in terms.ramp {
+    if rng.below(3) == 0 { step.unit_price += FineUsd.units(rng.below(10_000)) }
+  }
+
+  if rng.below(2) == 0 {
+    terms.ramp.push(Step { months: 1 + rng.below(2), quantity: rng.below(3), unit_price: 0 })
+  }
+
+  if rng.below(4) == 0 { terms.credits.push(part_of_fees(edit rng, terms, 2)) }
+  if rng.below(5) == 0 {
+    terms.credits.push(Usd.units(fees_in_micros(terms) / 10_000))
+  }
+
+  terms.invoice_months = 1 + rng.below(4)
+  terms.given_back =
+    List.filled_by(rng.below(3), _ => part_of_fees(edit rng, terms, 2 << rng.below(6)))
+  terms
+}
+
+// An amount from nothing up to the fees over `divisor`.
+fn part_of_fees(edit rng: random.Rng, terms: Terms, divisor: Int) -> Usd {
+  Usd.units(rng.below(fees_in_micros(terms) / 10_000 / divisor + 1))
+}
+
+fn random_billed_book(edit rng: random.Rng) -> List<Terms> {
+  random_book(edit rng).map(terms => with_billing(edit rng, terms))
+}
+
+// Every invoice of the contract, with no rebate.
+fn invoices_of(terms: Terms) -> List<Invoice> {
+  var invoices = List<Invoice>(), month = 0, exact_total = 0
+  var credit_left = terms.credits.sum(credit => credit.units * 10_000)
+  for steps in schedule(terms).chunks(terms.invoice_months) {
+    first_day = month_start(terms, month)
+    var micros = 0
+    for step in steps {
+      if month >= terms.free_months { micros += step.quantity * step.unit_price.units }
+      month += 1
+    }
+
+    credited = min(credit_left, micros)
+    credit_left -= credited
+    exact_total += micros - credited
+    amount = Usd.units(exact_total / 10_000) - invoices.sum(invoice => invoice.amount)
+    last_day = month_start(terms, month).plus_days(-1) else panic("it's near 2028")
+    invoices.push(Invoice { first_day, last_day, amount, rebate: 0, to_pay: amount })
+  }
+
+  invoices
+}
+
+fn is_paid(invoice: Invoice, terms: Terms, as_of: Date) -> Bool {
+  if terms.paid_through is some(last) {
+    invoice.first_day <= last
+  } else {
+    invoice.first_day < as_of
+  }
+}
+
+fn plus(a: Fraction, b: Fraction) -> Fraction {
+  (top, bottom) = (a.top * b.bottom + b.top * a.bottom, a.bottom * b.bottom)
+  var common = bottom, rest = top % bottom
+  while rest != 0 { (common, rest) = (rest, common % rest) }
+  Fraction { top: top / common, bottom: bottom / common }
+}
+
+// Adds up each day's exact saving through `last_day`, and then rounds down to a cent.
+fn saving_through(last_day: Date, terms: Terms, due: Map<Date, Fraction>) -> Usd {
+  signed = signed_price(terms)
+  var saving = Fraction { top: 0, bottom: 1 }
+  for month, step in schedule(terms) {
+    (first, end) = (month_start(terms, month), month_start(terms, month + 1))
+    for day in first.through(min(end, last_day)) {
+      if day == end { break }
+      price = due.get(day) else panic("the calendar covers every term")
+      drop = plus(signed, Fraction { ..price, top: -price.top })
+      saving = plus(saving, Fraction {
+        top: drop.top * step.quantity,
+        bottom: drop.bottom * time.days_between(first, end),
+      })
+    }
+  }
+
+  Usd.units(Int(saving.top * 100 / saving.bottom))
+}
+
+// The cuts are checked separately.
+fn model_account(terms: Terms, cuts: [PriceCut], due: Map<Date, Fraction>, as_of: Date) -> Account {
+  given_back = terms.given_back.sum(amount => Usd(amount))
+  var invoiced: Usd = 0, refund_now: Usd = 0, unpaid = List<Invoice>()
+  for invoice in invoices_of(terms) {
+    invoiced += invoice.amount
+    earned = min(saving_through(invoice.last_day, terms, due), invoiced)
+    if is_paid(invoice, terms, as_of) {
+      refund_now = max(earned - given_back, 0)
+    } else {
+      left = earned - given_back - refund_now - unpaid.sum(earlier => earlier.rebate)
+      rebate = min(max(left, 0), invoice.amount)
+      unpaid.push(Invoice { ..invoice, rebate, to_pay: invoice.amount - rebate })
+    }
+  }
+
+  owed = saving_through(date("2099-01-01"), terms, due)
+  left = owed - given_back - refund_now - unpaid.sum(invoice => invoice.rebate)
+  Account {
+    holder: party(terms),
+    cuts,
+    owed,
+    given_back,
+    refund_now,
+    invoices: unpaid,
+    closing_refund: max(left, 0),
+    overpaid: max(given_back - owed, 0),
+  }
+}
+
+// The book is in order of id.
+fn expect_statement_matches_model(found: Statement, book: [Terms], as_of: Date) {
+  calendar = date("2027-12-30").through(date("2028-12-16"))
+  prices = calendar.map(day => prices_on(day, book))
+  var accounts = List<Account>()
+  for at, terms in book {
+    cuts = found.accounts.first_where(account => account.holder.contract == terms.id)?.cuts else []
+    var due = Map<Date, Fraction>()
+    for d, day in calendar {
+      (signed, now) = (signed_price(terms), prices[d][at])
+      due[day] = now
+      expect prices_reported(cuts, day)
+        == if is_less(now, signed) { [(shown(signed), shown(now))] } else { [] }
+      expect_best_chain(cuts, at, now, day, book)
+    }
+
+    expect_whole_runs(cuts)
+    for cut in cuts { expect_true_chain(cut, terms.id, book) }
+    if not cuts.is_empty() or terms.given_back.any(amount => amount > 0) {
+      accounts.push(model_account(terms, cuts, due, as_of))
+    }
+  }
+
+  expect found == Statement {
+    as_of,
+    refund_now: accounts.sum(account => account.refund_now),
+    due_later: accounts.sum(account => rebated(account) + account.closing_refund),
+    overpaid: accounts.sum(account => account.overpaid),
+    accounts,
+  }
+}
+
+fn rebated(account: Account) -> Usd { account.invoices.sum(invoice => invoice.rebate) }
+
+test "a statement agrees with a model that goes day by day" {
+  set_time_limit(120s)
+  var accounts = List<Account>()
+  for seed in 0..400 {
+    var rng = random.new(u64(seed))
+    book = random_billed_book(edit rng)
+    as_of = random_day(edit rng)
+    found = statement(book, as_of)
+    expect_statement_matches_model(found, book, as_of)
+    accounts += found.accounts
+  }
+
+  // The books have to reach the hard cases.
+  expect accounts.count(account => account.cuts.size > 1) >= 30
+  expect accounts.count(account => account.closing_refund > 0) >= 30
+  expect accounts.count(account => account.overpaid > 0 and account.owed > 0) >= 30
+  expect accounts.count(account => account.refund_now > 0 and account.given_back > 0) >= 30
+  expect accounts.count(
+    account => account.invoices.any(each => each.rebate > 0 and each.to_pay == 0)
+  ) >= 30
+}
+
+test "the order of the contracts makes no difference to a statement" (seed: u64) {
+  var rng = random.new(seed)
+  var book = random_billed_book(edit rng)
+  found = statement(book, date("2028-03-01"))
+  rng.shuffle(edit book)
+  expect statement(book, date("2028-03-01")) == found
+}
+
+test "money given back changes no price, no assessment and no other account" (seed: u64) {
+  var rng = random.new(seed)
+  book = random_billed_book(edit rng)
+  (as_of, at, deal) = (random_day(edit rng), rng.below(book.size), book.size - 1)
+  var changed = copy book
+  changed[at].given_back = [part_of_fees(edit rng, book[at], 1)]
+  expect assess(changed[..deal], changed[deal], as_of) == assess(book[..deal], book[deal], as_of)
+
+  (before, after) = (statement(book, as_of).accounts, statement(changed, as_of).accounts)
+  expect before.filter(account => account.holder.contract != book[at].id)
+    == after.filter(account => account.holder.contract != book[at].id)
+  expect cuts_and_owed(before) == cuts_and_owed(after)
+}
+
+fn cuts_and_owed(accounts: [Account]) -> List<(Party, List<PriceCut>, Usd)> {
+  accounts
+    .filter(account => not account.cuts.is_empty())
+    .map(account => (account.holder, account.cuts, account.owed))
+}
+
+test "paying what each month's statement says gives back just what's owed, and never ahead of the cash" (
+  seed: u64,
+) {
+  var rng = random.new(seed)
+  var book =
+    random_billed_book(edit rng).map(terms => Terms { ..terms, given_back: [], paid_through: none })
+  for month in 0..14 {
+    as_of = date("2027-12-20").plus_months(month) else panic("it's near 2028")
+    for account in statement(book, as_of).accounts {
+      edit terms =
+        book.first_where(each => each.id == account.holder.contract) else panic("unknown id")
+      terms.given_back.push(account.refund_now)
+      received = invoices_of(terms)
+        .filter(invoice => is_paid(invoice, terms, as_of))
+        .sum(invoice => invoice.amount)
+      expect account.given_back + account.refund_now <= received and account.overpaid == 0
+
+      // The next invoice's rebate is sometimes granted, and otherwise left to the next refund.
+      if account.invoices.first() is some(next)
+          and time.days_between(as_of, next.first_day) < 28
+          and rng.below(2) == 0 {
+        terms.given_back.push(next.rebate)
+      }
+    }
+  }
+
+  expect statement(book, date("2030-01-01")).accounts
+    .all(account => account.given_back == account.owed)
 }

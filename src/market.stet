@@ -6,8 +6,10 @@ import ./price { UnitPrice }
 pub type Market {
   pub readonly contracts: List<Contract>,
   followers: List<List<Int>>,  // for each contract, the ones that have to match its price
+  groups: List<Int>,           // for each contract, the first that has the same followers
 }
-  claim @followers.size == @contracts.size
+  claim @followers.size == @contracts.size and @groups.size == @contracts.size
+  claim are_groups(@followers, @groups)
   claim every buyer in 0..@contracts.size {
     every holder in @followers[buyer] { is_promised(@contracts, holder, buyer) }
   }
@@ -38,7 +40,15 @@ pub fn Market.new(take contracts: List<Contract>) -> Market {
     followers.push(holders.filter(holder => contracts[holder].must_match(buyer)))
   }
 
-  Market { contracts, followers }
+  Market { contracts, groups: groups_of(followers), followers }
+}
+
+fn groups_of(followers: [List<Int>]) -> List<Int> {
+  claim result.size == followers.size and are_groups(followers, result)
+
+  var first_with = Map<[Int], Int>(), groups = List<Int>()
+  for buyer, holders in followers { groups.push(first_with.get_or_insert(holders, buyer)) }
+  groups
 }
 
 fn holders_in(contracts: [Contract]) -> List<Int> {
@@ -78,6 +88,7 @@ pub fn Market.settle(self, in_force: [Bool]) -> List<Standing> {
   claim every at in 0..result.size { is_in_force(in_force, at, result[at]) }
 
   var standings = @contracts.map(contract => Standing { price: contract.price, chain: [] })
+  var spread_by: List<Int?> = List.filled(@contracts.size, none)  // for each group
   for source in 0..@contracts.size {
     // The sources so far have had their prices passed on, and so has every contract that was cut.
     invariant every buyer in 0..standings.size {
@@ -87,9 +98,17 @@ pub fn Market.settle(self, in_force: [Bool]) -> List<Standing> {
     }
 
     // A price that has been cut was passed on at that time.
-    if in_force[source] and standings[source].chain.is_empty() {
-      @spread(source, in_force, edit standings)
+    if not in_force[source] or not standings[source].chain.is_empty() { continue }
+
+    // This saves most of the work in a large book, where many buyers have the same followers.
+    group = @groups[source]
+    if spread_by[group] is some(earlier)
+        and not standings[source].price.is_below(standings[earlier].price) {
+      continue
     }
+
+    @spread(source, in_force, edit standings)
+    spread_by[group] = source
   }
 
   standings
@@ -196,6 +215,12 @@ pub spec fn is_promised(contracts: [Contract], holder: Int, buyer: Int) -> Bool 
   0 <= holder < contracts.size
     and 0 <= buyer < contracts.size
     and contracts[holder].must_match(contracts[buyer])
+}
+
+spec fn are_groups(followers: [List<Int>], groups: [Int]) -> Bool {
+  every buyer, group in groups {
+    0 <= group <= buyer < followers.size and followers[group] == followers[buyer]
+  }
 }
 
 // Nobody in force who has to match `buyer` pays more than it does.

@@ -1,0 +1,50 @@
+#!/bin/sh
+# Runs the built program's statement on large books whose answers are known. Each takes seconds.
+set -eu
+
+expect_totals() {
+  timeout 60 "$PROGRAM" --statement book.json > out || { echo "exit code $? for $1"; exit 1; }
+  totals=$(head -n 1 out)
+  [ "$totals" = "Statement as of 2027-04-01: $1" ] || { echo "expected $1, not $totals"; exit 1; }
+}
+
+# Writes book.json by the awk STATEMENTS, which call `contract` for each contract of one seat.
+write_book() {
+  awk '
+    function contract(product, start, months, price, fields) {
+      if (count++) printf ","
+      printf "{\"id\":\"C%d\",\"customer\":\"c%d\",\"product\":\"%s\",", count, count, product
+      printf "\"start\":\"%s\",", start
+      printf "\"ramp\":[{\"months\":%d,\"quantity\":1,\"unit_price\":%d}]%s}", months, price, fields
+    }
+    BEGIN {
+      clause = ",\"clause\":{\"tests\":[]}"
+      printf "{\"as_of\":\"2027-04-01\",\"contracts\":["
+      '"$1"'
+      print "]}"
+    }' > book.json
+}
+
+# 10,000 contracts overlap, and nearly all start on different days. Each of 100 holders saves $10 a
+# month for 60 years, of which three months have been paid for.
+write_book '
+  for (n = 0; n < 100; n++) contract("Seats", "2027-01-01", 720, 60, clause)
+  contract("Seats", "2027-01-01", 720, 50, "")
+  for (n = 0; n < 9899; n++) {
+    start = sprintf("%d-%02d-%02d", 2027 + int(n / 336), 1 + int(n / 28) % 12, 1 + n % 28)
+    contract("Seats", start, 360, 51 + n % 30, "")
+  }'
+expect_totals 'refund now $3,000.00, due later $717,000.00, overpaid $0.00'
+
+# Time has to grow in step with a contract's invoices, and with the number of products.
+write_book '
+  contract("Seats", "2027-01-01", 95000, 60, clause)
+  contract("Seats", "2027-01-01", 95000, 50, "")'
+expect_totals 'refund now $30.00, due later $949,970.00, overpaid $0.00'
+
+write_book '
+  for (n = 0; n < 50000; n++) {
+    contract("P" n, "2027-01-01", 4, 60, clause)
+    contract("P" n, "2027-01-01", 4, 50, "")
+  }'
+expect_totals 'refund now $1,500,000.00, due later $500,000.00, overpaid $0.00'

@@ -47,7 +47,15 @@ fn groups_of(followers: [List<Int>]) -> List<Int> {
   claim result.size == followers.size and are_groups(followers, result)
 
   var first_with = Map<[Int], Int>(), groups = List<Int>()
-  for buyer, holders in followers { groups.push(first_with.get_or_insert(holders, buyer)) }
+  for buyer, holders in followers {
+    invariant groups.size == buyer and are_groups(followers, groups)
+    invariant every listed, first in first_with {
+      0 <= first < buyer and followers[first] == listed
+    }
+
+    groups.push(first_with.get_or_insert(holders, buyer))
+  }
+
   groups
 }
 
@@ -97,6 +105,12 @@ pub fn Market.settle(self, in_force: [Bool]) -> List<Standing> {
       }
     }
 
+    invariant spread_by.size == @contracts.size and every group, spreader in spread_by {
+      if spreader is some(earlier) {
+        0 <= earlier < source and in_force[earlier] and @groups[earlier] == group
+      }
+    }
+
     // A price that has been cut was passed on at that time.
     if not in_force[source] or not standings[source].chain.is_empty() { continue }
 
@@ -104,6 +118,15 @@ pub fn Market.settle(self, in_force: [Bool]) -> List<Standing> {
     group = @groups[source]
     if spread_by[group] is some(earlier)
         and not standings[source].price.is_below(standings[earlier].price) {
+      prove @followers[earlier] == @followers[source]
+      prove is_passed_on(@contracts, in_force, standings, earlier)
+      prove every holder in @followers[source] {
+        if in_force[holder] {
+          not standings[source].price.is_below(standings[holder].price)
+        }
+      }
+
+      prove is_passed_on(@contracts, in_force, standings, source)
       continue
     }
 

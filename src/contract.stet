@@ -228,7 +228,7 @@ spec fn is_in_calendar(start: Date, months: Int) -> Bool {
 }
 
 // The number of the day that's this many months after `start`.
-spec fn month_start(start: Date, months: Int) -> Int {
+pub spec fn month_start(start: Date, months: Int) -> Int {
   if 0 <= months <= 120_000 and start.plus_months(months) is some(day) {
     day.day_number()
   } else {

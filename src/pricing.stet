@@ -74,7 +74,7 @@ pub spec fn schedule(ramp: [Step]) -> [Month] {
 pub spec fn units(months: [Month]) -> Int { months.sum(month => month.quantity) }
 
 // Both kinds of fees are in millionths of a dollar.
-spec fn gross_fees(months: [Month], free_months: Int) -> Int {
+pub spec fn gross_fees(months: [Month], free_months: Int) -> Int {
   months[free_months.clamp(0, months.size)..].sum(month => month.quantity * month.unit_price.units)
 }
 

@@ -19,6 +19,34 @@ pub data Invoice { first_day: Date, last_day: Date, amount: Usd, rebate: Usd, to
 pub fn plan(bills: [Bill], saved: [Usd], paid: Int, given_back: Usd) -> Payback {
   require bills.size >= 1 and saved.size == bills.size and 0 <= paid <= bills.size
 
+  // Each of the rules is followed.
+  claim result.owed == saved[saved.size - 1]
+  claim result.refund_now.units
+    == if paid == 0 {
+      0
+    } else {
+      max(min(saved[paid - 1].units, bills[paid - 1].running_total.units) - given_back.units, 0)
+    }
+
+  claim result.invoices.size == bills.size - paid
+  claim are_rebated(
+    result.invoices,
+    bills[paid..],
+    saved[paid..],
+    given_back.units + result.refund_now.units,
+  )
+  claim result.closing_refund.units == max(
+    result.owed.units - given_back.units - result.refund_now.units - rebates(result.invoices),
+    0,
+  )
+  claim result.overpaid.units == max(given_back.units - result.owed.units, 0)
+
+  // As long as the saving never shrinks, no more is paid back than is still owed.
+  claim if every amount in saved { amount <= result.owed } {
+    result.refund_now.units + rebates(result.invoices)
+      <= max(result.owed.units - given_back.units, 0)
+  }
+
   owed = saved[saved.size - 1]
   refund_now: Usd = if paid == 0 {
     0
@@ -28,6 +56,16 @@ pub fn plan(bills: [Bill], saved: [Usd], paid: Int, given_back: Usd) -> Payback 
 
   var invoices = List<Invoice>(), returned = given_back + refund_now
   for at in paid..bills.size {
+    invariant invoices.size == at - paid
+    invariant returned.units == given_back.units + refund_now.units + rebates(invoices)
+    invariant are_rebated(
+      invoices,
+      bills[paid..],
+      saved[paid..],
+      given_back.units + refund_now.units,
+    )
+    invariant if every amount in saved { amount <= owed } { returned <= max(owed, given_back) }
+
     bill = bills[at]
     rebate = (earned(bill, saved[at]) - returned).clamp(0, bill.amount)
     returned += rebate
@@ -51,3 +89,19 @@ pub fn plan(bills: [Bill], saved: [Usd], paid: Int, given_back: Usd) -> Payback 
 
 // A saving isn't earned until that much has been invoiced, or we'd return cash that we never had.
 fn earned(bill: Bill, saved: Usd) -> Usd { min(saved, bill.running_total) }
+
+pub spec fn rebates(invoices: [Invoice]) -> Int { invoices.sum(invoice => invoice.rebate.units) }
+
+// Each invoice is one of the `unpaid` bills, with its rebate. `returned` went back before the
+// first.
+pub spec fn are_rebated(invoices: [Invoice], unpaid: [Bill], saved: [Usd], returned: Int) -> Bool {
+  invoices.size <= unpaid.size and invoices.size <= saved.size and every at, invoice in invoices {
+    bill = unpaid[at]
+    left = min(saved[at].units, bill.running_total.units) - returned - rebates(invoices[..at])
+    invoice.first_day.day_number() == bill.days.first
+      and invoice.last_day.day_number() == bill.days.end - 1
+      and invoice.amount == bill.amount
+      and invoice.rebate.units == min(max(left, 0), bill.amount.units)
+      and invoice.to_pay.units == invoice.amount.units - invoice.rebate.units
+  }
+}

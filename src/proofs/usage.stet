@@ -105,3 +105,36 @@ proof fn months_go_forward(start: Date, from: Int, to: Int) {
 
   claim month_start(start, from) <= month_start(start, to)
 }
+
+// The usage up to `end`, if it falls in the last of the `begun` months, or just after it.
+spec fn usage_of_begun(months: [ContractMonth], begun: Int, end: Int) -> Int {
+  if not (0 < begun <= months.size) { return 0 }
+  last = months[begun - 1]
+  whole_usage(months[..begun - 1]) + last.used(last.first, end)
+}
+
+proof fn only_the_last_month_is_partial(contract: Contract, begun: Int, end: Int) {
+  spec months = contract.months()
+  spec first = contract.days.first
+
+  require 0 <= begun <= months.size
+  require begun == 0 or months[begun - 1].first < end
+  require begun == months.size or end <= months[begun].first
+
+  claim contract.used(first, end) == usage_of_begun(months, begun, end)
+
+  months_fill_the_term(contract)
+  if begun < months.size { later_months_are_unused(contract, begun, first, end) }
+  prove contract.used(first, end) == months[..begun].sum(month => month.used(first, end))
+  if begun > 0 {
+    prove every at in 0..begun - 1 {
+      months[at].used(first, end) == months[at].quantity * parts_per_unit_month
+    } by {
+      months_go_forward(contract.terms.start, at + 1, begun - 1)
+      days_divide_a_month(months[at], first, end)
+    }
+
+    prove months[..begun - 1].sum(month => month.used(first, end))
+      == whole_usage(months[..begun - 1])
+  }
+}

@@ -12,7 +12,7 @@ import ./market { Market }
 import ./owed
 import ./price { FineUsd, Usd }
 import ./pricing
-import ./timeline { Cut, History }
+import ./timeline { Cut, History, drop_of }
 
 pub data Assessment {
   as_of: Date,

@@ -61,6 +61,8 @@ fn accounts_in(market: Market, as_of: Date) -> List<Account> {
 }
 
 fn account_for(market: Market, holder: Contract, cuts: [Cut], as_of: Date) -> Account {
+  proved require savings.are_from_signed(holder, cuts)
+
   bills = invoicing.bills(holder)
   saved = savings.saved_until(holder, cuts, bills.map(bill => Int(bill.days.end)))
 

@@ -6,6 +6,7 @@ import ./contract { Contract, has_unique_ids }
 import ./days { Days }
 import ./due { is_among, is_due_on, is_lowered }
 import ./market { Market, Standing, is_explained }
+import ./owed { Drop }
 import ./price { UnitPrice }
 
 // A run of days on which a contract's price drops from `before`, all for the same reason.
@@ -61,14 +62,33 @@ pub fn histories(market: Market, deal: Int) -> List<History> {
 // Returns each contract's cuts over its whole term, in order of date. They're from its signed price
 // to the one that's due.
 pub fn whole_term_cuts(market: Market) -> List<List<Cut>> {
+  claim terminates
+  claim result.size == market.contracts.size
+  claim every at, cuts in result { are_whole_term_cuts(market.contracts, at, cuts) }
+
   contracts = market.contracts
   var found = List.filled(contracts.size, List<Cut>())
+  prove every at, cuts in found {
+    if contracts[at].terms.clause is none { are_whole_term_cuts(contracts, at, cuts) }
+  } by {
+    due.only_a_promise_is_lowered(contracts, contracts[at])
+  }
+
   span = span_of_promises(contracts) else return found
   var first = span.first
   while first < span.end {
+    invariant found.size == contracts.size and span.first <= first <= span.end
+    invariant every at, cuts in found { are_cuts_between(contracts, at, cuts, span.first, first) }
+
+    decreases span.end - first
+
     days = steady_days(contracts, Days { first, end: span.end })
-    record_cuts(market, days, edit found)
+    record_cuts(market, proof_only(span.first), days, edit found)
     first = days.end
+  }
+
+  prove every at, cuts in found { are_whole_term_cuts(contracts, at, cuts) } by {
+    span_covers_the_term(contracts, at, cuts, span)
   }
 
   found
@@ -76,6 +96,10 @@ pub fn whole_term_cuts(market: Market) -> List<List<Cut>> {
 
 // From the first day of any contract with a clause, to the last. Returns none if there's no clause.
 fn span_of_promises(contracts: [Contract]) -> Days? {
+  claim every contract in contracts {
+    contract.terms.clause is none or (result is some(days) and days.covers(contract.days))
+  }
+
   var span: Days? = none
   for contract in contracts {
     if contract.terms.clause is none { continue }
@@ -89,10 +113,38 @@ fn span_of_promises(contracts: [Contract]) -> Days? {
   span
 }
 
-fn record_cuts(market: Market, days: Days, edit found: List<List<Cut>>) {
-  standings = market.settle(market.contracts.map(contract => contract.days.covers(days)))
+fn record_cuts(market: Market, since: ProofOnly<Int>, days: Days, edit found: List<List<Cut>>) {
+  spec contracts = market.contracts
+  proved require found.size == contracts.size and is_steady(contracts, days)
+  proved require every at, cuts in found {
+    are_cuts_between(contracts, at, cuts, since, days.first)
+  }
+
+  claim found.size == contracts.size
+  claim every at, cuts in found { are_cuts_between(contracts, at, cuts, since, days.end) }
+
+  in_force = market.contracts.map(contract => contract.days.covers(days))
+  standings = market.settle(in_force)
+  prove every at in 0..contracts.size {
+    is_due_on(contracts, days, contracts[at], standings[at].price)
+  } by {
+    settled_on_steady_days(contracts, in_force, standings, contracts, days, at)
+  }
+
   for holder, contract in market.contracts {
+    invariant found.size == contracts.size
+    invariant every at in 0..holder { are_cuts_between(contracts, at, found[at], since, days.end) }
+    invariant every at in holder..found.size {
+      are_cuts_between(contracts, at, found[at], since, days.first)
+    }
+
     after = standings[holder]
+    proof recording_keeps_cuts(contracts, holder, found[holder], since, Cut {
+      days,
+      before: contract.price,
+      after,
+    })
+
     if after.price.is_below(contract.price) {
       append(edit found[holder], Cut { days, before: contract.price, after })
     }
@@ -197,6 +249,10 @@ fn Cut.continues(self, last: Cut) -> Bool {
   last.days.end == @days.first and last.before.equals(@before) and last.after == @after
 }
 
+pub spec fn drop_of(cut: Cut) -> Drop {
+  Drop { days: cut.days, before: cut.before, after: cut.after.price }
+}
+
 // Each cut is sound, and no day is in two of them.
 pub spec fn are_sound(contracts: [Contract], holder: Int, cuts: [Cut], term: Days) -> Bool {
   (every cut in cuts { is_sound(contracts, holder, cut, term) })
@@ -251,6 +307,34 @@ pub spec fn are_the_drops(
         any cut in cuts { cut.days.has(day) }
       }
     }
+}
+
+// Over the holder's whole term, these are just what the contracts take off its signed price.
+pub spec fn are_whole_term_cuts(contracts: [Contract], holder: Int, cuts: [Cut]) -> Bool {
+  0 <= holder < contracts.size
+    and are_cuts_between(
+      contracts,
+      holder,
+      cuts,
+      contracts[holder].days.first,
+      contracts[holder].days.end,
+    )
+}
+
+spec fn are_cuts_between(
+  contracts: [Contract],
+  holder: Int,
+  cuts: [Cut],
+  first: Int,
+  end: Int,
+) -> Bool {
+  opaque
+  0 <= holder < contracts.size
+    and are_sound(contracts, holder, cuts, contracts[holder].days)
+    and (every cut in cuts {
+      cut.before == contracts[holder].price and cut.days.end <= end
+    })
+    and are_the_drops([], contracts, contracts[holder], cuts, first, end)
 }
 
 // No contract is in force for just a part of these days.

@@ -1,10 +1,6 @@
 // Lemmas that carry what's proved of the timeline over to the assessment.
 part of best_price
 
-spec fn drop_of(cut: Cut) -> owed.Drop {
-  owed.Drop { days: cut.days, before: cut.before, after: cut.after.price }
-}
-
 // `shown` is `cut`, with dates for days and ids for positions.
 spec fn copies_cut(shown: PriceCut, contracts: [Contract], holder: Contract, cut: Cut) -> Bool {
   opaque

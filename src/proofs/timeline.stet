@@ -65,3 +65,44 @@ pub proof fn all_but_the_deal(contracts: [Contract], deal: Int) {
     is_among(contracts.without(deal), contract) == (at != deal)
   }
 }
+
+proof fn recording_keeps_cuts(
+  contracts: [Contract],
+  holder: Int,
+  cuts: [Cut],
+  first: Int,
+  cut: Cut,
+) {
+  spec is_lower = cut.after.price.is_below(cut.before)
+
+  require 0 <= holder < contracts.size, cut.before == contracts[holder].price
+  require are_cuts_between(contracts, holder, cuts, first, cut.days.first)
+  require is_due_on(contracts, cut.days, contracts[holder], cut.after.price)
+  require if is_lower { is_sound(contracts, holder, cut, contracts[holder].days) }
+
+  claim are_cuts_between(
+    contracts,
+    holder,
+    if is_lower { appended(cuts, cut) } else { cuts },
+    first,
+    cut.days.end,
+  )
+
+  signed_is_due_on(cut.days, contracts[holder])
+  recording_is_exact([], contracts, contracts[holder], cuts, first, cut)
+  if is_lower {
+    appending_is_sound(contracts, holder, cuts, cut, contracts[holder].days)
+  }
+}
+
+proof fn span_covers_the_term(contracts: [Contract], holder: Int, cuts: [Cut], span: Days) {
+  require 0 <= holder < contracts.size,
+    are_cuts_between(contracts, holder, cuts, span.first, span.end)
+  require contracts[holder].terms.clause is none or span.covers(contracts[holder].days)
+
+  claim are_whole_term_cuts(contracts, holder, cuts)
+
+  if contracts[holder].terms.clause is none {
+    due.only_a_promise_is_lowered(contracts, contracts[holder])
+  }
+}

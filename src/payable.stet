@@ -1,8 +1,161 @@
 // Says what a right statement holds. Only claims use this, and its amounts are in cents.
-import ./contract { Contract, month_start }
+import time { Date }
+import ./best_price { Account, PriceCut, Refusal, Statement }
+import ./contract { Contract, cents_given_back, month_start }
+import ./due { is_due_on, is_lowered }
 import ./owed { Drop }
+import ./payback { Invoice }
 import ./price { parts_per_unit_month }
 import ./pricing { net_fees, schedule }
+
+// What's been given back and what will be come to exactly what's owed plus what's overpaid.
+pub spec fn adds_up(account: Account) -> Bool {
+  returned(account, account.invoices.size) + account.closing_refund.units
+      == account.owed.units + account.overpaid.units
+    and account.refund_now >= 0
+    and account.closing_refund >= 0
+    and account.overpaid >= 0
+    and every invoice in account.invoices { 0 <= invoice.rebate <= invoice.amount }
+}
+
+// No refund or rebate takes the total given back above what has been invoiced by then, and in the
+// end no more has gone back than the fees.
+pub spec fn stays_within_invoices(account: Account, holder: Contract) -> Bool {
+  paid = paid_count(account, holder)
+  in_all = returned(account, account.invoices.size) + account.closing_refund.units
+  (account.refund_now == 0 or returned(account, 0) <= invoiced(holder, paid))
+    and (every at, invoice in account.invoices {
+      invoice.rebate == 0 or returned(account, at + 1) <= invoiced(holder, paid + at + 1)
+    })
+    and (account.closing_refund == 0 or in_all <= invoiced(holder, invoice_count(holder)))
+    and in_all * 10_000 <= holder.price.micros
+}
+
+// The account's cuts are the ones that are due, and its amounts follow from them by the rules.
+pub spec fn follows_the_rules(
+  account: Account,
+  holder: Contract,
+  book: [Contract],
+  as_of: Date,
+) -> Bool {
+  opaque
+  (not account.cuts.is_empty() or account.given_back > 0)
+    and lists_unpaid_invoices(account, holder, as_of)
+    and any drops: Drops {
+      are_due(account.cuts, holder, drops.list, book) and has_amounts(account, holder, drops.list)
+    }
+}
+
+pub spec data Drops { list: [Drop] }
+
+// Each cut is from the signed price to the lower one that's due, by a true chain. They're in order
+// of date with no day in two, and they cover every day on which a lower price is due.
+pub spec fn are_due(cuts: [PriceCut], holder: Contract, drops: [Drop], book: [Contract]) -> Bool {
+  opaque
+  cuts.size == drops.size
+    and (every at, drop in drops {
+      owed.shows_drop(cuts[at], drop)
+        and drop.before == holder.price
+        and drop.after.is_below(drop.before)
+        and is_due_on(book, drop.days, holder, drop.after)
+        and owed.is_true_chain(cuts[at].chain, holder, drop, book)
+    })
+    and (every at in 1..drops.size { drops[at - 1].days.end <= drops[at].days.first })
+    and every day: Int {
+      if is_lowered([], book, day, holder) {
+        any drop in drops { drop.days.has(day) }
+      }
+    }
+}
+
+pub spec fn lists_unpaid_invoices(account: Account, holder: Contract, as_of: Date) -> Bool {
+  opaque
+  paid = paid_count(account, holder)
+  paid >= 0
+    and (every at in 0..invoice_count(holder) {
+      (at < paid) == (invoiced_until(holder, at) <= holder.last_paid_day(as_of))
+    })
+    and every at, invoice in account.invoices { shows_invoice(invoice, holder, paid + at) }
+}
+
+pub spec fn shows_invoice(invoice: Invoice, holder: Contract, at: Int) -> Bool {
+  invoice.first_day.day_number() == invoiced_until(holder, at)
+    and invoice.last_day.day_number() == invoiced_until(holder, at + 1) - 1
+    and invoice.amount.units == invoiced(holder, at + 1) - invoiced(holder, at)
+    and invoice.to_pay.units == invoice.amount.units - invoice.rebate.units
+}
+
+pub spec fn has_amounts(account: Account, holder: Contract, drops: [Drop]) -> Bool {
+  opaque
+  paid = paid_count(account, holder)
+  given_back = account.given_back.units
+  given_back == cents_given_back(holder.terms)
+    and account.owed.units == saved(holder, drops, holder.days.end)
+    and account.refund_now.units
+      == (if paid == 0 { 0 } else { max(earned(holder, drops, paid) - given_back, 0) })
+    and (every at, invoice in account.invoices {
+      left = earned(holder, drops, paid + at + 1) - returned(account, at)
+      invoice.rebate.units == min(max(left, 0), invoice.amount.units)
+    })
+    and account.closing_refund.units
+      == max(account.owed.units - returned(account, account.invoices.size), 0)
+    and account.overpaid.units == max(given_back - account.owed.units, 0)
+}
+
+// A contract that's due a lower price on any day, or has been given something back, has an account.
+pub spec fn has_any_account_due(accounts: [Account], holder: Contract, book: [Contract]) -> Bool {
+  opaque
+  if cents_given_back(holder.terms) > 0 or any day: Int { is_lowered([], book, day, holder) } {
+    any account in accounts { owed.shows_party(account.holder, holder) }
+  } else {
+    true
+  }
+}
+
+pub spec fn has_true_totals(statement: Statement) -> Bool {
+  statement.refund_now.units == statement.accounts.sum(account => account.refund_now.units)
+    and statement.due_later.units == statement.accounts.sum(due_later)
+    and statement.overpaid.units == statement.accounts.sum(account => account.overpaid.units)
+}
+
+pub spec fn due_later(account: Account) -> Int {
+  account.invoices.sum(invoice => invoice.rebate.units) + account.closing_refund.units
+}
+
+// No contract for the holder's product lacks an attribute that the holder's clause would read.
+pub spec fn has_every_attribute(holder: Contract, book: [Contract]) -> Bool {
+  every other in book {
+    if other.profile.product == holder.profile.product { owed.has_what_is_read(other, holder) }
+  }
+}
+
+// The book really lacks the attribute that `refusal` names, where a clause would read it.
+pub spec fn is_missing(book: [Contract], refusal: Refusal) -> Bool {
+  :missing_attribute(id, attribute, holder_id) = refusal else return false
+  any holder in book {
+    any other in book {
+      other.terms.id == id
+        and holder.terms.id == holder_id
+        and other.profile.product == holder.profile.product
+        and owed.lacks(other, attribute, holder)
+    }
+  }
+}
+
+// What's been given back, with the refund now and the rebates on the first `count` unpaid invoices.
+pub spec fn returned(account: Account, count: Int) -> Int {
+  rebated = account.invoices[..count.clamp(0, account.invoices.size)]
+  account.given_back.units + account.refund_now.units + rebated.sum(invoice => invoice.rebate.units)
+}
+
+// What has been earned at the last of the first `count` invoices.
+pub spec fn earned(holder: Contract, drops: [Drop], count: Int) -> Int {
+  min(saved(holder, drops, invoiced_until(holder, count)), invoiced(holder, count))
+}
+
+pub spec fn paid_count(account: Account, holder: Contract) -> Int {
+  invoice_count(holder) - account.invoices.size
+}
 
 pub spec fn invoice_count(holder: Contract) -> Int {
   (holder.profile.months + holder.terms.invoice_months - 1) / holder.terms.invoice_months

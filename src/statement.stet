@@ -2,6 +2,7 @@
 part of best_price
 
 import ./invoicing
+import ./payable
 import ./payback { Invoice }
 import ./savings
 
@@ -63,6 +64,8 @@ fn accounts_in(market: Market, as_of: Date) -> List<Account> {
 fn account_for(market: Market, holder: Contract, cuts: [Cut], as_of: Date) -> Account {
   proved require savings.are_from_signed(holder, cuts)
 
+  claim reports_account(result, market.contracts, holder, cuts, as_of)
+
   bills = invoicing.bills(holder)
   saved = savings.saved_until(holder, cuts, bills.map(bill => Int(bill.days.end)))
 
@@ -70,7 +73,7 @@ fn account_for(market: Market, holder: Contract, cuts: [Cut], as_of: Date) -> Ac
   paid = bills.partition_point(bill => holder.paid_days(bill.days, as_of) is not none)
   given_back = holder.given_back()
   plan = payback.plan(bills, saved, paid, given_back)
-  Account {
+  account = Account {
     holder: party(holder),
     cuts: cuts.map(cut => price_cut(market, holder, cut)),
     owed: plan.owed,
@@ -80,6 +83,11 @@ fn account_for(market: Market, holder: Contract, cuts: [Cut], as_of: Date) -> Ac
     closing_refund: plan.closing_refund,
     overpaid: plan.overpaid,
   }
+
+  proof unpaid_are_listed(account, holder, bills, saved, paid, as_of)
+  proof amounts_follow_the_rules(account, holder, cuts.map(drop_of), bills, saved, paid)
+  proof payback_is_safe(account, holder, bills, saved, paid)
+  account
 }
 
 fn due_later(account: Account) -> Usd {

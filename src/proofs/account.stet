@@ -1,0 +1,129 @@
+// Lemmas that carry what's proved of invoices, savings and their payback over to an account.
+part of best_price
+
+spec fn reports_account(
+  account: Account,
+  contracts: [Contract],
+  holder: Contract,
+  cuts: [Cut],
+  as_of: Date,
+) -> Bool {
+  owed.shows_party(account.holder, holder)
+    and account.given_back.units == contract.cents_given_back(holder.terms)
+    and account.cuts.size == cuts.size
+    and (every at, cut in cuts { copies_cut(account.cuts[at], contracts, holder, cut) })
+    and payable.lists_unpaid_invoices(account, holder, as_of)
+    and payable.has_amounts(account, holder, cuts.map(drop_of))
+    and is_safe(account, holder)
+}
+
+spec fn is_safe(account: Account, holder: Contract) -> Bool {
+  opaque
+  payable.adds_up(account) and payable.stays_within_invoices(account, holder)
+}
+
+// These are the claims of `invoicing.bills` and `payback.plan`.
+spec fn is_planned(
+  account: Account,
+  holder: Contract,
+  bills: [invoicing.Bill],
+  saved: [Usd],
+  paid: Int,
+) -> Bool {
+  given_back = account.given_back.units
+  refunded = given_back + account.refund_now.units
+  bills.size == payable.invoice_count(holder)
+    and bills.size >= 1
+    and invoicing.are_first_bills(holder, bills)
+    and bills[bills.size - 1].days.end == holder.days.end
+    and bills[bills.size - 1].running_total.units == holder.price.micros / 10_000
+    and saved.size == bills.size
+    and 0 <= paid <= bills.size
+    and given_back == contract.cents_given_back(holder.terms)
+    and account.owed == saved[saved.size - 1]
+    and account.refund_now.units
+      == (if paid == 0 {
+        0
+      } else {
+        max(min(saved[paid - 1].units, bills[paid - 1].running_total.units) - given_back, 0)
+      })
+    and account.invoices.size == bills.size - paid
+    and payback.are_rebated(account.invoices, bills[paid..], saved[paid..], refunded)
+    and account.closing_refund.units
+      == max(account.owed.units - refunded - payback.rebates(account.invoices), 0)
+    and account.overpaid.units == max(given_back - account.owed.units, 0)
+}
+
+proof fn bills_go_forward(holder: Contract, bills: [invoicing.Bill], from: Int, to: Int) {
+  require invoicing.are_first_bills(holder, bills), 0 <= from <= to < bills.size
+  decreases to
+
+  claim bills[from].days.first <= bills[to].days.first
+
+  if from < to { bills_go_forward(holder, bills, from, to - 1) }
+}
+
+proof fn unpaid_are_listed(
+  account: Account,
+  holder: Contract,
+  bills: [invoicing.Bill],
+  saved: [Usd],
+  paid: Int,
+  as_of: Date,
+) {
+  spec last_paid = holder.last_paid_day(as_of)
+
+  require is_planned(account, holder, bills, saved, paid)
+  require paid == 0 or bills[paid - 1].days.first <= last_paid
+  require paid == bills.size or last_paid < bills[paid].days.first
+
+  claim payable.lists_unpaid_invoices(account, holder, as_of)
+
+  prove every at in 0..bills.size {
+    (at < paid) == (payable.invoiced_until(holder, at) <= last_paid)
+  } by {
+    if at < paid {
+      bills_go_forward(holder, bills, at, paid - 1)
+    } else {
+      bills_go_forward(holder, bills, paid, at)
+    }
+  }
+}
+
+proof fn amounts_follow_the_rules(
+  account: Account,
+  holder: Contract,
+  drops: [owed.Drop],
+  bills: [invoicing.Bill],
+  saved: [Usd],
+  paid: Int,
+) {
+  require is_planned(account, holder, bills, saved, paid)
+  require every at, amount in saved {
+    amount.units == payable.saved(holder, drops, bills[at].days.end)
+  }
+
+  claim payable.has_amounts(account, holder, drops)
+}
+
+proof fn payback_is_safe(
+  account: Account,
+  holder: Contract,
+  bills: [invoicing.Bill],
+  saved: [Usd],
+  paid: Int,
+) {
+  require is_planned(account, holder, bills, saved, paid)
+  require account.owed.units * 10_000 <= holder.price.micros
+  require account.refund_now.units + payback.rebates(account.invoices)
+    <= max(account.owed.units - account.given_back.units, 0)
+
+  claim is_safe(account, holder)
+
+  prove payable.adds_up(account)
+  prove every at, invoice in account.invoices {
+    payable.returned(account, at + 1) == payable.returned(account, at) + invoice.rebate.units
+  }
+
+  prove payable.stays_within_invoices(account, holder)
+}

@@ -1,6 +1,6 @@
 // The library's entry points. `assess` finds what a new deal costs under best-price clauses, and
 // `statement`, which is in statement.stet, says what to pay back.
-part statement, proofs/best_price, proofs/whole_book, proofs/account
+part statement, proofs/best_price, proofs/whole_book, proofs/account, proofs/statement
 
 import json { Json }
 import time { Date }

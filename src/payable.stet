@@ -12,6 +12,8 @@ import ./pricing { net_fees, schedule }
 pub spec fn adds_up(account: Account) -> Bool {
   returned(account, account.invoices.size) + account.closing_refund.units
       == account.owed.units + account.overpaid.units
+    and account.owed >= 0
+    and account.given_back >= 0
     and account.refund_now >= 0
     and account.closing_refund >= 0
     and account.overpaid >= 0

@@ -31,15 +31,53 @@ pub data Account {
 // Covers every product and every contract's whole term. A new deal is just one more of `contracts`.
 // An invoice is paid if its first day has been paid for, as by default those before `as_of` are.
 pub fn statement(contracts: [Terms], as_of: Date) -> Statement fails Refusal {
-  book = checked_contracts(contracts)
-  var accounts = List<Account>()
-  for _, same_product in book.group_by(contract => contract.profile.product) {
-    market = Market(same_product)
-    check_attributes(market.contracts)
-    accounts += accounts_in(market, as_of)
+  // Every account adds up, and nothing goes back before that much has been invoiced.
+  claim if succeeds {
+    checked_contracts(contracts) returns checked and every account in result.accounts {
+      any holder in checked {
+        owed.shows_party(account.holder, holder)
+          and payable.adds_up(account)
+          and payable.stays_within_invoices(account, holder)
+          and payable.follows_the_rules(account, holder, checked, as_of)
+      }
+    }
   }
 
-  accounts.sort_by(account => account.holder.contract[..])
+  // No account is missed, and none is listed twice.
+  claim if succeeds {
+    checked_contracts(contracts) returns checked
+      and (every holder in checked {
+        payable.has_any_account_due(result.accounts, holder, checked)
+      })
+      and result.accounts.all_distinct(account => account.holder.contract)
+      and payable.has_true_totals(result)
+  }
+
+  // No account rests on a guess or an unfilled list, and input is refused only for a fault that it
+  // has.
+  claim if succeeds {
+    checked_contracts(contracts) returns checked and every holder in checked {
+      payable.has_every_attribute(holder, checked) and owed.has_no_unfilled_list(holder.terms)
+    }
+  }
+
+  claim if fails refusal {
+    owed.is_faulty(contracts, refusal)
+      or (checked_contracts(contracts) returns checked
+        and (payable.is_missing(checked, refusal) or owed.is_too_large(checked, refusal)))
+  }
+
+  book = checked_contracts(contracts)
+  accounts = all_accounts(book, as_of)
+  prove every account in accounts {
+    every holder in book {
+      if is_account_of(account, holder, book, as_of) { is_within_fees(account, holder) }
+    }
+  } by {
+    safe_is_within_fees(account, holder)
+  }
+
+  proof account_totals_are_within_fees(accounts, book)
   Statement {
     as_of,
     refund_now: total(accounts.map(account => account.refund_now)),
@@ -49,12 +87,61 @@ pub fn statement(contracts: [Terms], as_of: Date) -> Statement fails Refusal {
   }
 }
 
-fn accounts_in(market: Market, as_of: Date) -> List<Account> {
+fn all_accounts(book: [Contract], as_of: Date) -> List<Account> fails Refusal {
+  proved require has_unique_ids(book)
+
+  claim if succeeds {
+    (every account in result {
+      any holder in book { is_account_of(account, holder, book, as_of) }
+    })
+      and (every holder in book { is_covered(holder, result, book) })
+      and result.all_distinct(account => account.holder.contract)
+  }
+
+  claim if fails refusal { payable.is_missing(book, refusal) }
+
   var accounts = List<Account>()
-  for at, cuts in timeline.whole_term_cuts(market) {
-    holder = market.contracts[at]
-    if not cuts.is_empty() or holder.given_back() > 0 {
-      accounts.push(account_for(market, holder, cuts, as_of))
+  by_product = book.group_by(contract => contract.profile.product)
+  for product, same_product in by_product {
+    invariant every account in accounts {
+      any holder in book {
+        is_account_of(account, holder, book, as_of) and not _rest.has(holder.profile.product)
+      }
+    }
+
+    invariant every holder in book {
+      _rest.has(holder.profile.product) or is_covered(holder, accounts, book)
+    }
+
+    invariant accounts.all_distinct(account => account.holder.contract)
+
+    market = Market(same_product)
+    prove is_market_of(product, book, market.contracts) and has_unique_ids(market.contracts)
+    check_attributes(market.contracts)
+    cuts = timeline.whole_term_cuts(market)
+    found = accounts_in(market, cuts, as_of)
+    proof accounts_are_right(found, book, product, market.contracts, cuts, as_of)
+    proof no_account_is_missed(found, book, product, market.contracts, cuts, as_of)
+    accounts += found
+  }
+
+  accounts.sort_by(account => account.holder.contract[..])
+  accounts
+}
+
+fn accounts_in(market: Market, cuts: [List<Cut>], as_of: Date) -> List<Account> {
+  proved require has_unique_ids(market.contracts) and are_all_cuts(market.contracts, cuts)
+
+  claim reports_accounts(result, market.contracts, cuts, as_of)
+  claim result.all_distinct(account => account.holder.contract)
+
+  var accounts = List<Account>()
+  for at, holder in market.contracts {
+    invariant reports_accounts(accounts, market.contracts, cuts[..at], as_of)
+    invariant accounts.all_distinct(account => account.holder.contract)
+
+    if not cuts[at].is_empty() or holder.given_back() > 0 {
+      accounts.push(account_for(market, holder, cuts[at], as_of))
     }
   }
 
@@ -91,5 +178,7 @@ fn account_for(market: Market, holder: Contract, cuts: [Cut], as_of: Date) -> Ac
 }
 
 fn due_later(account: Account) -> Usd {
+  claim result.units == payable.due_later(account)
+
   account.invoices.sum(invoice => invoice.rebate) + account.closing_refund
 }

@@ -8,6 +8,7 @@ spec fn reports_account(
   cuts: [Cut],
   as_of: Date,
 ) -> Bool {
+  opaque
   owed.shows_party(account.holder, holder)
     and account.given_back.units == contract.cents_given_back(holder.terms)
     and account.cuts.size == cuts.size
@@ -114,7 +115,7 @@ proof fn payback_is_safe(
   paid: Int,
 ) {
   require is_planned(account, holder, bills, saved, paid)
-  require account.owed.units * 10_000 <= holder.price.micros
+  require 0 <= account.owed.units * 10_000 <= holder.price.micros
   require account.refund_now.units + payback.rebates(account.invoices)
     <= max(account.owed.units - account.given_back.units, 0)
 

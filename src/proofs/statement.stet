@@ -1,0 +1,230 @@
+// Lemmas that carry what's proved of each product's accounts over to the whole statement.
+part of best_price
+
+// The market has just those contracts of the book that are for this product.
+spec fn is_market_of(product: clause.Name, book: [Contract], contracts: [Contract]) -> Bool {
+  (every each in contracts { is_among(book, each) and each.profile.product == product })
+    and every each in book {
+      if each.profile.product == product { is_among(contracts, each) }
+    }
+}
+
+// These are the claims of `timeline.whole_term_cuts`.
+spec fn are_all_cuts(contracts: [Contract], cuts: [List<Cut>]) -> Bool {
+  cuts.size == contracts.size
+    and every at, listed in cuts { timeline.are_whole_term_cuts(contracts, at, listed) }
+}
+
+spec fn needs_account(holder: Contract, cuts: [Cut]) -> Bool {
+  not cuts.is_empty() or contract.cents_given_back(holder.terms) > 0
+}
+
+// There's an account for each contract that needs one, and for no other.
+spec fn reports_accounts(
+  accounts: [Account],
+  contracts: [Contract],
+  cuts: [List<Cut>],
+  as_of: Date,
+) -> Bool {
+  cuts.size <= contracts.size
+    and (every account in accounts {
+      any at in 0..cuts.size {
+        needs_account(contracts[at], cuts[at])
+          and account.holder.contract == contracts[at].terms.id
+          and reports_account(account, contracts, contracts[at], cuts[at], as_of)
+      }
+    })
+    and every at, listed in cuts {
+      not needs_account(contracts[at], listed) or any account in accounts {
+        reports_account(account, contracts, contracts[at], listed, as_of)
+      }
+    }
+}
+
+spec fn is_account_of(account: Account, holder: Contract, book: [Contract], as_of: Date) -> Bool {
+  owed.shows_party(account.holder, holder)
+    and is_safe(account, holder)
+    and payable.follows_the_rules(account, holder, book, as_of)
+}
+
+spec fn is_covered(holder: Contract, accounts: [Account], book: [Contract]) -> Bool {
+  payable.has_every_attribute(holder, book) and payable.has_any_account_due(accounts, holder, book)
+}
+
+// Contracts for other products can't affect a price.
+proof fn product_stands_for_book(
+  book: [Contract],
+  product: clause.Name,
+  contracts: [Contract],
+  at: Int,
+  day: Int,
+) {
+  require is_market_of(product, book, contracts), 0 <= at < contracts.size
+
+  claim due.are_alike(contracts, book, day, contracts[at])
+
+  due.same_rivals_are_alike(contracts, book, day, contracts[at])
+}
+
+proof fn lowered_day_is_cut(
+  book: [Contract],
+  product: clause.Name,
+  contracts: [Contract],
+  at: Int,
+  cuts: [Cut],
+  day: Int,
+) {
+  require is_market_of(product, book, contracts), 0 <= at < contracts.size
+  require timeline.are_whole_term_cuts(contracts, at, cuts),
+    due.is_lowered([], book, day, contracts[at])
+
+  claim any cut in cuts { cut.days.has(day) }
+
+  product_stands_for_book(book, product, contracts, at, day)
+  due.lowered_is_in_force([], book, day, contracts[at])
+  prove due.is_lowered([], contracts, day, contracts[at])
+}
+
+proof fn cuts_are_due(
+  shown: [PriceCut],
+  book: [Contract],
+  product: clause.Name,
+  contracts: [Contract],
+  at: Int,
+  cuts: [Cut],
+) {
+  require is_market_of(product, book, contracts), 0 <= at < contracts.size
+  require timeline.are_whole_term_cuts(contracts, at, cuts), shown.size == cuts.size
+  require every index, cut in cuts { copies_cut(shown[index], contracts, contracts[at], cut) }
+
+  claim payable.are_due(shown, contracts[at], cuts.map(drop_of), book)
+
+  holder = contracts[at]
+  prove every index, cut in cuts {
+    owed.shows_drop(shown[index], drop_of(cut))
+      and owed.is_true_chain(shown[index].chain, holder, drop_of(cut), book)
+  } by {
+    chain_is_true(shown[index], book, contracts, at, cut, holder.days)
+  }
+
+  prove every cut in cuts { due.is_due_on(contracts, cut.days, holder, cut.after.price) }
+  prove every cut in cuts {
+    every day in cut.days.first..cut.days.end { due.is_due(book, day, holder, cut.after.price) }
+  } by {
+    product_stands_for_book(book, product, contracts, at, day)
+    due.alike_are_due(contracts, book, day, holder, cut.after.price)
+  }
+
+  prove every day: Int {
+    if due.is_lowered([], book, day, holder) {
+      any drop in cuts.map(drop_of) { drop.days.has(day) }
+    }
+  } by {
+    lowered_day_is_cut(book, product, contracts, at, cuts, day)
+  }
+}
+
+proof fn drops_explain_account(
+  account: Account,
+  holder: Contract,
+  drops: payable.Drops,
+  book: [Contract],
+  as_of: Date,
+) {
+  require not account.cuts.is_empty() or account.given_back > 0
+  require payable.lists_unpaid_invoices(account, holder, as_of)
+  require payable.are_due(account.cuts, holder, drops.list, book),
+    payable.has_amounts(account, holder, drops.list)
+
+  claim payable.follows_the_rules(account, holder, book, as_of)
+}
+
+proof fn accounts_are_right(
+  accounts: [Account],
+  book: [Contract],
+  product: clause.Name,
+  contracts: [Contract],
+  cuts: [List<Cut>],
+  as_of: Date,
+) {
+  require is_market_of(product, book, contracts), are_all_cuts(contracts, cuts)
+  require reports_accounts(accounts, contracts, cuts, as_of)
+
+  claim every account in accounts {
+    any holder in book {
+      is_account_of(account, holder, book, as_of) and holder.profile.product == product
+    }
+  }
+
+  prove every account in accounts {
+    every at, listed in cuts {
+      if needs_account(contracts[at], listed)
+          and reports_account(account, contracts, contracts[at], listed, as_of) {
+        is_account_of(account, contracts[at], book, as_of)
+      }
+    }
+  } by {
+    cuts_are_due(account.cuts, book, product, contracts, at, listed)
+    drops_explain_account(
+      account,
+      contracts[at],
+      payable.Drops { list: listed.map(drop_of) },
+      book,
+      as_of,
+    )
+  }
+}
+
+proof fn no_account_is_missed(
+  accounts: [Account],
+  book: [Contract],
+  product: clause.Name,
+  contracts: [Contract],
+  cuts: [List<Cut>],
+  as_of: Date,
+) {
+  require is_market_of(product, book, contracts), are_all_cuts(contracts, cuts)
+  require reports_accounts(accounts, contracts, cuts, as_of)
+
+  claim every holder in book {
+    if holder.profile.product == product { payable.has_any_account_due(accounts, holder, book) }
+  }
+
+  prove every at, holder in contracts { payable.has_any_account_due(accounts, holder, book) } by {
+    prove every day: Int {
+      if due.is_lowered([], book, day, holder) { not cuts[at].is_empty() }
+    } by {
+      lowered_day_is_cut(book, product, contracts, at, cuts[at], day)
+    }
+  }
+}
+
+spec fn is_within_fees(account: Account, holder: Contract) -> Bool {
+  account.holder.contract == holder.terms.id
+    and 0 <= account.refund_now.units * 10_000 <= holder.price.micros
+    and 0 <= payable.due_later(account) * 10_000 <= holder.price.micros
+    and 0 <= account.overpaid.units * 10_000 <= holder.price.micros
+}
+
+// Each account is within the fees of a different contract.
+proof fn account_totals_are_within_fees(accounts: [Account], book: [Contract]) {
+  require accounts.all_distinct(account => account.holder.contract)
+  require every account in accounts {
+    any holder in book { is_within_fees(account, holder) }
+  }
+
+  claim 0 <= accounts.sum(account => account.refund_now.units) * 10_000 <= owed.fees(book)
+  claim 0 <= accounts.sum(payable.due_later) * 10_000 <= owed.fees(book)
+  claim 0 <= accounts.sum(account => account.overpaid.units) * 10_000 <= owed.fees(book)
+
+  if accounts.last() is some(last)
+      and book.find_where(holder => is_within_fees(last, holder)) is some(at) {
+    account_totals_are_within_fees(accounts[..accounts.size - 1], book.without(at))
+  }
+}
+
+proof fn safe_is_within_fees(account: Account, holder: Contract) {
+  require is_safe(account, holder), owed.shows_party(account.holder, holder)
+
+  claim is_within_fees(account, holder)
+}

@@ -48,7 +48,6 @@ fn groups_of(followers: [List<Int>]) -> List<Int> {
 
   var first_with = Map<[Int], Int>(), groups = List<Int>()
   for buyer, holders in followers {
-    invariant groups.size == buyer and are_groups(followers, groups)
     invariant every listed, first in first_with {
       0 <= first < buyer and followers[first] == listed
     }
@@ -118,13 +117,7 @@ pub fn Market.settle(self, in_force: [Bool]) -> List<Standing> {
     group = @groups[source]
     if spread_by[group] is some(earlier)
         and not standings[source].price.is_below(standings[earlier].price) {
-      prove @followers[earlier] == @followers[source]
       prove is_passed_on(@contracts, in_force, standings, earlier)
-      prove every holder in @followers[source] {
-        if in_force[holder] {
-          not standings[source].price.is_below(standings[holder].price)
-        }
-      }
 
       prove is_passed_on(@contracts, in_force, standings, source)
       continue

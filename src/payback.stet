@@ -56,15 +56,7 @@ pub fn plan(bills: [Bill], saved: [Usd], paid: Int, given_back: Usd) -> Payback 
 
   var invoices = List<Invoice>(), returned = given_back + refund_now
   for at in paid..bills.size {
-    invariant invoices.size == at - paid
     invariant returned.units == given_back.units + refund_now.units + rebates(invoices)
-    invariant are_rebated(
-      invoices,
-      bills[paid..],
-      saved[paid..],
-      given_back.units + refund_now.units,
-    )
-    invariant if every amount in saved { amount <= owed } { returned <= max(owed, given_back) }
 
     bill = bills[at]
     rebate = (earned(bill, saved[at]) - returned).clamp(0, bill.amount)

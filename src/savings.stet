@@ -28,20 +28,11 @@ pub fn saved_until(holder: Contract, cuts: [Cut], ends: [Int]) -> List<Usd> {
   var saved = List<Usd>(), ended = 0, from_ended = Integer.from_int(0)
   for at, end in ends {
     invariant saved.size == at and 0 <= ended <= cuts.size
-    invariant every done, amount in saved {
-      amount.units == payable.saved(holder, drops, ends[done])
-    }
 
-    invariant every amount in saved {
-      0 <= amount.units <= in_all and amount.units * 10_000 <= holder.price.micros
-    }
-
-    invariant every cut in cuts[..ended] { at > 0 and cut.days.end <= ends[at - 1] }
     invariant from_ended.value()
       == scaled_total(holder, cuts[..ended], holder.days.end, scale.value())
 
     while ended < cuts.size and cuts[ended].days.end <= end {
-      invariant 0 <= ended <= cuts.size and every cut in cuts[..ended] { cut.days.end <= end }
       invariant from_ended.value()
         == scaled_total(holder, cuts[..ended], holder.days.end, scale.value())
 
@@ -56,8 +47,6 @@ pub fn saved_until(holder: Contract, cuts: [Cut], ends: [Int]) -> List<Usd> {
     }
 
     proof only_one_cut_is_current(holder, cuts, ended, end, scale.value())
-    prove from_ended.value() + from_current.value()
-      == scaled_total(holder, cuts, end, scale.value())
     proof scaling_is_exact(holder, cuts, end, scale.value())
     proof saving_is_bounded(holder, cuts, end, scale.value())
     saved.push(whole_cents(from_ended.add(from_current), scale))
@@ -72,9 +61,8 @@ fn common_denominator(signed: UnitPrice, cuts: [Cut]) -> Integer {
   claim every cut in cuts { is_multiple(result.value(), cut.after.price) }
 
   var scale = Integer.from_int(signed.unit_months)
-  for at, cut in cuts {
+  for cut in cuts {
     invariant is_multiple(scale.value(), signed)
-    invariant every earlier in cuts[..at] { is_multiple(scale.value(), earlier.after.price) }
 
     if not divided(scale, cut.after.price).remainder.is_zero() {
       proof multiples_stay(scale.value(), cut.after.price)

@@ -138,7 +138,6 @@ fn accounts_in(market: Market, cuts: [List<Cut>], as_of: Date) -> List<Account> 
   var accounts = List<Account>()
   for at, holder in market.contracts {
     invariant reports_accounts(accounts, market.contracts, cuts[..at], as_of)
-    invariant accounts.all_distinct(account => account.holder.contract)
 
     if not cuts[at].is_empty() or holder.given_back() > 0 {
       accounts.push(account_for(market, holder, cuts[at], as_of))

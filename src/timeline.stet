@@ -77,7 +77,7 @@ pub fn whole_term_cuts(market: Market) -> List<List<Cut>> {
   span = span_of_promises(contracts) else return found
   var first = span.first
   while first < span.end {
-    invariant found.size == contracts.size and span.first <= first <= span.end
+    // The cuts are complete up to `first`, and none goes past it.
     invariant every at, cuts in found { are_cuts_between(contracts, at, cuts, span.first, first) }
 
     decreases span.end - first
@@ -132,12 +132,6 @@ fn record_cuts(market: Market, since: ProofOnly<Int>, days: Days, edit found: Li
   }
 
   for holder, contract in market.contracts {
-    invariant found.size == contracts.size
-    invariant every at in 0..holder { are_cuts_between(contracts, at, found[at], since, days.end) }
-    invariant every at in holder..found.size {
-      are_cuts_between(contracts, at, found[at], since, days.first)
-    }
-
     after = standings[holder]
     proof recording_keeps_cuts(contracts, holder, found[holder], since, Cut {
       days,

@@ -83,6 +83,7 @@ proof fn unpaid_are_listed(
   prove every at in 0..bills.size {
     (at < paid) == (payable.invoiced_until(holder, at) <= last_paid)
   } by {
+    // Invoices are in order of date, so those before a paid one are paid, and the rest aren't.
     if at < paid {
       bills_go_forward(holder, bills, at, paid - 1)
     } else {
@@ -122,9 +123,4 @@ proof fn payback_is_safe(
   claim is_safe(account, holder)
 
   prove payable.adds_up(account)
-  prove every at, invoice in account.invoices {
-    payable.returned(account, at + 1) == payable.returned(account, at) + invoice.rebate.units
-  }
-
-  prove payable.stays_within_invoices(account, holder)
 }

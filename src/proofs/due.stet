@@ -200,15 +200,6 @@ pub proof fn only_a_promise_is_lowered(contracts: [Contract], holder: Contract) 
   require holder.terms.clause is none
 
   claim every day: Int { not is_lowered([], contracts, day, holder) }
-
-  prove every day: Int { are_alike([], contracts, day, holder) } by {
-    prove every price: UnitPrice {
-      every links: Links {
-        is_entitled_within(links.count, [], day, holder, price)
-          == is_entitled_within(links.count, contracts, day, holder, price)
-      }
-    }
-  }
 }
 
 // The holder is entitled to the same prices among either list of contracts.

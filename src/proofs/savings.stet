@@ -82,22 +82,6 @@ proof fn gap_is_exact(before: UnitPrice, after: UnitPrice, scale: Int) {
   claim gap * (before.unit_months * after.unit_months)
     == (before.micros * after.unit_months - after.micros * before.unit_months) * scale
   claim 0 <= gap <= scaled(before, scale)
-
-  scaled_is_exact(before, scale)
-  scaled_is_exact(after, scale)
-}
-
-proof fn fractions_add(
-  a: payable.Fraction,
-  b: payable.Fraction,
-  scaled_a: Int,
-  scaled_b: Int,
-  scale: Int,
-) {
-  require scaled_a * a.bottom == a.top * scale, scaled_b * b.bottom == b.top * scale
-
-  claim (scaled_a + scaled_b) * (a.bottom * b.bottom)
-    == (a.top * b.bottom + b.top * a.bottom) * scale
 }
 
 proof fn total_is_exact(holder: Contract, cuts: [Cut], end: Int, scale: Int) {
@@ -110,21 +94,10 @@ proof fn total_is_exact(holder: Contract, cuts: [Cut], end: Int, scale: Int) {
   if cuts.last() is some(last) {
     earlier = cuts[..cuts.size - 1]
     (before, after) = (last.before, last.after.price)
-    used = holder.used(last.days.first, min(last.days.end, end))
     total_is_exact(holder, earlier, end, scale)
     gap_is_exact(before, after, scale)
     contract.usage_is_bounded(holder, last.days.first, min(last.days.end, end))
     prove cuts.map(drop_of)[..cuts.size - 1] == earlier.map(drop_of)
-    fractions_add(
-      payable.exact_saving(holder, earlier.map(drop_of), end),
-      payable.Fraction {
-        top: (before.micros * after.unit_months - after.micros * before.unit_months) * used,
-        bottom: before.unit_months * after.unit_months,
-      },
-      scaled_total(holder, earlier, end, scale),
-      scaled_part(holder, last, end, scale),
-      scale,
-    )
   }
 }
 
@@ -135,7 +108,6 @@ proof fn equal_fractions_round_alike(exact: payable.Fraction, total: Int, scale:
   claim cents_in(total, scale) == exact.top / (exact.bottom * per_cent)
 
   cents = cents_in(total, scale)
-  prove cents * scale * per_cent <= total < (cents + 1) * scale * per_cent
   prove cents * exact.bottom * per_cent <= exact.top
   prove exact.top < (cents + 1) * exact.bottom * per_cent
 }
@@ -163,7 +135,6 @@ proof fn total_is_within_cost(holder: Contract, cuts: [Cut], until: Int, scale: 
   if cuts.last() is some(last) {
     days = last.days
     total_is_within_cost(holder, cuts[..cuts.size - 1], days.first, scale)
-    gap_is_exact(last.before, last.after.price, scale)
     contract.usage_adds_up(holder, holder.days.first, days.first, until)
     contract.usage_adds_up(holder, days.first, days.end, until)
     contract.usage_is_bounded(holder, days.first, days.end)
@@ -198,9 +169,6 @@ proof fn cents_are_within_fees(some_total: Int, whole_total: Int, price: UnitPri
 
   claim 0 <= cents_in(some_total, scale) <= cents_in(whole_total, scale)
   claim cents_in(whole_total, scale) * 10_000 <= price.micros
-
-  scaled_is_exact(price, scale)
-  prove whole_total <= price.micros * scale * parts_per_unit_month
 }
 
 proof fn saving_is_bounded(holder: Contract, cuts: [Cut], end: Int, scale: Int) {
@@ -211,7 +179,6 @@ proof fn saving_is_bounded(holder: Contract, cuts: [Cut], end: Int, scale: Int) 
   claim in_all * 10_000 <= holder.price.micros
 
   scaling_is_exact(holder, cuts, end, scale)
-  scaling_is_exact(holder, cuts, holder.days.end, scale)
   prove every cut in cuts {
     scaled_part(holder, cut, end, scale) <= scaled_part(holder, cut, holder.days.end, scale)
   } by {

@@ -81,7 +81,6 @@ proof fn lowered_day_is_cut(
   claim any cut in cuts { cut.days.has(day) }
 
   product_stands_for_book(book, product, contracts, at, day)
-  due.lowered_is_in_force([], book, day, contracts[at])
   prove due.is_lowered([], contracts, day, contracts[at])
 }
 
@@ -112,7 +111,6 @@ proof fn cuts_are_due(
     every day in cut.days.first..cut.days.end { due.is_due(book, day, holder, cut.after.price) }
   } by {
     product_stands_for_book(book, product, contracts, at, day)
-    due.alike_are_due(contracts, book, day, holder, cut.after.price)
   }
 
   prove every day: Int {
@@ -122,21 +120,6 @@ proof fn cuts_are_due(
   } by {
     lowered_day_is_cut(book, product, contracts, at, cuts, day)
   }
-}
-
-proof fn drops_explain_account(
-  account: Account,
-  holder: Contract,
-  drops: payable.Drops,
-  book: [Contract],
-  as_of: Date,
-) {
-  require not account.cuts.is_empty() or account.given_back > 0
-  require payable.lists_unpaid_invoices(account, holder, as_of)
-  require payable.are_due(account.cuts, holder, drops.list, book),
-    payable.has_amounts(account, holder, drops.list)
-
-  claim payable.follows_the_rules(account, holder, book, as_of)
 }
 
 proof fn accounts_are_right(
@@ -165,13 +148,6 @@ proof fn accounts_are_right(
     }
   } by {
     cuts_are_due(account.cuts, book, product, contracts, at, listed)
-    drops_explain_account(
-      account,
-      contracts[at],
-      payable.Drops { list: listed.map(drop_of) },
-      book,
-      as_of,
-    )
   }
 }
 

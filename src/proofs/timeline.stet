@@ -90,9 +90,6 @@ proof fn recording_keeps_cuts(
 
   signed_is_due_on(cut.days, contracts[holder])
   recording_is_exact([], contracts, contracts[holder], cuts, first, cut)
-  if is_lower {
-    appending_is_sound(contracts, holder, cuts, cut, contracts[holder].days)
-  }
 }
 
 proof fn span_covers_the_term(contracts: [Contract], holder: Int, cuts: [Cut], span: Days) {

@@ -5,6 +5,13 @@ that no comparable buyer would pay less. It reduces free months, credits and ram
 prices, follows each price cut from clause to clause until nothing changes, and reports refunds,
 future revenue lost and the chain behind each reduction.
 
+There are two reports:
+- Use an **assessment** to see what one deal costs, and whose promises it triggers. Don't pay from
+  it. It gives earlier cuts no amounts, doesn't know what's been given back, and can refund cash
+  that was never received.
+- Use a **statement** to pay. It covers every contract's whole term, takes off what's been given
+  back, and says what to refund now and what to take off each invoice that's still unpaid.
+
 NOTES.md has the rules that the spec leaves unsaid, and starts with any question that's still open.
 
 ## The command
@@ -32,9 +39,33 @@ no file, it reads standard input. It exits with 1 for a mistake in the input, 2 
 or a file that can't be read, and 3 if the report couldn't be written. A closed pipe ends it quietly
 with 141.
 
+### A statement
+    tmp/main --statement examples/book.json
+
+```text
+Statement as of 2027-04-01: refund now $1,500.00, due later $9,000.00, overpaid $0.00
+Prices are effective prices, for one unit for one month.
+
+ACME-27 (Acme), signed at $60.00: owed $12,000.00, given back $1,500.00
+  2027-01-01 to 2027-12-31: cut from $60.00 to $50.00, by DELTA-27 -> ACME-27
+  refund now $1,500.00
+  invoice 2027-04-01 to 2027-06-30: $18,000.00, rebate $3,000.00, to pay $15,000.00
+  invoice 2027-07-01 to 2027-09-30: $18,000.00, rebate $3,000.00, to pay $15,000.00
+  invoice 2027-10-01 to 2027-12-31: $18,000.00, rebate $3,000.00, to pay $15,000.00
+```
+
+A saving is paid back once that much has been invoiced: as a refund for the invoices that are paid,
+and as a rebate on each later one. What no invoice has room for is a `closing refund`. If more has
+been given back than is owed, the excess is shown as `overpaid`, and isn't charged back. With
+`--json` it looks like [examples/statement.json](examples/statement.json).
+
+Add each refund to `given_back` when you pay it, and each rebate when its invoice is paid, or the
+next statement will pay it again.
+
 ### The input
 [examples/deal.json](examples/deal.json) is a whole input. It has `contracts`, the new `deal`, and
-the date `as_of`. The deal and each contract have these fields, and unknown ones are refused.
+the date `as_of`. For a statement, `deal` is optional, and is just one more contract. The deal and
+each contract have these fields, and unknown ones are refused.
 
 | Field | Meaning |
 |-|-|
@@ -44,10 +75,12 @@ the date `as_of`. The deal and each contract have these fields, and unknown ones
 | `free_months` | Optional. This many months at the start of the ramp cost nothing. For free months elsewhere, use a step with a price of 0. |
 | `credits` | Optional. A list of dollar amounts that come off the fees. |
 | `attributes` | Optional. Whatever the clauses ask about, such as `{"region": "EMEA"}`. A blank value counts as missing. |
-| `paid_through` | Optional. The last day that has been paid for, which by default is the day before `as_of`. A cut is a refund up to that day, and future revenue lost after it. |
+| `paid_through` | Optional. The last day that has been paid for, which by default is the day before `as_of`. In an assessment, a cut is a refund up to that day, and future revenue lost after it. In a statement, an invoice is paid if it starts by that day. |
 | `clause` | Optional. The promise, as `{"tests": [...]}`. |
 | `invoice_months` | Optional. How many months are invoiced at a time, in advance. By default it's 1. |
 | `given_back` | Optional. A list of dollar amounts already refunded or rebated under the clause. They change no price or invoice, and can't add up to more than the fees, after free months and credits. |
+
+An assessment checks the last two, and otherwise ignores them.
 
 The effective unit price is all the fees, less free months and credits, divided by all the
 unit-months. A buyer is comparable if it's another customer, buys the same product, and meets every
@@ -62,9 +95,10 @@ one of the clause's tests:
 | `{"test": "term", "min_percent": 100}` | a number of months in such a range |
 
 ### Before you rely on a report
-- **Early in a term, a refund can exceed the cash invoiced so far.** Amounts go by effective prices,
-  which spread free months and credits over the whole term. With 10 seats at $60 and the first three
-  of twelve months free, a deal at $30 refunds $450 for those three, before anything has been paid.
+- **Early in a term, an assessment's refund can exceed the cash invoiced so far.** Its amounts go by
+  effective prices, which spread free months and credits over the whole term. With 10 seats at $60
+  and the first three of twelve months free, a deal at $30 refunds $450 for those three, before
+  anything has been paid. A statement holds that back for the first invoice that can cover it.
 - **Beyond case and spaces, names have to be spelled alike.** In a customer, a product or a value,
   spaces at either end are ignored, any other run of them counts as one, and a space with no width
   counts as nothing. But "Team Seat" and "TeamSeats" are other products than "Team Seats". There's
@@ -74,8 +108,10 @@ one of the clause's tests:
   and in JSON, the reason `other_product` has them as `deal_product` and `holder_product`.
 
 ## The library
-The entry point is `assess`, in src/best_price.stet. It uses no files and no clock. It returns an
-`Assessment`, which is what `--json` prints, or fails with a `Refusal`, which has a `message()`.
+The entry points are `assess` and `statement`, in the module src/best_price.stet. They use no files
+and no clock. They return an `Assessment` and a `Statement`, which are what `--json` prints, or fail
+with a `Refusal`, which has a `message()`. `statement` takes all the contracts in one list, with any
+deal among them.
 
 ```stet
 import time { Date }
@@ -96,25 +132,31 @@ fn main() {
   deal = Terms { ..holder, id: "DELTA-27", customer: "Delta", free_months: 2, clause: none }
   cost = best_price.assess([holder], deal, Date { year: 2027, month: 4, day: 1 })
   Console.print("{cost.refunds} now, {cost.future_revenue_lost} later")  // 3000.00 now, 9000.00 later
+
+  due = best_price.statement([holder, deal], Date { year: 2027, month: 4, day: 1 })
+  Console.print("{due.refund_now} now, {due.due_later} later")  // 3000.00 now, 9000.00 later
 }
 ```
 
 The rules for single values are in their types, so code that breaks one panics before it can call
-`assess`. For example, a `one_of` test holds an `Allowed`, whose `values` can't be empty. To check a
+either. For example, a `one_of` test holds an `Allowed`, whose `values` can't be empty. To check a
 list first, call `clause.SomeNames.of(list)`, which returns none if it's empty.
 
 ## What's proved, and what's tested
-The main claims are on `assess` itself, and cover every call of it that returns or refuses. They're
-worded in two files that are never run: src/due.stet defines the price that a contract is due on a
-day, and src/owed.stet says what a right assessment holds.
+The main claims are on `assess` and `statement` themselves, and cover every call that returns or
+refuses. They're worded in three files that are never run: src/due.stet defines the price that a
+contract is due on a day, src/owed.stet says what a right assessment holds, and src/payable.stet
+says the same of a statement.
 
-Proved, for every input:
+Proved of both, for every input:
 - **Prices.** A contract's effective price is exactly its ramp's fees, less free months and credits,
   over its unit-months. Prices are compared with no rounding, and shown to the nearest millionth.
 - **Comparable buyers.** A buyer is comparable just when it's another customer for the same product
   and meets all of the clause's tests, each with the meaning in the table above.
 - **Matching.** It always ends. The price that's due is never above the signed one or above what a
   comparable buyer is due, and it's only cut as far as some comparable buyer's.
+
+Proved of an assessment:
 - **No cut is missed.** If the deal lowers the price that any contract is due on any day, a
   reduction covers that day.
 - **Each reduction is owed.** On each of its days, it's from the price that's due without the deal
@@ -134,6 +176,22 @@ Proved, for every input:
 - **Unfilled lists.** No assessment rests on a `one_of` with no values. The list's type rules that
   out, and is checked wherever one is read or built.
 
+Proved of a statement:
+- **It adds up.** In every account, what's been given back, the refund now, the rebates and the
+  closing refund come to exactly what's owed plus what's overpaid. None of them is negative, no
+  rebate is above its invoice, and the totals are the sums of their parts.
+- **Never ahead of the invoices.** No refund or rebate takes the total given back on a contract
+  above what it has been invoiced by then, or above its fees.
+- **Accounts.** A contract has one account if it has a cut or has been given something back, and
+  otherwise has none.
+- **Cuts.** Each is from the signed price to the one that's due, by a true chain. They're in order
+  of date, no day is in two, and no day on which a lower price is due is missed.
+- **Invoices.** Just the unpaid ones are listed, each with the right days and amount.
+- **Amounts.** What's owed is the exact saving, rounded down once. The refund now, each rebate, the
+  closing refund and what's overpaid are just what the rules in NOTES.md give.
+- **Refusals and unfilled lists.** The same as for an assessment, with attributes checked throughout
+  the book.
+
 The proofs take Stet's calendar and its big integers as they come. They share `key_for`, in
 src/clause.stet, with the code, so which spellings count as the same name is only tested. The tests
 try every kind of space, and every letter and digit, inside a name.
@@ -143,8 +201,10 @@ Only tested, against examples and a separate model that goes day by day:
 - which of several true chains is reported, that an earlier cut's chain leaves the deal out, that a
   cut isn't split needlessly, and the order of contracts in each list
 - that no earlier cut is listed twice, or for days outside the deal's term
-- which promises are listed as not triggered, with their reasons, and the assessment's `deal` and
-  `as_of`
+- which promises are listed as not triggered, with their reasons, the assessment's `deal`, and each
+  report's `as_of`
+- that recording money as given back changes no assessment, no cut and no other contract's account
+- that paying what each month's statement says ends by giving back just what's owed
 - that an attribute which may be left out couldn't have changed the answer
 - that doubling a space, or swapping one with width for another, changes no amount and nobody who
   is triggered
@@ -152,10 +212,14 @@ Only tested, against examples and a separate model that goes day by day:
 Only tested by examples: reading the input, which problem is named for faulty terms, the report, the
 JSON and the exit codes.
 
-It isn't proved that `assess` never panics. Some of its indexes and sums, and that the deal is among
-the contracts that are compared, are checked on every call.
+It isn't proved that `assess` and `statement` never panic. Some of their indexes and sums, and that
+the deal is among the contracts that are compared, are checked on every call.
 
-Time grows with the contracts for the deal's product, times their clauses, times the dates in the
-deal's term on which one starts or ends. With a three-year deal, 10,000 contracts with 100 clauses
-took 4 seconds, and 100,000 took a minute and 260 MB. With a clause in every one, 2,000 took 12
-seconds.
+An assessment's time grows with the contracts for the deal's product, times their clauses, times the
+dates in the deal's term on which one starts or ends. With a three-year deal, 10,000 contracts with
+100 clauses took 4 seconds, and 100,000 took a minute and 260 MB. With a clause in every one, 2,000
+took 12 seconds.
+
+A statement's grows in the same way, for every product and all of its dates. 10,000 contracts with
+100 clauses took under 2 seconds if they started within six years, and up to 11 if they started over
+27 years and all overlapped. 100,000 over six years took half a minute and 700 MB.

@@ -113,12 +113,12 @@ pub fn Market.settle(self, in_force: [Bool]) -> List<Standing> {
     // A price that has been cut was passed on at that time.
     if not in_force[source] or not standings[source].chain.is_empty() { continue }
 
-    // This saves most of the work in a large book, where many buyers have the same followers.
+    // There's nothing to cut if the same followers have already been offered a price as low. That
+    // saves most of the work in a large book.
     group = @groups[source]
     if spread_by[group] is some(earlier)
         and not standings[source].price.is_below(standings[earlier].price) {
       prove is_passed_on(@contracts, in_force, standings, earlier)
-
       prove is_passed_on(@contracts, in_force, standings, source)
       continue
     }

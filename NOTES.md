@@ -10,7 +10,8 @@
 1. A deal triggers my clause only if it meets every one of my clause's tests.
 2. Matching never raises my price.
 3. Matching never takes a price below the lowest comparable one, even if promises form a circle.
-4. When matching ends, no comparable buyer pays less than a customer who was promised the best price.
+4. When matching ends, no comparable buyer pays less than a customer who was promised the best
+   price.
 5. A refund covers only days on which both contracts were in force.
 6. Every reduction comes with a true chain of promises that leads to it.
 7. We never give back more than a contract is worth, or give the same money back twice.
@@ -22,15 +23,16 @@
     up to exactly what's owed plus what's overpaid.
 12. No refund or rebate in a statement takes the total given back on a contract above what it has
     been invoiced by then.
-13. Recording money as given back never changes a price, an assessment or another contract's account.
+13. Recording money as given back never changes a price, an assessment or another contract's
+    account.
 
 ## Other rules
 - A cut lasts only while every contract in its chain is in force. That limits future revenue lost as
   well as refunds.
 - A deal is charged only with the further drop that it causes. Cuts that were due without it are
   listed with no amounts, so that someone can check that they were honored, and are in no total.
-- An assessment's amounts go by effective prices, and not by invoices. So a day in a free month earns
-  a refund like any other.
+- An assessment's amounts go by effective prices, and not by invoices. So a day in a free month
+  earns a refund like any other.
 - A customer's own second contract isn't a comparable buyer. But its price can still come back to
   that customer's first contract, by way of another customer's clause.
 - In an assessment, `paid_through` alone divides refunds from future revenue lost. Prepaid days are
@@ -46,14 +48,14 @@
 - An equal price triggers nothing. A cut changes a contract's price, but not its volume, term or
   attributes, so it doesn't change who is comparable.
 - The deal may have a clause of its own. A cut to its price is counted, and is passed on.
-- Of equally low prices, the chain starts at the contract whose id sorts first, and is a shortest one
-  from there. The order of the input never matters.
+- Of equally low prices, the chain starts at the contract whose id sorts first, and is a shortest
+  one from there. The order of the input never matters.
 - Customers, products, attributes' values and a clause's `values` are compared ignoring case and
   surrounding spaces. Inside one, any run of spaces, tabs and line breaks counts as one space, and a
   space with no width (U+200B to U+200D, U+2060 and U+FEFF) counts as nothing. Ids and attributes'
   names are compared exactly.
-- "ß" is the same as "ss", and a ligature such as "ﬁ" is the same as its letters. Rule 9 counts those
-  as differences of case, so "Weiß GmbH" and "Weiss GmbH" are one customer.
+- "ß" is the same as "ss", and a ligature such as "ﬁ" is the same as its letters. Rule 9 counts
+  those as differences of case, so "Weiß GmbH" and "Weiss GmbH" are one customer.
 - Earlier cuts are listed only for the deal's product, and for the days of the deal's term.
 - The input is refused if ids repeat, or if a contract has no units, more free months than months,
   credits above its fees, fees above about $9 trillion, or a last day of 9999-12-31 or later. So is
@@ -80,8 +82,8 @@
   down to a cent, and the sum of the invoices through that one.
 - The refund now is what it has earned at its last paid invoice, less `given_back`. It's never
   negative, and is $0 if no invoice is paid.
-- Each unpaid invoice in turn gets a rebate of what's earned at it, less `given_back`, the refund now
-  and earlier rebates. A rebate is never negative, or above its invoice. Every unpaid invoice is
+- Each unpaid invoice in turn gets a rebate of what's earned at it, less `given_back`, the refund
+  now and earlier rebates. A rebate is never negative, or above its invoice. Every unpaid invoice is
   listed, even one for $0.
 - Whatever is still owed after that is a closing refund.
 - What's been given back beyond what's owed is shown as overpaid. It's never charged back, or set

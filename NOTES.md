@@ -1,10 +1,13 @@
 # Notes
 
 ## Open questions about the spec
-1. **Are "the contract's fees", which `given_back` can't exceed, before or after its credits?** Here
-   they're after free months and credits, since that's all that the contract is ever invoiced, and
-   rule 7 forbids giving back more. So a $72,000 contract with a $36,000 credit is refused if it has
-   been given back $36,000.01. The alternative is to accept up to $72,000, and show it as overpaid.
+1. **May a lump sum be more than the contract has been invoiced so far?** Its ticket refunds all
+   that's owed now, but rule 12 forbids giving back more than has been invoiced, and the ticket
+   doesn't lift that rule. So here a lump sum stops at the sum of the paid invoices, and the rest is
+   due later. With 100 seats at $60 invoiced monthly for a year, a cut to $50 and one invoice paid,
+   $6,000 of the $12,000 is refunded now. That's common early in a long contract that's invoiced
+   monthly, and such a customer gets more than one payment. The alternative is to exempt lump sums
+   from rule 12, and pay out cash that we haven't received.
 
 ## Rules that must always hold
 1. A deal triggers my clause only if it meets every one of my clause's tests.
@@ -25,6 +28,8 @@
     been invoiced by then.
 13. Recording money as given back never changes a price, an assessment or another contract's
     account.
+14. A lump sum changes when a customer is paid, and never what it's owed or overpaid.
+15. A lump sum never changes a price, an assessment or another contract's account.
 
 ## Other rules
 - A cut lasts only while every contract in its chain is in force. That limits future revenue lost as
@@ -60,7 +65,8 @@
 - The input is refused if ids repeat, or if a contract has no units, more free months than months,
   credits above its fees, fees above about $9 trillion, or a last day of 9999-12-31 or later. So is
   an `invoice_months` below 1, or a `given_back` that has a negative amount or part of a cent, or
-  adds up to more than the fees.
+  adds up to more than the fees, or a `lump_sum` that isn't `true` or `false`, even `null`.
+- The fees that `given_back` can't exceed are those after free months and credits.
 - It's also refused if a contract lacks an attribute that a clause would read, since a guess could
   hide a refund. An assessment checks that among the contracts for the deal's product that overlap
   its term, and a statement checks it throughout the book.
@@ -82,6 +88,10 @@
   down to a cent, and the sum of the invoices through that one.
 - The refund now is what it has earned at its last paid invoice, less `given_back`. It's never
   negative, and is $0 if no invoice is paid.
+- With `lump_sum`, the refund now is instead what's owed over the whole term, even for cuts that
+  haven't begun, or the sum of the paid invoices if that's smaller (rule 12), less `given_back`.
+  It too is never negative. Anything that's held back goes into the rebates and the closing refund
+  below, and a later statement refunds it as soon as the paid invoices cover it.
 - Each unpaid invoice in turn gets a rebate of what's earned at it, less `given_back`, the refund
   now and earlier rebates. A rebate is never negative, or above its invoice. Every unpaid invoice is
   listed, even one for $0.

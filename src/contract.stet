@@ -26,6 +26,7 @@ pub data Terms {
   clause: Clause? = none,
   invoice_months: Positive = 1,   // how many months are invoiced at a time
   given_back: List<Credit> = [],  // already refunded or rebated under the clause
+  lump_sum: Bool = false,         // takes what it's owed as early as it can, and not as rebates
 }
 
 pub Terms is Json

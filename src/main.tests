@@ -278,6 +278,28 @@ test "an assessment ignores how a contract is invoiced, and what it's been given
   })
 }
 
+test "an assessment ignores lump_sum" with scenarios {
+  with_tool(() => {
+    field = each(`"lump_sum": true`, `"lump_sum": false`)
+    holder = with_fields(birch(), "\"invoice_months\": 3, {field}")
+    expect findings(with_fields(delta(), field), [holder]) == birch_is_cut
+  })
+}
+
+test "a lump_sum that isn't true or false is refused, and named" with scenarios {
+  with_tool(() => {
+    value = each(`"yes"`, "1", "0", `"true"`, "null", "[]")
+    field = "\"lump_sum\": {value}"
+    reason = if value == "null" { "is null" } else { "must be true or false" }
+    options = each("", "--statement")
+    expect run_on(delta(), [with_fields(birch(), field)], options)
+      == CommandResult { exit_code: 1, stderr: "best-price: \"contracts[0].lump_sum\": {reason}\n" }
+
+    expect run_on(with_fields(delta(), field), [birch()], options)
+      == CommandResult { exit_code: 1, stderr: "best-price: \"deal.lump_sum\": {reason}\n" }
+  })
+}
+
 test "a bad invoice_months or given_back is refused, and named" with scenarios {
   with_tool(() => {
     (fields, message) = each(

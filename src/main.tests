@@ -367,6 +367,42 @@ test "a statement with no accounts says that nothing is owed" with scenarios {
   })
 }
 
+// Acme pays $60 a quarter at a time, has a clause, and has these other fields.
+fn quarterly(fields: Str) -> Text {
+  with_fields(written("A", "Acme", 60, tests: ""), "\"invoice_months\": 3{fields}")
+}
+
+test "a lump sum is all refunded now, and its unpaid invoices are still listed" with scenarios {
+  with_tool(() => {
+    outcome = run_on(delta(), [quarterly(`, "lump_sum": true`)], "--statement")
+    expect run_on(quarterly(`, "lump_sum": true`), [delta()], "--statement") == outcome
+    expect outcome.exit_code == 0 and outcome.stderr == ""
+    expect outcome.stdout == """
+      Statement as of 2027-04-01: refund now $12,000.00, due later $0.00, overpaid $0.00
+      Prices are effective prices, for one unit for one month.
+
+      A (Acme), signed at $60.00: owed $12,000.00, given back $0.00
+        2027-01-01 to 2027-12-31: cut from $60.00 to $50.00, by D -> A
+        refund now $12,000.00
+        invoice 2027-04-01 to 2027-06-30: $18,000.00, rebate $0.00, to pay $18,000.00
+        invoice 2027-07-01 to 2027-09-30: $18,000.00, rebate $0.00, to pay $18,000.00
+        invoice 2027-10-01 to 2027-12-31: $18,000.00, rebate $0.00, to pay $18,000.00
+
+      """
+
+    spread = run_on(delta(), [quarterly(each("", `, "lump_sum": false`))], "--statement").stdout
+    expect spread.contains("\n  refund now $3,000.00\n") and spread.count("rebate $3,000.00") == 3
+  })
+}
+
+test "lump_sum doesn't give a contract an account" with scenarios {
+  with_tool(() => {
+    deal = with_fields(written("D", "Delta", 60), `"lump_sum": true`)
+    expect run_on(deal, [quarterly(`, "lump_sum": true`)], "--statement").stdout
+      .ends_with("\n\nNothing is owed.\n")
+  })
+}
+
 test "a statement refuses a misspelled field, or a missing attribute" with scenarios {
   with_tool(() => {
     misspelled = run_without_deal([with_fields(birch(), `"givenback": [1]`)], "--statement")

@@ -91,10 +91,15 @@ pub spec fn has_amounts(account: Account, holder: Contract, drops: [Drop]) -> Bo
   opaque
   paid = paid_count(account, holder)
   given_back = account.given_back.units
+  refundable = if holder.terms.lump_sum {
+    min(account.owed.units, invoiced(holder, paid))
+  } else {
+    earned(holder, drops, paid)
+  }
+
   given_back == cents_given_back(holder.terms)
     and account.owed.units == saved(holder, drops, holder.days.end)
-    and account.refund_now.units
-      == (if paid == 0 { 0 } else { max(earned(holder, drops, paid) - given_back, 0) })
+    and account.refund_now.units == (if paid == 0 { 0 } else { max(refundable - given_back, 0) })
     and (every at, invoice in account.invoices {
       left = earned(holder, drops, paid + at + 1) - returned(account, at)
       invoice.rebate.units == min(max(left, 0), invoice.amount.units)

@@ -16,7 +16,7 @@ pub data Invoice { first_day: Date, last_day: Date, amount: Usd, rebate: Usd, to
 
 // `saved` has the saving through the last day of each of the contract's `bills`, of which the first
 // `paid` have been paid.
-pub fn plan(bills: [Bill], saved: [Usd], paid: Int, given_back: Usd) -> Payback {
+pub fn plan(bills: [Bill], saved: [Usd], paid: Int, given_back: Usd, is_lump_sum: Bool) -> Payback {
   require bills.size >= 1 and saved.size == bills.size and 0 <= paid <= bills.size
 
   // Each of the rules is followed.
@@ -25,7 +25,8 @@ pub fn plan(bills: [Bill], saved: [Usd], paid: Int, given_back: Usd) -> Payback 
     == if paid == 0 {
       0
     } else {
-      max(min(saved[paid - 1].units, bills[paid - 1].running_total.units) - given_back.units, 0)
+      refundable = if is_lump_sum { result.owed } else { saved[paid - 1] }
+      max(min(refundable.units, bills[paid - 1].running_total.units) - given_back.units, 0)
     }
 
   claim result.invoices.size == bills.size - paid
@@ -51,7 +52,9 @@ pub fn plan(bills: [Bill], saved: [Usd], paid: Int, given_back: Usd) -> Payback 
   refund_now: Usd = if paid == 0 {
     0
   } else {
-    max(earned(bills[paid - 1], saved[paid - 1]) - given_back, 0)
+    // A lump sum doesn't wait for the saving, but it still waits for the invoices.
+    saving = if is_lump_sum { owed } else { saved[paid - 1] }
+    max(earned(bills[paid - 1], saving) - given_back, 0)
   }
 
   var invoices = List<Invoice>(), returned = given_back + refund_now

@@ -7,6 +7,7 @@ fn planned(
   saved: [Usd],
   paid: Int,
   given_back: Usd = 0,
+  is_lump_sum: Bool = false,
 ) -> (Usd, List<Usd>, Usd, Usd) {
   bills = List.filled_by(amounts.size, at => Bill {
     days: Days { first: at, end: at + 1 },
@@ -14,7 +15,7 @@ fn planned(
     running_total: amounts[..at + 1].sum(),
   })
 
-  payback = plan(bills, saved, paid, given_back)
+  payback = plan(bills, saved, paid, given_back, is_lump_sum)
   expect payback.invoices.all(invoice => invoice.rebate + invoice.to_pay == invoice.amount)
   (
     payback.refund_now,
@@ -45,4 +46,11 @@ test "what's been given back comes off the earliest payments, and is never charg
   expect planned([60, 60, 60], [10, 20, 30], 1, given_back: 24) == (0, [0, 6], 0, 0)
   expect planned([60, 4, 0], [10, 20, 30], 1, given_back: 25) == (0, [0, 0], 5, 0)
   expect planned([60, 60, 60], [10, 20, 30], 1, given_back: 31) == (0, [0, 0], 0, 1)
+}
+
+test "a lump sum is refunded now, as far as the paid invoices cover it" {
+  expect planned([30, 60, 60], [10, 20, 30], 1, is_lump_sum: true) == (30, [0, 0], 0, 0)
+  expect planned([29.99, 60, 60], [10, 20, 30], 1, is_lump_sum: true) == (29.99, [0, 0.01], 0, 0)
+  expect planned([15, 60, 4], [10, 20, 30], 1, is_lump_sum: true) == (15, [5, 4], 6, 0)
+  expect planned([60, 60, 60], [10, 20, 30], 0, is_lump_sum: true) == (0, [10, 10, 10], 0, 0)
 }

@@ -158,7 +158,7 @@ fn account_for(market: Market, holder: Contract, cuts: [Cut], as_of: Date) -> Ac
   // Paid days are the earliest ones, so an invoice with any has had its first day paid for.
   paid = bills.partition_point(bill => holder.paid_days(bill.days, as_of) is not none)
   given_back = holder.given_back()
-  plan = payback.plan(bills, saved, paid, given_back)
+  plan = payback.plan(bills, saved, paid, given_back, holder.terms.lump_sum)
   account = Account {
     holder: party(holder),
     cuts: cuts.map(cut => price_cut(market, holder, cut)),

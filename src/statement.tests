@@ -151,6 +151,67 @@ test "an overpayment isn't set against the same customer's other contract" {
   expect totals([acme, second, seats("D", 50)]) == (3000, 9000, 8000)
 }
 
+const lump_sum = Terms { ..acme, lump_sum: true }
+
+test "what's been given back comes off a lump sum" {
+  expect totals([Terms { ..lump_sum, given_back: [1000, 500] }, seats("D", 50)]) == (10_500, 0, 0)
+  expect totals([Terms { ..lump_sum, given_back: [12_000] }, seats("D", 50)]) == (0, 0, 0)
+  expect totals([Terms { ..lump_sum, given_back: [13_000] }, seats("D", 50)]) == (0, 0, 1000)
+}
+
+test "one customer's lump sum leaves another's rebates alone" {
+  birch = Terms { ..seats("B", 55), invoice_months: 3, clause: Clause { tests: [] } }
+  book = [lump_sum, birch, seats("D", 50)]
+  [a, b] = statement(book, april_first).accounts else panic("there should be two")
+  expect a == only_account([lump_sum, seats("D", 50)])
+  expect b.owed == 6000 and b.refund_now == 1500 and rebates(b) == [1500, 1500, 1500]
+  expect totals(book) == (13_500, 4500, 0)
+}
+
+test "what a later deal adds to a lump sum is refunded, even before its cut begins" {
+  book = [
+    Terms { ..lump_sum, given_back: [12_000] },
+    seats("D", 50),
+    seats("E", 45, "2027-07-01", 6),
+  ]
+  account = only_account(book)
+  expect cuts_of(account)
+    == ["2027-01-01..2027-06-30 60 to 50 by D>A", "2027-07-01..2027-12-31 60 to 45 by E>A"]
+  expect account.owed == 15_000 and totals(book) == (3000, 0, 0)
+}
+
+test "a lump sum takes in the closing refund" {
+  ramp = [
+    Step { months: 9, quantity: 100, unit_price: 60 },
+    Step { months: 3, quantity: 100, unit_price: 0 },
+  ]
+  at_once = only_account([Terms { ..lump_sum, ramp }, seats("D", 30)], date("2027-05-01"))
+  expect at_once.owed == 18_000 and at_once.refund_now == 18_000 and at_once.closing_refund == 0
+  expect billed(at_once) == [18_000, 0] and rebates(at_once) == [0, 0]
+
+  spread = only_account([Terms { ..acme, ramp }, seats("D", 30)], date("2027-05-01"))
+  expect spread.refund_now == 9000
+    and rebates(spread) == [4500, 0]
+    and spread.closing_refund == 4500
+}
+
+test "a lump sum stops at the paid invoices, and a later statement refunds the rest" {
+  monthly = Terms { ..lump_sum, invoice_months: 1 }
+  first = only_account([monthly, seats("D", 50)], date("2027-02-01"))
+  expect first.owed == 12_000 and first.refund_now == 6000
+  expect rebates(first) == [0, 0, 0, 0, 0, 1000, 1000, 1000, 1000, 1000, 1000]
+
+  refunded = [Terms { ..monthly, given_back: [6000] }, seats("D", 50)]
+  expect totals(refunded, date("2027-02-01")) == (0, 6000, 0)
+  expect totals(refunded, date("2027-03-01")) == (6000, 0, 0)
+}
+
+test "no lump sum is refunded before any cash has come in" {
+  unpaid = Terms { ..lump_sum, paid_through: date("2026-12-31") }
+  expect totals([unpaid, seats("D", 50)]) == (0, 12_000, 0)
+  expect totals([Terms { ..lump_sum, free_months: 3 }, seats("D", 30)]) == (0, 18_000, 0)
+}
+
 test "the largest contract can be paid back in full" {
   ramp: List<Step> = [Step { months: 1, quantity: Int.max_value(), unit_price: 0.000001 }]
   expect totals([Terms { ..acme, ramp }, seats("D", 0)]) == (9_223_372_036_854.77, 0, 0)

@@ -46,7 +46,8 @@ spec fn is_planned(
       == (if paid == 0 {
         0
       } else {
-        max(min(saved[paid - 1].units, bills[paid - 1].running_total.units) - given_back, 0)
+        refundable = if holder.terms.lump_sum { account.owed } else { saved[paid - 1] }
+        max(min(refundable.units, bills[paid - 1].running_total.units) - given_back, 0)
       })
     and account.invoices.size == bills.size - paid
     and payback.are_rebated(account.invoices, bills[paid..], saved[paid..], refunded)

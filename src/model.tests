@@ -510,6 +510,10 @@ fn random_billed_book(edit rng: random.Rng) -> List<Terms> {
   random_book(edit rng).map(terms => with_billing(edit rng, terms))
 }
 
+fn with_some_lump_sums(edit rng: random.Rng, book: [Terms]) -> List<Terms> {
+  book.map(terms => Terms { ..terms, lump_sum: rng.below(3) > 0 })
+}
+
 // Every invoice of the contract, with no rebate.
 fn invoices_of(terms: Terms) -> List<Invoice> {
   var invoices = List<Invoice>(), month = 0, exact_total = 0
@@ -571,12 +575,16 @@ fn saving_through(last_day: Date, terms: Terms, due: Map<Date, Fraction>) -> Usd
 // The cuts are checked separately.
 fn model_account(terms: Terms, cuts: [PriceCut], due: Map<Date, Fraction>, as_of: Date) -> Account {
   given_back = terms.given_back.sum(amount => Usd(amount))
+  owed = saving_through(date("2099-01-01"), terms, due)
   var invoiced: Usd = 0, refund_now: Usd = 0, unpaid = List<Invoice>()
   for invoice in invoices_of(terms) {
     invoiced += invoice.amount
     earned = min(saving_through(invoice.last_day, terms, due), invoiced)
     if is_paid(invoice, terms, as_of) {
-      refund_now = max(earned - given_back, 0)
+      refund_now = max((if terms.lump_sum { owed } else { earned }) - given_back, 0)
+
+      // No refund may take the total given back above what has been invoiced.
+      if given_back + refund_now > invoiced { refund_now = max(invoiced - given_back, 0) }
     } else {
       left = earned - given_back - refund_now - unpaid.sum(earlier => earlier.rebate)
       rebate = min(max(left, 0), invoice.amount)
@@ -584,7 +592,6 @@ fn model_account(terms: Terms, cuts: [PriceCut], due: Map<Date, Fraction>, as_of
     }
   }
 
-  owed = saving_through(date("2099-01-01"), terms, due)
   left = owed - given_back - refund_now - unpaid.sum(invoice => invoice.rebate)
   Account {
     holder: party(terms),
@@ -654,6 +661,25 @@ test "a statement agrees with a model that goes day by day" {
   ) >= 30
 }
 
+test "a statement with lump sums agrees with the model" {
+  set_time_limit(120s)
+  var early = List<Account>()
+  for seed in 400..800 {
+    var rng = random.new(u64(seed))
+    spread = random_billed_book(edit rng)
+    book = with_some_lump_sums(edit rng, spread)
+    as_of = random_day(edit rng)
+    found = statement(book, as_of)
+    expect_statement_matches_model(found, book, as_of)
+    usual = statement(spread, as_of).accounts
+    early += found.accounts.filter(account => not usual.has(account))
+  }
+
+  // The books have to reach lump sums that are whole, and ones that the invoices hold back.
+  expect early.count(account => rebated(account) + account.closing_refund == 0) >= 30
+  expect early.count(account => rebated(account) + account.closing_refund > 0) >= 5
+}
+
 test "the order of the contracts makes no difference to a statement" (seed: u64) {
   var rng = random.new(seed)
   var book = random_billed_book(edit rng)
@@ -676,6 +702,31 @@ test "money given back changes no price, no assessment and no other account" (se
   expect cuts_and_owed(before) == cuts_and_owed(after)
 }
 
+test "a lump sum changes only when its own contract is paid, and never delays that" (seed: u64) {
+  var rng = random.new(seed)
+  billed = random_billed_book(edit rng)
+  book = with_some_lump_sums(edit rng, billed)
+  (as_of, deal) = (random_day(edit rng), book.size - 1)
+  expect assess(book[..deal], book[deal], as_of) == assess(billed[..deal], billed[deal], as_of)
+
+  (before, after) = (statement(billed, as_of).accounts, statement(book, as_of).accounts)
+  expect after.size == before.size
+  for at, now in after {
+    was = before[at]
+    if not book.any(terms => terms.id == now.holder.contract and terms.lump_sum) {
+      expect now == was
+    }
+
+    expect now.refund_now >= was.refund_now
+    expect without_payments(now) == without_payments(was)
+  }
+}
+
+fn without_payments(account: Account) -> Account {
+  invoices = account.invoices.map(each => Invoice { ..each, rebate: 0, to_pay: each.amount })
+  Account { ..account, refund_now: 0, invoices, closing_refund: 0 }
+}
+
 fn cuts_and_owed(accounts: [Account]) -> List<(Party, List<PriceCut>, Usd)> {
   accounts
     .filter(account => not account.cuts.is_empty())
@@ -688,6 +739,7 @@ test "paying what each month's statement says gives back just what's owed, and n
   var rng = random.new(seed)
   var book =
     random_billed_book(edit rng).map(terms => Terms { ..terms, given_back: [], paid_through: none })
+  if each(false, true) { book = with_some_lump_sums(edit rng, book) }
   for month in 0..14 {
     as_of = date("2027-12-20").plus_months(month) else panic("it's near 2028")
     for account in statement(book, as_of).accounts {

@@ -33,6 +33,16 @@ pub spec fn stays_within_invoices(account: Account, holder: Contract) -> Bool {
     and in_all * 10_000 <= holder.price.micros
 }
 
+// A customer who takes a lump sum is left waiting only if its paid invoices come to less than it's
+// owed.
+pub spec fn settles_any_lump_sum(account: Account, holder: Contract) -> Bool {
+  if holder.terms.lump_sum and account.owed.units <= invoiced(holder, paid_count(account, holder)) {
+    due_later(account) == 0
+  } else {
+    true
+  }
+}
+
 // The account's cuts are the ones that are due, and its amounts follow from them by the rules.
 pub spec fn follows_the_rules(
   account: Account,

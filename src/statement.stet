@@ -38,6 +38,7 @@ pub fn statement(contracts: [Terms], as_of: Date) -> Statement fails Refusal {
         owed.shows_party(account.holder, holder)
           and payable.adds_up(account)
           and payable.stays_within_invoices(account, holder)
+          and payable.settles_any_lump_sum(account, holder)
           and payable.follows_the_rules(account, holder, checked, as_of)
       }
     }

@@ -20,7 +20,9 @@ spec fn reports_account(
 
 spec fn is_safe(account: Account, holder: Contract) -> Bool {
   opaque
-  payable.adds_up(account) and payable.stays_within_invoices(account, holder)
+  payable.adds_up(account)
+    and payable.stays_within_invoices(account, holder)
+    and payable.settles_any_lump_sum(account, holder)
 }
 
 // These are the claims of `invoicing.bills` and `payback.plan`.

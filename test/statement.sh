@@ -42,6 +42,14 @@ write_book '
   contract("Seats", "2027-01-01", 95000, 50, "")'
 expect_totals 'refund now $30.00, due later $949,970.00, overpaid $0.00'
 
+# Of two lump sums of $950,000, one is prepaid, and the other stops at its three paid invoices.
+write_book '
+  lump_sum = clause ",\"lump_sum\":true"
+  contract("Seats", "2027-01-01", 95000, 60, lump_sum ",\"paid_through\":\"9999-01-01\"")
+  contract("Seats", "2027-01-01", 95000, 60, lump_sum)
+  contract("Seats", "2027-01-01", 95000, 50, "")'
+expect_totals 'refund now $950,180.00, due later $949,820.00, overpaid $0.00'
+
 write_book '
   for (n = 0; n < 50000; n++) {
     contract("P" n, "2027-01-01", 4, 60, clause)

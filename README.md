@@ -62,6 +62,18 @@ been given back than is owed, the excess is shown as `overpaid`, and isn't charg
 Add each refund to `given_back` when you pay it, and each rebate when its invoice is paid, or the
 next statement will pay it again.
 
+### A lump sum
+If a contract has `"lump_sum": true`, its refund now is what it's owed over its whole term, even for
+cuts that haven't begun, less `given_back`. Above, Acme would get $10,500.00 now, and its unpaid
+invoices would be listed with no rebates. If a later deal adds to what it's owed, the next statement
+refunds the difference.
+
+**A lump sum never takes the total given back above the sum of the paid invoices,** since we'd be
+returning cash that we haven't had. If those come to less than is owed, the rest is shown as rebates
+and any closing refund, as usual. Each later statement refunds as much of it as the paid invoices
+then cover. So to make just one payment, grant no rebates, and wait for a statement that leaves
+nothing for later.
+
 ### The input
 [examples/deal.json](examples/deal.json) is a whole input. It has `contracts`, the new `deal`, and
 the date `as_of`. For a statement, `deal` is optional, and is just one more contract. The deal and
@@ -79,8 +91,9 @@ each contract have these fields, and unknown ones are refused.
 | `clause` | Optional. The promise, as `{"tests": [...]}`. |
 | `invoice_months` | Optional. How many months are invoiced at a time, in advance. By default it's 1. |
 | `given_back` | Optional. A list of dollar amounts already refunded or rebated under the clause. They change no price or invoice, and can't add up to more than the fees, after free months and credits. |
+| `lump_sum` | Optional. `true` to take what's owed as one refund, and not as rebates. By default it's `false`. |
 
-An assessment checks the last two, and otherwise ignores them.
+An assessment checks the last three, and otherwise ignores them.
 
 The effective unit price is all the fees, less free months and credits, divided by all the
 unit-months. A buyer is comparable if it's another customer, buys the same product, and meets every
@@ -181,7 +194,9 @@ Proved of a statement:
   closing refund come to exactly what's owed plus what's overpaid. None of them is negative, no
   rebate is above its invoice, and the totals are the sums of their parts.
 - **Never ahead of the invoices.** No refund or rebate takes the total given back on a contract
-  above what it has been invoiced by then, or above its fees.
+  above what it has been invoiced by then, or above its fees. That includes a lump sum.
+- **Lump sums.** If a contract takes one, and its paid invoices come to at least what it's owed,
+  nothing is left for a rebate or a closing refund.
 - **Accounts.** A contract has one account if it has a cut or has been given something back, and
   otherwise has none.
 - **Cuts.** Each is from the signed price to the one that's due, by a true chain. They're in order
@@ -204,6 +219,8 @@ Only tested, against examples and a separate model that goes day by day:
 - which promises are listed as not triggered, with their reasons, the assessment's `deal`, and each
   report's `as_of`
 - that recording money as given back changes no assessment, no cut and no other contract's account
+- that a lump sum changes no assessment and no other contract's account, and in its own changes only
+  the refund now, which it never lowers, the rebates and the closing refund
 - that paying what each month's statement says ends by giving back just what's owed
 - that an attribute which may be left out couldn't have changed the answer
 - that doubling a space, or swapping one with width for another, changes no amount and nobody who

@@ -156,38 +156,46 @@ either. For example, a `one_of` test holds an `Allowed`, whose `values` can't be
 list first, call `clause.SomeNames.of(list)`, which returns none if it's empty.
 
 ## What's proved, and what's tested
-The main claims are on `assess` and `statement` themselves, and cover every call that returns or
-refuses. They're worded in three files that are never run: src/due.stet defines the price that a
-contract is due on a day, src/owed.stet says what a right assessment holds, and src/payable.stet
-says the same of a statement.
+The proofs are about what the library's `assess` and `statement` return or refuse, for every input.
+They have two limits:
+- **They take the input at its word.** "Paid" goes by `paid_through`, and without it, everything
+  before `as_of` counts as paid, whether or not the cash has come in. "Given back" is just what's in
+  `given_back`, so nothing stops a refund or rebate that isn't recorded there from being paid again.
+  A contract that's left out of the input causes no cut.
+- **Which spellings count as the same name is only tested.** The tests try every kind of space, and
+  every letter and digit, inside a name.
 
-Proved of both, for every input:
+Below, the price that a contract is *due* is what it should pay on a day, once every promise is
+kept. A *true chain* starts at a contract that was signed at the new price, each contract after that
+has to match the one before, and all of them are in force on every day of the cut.
+
+Proved of both:
 - **Prices.** A contract's effective price is exactly its ramp's fees, less free months and credits,
   over its unit-months. Prices are compared with no rounding, and shown to the nearest millionth.
 - **Comparable buyers.** A buyer is comparable just when it's another customer for the same product
   and meets all of the clause's tests, each with the meaning in the table above.
-- **Matching.** It always ends. The price that's due is never above the signed one or above what a
-  comparable buyer is due, and it's only cut as far as some comparable buyer's.
+- **Matching.** It always ends. The price that's due is never above the signed one, or above what a
+  comparable buyer is due that day. It's never cut below the lowest of those.
+- **Refusals.** Repeated ids and faulty terms, such as credits above the fees, are always refused.
+  So is a missing or blank attribute that a clause would read, though an assessment looks for one
+  only in contracts for the deal's product that overlap its term. Each such refusal names a contract
+  that really has the fault. The only other refusal is of totals that are too large, which takes
+  fees of more than about $92 quadrillion.
+- **Empty lists.** No answer rests on a `one_of` with no values. That's checked whenever one is read
+  or built.
 
 Proved of an assessment:
 - **No cut is missed.** If the deal lowers the price that any contract is due on any day, a
   reduction covers that day.
 - **Each reduction is owed.** On each of its days, it's from the price that's due without the deal
-  to the lower one that's due with it. Its chain is true and includes the deal, and every contract
-  in the chain is in force on all of those days.
-- **Amounts.** A refund is the saving on those of the reduction's days that have been paid for. With
-  the future revenue lost, it makes up the saving on all of them. Both savings are exact, rounded
-  down to a cent, and the totals are the sums of their parts.
+  to the lower one that's due with it, by a true chain that includes the deal.
+- **Amounts.** A reduction's refund is the exact saving on its paid days, rounded down to a cent.
+  The refund and the future revenue lost add up to the exact saving on all its days, also rounded
+  down. The totals are the sums of their parts.
 - **Never too much.** In one assessment, no contract is listed as triggered twice, and no day is in
   two of its reductions. No amount is negative, and no contract gets back more than its fees.
 - **Earlier cuts.** Each is from the signed price to the one that's due without the deal, by a true
   chain, and none is missed for the deal's product and term.
-- **Refusals.** Repeated ids, faulty terms and a missing or blank attribute that a clause would read
-  are always refused. A refusal of one of those kinds names a contract that really has such a fault.
-  The only other one is of totals that are too large, and it takes a book whose fees add up to more
-  than about $92 quadrillion.
-- **Unfilled lists.** No assessment rests on a `one_of` with no values. The list's type rules that
-  out, and is checked wherever one is read or built.
 
 Proved of a statement:
 - **It adds up.** In every account, what's been given back, the refund now, the rebates and the
@@ -202,14 +210,13 @@ Proved of a statement:
 - **Cuts.** Each is from the signed price to the one that's due, by a true chain. They're in order
   of date, no day is in two, and no day on which a lower price is due is missed.
 - **Invoices.** Just the unpaid ones are listed, each with the right days and amount.
-- **Amounts.** What's owed is the exact saving, rounded down once. The refund now, each rebate, the
-  closing refund and what's overpaid are just what the rules in NOTES.md give.
-- **Refusals and unfilled lists.** The same as for an assessment, with attributes checked throughout
-  the book.
+- **Amounts.** What's owed is the exact saving over the whole term, rounded down once to a cent. The
+  refund now, each rebate, the closing refund and what's overpaid are just what the rules in
+  NOTES.md give.
 
-The proofs take Stet's calendar and its big integers as they come. They share `key_for`, in
-src/clause.stet, with the code, so which spellings count as the same name is only tested. The tests
-try every kind of space, and every letter and digit, inside a name.
+To read the exact wording, see src/due.stet for the price that's due, src/owed.stet for an
+assessment and src/payable.stet for a statement. The proofs trust Stet's calendar and its big
+integers.
 
 Only tested, against examples and a separate model that goes day by day:
 - that deal after deal, each assessed by its own call, never gives back more than a contract's fees

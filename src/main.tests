@@ -130,8 +130,13 @@ fn delta(product: Str = "Team Seats", attributes: [(Str, Str)] = []) -> Text {
   written("D", "Delta", 50, product, attributes)
 }
 
-fn run_on(deal: Str, contracts: [Text], options: Str = "") -> CommandResult {
-  input = "\{\"as_of\": \"2027-04-01\", \"deal\": {deal}, \"contracts\": [{contracts.join(", ")}]}"
+fn run_on(
+  deal: Str,
+  contracts: [Text],
+  options: Str = "",
+  as_of: Str = "2027-04-01",
+) -> CommandResult {
+  input = "\{\"as_of\": \"{as_of}\", \"deal\": {deal}, \"contracts\": [{contracts.join(", ")}]}"
   run_command(options, input: input)
 }
 
@@ -413,6 +418,77 @@ test "a statement refuses a misspelled field, or a missing attribute" with scena
       exit_code: 1,
       stderr: "best-price: contract E has no attribute \"region\", which the clause of A tests\n",
     }
+  })
+}
+
+fn paid_through(last_day: Str, contract: Str) -> Text {
+  with_fields(contract, "\"paid_through\": \"{last_day}\"")
+}
+
+fn refused(message: Str) -> CommandResult {
+  CommandResult { exit_code: 1, stderr: "best-price: {message}\n" }
+}
+
+// The lines of a statement that say what to pay back, and when.
+fn payments(deal: Str, contracts: [Text], as_of: Str = "2027-04-01") -> List<Text> {
+  outcome = run_on(deal, contracts, "--statement", as_of)
+  expect outcome.exit_code == 0 and outcome.stderr == ""
+  outcome.stdout.lines()[2..]
+    .filter(line => line != "" and not line.contains("signed at") and not line.contains("cut from"))
+    .map(line => Text(line.trim()))
+}
+
+// Acme's quarterly invoices, once it's cut to $50.
+const rebated_quarters: List<Text> = [
+  "invoice 2027-01-01 to 2027-03-31: $18,000.00, rebate $3,000.00, to pay $15,000.00",
+  "invoice 2027-04-01 to 2027-06-30: $18,000.00, rebate $3,000.00, to pay $15,000.00",
+  "invoice 2027-07-01 to 2027-09-30: $18,000.00, rebate $3,000.00, to pay $15,000.00",
+  "invoice 2027-10-01 to 2027-12-31: $18,000.00, rebate $3,000.00, to pay $15,000.00",
+]
+
+const no_refund: List<Text> = ["refund now $0.00"]
+
+const needs_paid_through: Text =
+  "paid_through is needed for each contract that has a cut and starts before as_of"
+
+test "a rebate on an invoice that's still unpaid doesn't come back as a refund" with scenarios {
+  with_tool(() => {
+    holder = quarterly(`, "given_back": [3000]`)
+    expect run_on(delta(), [holder], "--statement", "2027-04-02")
+      == refused("{needs_paid_through}: A")
+    expect payments(delta(), [paid_through("2027-03-31", holder)], "2027-04-02")
+      == no_refund + rebated_quarters[1..]
+
+    rebated = paid_through("2027-06-30", quarterly(`, "given_back": [3000, 3000]`))
+    expect payments(delta(), [rebated], "2027-04-02") == no_refund + rebated_quarters[2..]
+  })
+}
+
+test "each contract that needs paid_through is named, in order of id" with scenarios {
+  with_tool(() => {
+    expect run_on(delta(), [written("B", "Birch", 55, tests: ""), quarterly("")], "--statement")
+      == refused("{needs_paid_through}: A, B")
+  })
+}
+
+test "paid_through isn't needed before the start, with no cut, or in an assessment" with scenarios {
+  with_tool(() => {
+    expect payments(delta(), [quarterly("")], "2027-01-01") == no_refund + rebated_quarters
+    expect payments(written("D", "Delta", 60), [quarterly("")]) == ["Nothing is owed."]
+    expect findings(delta(), [quarterly("")])[0]
+      == "As of 2027-04-01: refund $3,000.00, future revenue lost $9,000.00"
+  })
+}
+
+test "a lump sum isn't refunded on a guess that its invoice was paid" with scenarios {
+  with_tool(() => {
+    holder = with_fields(birch(), `"invoice_months": 12, "lump_sum": true`)
+    expect run_on(delta(), [holder], "--statement", "2027-01-02")
+      == refused("{needs_paid_through}: A")
+    expect payments(delta(), [paid_through("2026-12-31", holder)], "2027-01-02") == [
+      "refund now $0.00",
+      "invoice 2027-01-01 to 2027-12-31: $72,000.00, rebate $12,000.00, to pay $60,000.00",
+    ]
   })
 }
 

@@ -33,6 +33,16 @@ pub spec fn stays_within_invoices(account: Account, holder: Contract) -> Bool {
     and in_all * 10_000 <= holder.price.micros
 }
 
+// Money is refunded only if the terms say that each invoice which it rests on was paid, or else
+// that invoice is for nothing.
+pub spec fn refunds_on_no_guess(account: Account, holder: Contract) -> Bool {
+  if account.refund_now == 0 { return true }
+  last_paid = holder.terms.paid_through else return false
+  every at in 0..paid_count(account, holder) {
+    invoiced_until(holder, at) <= last_paid.day_number() or invoice_amount(holder, at) == 0
+  }
+}
+
 // A customer who takes a lump sum is left waiting only if its paid invoices come to less than it's
 // owed.
 pub spec fn settles_any_lump_sum(account: Account, holder: Contract) -> Bool {
@@ -93,7 +103,7 @@ pub spec fn lists_unpaid_invoices(account: Account, holder: Contract, as_of: Dat
 pub spec fn shows_invoice(invoice: Invoice, holder: Contract, at: Int) -> Bool {
   invoice.first_day.day_number() == invoiced_until(holder, at)
     and invoice.last_day.day_number() == invoiced_until(holder, at + 1) - 1
-    and invoice.amount.units == invoiced(holder, at + 1) - invoiced(holder, at)
+    and invoice.amount.units == invoice_amount(holder, at)
     and invoice.to_pay.units == invoice.amount.units - invoice.rebate.units
 }
 
@@ -194,6 +204,10 @@ pub spec fn invoiced(holder: Contract, count: Int) -> Int {
   opaque
   months = schedule(holder.terms.ramp)[..months_invoiced(holder, count)]
   max(net_fees(months, holder.terms.free_months, holder.terms.credits), 0) / 10_000
+}
+
+pub spec fn invoice_amount(holder: Contract, at: Int) -> Int {
+  invoiced(holder, at + 1) - invoiced(holder, at)
 }
 
 // What the drops in price save up to the day `end`. It's rounded down once, after they're added up.

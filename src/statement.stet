@@ -31,13 +31,15 @@ pub data Account {
 // Covers every product and every contract's whole term. A new deal is just one more of `contracts`.
 // An invoice is paid if its first day has been paid for, as by default those before `as_of` are.
 pub fn statement(contracts: [Terms], as_of: Date) -> Statement fails Refusal {
-  // Every account adds up, and nothing goes back before that much has been invoiced.
+  // Every account adds up, nothing goes back before that much has been invoiced, and nothing is
+  // refunded on a guess that an invoice was paid.
   claim if succeeds {
     checked_contracts(contracts) returns checked and every account in result.accounts {
       any holder in checked {
         owed.shows_party(account.holder, holder)
           and payable.adds_up(account)
           and payable.stays_within_invoices(account, holder)
+          and payable.refunds_on_no_guess(account, holder)
           and payable.settles_any_lump_sum(account, holder)
           and payable.follows_the_rules(account, holder, checked, as_of)
       }

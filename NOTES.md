@@ -30,6 +30,7 @@
     account.
 14. A lump sum changes when a customer is paid, and never what it's owed or overpaid.
 15. A lump sum never changes a price, an assessment or another contract's account.
+16. A statement never refunds money on a guess that an invoice was paid.
 
 ## Other rules
 - A cut lasts only while every contract in its chain is in force. That limits future revenue lost as
@@ -80,6 +81,9 @@
   nothing. Credits come off the earliest invoices first, and take none below zero. The running total
   is rounded down to a cent, and each invoice is the increase in it.
 - An invoice counts as paid, in full, if its first day has been paid for.
+- It's refused if any contract has a cut, starts before `as_of` and has no `paid_through`, even if
+  that cut hasn't begun. A contract with no cut still defaults to the day before `as_of`, which
+  decides only which of its invoices are listed.
 - A contract has an account if it has a cut, or has been given back more than $0. Accounts are in
   order of id. Cuts run from the signed effective price to the one that's due, in order of date.
 - An account is owed the exact saving over its whole term, rounded down once to a cent. So it can be

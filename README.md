@@ -59,8 +59,12 @@ and as a rebate on each later one. What no invoice has room for is a `closing re
 been given back than is owed, the excess is shown as `overpaid`, and isn't charged back. With
 `--json` it looks like [examples/statement.json](examples/statement.json).
 
-Add each refund to `given_back` when you pay it, and each rebate when its invoice is paid, or the
-next statement will pay it again.
+A statement doesn't guess what has been paid. It's refused if any contract has a cut, starts before
+`as_of` and has no `paid_through`, and the message names each such contract. If nothing has been
+paid, give a date before the start.
+
+Add each refund to `given_back` when you pay it, and **each rebate when you move `paid_through` over
+its invoice,** or the next statement will pay it again.
 
 ### A lump sum
 If a contract has `"lump_sum": true`, its refund now is what it's owed over its whole term, even for
@@ -87,7 +91,7 @@ each contract have these fields, and unknown ones are refused.
 | `free_months` | Optional. This many months at the start of the ramp cost nothing. For free months elsewhere, use a step with a price of 0. |
 | `credits` | Optional. A list of dollar amounts that come off the fees. |
 | `attributes` | Optional. Whatever the clauses ask about, such as `{"region": "EMEA"}`. A blank value counts as missing. |
-| `paid_through` | Optional. The last day that has been paid for, which by default is the day before `as_of`. In an assessment, a cut is a refund up to that day, and future revenue lost after it. In a statement, an invoice is paid if it starts by that day. |
+| `paid_through` | The last day that has been paid for. A statement needs it if the contract has a cut and starts before `as_of`. Otherwise it's optional, and by default is the day before `as_of`. In an assessment, a cut is a refund up to that day, and future revenue lost after it. In a statement, an invoice is paid if it starts by that day. |
 | `clause` | Optional. The promise, as `{"tests": [...]}`. |
 | `invoice_months` | Optional. How many months are invoiced at a time, in advance. By default it's 1. |
 | `given_back` | Optional. A list of dollar amounts already refunded or rebated under the clause. They change no price or invoice, and can't add up to more than the fees, after free months and credits. |
@@ -140,6 +144,7 @@ fn main() {
     product: "Seats",
     start: Date { year: 2027, month: 1, day: 1 },
     ramp: [Step { months: 12, quantity: 100, unit_price: 60 }],
+    paid_through: Date { year: 2027, month: 3, day: 31 },
     clause: Clause { tests: [] },
   }
   deal = Terms { ..holder, id: "DELTA-27", customer: "Delta", free_months: 2, clause: none }
@@ -158,10 +163,10 @@ list first, call `clause.SomeNames.of(list)`, which returns none if it's empty.
 ## What's proved, and what's tested
 The proofs are about what the library's `assess` and `statement` return or refuse, for every input.
 They have two limits:
-- **They take the input at its word.** "Paid" goes by `paid_through`, and without it, everything
-  before `as_of` counts as paid, whether or not the cash has come in. "Given back" is just what's in
-  `given_back`, so nothing stops a refund or rebate that isn't recorded there from being paid again.
-  A contract that's left out of the input causes no cut.
+- **They take the input at its word.** "Paid" goes by `paid_through`. Without it, an assessment
+  counts everything before `as_of` as paid, whether or not the cash has come in. "Given back" is
+  just what's in `given_back`, so nothing stops a refund or rebate that isn't recorded there from
+  being paid again. A contract that's left out of the input causes no cut.
 - **Which spellings count as the same name is only tested.** The tests try every kind of space, and
   every letter and digit, inside a name.
 
@@ -179,8 +184,8 @@ Proved of both:
 - **Refusals.** Repeated ids and faulty terms, such as credits above the fees, are always refused.
   So is a missing or blank attribute that a clause would read, though an assessment looks for one
   only in contracts for the deal's product that overlap its term. Each such refusal names a contract
-  that really has the fault. The only other refusal is of totals that are too large, which takes
-  fees of more than about $92 quadrillion.
+  that really has the fault. The only other refusals are a statement's for `paid_through`, below,
+  and one of totals that are too large, which takes fees of more than about $92 quadrillion.
 - **Empty lists.** No answer rests on a `one_of` with no values. That's checked whenever one is read
   or built.
 
@@ -203,6 +208,9 @@ Proved of a statement:
   rebate is above its invoice, and the totals are the sums of their parts.
 - **Never ahead of the invoices.** No refund or rebate takes the total given back on a contract
   above what it has been invoiced by then, or above its fees. That includes a lump sum.
+- **No guess at payments.** Money is refunded only on a contract that has a `paid_through`, and only
+  against invoices that start by that day. A book is always refused if a contract has a cut, starts
+  before `as_of` and has none. The refusal for that names every such contract, and no other.
 - **Lump sums.** If a contract takes one, and its paid invoices come to at least what it's owed,
   nothing is left for a rebate or a closing refund.
 - **Accounts.** A contract has one account if it has a cut or has been given something back, and
@@ -221,7 +229,7 @@ integers.
 Only tested, against examples and a separate model that goes day by day:
 - that deal after deal, each assessed by its own call, never gives back more than a contract's fees
 - which of several true chains is reported, that an earlier cut's chain leaves the deal out, that a
-  cut isn't split needlessly, and the order of contracts in each list
+  cut isn't split needlessly, and the order of contracts in each list or refusal
 - that no earlier cut is listed twice, or for days outside the deal's term
 - which promises are listed as not triggered, with their reasons, the assessment's `deal`, and each
   report's `as_of`

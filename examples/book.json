@@ -6,6 +6,7 @@
       "start": "2027-01-01",
       "ramp": [{"months": 12, "quantity": 100, "unit_price": 60}],
       "invoice_months": 3,
+      "paid_through": "2027-03-31",
       "given_back": [1000, 500],
       "clause": {"tests": []}
     },

@@ -73,6 +73,7 @@ pub type Refusal =
   | bad_contract(id: Text, problem: pricing.Problem)
   | repeated_id(id: Text)
   | missing_attribute(id: Text, attribute: Text, holder: Text)
+  | missing_paid_through(ids: List<Text>)  // only from `statement`
   | totals_too_large
 
 pub fn Refusal.message(self) -> Text {
@@ -81,6 +82,8 @@ pub fn Refusal.message(self) -> Text {
     :repeated_id(id) => "two contracts have the id {id}"
     :missing_attribute(id, attribute, holder) =>
       "contract {id} has no attribute \"{attribute}\", which the clause of {holder} tests"
+    :missing_paid_through(ids) => "paid_through is needed for each contract that has a cut and "
+      + "starts before as_of: {ids.join(", ")}"
     :totals_too_large => "the amounts are too large to add up"
   }
 }

@@ -322,10 +322,12 @@ test "a bad invoice_months or given_back is refused, and named" with scenarios {
   })
 }
 
-// Acme pays $60 a quarter at a time, has a clause, and gets three months free.
-fn acme() -> Text {
-  with_fields(written("A", "Acme", 60, tests: ""), `"invoice_months": 3, "free_months": 3`)
+fn paid_through(last_day: Str, contract: Str) -> Text {
+  with_fields(contract, "\"paid_through\": \"{last_day}\"")
 }
+
+// Acme pays $60 a quarter at a time, has a clause, and gets three months free.
+fn acme() -> Text { paid_through("2027-03-31", quarterly(`, "free_months": 3`)) }
 
 fn run_without_deal(contracts: [Text], options: Str) -> CommandResult {
   run_command(
@@ -379,8 +381,9 @@ fn quarterly(fields: Str) -> Text {
 
 test "a lump sum is all refunded now, and its unpaid invoices are still listed" with scenarios {
   with_tool(() => {
-    outcome = run_on(delta(), [quarterly(`, "lump_sum": true`)], "--statement")
-    expect run_on(quarterly(`, "lump_sum": true`), [delta()], "--statement") == outcome
+    holder = paid_through("2027-03-31", quarterly(`, "lump_sum": true`))
+    outcome = run_on(delta(), [holder], "--statement")
+    expect run_on(holder, [delta()], "--statement") == outcome
     expect outcome.exit_code == 0 and outcome.stderr == ""
     expect outcome.stdout == """
       Statement as of 2027-04-01: refund now $12,000.00, due later $0.00, overpaid $0.00
@@ -395,7 +398,8 @@ test "a lump sum is all refunded now, and its unpaid invoices are still listed" 
 
       """
 
-    spread = run_on(delta(), [quarterly(each("", `, "lump_sum": false`))], "--statement").stdout
+    usual = paid_through("2027-03-31", quarterly(each("", `, "lump_sum": false`)))
+    spread = run_on(delta(), [usual], "--statement").stdout
     expect spread.contains("\n  refund now $3,000.00\n") and spread.count("rebate $3,000.00") == 3
   })
 }
@@ -419,10 +423,6 @@ test "a statement refuses a misspelled field, or a missing attribute" with scena
       stderr: "best-price: contract E has no attribute \"region\", which the clause of A tests\n",
     }
   })
-}
-
-fn paid_through(last_day: Str, contract: Str) -> Text {
-  with_fields(contract, "\"paid_through\": \"{last_day}\"")
 }
 
 fn refused(message: Str) -> CommandResult {

@@ -5,8 +5,8 @@ import random
 import time { Date }
 import unicode
 import ./best_price {
-  Account, Assessment, FailedTests, Party, PriceCut, Products, Reason, Reduction, Statement,
-  Untriggered, assess, statement,
+  Account, Assessment, FailedTests, Party, PriceCut, Products, Reason, Reduction, Refusal,
+  Statement, Untriggered, assess, statement,
 }
 import ./clause { Allowed, Attribute, Band, Choices, Clause, Name, Test }
 import ./contract { Terms }
@@ -506,8 +506,19 @@ fn part_of_fees(edit rng: random.Rng, terms: Terms, divisor: Int) -> Usd {
   Usd.units(rng.below(fees_in_micros(terms) / 10_000 / divisor + 1))
 }
 
-fn random_billed_book(edit rng: random.Rng) -> List<Terms> {
-  random_book(edit rng).map(terms => with_billing(edit rng, terms))
+fn day_before(day: Date) -> Date { day.plus_days(-1) else panic("it's near 2028") }
+
+// Each contract that could have a cut, and starts before `as_of`, says how far it has been paid
+// for.
+fn random_billed_book(edit rng: random.Rng, as_of: Date) -> List<Terms> {
+  var book = random_book(edit rng).map(terms => with_billing(edit rng, terms))
+  for edit terms in book {
+    if terms.clause is not none and terms.start < as_of and terms.paid_through is none {
+      terms.paid_through = day_before(as_of)
+    }
+  }
+
+  book
 }
 
 fn with_some_lump_sums(edit rng: random.Rng, book: [Terms]) -> List<Terms> {
@@ -530,7 +541,7 @@ fn invoices_of(terms: Terms) -> List<Invoice> {
     credit_left -= credited
     exact_total += micros - credited
     amount = Usd.units(exact_total / 10_000) - invoices.sum(invoice => invoice.amount)
-    last_day = month_start(terms, month).plus_days(-1) else panic("it's near 2028")
+    last_day = day_before(month_start(terms, month))
     invoices.push(Invoice { first_day, last_day, amount, rebate: 0, to_pay: amount })
   }
 
@@ -644,8 +655,8 @@ test "a statement agrees with a model that goes day by day" {
   var accounts = List<Account>()
   for seed in 0..400 {
     var rng = random.new(u64(seed))
-    book = random_billed_book(edit rng)
     as_of = random_day(edit rng)
+    book = random_billed_book(edit rng, as_of)
     found = statement(book, as_of)
     expect_statement_matches_model(found, book, as_of)
     accounts += found.accounts
@@ -666,9 +677,9 @@ test "a statement with lump sums agrees with the model" {
   var early = List<Account>()
   for seed in 400..800 {
     var rng = random.new(u64(seed))
-    spread = random_billed_book(edit rng)
-    book = with_some_lump_sums(edit rng, spread)
     as_of = random_day(edit rng)
+    spread = random_billed_book(edit rng, as_of)
+    book = with_some_lump_sums(edit rng, spread)
     found = statement(book, as_of)
     expect_statement_matches_model(found, book, as_of)
     usual = statement(spread, as_of).accounts
@@ -680,9 +691,36 @@ test "a statement with lump sums agrees with the model" {
   expect early.count(account => rebated(account) + account.closing_refund > 0) >= 5
 }
 
+test "a statement is refused for just the contracts that have a cut, have begun and lack paid_through" {
+  set_time_limit(120s)
+  var accepted = 0, several = 0
+  for seed in 800..1100 {
+    var rng = random.new(u64(seed))
+    var book = random_book(edit rng).map(terms => with_billing(edit rng, terms))
+    as_of = random_day(edit rng)
+    prices = date("2027-12-30").through(date("2028-12-16")).map(day => prices_on(day, book))
+    var lacking = List<Text>()
+    for at, terms in book {
+      has_cut = prices.any(due => is_less(due[at], signed_price(terms)))
+      if has_cut and terms.start < as_of and terms.paid_through is none { lacking.push(terms.id) }
+    }
+
+    if lacking.is_empty() {
+      expect_statement_matches_model(statement(book, as_of), book, as_of)
+      accepted += 1
+    } else {
+      rng.shuffle(edit book)
+      expect statement(book, as_of) fails Refusal.missing_paid_through(lacking)
+      if lacking.size > 1 { several += 1 }
+    }
+  }
+
+  expect accepted >= 30 and several >= 30
+}
+
 test "the order of the contracts makes no difference to a statement" (seed: u64) {
   var rng = random.new(seed)
-  var book = random_billed_book(edit rng)
+  var book = random_billed_book(edit rng, date("2028-03-01"))
   found = statement(book, date("2028-03-01"))
   rng.shuffle(edit book)
   expect statement(book, date("2028-03-01")) == found
@@ -690,8 +728,9 @@ test "the order of the contracts makes no difference to a statement" (seed: u64)
 
 test "money given back changes no price, no assessment and no other account" (seed: u64) {
   var rng = random.new(seed)
-  book = random_billed_book(edit rng)
-  (as_of, at, deal) = (random_day(edit rng), rng.below(book.size), book.size - 1)
+  as_of = random_day(edit rng)
+  book = random_billed_book(edit rng, as_of)
+  (at, deal) = (rng.below(book.size), book.size - 1)
   var changed = copy book
   changed[at].given_back = [part_of_fees(edit rng, book[at], 1)]
   expect assess(changed[..deal], changed[deal], as_of) == assess(book[..deal], book[deal], as_of)
@@ -704,9 +743,10 @@ test "money given back changes no price, no assessment and no other account" (se
 
 test "a lump sum changes only when its own contract is paid, and never delays that" (seed: u64) {
   var rng = random.new(seed)
-  billed = random_billed_book(edit rng)
+  as_of = random_day(edit rng)
+  billed = random_billed_book(edit rng, as_of)
   book = with_some_lump_sums(edit rng, billed)
-  (as_of, deal) = (random_day(edit rng), book.size - 1)
+  deal = book.size - 1
   expect assess(book[..deal], book[deal], as_of) == assess(billed[..deal], billed[deal], as_of)
 
   (before, after) = (statement(billed, as_of).accounts, statement(book, as_of).accounts)
@@ -737,11 +777,12 @@ test "paying what each month's statement says gives back just what's owed, and n
   seed: u64,
 ) {
   var rng = random.new(seed)
-  var book =
-    random_billed_book(edit rng).map(terms => Terms { ..terms, given_back: [], paid_through: none })
+  opening = date("2027-12-20")
+  var book = random_billed_book(edit rng, opening).map(terms => Terms { ..terms, given_back: [] })
   if each(false, true) { book = with_some_lump_sums(edit rng, book) }
   for month in 0..14 {
-    as_of = date("2027-12-20").plus_months(month) else panic("it's near 2028")
+    as_of = opening.plus_months(month) else panic("it's near 2028")
+    for edit terms in book { terms.paid_through = day_before(as_of) }
     for account in statement(book, as_of).accounts {
       edit terms =
         book.first_where(each => each.id == account.holder.contract) else panic("unknown id")

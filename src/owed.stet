@@ -217,7 +217,7 @@ pub spec fn is_faulty(book: [Terms], refusal: Refusal) -> Bool {
       book[at].id == id and any other in 0..at { book[other].id == id }
     }
     :bad_contract(id, _) => any terms in book { terms.id == id and not is_valid(terms) }
-    :missing_attribute(_, _, _) | :totals_too_large => false
+    :missing_attribute(_, _, _) | :missing_paid_through(_) | :totals_too_large => false
   }
 }
 

@@ -132,7 +132,7 @@ pub spec fn has_amounts(account: Account, holder: Contract, drops: [Drop]) -> Bo
 // A contract that's due a lower price on any day, or has been given something back, has an account.
 pub spec fn has_any_account_due(accounts: [Account], holder: Contract, book: [Contract]) -> Bool {
   opaque
-  if cents_given_back(holder.terms) > 0 or any day: Int { is_lowered([], book, day, holder) } {
+  if cents_given_back(holder.terms) > 0 or is_ever_lowered(holder, book) {
     any account in accounts { owed.shows_party(account.holder, holder) }
   } else {
     true
@@ -167,6 +167,31 @@ pub spec fn is_missing(book: [Contract], refusal: Refusal) -> Bool {
         and owed.lacks(other, attribute, holder)
     }
   }
+}
+
+// The contract has begun and is due a lower price on some day, but doesn't say what has been paid.
+pub spec fn lacks_paid_through(holder: Contract, book: [Contract], as_of: Date) -> Bool {
+  holder.terms.paid_through is none
+    and holder.days.first < as_of.day_number()
+    and is_ever_lowered(holder, book)
+}
+
+pub spec fn is_ever_lowered(holder: Contract, book: [Contract]) -> Bool {
+  any day: Int { is_lowered([], book, day, holder) }
+}
+
+// `refusal` names every contract that lacks its paid_through, and no other.
+pub spec fn names_who_lacks_paid_through(refusal: Refusal, book: [Contract], as_of: Date) -> Bool {
+  :missing_paid_through(ids) = refusal else return false
+  not ids.is_empty()
+    and (every id in ids {
+      any holder in book {
+        holder.terms.id == id and lacks_paid_through(holder, book, as_of)
+      }
+    })
+    and every holder in book {
+      if lacks_paid_through(holder, book, as_of) { ids.has(holder.terms.id) }
+    }
 }
 
 // What's been given back, with the refund now and the rebates on the first `count` unpaid invoices.

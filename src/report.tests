@@ -88,7 +88,8 @@ test "a name can't add a line to the report" {
 }
 
 fn statement_on(book: [Terms]) -> Text {
-  statement_text(best_price.statement(book, date("2027-04-01")))
+  paid = book.map(terms => Terms { ..terms, paid_through: date("2027-03-31") })
+  statement_text(best_price.statement(paid, date("2027-04-01")))
 }
 
 test "an account ends with its closing refund or what's overpaid, if it has one" {

@@ -29,7 +29,8 @@ pub data Account {
 }
 
 // Covers every product and every contract's whole term. A new deal is just one more of `contracts`.
-// An invoice is paid if its first day has been paid for, as by default those before `as_of` are.
+// An invoice is paid if its first day has been paid for. A contract that has a cut and starts
+// before `as_of` has to say how far that is, by its `paid_through`.
 pub fn statement(contracts: [Terms], as_of: Date) -> Statement fails Refusal {
   // Every account adds up, nothing goes back before that much has been invoiced, and nothing is
   // refunded on a guess that an invoice was paid.
@@ -60,18 +61,34 @@ pub fn statement(contracts: [Terms], as_of: Date) -> Statement fails Refusal {
   // has.
   claim if succeeds {
     checked_contracts(contracts) returns checked and every holder in checked {
-      payable.has_every_attribute(holder, checked) and owed.has_no_unfilled_list(holder.terms)
+      payable.has_every_attribute(holder, checked)
+        and not payable.lacks_paid_through(holder, checked, as_of)
+        and owed.has_no_unfilled_list(holder.terms)
     }
   }
 
   claim if fails refusal {
     owed.is_faulty(contracts, refusal)
       or (checked_contracts(contracts) returns checked
-        and (payable.is_missing(checked, refusal) or owed.is_too_large(checked, refusal)))
+        and (payable.is_missing(checked, refusal)
+          or payable.names_who_lacks_paid_through(refusal, checked, as_of)
+          or owed.is_too_large(checked, refusal)))
   }
 
   book = checked_contracts(contracts)
   accounts = all_accounts(book, as_of)
+  proof cuts_show_who_is_lowered(accounts, book, as_of)
+  check_paid_through(book, accounts, as_of)
+  prove every account in accounts {
+    every holder in book {
+      if is_account_of(account, holder, book, as_of) {
+        payable.refunds_on_no_guess(account, holder)
+      }
+    }
+  } by {
+    no_refund_is_a_guess(account, holder, book, as_of)
+  }
+
   prove every account in accounts {
     every holder in book {
       if is_account_of(account, holder, book, as_of) { is_within_fees(account, holder) }
@@ -88,6 +105,34 @@ pub fn statement(contracts: [Terms], as_of: Date) -> Statement fails Refusal {
     overpaid: total(accounts.map(account => account.overpaid)),
     accounts,
   }
+}
+
+// If an unpaid invoice were taken for paid, the rebate that it was sent with would be refunded too.
+fn check_paid_through(book: [Contract], accounts: [Account], as_of: Date) fails Refusal {
+  proved require every holder in book {
+    has_cut(holder, accounts) == payable.is_ever_lowered(holder, book)
+  }
+
+  claim if fails refusal {
+    payable.names_who_lacks_paid_through(refusal, book, as_of)
+  } else {
+    every holder in book { not payable.lacks_paid_through(holder, book, as_of) }
+  }
+
+  cut_ids = Set.of(accounts.filter_map(account => {
+    if account.cuts.is_empty() { none } else { account.holder.contract }
+  }))
+
+  lacking = book.filter_map(holder => {
+    terms = holder.terms
+    if terms.paid_through is none and terms.start < as_of and cut_ids.has(terms.id) {
+      Text(terms.id)
+    } else {
+      none
+    }
+  })
+
+  if not lacking.is_empty() { fail :missing_paid_through(lacking.sorted()) }
 }
 
 fn all_accounts(book: [Contract], as_of: Date) -> List<Account> fails Refusal {

@@ -9,7 +9,16 @@ fn seats(id: Str, unit_price: Rate, start: Str = "2027-01-01", months: Int = 12)
   Terms { ..plain(id, unit_price, start), ramp: [Step { months, quantity: 100, unit_price }] }
 }
 
-const acme = Terms { ..seats("A", 60), invoice_months: 3, clause: Clause { tests: [] } }
+// Adds a clause, to a contract that has been paid for through March.
+fn promised(terms: Terms, promise: Clause = Clause { tests: [] }) -> Terms {
+  Terms { ..terms, clause: promise, paid_through: date("2027-03-31") }
+}
+
+fn paid_through(last_day: Str, terms: Terms) -> Terms {
+  Terms { ..terms, paid_through: date(last_day) }
+}
+
+const acme = promised(Terms { ..seats("A", 60), invoice_months: 3 })
 
 fn only_account(book: [Terms], as_of: Date = april_first) -> Account {
   [account] = statement(book, as_of).accounts else panic("there should be one account")
@@ -57,10 +66,10 @@ fn six_contracts() -> List<Terms> {
   as_long = Clause { tests: [:term(Band { min_percent: 100 })] }
   [
     Terms { ..seats("G", 9), product: "Disk" },
-    Terms { ..seats("F", 10), product: "Disk", invoice_months: 12, clause: Clause { tests: [] } },
+    promised(Terms { ..seats("F", 10), product: "Disk", invoice_months: 12 }),
     in_region(seats("E", 40, "2027-10-01", 3), "EU"),
     in_region(seats("D", 50, months: 6), "EU"),
-    in_region(Terms { ..seats("B", 55), invoice_months: 12, clause: as_long }, "US"),
+    in_region(promised(Terms { ..seats("B", 55), invoice_months: 12 }, as_long), "US"),
     in_region(Terms { ..acme, clause: same_region }, "EU"),
   ]
 }
@@ -86,6 +95,11 @@ test "a statement checks attributes throughout the book, where a clause would re
   expect totals(book) == (7200, 3000, 0)
 }
 
+test "a statement names the contracts that need paid_through, whatever their products" {
+  book = six_contracts().map(terms => Terms { ..terms, paid_through: none })
+  expect statement(book, april_first) fails :missing_paid_through(["A", "B", "F"])
+}
+
 test "a statement refuses a repeated id or a faulty contract, whatever its product" {
   disk = Terms { ..seats("A", 60), product: "Disk" }
   expect statement([acme, disk], april_first) fails :repeated_id("A")
@@ -106,7 +120,7 @@ test "a saving that no invoice has room for is a closing refund" {
   expect billed(account) == [18_000, 18_000, 0] and rebates(account) == [4500, 4500, 0]
   expect totals(book) == (4500, 13_500, 0)
 
-  rebated = Terms { ..acme, ramp, given_back: [4500, 4500, 4500] }
+  rebated = paid_through("2027-12-31", Terms { ..acme, ramp, given_back: [4500, 4500, 4500] })
   expect totals([rebated, seats("D", 30)], date("2028-01-01")) == (4500, 0, 0)
 }
 
@@ -122,14 +136,16 @@ test "credits put off the rebates, and nothing is refunded while no invoice is p
 
 test "an invoice is paid once its first day is, and no cent is lost to rounding" {
   ramp: List<Step> = [Step { months: 3, quantity: 1, unit_price: 10.005 }]
-  book = [Terms { ..acme, ramp, invoice_months: 1 }, seats("D", 0)]
+  holder = Terms { ..acme, ramp, invoice_months: 1 }
+  book = [paid_through("2026-12-31", holder), seats("D", 0)]
   unpaid = only_account(book, date("2027-01-01"))
   expect unpaid.owed == 30.01 and billed(unpaid) == [10, 10.01, 10]
   expect unpaid.invoices.all(invoice => invoice.to_pay == 0)
   expect totals(book, date("2027-01-01")) == (0, 30.01, 0)
 
-  expect only_account(book, date("2027-01-02")).invoices == unpaid.invoices[1..]
-  expect totals(book, date("2027-01-02")) == (10, 20.01, 0)
+  begun = [paid_through("2027-01-01", holder), seats("D", 0)]
+  expect only_account(begun, date("2027-01-02")).invoices == unpaid.invoices[1..]
+  expect totals(begun, date("2027-01-02")) == (10, 20.01, 0)
 }
 
 test "one invoice may cover the whole term" {
@@ -138,7 +154,14 @@ test "one invoice may cover the whole term" {
 }
 
 test "a contract with no cut has an account only if it's been given something back" {
-  account = only_account([Terms { ..acme, clause: none, given_back: [250] }, seats("D", 50)])
+  uncut = Terms {
+    ..acme,
+    clause: none,
+    given_back: [250],
+    paid_through: each(none, acme.paid_through),
+  }
+
+  account = only_account([uncut, seats("D", 50)])
   expect account.cuts == [] and account.owed == 0 and account.overpaid == 250
   expect account.refund_now == 0 and rebates(account) == [0, 0, 0] and account.closing_refund == 0
 
@@ -160,7 +183,7 @@ test "what's been given back comes off a lump sum" {
 }
 
 test "one customer's lump sum leaves another's rebates alone" {
-  birch = Terms { ..seats("B", 55), invoice_months: 3, clause: Clause { tests: [] } }
+  birch = promised(Terms { ..seats("B", 55), invoice_months: 3 })
   book = [lump_sum, birch, seats("D", 50)]
   [a, b] = statement(book, april_first).accounts else panic("there should be two")
   expect a == only_account([lump_sum, seats("D", 50)])
@@ -185,25 +208,27 @@ test "a lump sum takes in the closing refund" {
     Step { months: 9, quantity: 100, unit_price: 60 },
     Step { months: 3, quantity: 100, unit_price: 0 },
   ]
-  at_once = only_account([Terms { ..lump_sum, ramp }, seats("D", 30)], date("2027-05-01"))
+  holder = paid_through("2027-04-30", Terms { ..acme, ramp })
+  at_once = only_account([Terms { ..holder, lump_sum: true }, seats("D", 30)], date("2027-05-01"))
   expect at_once.owed == 18_000 and at_once.refund_now == 18_000 and at_once.closing_refund == 0
   expect billed(at_once) == [18_000, 0] and rebates(at_once) == [0, 0]
 
-  spread = only_account([Terms { ..acme, ramp }, seats("D", 30)], date("2027-05-01"))
+  spread = only_account([holder, seats("D", 30)], date("2027-05-01"))
   expect spread.refund_now == 9000
     and rebates(spread) == [4500, 0]
     and spread.closing_refund == 4500
 }
 
 test "a lump sum stops at the paid invoices, and a later statement refunds the rest" {
-  monthly = Terms { ..lump_sum, invoice_months: 1 }
+  monthly = paid_through("2027-01-31", Terms { ..lump_sum, invoice_months: 1 })
   first = only_account([monthly, seats("D", 50)], date("2027-02-01"))
   expect first.owed == 12_000 and first.refund_now == 6000
   expect rebates(first) == [0, 0, 0, 0, 0, 1000, 1000, 1000, 1000, 1000, 1000]
 
-  refunded = [Terms { ..monthly, given_back: [6000] }, seats("D", 50)]
-  expect totals(refunded, date("2027-02-01")) == (0, 6000, 0)
-  expect totals(refunded, date("2027-03-01")) == (6000, 0, 0)
+  refunded = Terms { ..monthly, given_back: [6000] }
+  expect totals([refunded, seats("D", 50)], date("2027-02-01")) == (0, 6000, 0)
+  expect totals([paid_through("2027-02-28", refunded), seats("D", 50)], date("2027-03-01"))
+    == (6000, 0, 0)
 }
 
 test "no lump sum is refunded before any cash has come in" {

@@ -18,7 +18,8 @@ write_book() {
       printf "\"ramp\":[{\"months\":%d,\"quantity\":1,\"unit_price\":%d}]%s}", months, price, fields
     }
     BEGIN {
-      clause = ",\"clause\":{\"tests\":[]}"
+      unstated = ",\"clause\":{\"tests\":[]}"
+      clause = unstated ",\"paid_through\":\"2027-03-31\""
       printf "{\"as_of\":\"2027-04-01\",\"contracts\":["
       '"$1"'
       print "]}"
@@ -44,9 +45,9 @@ expect_totals 'refund now $30.00, due later $949,970.00, overpaid $0.00'
 
 # Of two lump sums of $950,000, one is prepaid, and the other stops at its three paid invoices.
 write_book '
-  lump_sum = clause ",\"lump_sum\":true"
-  contract("Seats", "2027-01-01", 95000, 60, lump_sum ",\"paid_through\":\"9999-01-01\"")
-  contract("Seats", "2027-01-01", 95000, 60, lump_sum)
+  lump_sum = ",\"lump_sum\":true"
+  contract("Seats", "2027-01-01", 95000, 60, unstated lump_sum ",\"paid_through\":\"9999-01-01\"")
+  contract("Seats", "2027-01-01", 95000, 60, clause lump_sum)
   contract("Seats", "2027-01-01", 95000, 50, "")'
 expect_totals 'refund now $950,180.00, due later $949,820.00, overpaid $0.00'
 
@@ -56,3 +57,15 @@ write_book '
     contract("P" n, "2027-01-01", 4, 50, "")
   }'
 expect_totals 'refund now $1,500,000.00, due later $500,000.00, overpaid $0.00'
+
+# However many contracts lack paid_through, the refusal names them all.
+write_book '
+  for (n = 0; n < 50000; n++) {
+    contract("P" n, "2027-01-01", 4, 60, unstated)
+    contract("P" n, "2027-01-01", 4, 50, "")
+  }'
+code=0
+timeout 60 "$PROGRAM" --statement book.json > out 2> err || code=$?
+named=$(tr ' ' '\n' < err | grep -c '^C[0-9]')
+[ "$code" = 1 ] && [ ! -s out ] || { echo "expected a refusal, not exit code $code"; exit 1; }
+[ "$named" = 50000 ] || { echo "expected 50000 ids, not $named"; exit 1; }

@@ -149,7 +149,7 @@ pub proof fn signed_is_due(day: Int, holder: Contract) {
   }
 }
 
-// Nothing needs this, but it shows that `is_lowered` means what its comment says.
+// This shows that `is_lowered` means what its comment says.
 pub proof fn lowered_means_less_is_due(
   before: [Contract],
   after: [Contract],

@@ -175,6 +175,67 @@ proof fn no_account_is_missed(
   }
 }
 
+spec fn has_cut(holder: Contract, accounts: [Account]) -> Bool {
+  any account in accounts {
+    account.holder.contract == holder.terms.id and not account.cuts.is_empty()
+  }
+}
+
+proof fn cut_means_lowered(account: Account, holder: Contract, book: [Contract], as_of: Date) {
+  require payable.follows_the_rules(account, holder, book, as_of)
+
+  claim account.cuts.is_empty() == not payable.is_ever_lowered(holder, book)
+
+  prove every drops: payable.Drops {
+    if payable.are_due(account.cuts, holder, drops.list, book) and not account.cuts.is_empty() {
+      due.is_lowered([], book, drops.list[0].days.first, holder)
+    }
+  } by {
+    first = drops.list[0]
+    due.signed_is_due(first.days.first, holder)
+    due.lowered_means_less_is_due([], book, first.days.first, holder, holder.price, first.after)
+  }
+}
+
+proof fn cuts_show_who_is_lowered(accounts: [Account], book: [Contract], as_of: Date) {
+  require has_unique_ids(book)
+  require every account in accounts {
+    any holder in book { is_account_of(account, holder, book, as_of) }
+  }
+
+  require every holder in book { payable.has_any_account_due(accounts, holder, book) }
+
+  claim every holder in book {
+    has_cut(holder, accounts) == payable.is_ever_lowered(holder, book)
+  }
+
+  prove every account in accounts {
+    every holder in book {
+      if account.holder.contract == holder.terms.id {
+        account.cuts.is_empty() == not payable.is_ever_lowered(holder, book)
+      }
+    }
+  } by {
+    cut_means_lowered(account, holder, book, as_of)
+  }
+}
+
+// Without paid_through, either no invoice has begun, or there's no cut and so nothing to refund.
+proof fn no_refund_is_a_guess(account: Account, holder: Contract, book: [Contract], as_of: Date) {
+  require payable.follows_the_rules(account, holder, book, as_of)
+  require not payable.lacks_paid_through(holder, book, as_of)
+
+  claim payable.refunds_on_no_guess(account, holder)
+
+  cut_means_lowered(account, holder, book, as_of)
+  prove payable.invoiced_until(holder, 0) == holder.days.first
+  prove every end: Int { payable.saved(holder, [], end) == 0 }
+  prove if account.cuts.is_empty() { account.refund_now == 0 }
+  prove if holder.terms.paid_through is none and as_of.day_number() <= holder.days.first {
+    payable.paid_count(account, holder) == 0
+  }
+}
+
 spec fn is_within_fees(account: Account, holder: Contract) -> Bool {
   account.holder.contract == holder.terms.id
     and 0 <= account.refund_now.units * 10_000 <= holder.price.micros

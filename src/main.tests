@@ -492,6 +492,44 @@ test "a lump sum isn't refunded on a guess that its invoice was paid" with scena
   })
 }
 
+// Replaces the ramp of a contract that `written` returned. A step is its months, quantity and
+// price.
+fn with_ramp(contract: Str, steps: [(Int, Int, Rate)]) -> Text {
+  (head, some(ramp_on)) = contract.cut_text(`"ramp": [`) else panic("a contract has a ramp")
+  (_, some(tail)) = ramp_on.cut(']') else panic("a ramp ends")
+  ramp = steps.map(((months, quantity, price)) => {
+    "\{\"months\": {months}, \"quantity\": {quantity}, \"unit_price\": {price}}"
+  })
+
+  "{head}\"ramp\": [{ramp.join(", ")}]{tail}"
+}
+
+// Acme has paid its first quarter, so a deal at $50 gives it `usual_payments`.
+fn paid_up() -> Text { paid_through("2027-03-31", quarterly("")) }
+
+fn usual_payments() -> List<Text> { [Text("refund now $3,000.00")] + rebated_quarters[1..] }
+
+test "a step with no units is refused, whatever contract it's in" with scenarios {
+  with_tool(() => {
+    options = each("", "--statement")
+    expect run_on(with_ramp(delta(), [(1, 1, 50), (11, 0, 50)]), [paid_up()], options)
+      == refused(`"deal.ramp[1].quantity": must be at least 1`)
+
+    holder = paid_up().replace("Team Seats", each("Team Seats", "Disk"))
+    expect run_on(delta(), [with_ramp(holder, [(1, 1, 60), (11, 0, 60)])], options)
+      == refused(`"contracts[0].ramp[1].quantity": must be at least 1`)
+  })
+}
+
+test "a cut lasts for just the months that have units, even at a price of 0" with scenarios {
+  with_tool(() => {
+    expect run_on(with_ramp(delta(), [(1, 1, 50)]), [paid_up()], "--statement").stdout
+      .starts_with("Statement as of 2027-04-01: refund now $1,000.00, due later $0.00,")
+    expect payments(with_ramp(delta(), [(2, 100, 0), (10, 100, 60)]), [paid_up()])
+      == usual_payments()
+  })
+}
+
 const example_book: [u8] = embed "../examples/book.json"
 const example_statement: [u8] = embed "../examples/statement.json"
 

@@ -42,6 +42,9 @@ pub type Contract {
   claim are_days_of(@terms, @days)
   claim cents_given_back(@terms) * 10_000 <= @price.micros
 
+  // It's in force, and so can cut another's price, only in months in which something is bought.
+  claim every step in @terms.ramp { step.quantity >= 1 }
+
 pub fn Contract.new(terms: Terms) -> Contract fails pricing.Problem {
   claim succeeds == is_valid(terms)
   claim if succeeds { identical(result.terms, terms) }

@@ -31,6 +31,7 @@
 14. A lump sum changes when a customer is paid, and never what it's owed or overpaid.
 15. A lump sum never changes a price, an assessment or another contract's account.
 16. A statement never refunds money on a guess that an invoice was paid.
+17. A contract has units in every month that it's in force.
 
 ## Other rules
 - A cut lasts only while every contract in its chain is in force. That limits future revenue lost as
@@ -63,10 +64,11 @@
 - "ß" is the same as "ss", and a ligature such as "ﬁ" is the same as its letters. Rule 9 counts
   those as differences of case, so "Weiß GmbH" and "Weiss GmbH" are one customer.
 - Earlier cuts are listed only for the deal's product, and for the days of the deal's term.
-- The input is refused if ids repeat, or if a contract has no units, more free months than months,
-  credits above its fees, fees above about $9 trillion, or a last day of 9999-12-31 or later. So is
-  an `invoice_months` below 1, or a `given_back` that has a negative amount or part of a cent, or
-  adds up to more than the fees, or a `lump_sum` that isn't `true` or `false`, even `null`.
+- The input is refused if ids repeat, or if a contract has an empty ramp, a step with a quantity of
+  0, more free months than months, credits above its fees, fees above about $9 trillion, or a last
+  day of 9999-12-31 or later. So is an `invoice_months` below 1, or a `given_back` that has a
+  negative amount or part of a cent, or adds up to more than the fees, or a `lump_sum` that isn't
+  `true` or `false`, even `null`.
 - The fees that `given_back` can't exceed are those after free months and credits.
 - It's also refused if a contract lacks an attribute that a clause would read, since a guess could
   hide a refund. An assessment checks that among the contracts for the deal's product that overlap

@@ -87,7 +87,7 @@ each contract have these fields, and unknown ones are refused.
 |-|-|
 | `id`, `customer`, `product` | A contract is for one product. Give each product of a larger order its own id. |
 | `start` | Its first day. It lasts as many months as its ramp has. |
-| `ramp` | A list of steps, each with `months`, `quantity` and `unit_price`, in dollars for one unit for one month, to six places. |
+| `ramp` | A list of steps, each with `months`, `quantity` and `unit_price`, in dollars for one unit for one month, to six places. A price may be 0, but a quantity may not. Enter only months that have units, as separate contracts if there's a gap. |
 | `free_months` | Optional. This many months at the start of the ramp cost nothing. For free months elsewhere, use a step with a price of 0. |
 | `credits` | Optional. A list of dollar amounts that come off the fees. |
 | `attributes` | Optional. Whatever the clauses ask about, such as `{"region": "EMEA"}`. A blank value counts as missing. |
@@ -157,8 +157,9 @@ fn main() {
 ```
 
 The rules for single values are in their types, so code that breaks one panics before it can call
-either. For example, a `one_of` test holds an `Allowed`, whose `values` can't be empty. To check a
-list first, call `clause.SomeNames.of(list)`, which returns none if it's empty.
+either. For example, a step's `quantity` can't be 0, and a `one_of` test holds an `Allowed`, whose
+`values` can't be empty. To check a list first, call `clause.SomeNames.of(list)`, which returns none
+if it's empty.
 
 ## What's proved, and what's tested
 The proofs are about what the library's `assess` and `statement` return or refuse, for every input.
@@ -186,8 +187,8 @@ Proved of both:
   only in contracts for the deal's product that overlap its term. Each such refusal names a contract
   that really has the fault. The only other refusals are a statement's for `paid_through`, below,
   and one of totals that are too large, which takes fees of more than about $92 quadrillion.
-- **Empty lists.** No answer rests on a `one_of` with no values. That's checked whenever one is read
-  or built.
+- **Empty lists and months.** No answer rests on a `one_of` with no values, or on a step with no
+  units. That's checked whenever one is read or built.
 
 Proved of an assessment:
 - **No cut is missed.** If the deal lowers the price that any contract is due on any day, a

@@ -163,6 +163,17 @@ test "a caller can't get an assessment from a one_of with no values" {
   ) fails tasks.StopReport { reason: :panic, .. }
 }
 
+test "a caller can't get an assessment from a step with no units" {
+  sim.allow_panics(1)
+  expect tasks.isolated(
+    () => assess(chained, with_last_month(plain("D", 50), 0), april)
+  ) fails tasks.StopReport { reason: :panic, .. }
+}
+
+fn with_last_month(terms: Terms, quantity: Int) -> Terms {
+  Terms { ..terms, ramp: terms.ramp + [Step { months: 1, quantity, unit_price: 50 }] }
+}
+
 test "a contract that a clause can't compare needs no attributes" {
   holder = matching(plain("A", 60, months: 6), ["D"])
   bare = Terms { ..plain("X", 40), attributes: Map() }

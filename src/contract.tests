@@ -94,7 +94,7 @@ test "every month's days add up to its quantity" (start: Date, months: u8) {
 test "a meter reads the usage up to any day" {
   ramp: List<Step> = [
     Step { months: 2, quantity: 7, unit_price: 60 },
-    Step { months: 1, quantity: 0, unit_price: 60 },
+    Step { months: 1, quantity: 1, unit_price: 60 },
     Step { months: 2, quantity: 50, unit_price: 60 },
   ]
   contract = Contract(Terms { ..plain("A", 60, each("2027-01-01", "2027-12-31")), ramp })

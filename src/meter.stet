@@ -4,7 +4,7 @@ part of contract
 
 pub type Meter { months: List<MeteredMonth> }
 
-data MeteredMonth { days: Days, quantity: NonNegative, used_before: Usage }
+data MeteredMonth { days: Days, quantity: Positive, used_before: Usage }
 
 pub fn Meter.new(contract: Contract) -> Meter {
   claim result.is_for(contract)

@@ -487,7 +487,7 @@ fn with_billing(edit rng: random.Rng, take terms: Terms) -> Terms {
   }
 
   if rng.below(2) == 0 {
-    terms.ramp.push(Step { months: 1 + rng.below(2), quantity: rng.below(3), unit_price: 0 })
+    terms.ramp.push(Step { months: 1 + rng.below(2), quantity: 1 + rng.below(2), unit_price: 0 })
   }
 
   if rng.below(4) == 0 { terms.credits.push(part_of_fees(edit rng, terms, 2)) }

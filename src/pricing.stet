@@ -4,11 +4,12 @@ import ./price { FineUsd, NonNegative, Positive, UnitPrice, Usd, micros_per_cent
 pub type Rate = FineUsd where it >= 0
 pub type Credit = Usd where it >= 0
 
-// A run of months with the same quantity. `unit_price` is for one unit for one month.
-pub data Step { months: Positive, quantity: NonNegative, unit_price: Rate }
+// A run of months with the same quantity. `unit_price` is for one unit for one month. A month with
+// no units would cut other prices, though nobody pays less in it.
+pub data Step { months: Positive, quantity: Positive, unit_price: Rate }
 
 // One month of a contract.
-pub data Month { quantity: NonNegative, unit_price: Rate }
+pub data Month { quantity: Positive, unit_price: Rate }
 
 pub table Problem         | message: Str {
   no_units                | "its ramp has no units"

@@ -33,7 +33,6 @@ test "a price may be zero, but not negative" {
 
 test "a contract needs some units, and sums that fit" {
   expect price_of([]) fails :no_units
-  expect price_of([Step { ..flat_year, quantity: 0 }]) fails :no_units
   expect price_of([Step { ..flat_year, quantity: Int.max_value(), unit_price: 0 }]) fails :too_large
   expect price_of([Step { ..flat_year, quantity: 1 << 40 }]) fails :too_large
 

@@ -530,6 +530,36 @@ test "a cut lasts for just the months that have units, even at a price of 0" wit
   })
 }
 
+test "an invisible character in a product doesn't hide a refund" with scenarios {
+  with_tool(() => {
+    product = each(
+      "Team Se\u{ad}ats",
+      "Team Seats\u{200e}",
+      "Team Seats\u{fe0f}",
+      "\u{2066}Team Seats\u{2069}",
+    )
+    expect payments(delta(product), [paid_up()]) == usual_payments()
+    expect payments(delta("Team Se-ats"), [paid_up()]) == ["Nothing is owed."]
+  })
+}
+
+test "an invisible character in a customer doesn't invent a refund" with scenarios {
+  with_tool(() => {
+    expect payments(written("D", "Acme\u{200e}", 50), [paid_up()]) == ["Nothing is owed."]
+  })
+}
+
+test "an invisible character doesn't get a buyer past none_of" with scenarios {
+  with_tool(() => {
+    barred = `{"test": "none_of", "attribute": "segment", "values": ["government"]}`
+    holder = paid_through("2027-03-31", birch(barred))
+    expect payments(delta(attributes: [("segment", "govern\u{ad}ment")]), [holder])
+      == ["Nothing is owed."]
+    expect run_on(delta(attributes: [("segment", "\u{200e}")]), [holder], "--statement")
+      == refused(`contract D has no attribute "segment", which the clause of A tests`)
+  })
+}
+
 const example_book: [u8] = embed "../examples/book.json"
 const example_statement: [u8] = embed "../examples/statement.json"
 

@@ -1,4 +1,4 @@
-import ./samples { wide_spaces, zero_width_spaces }
+import ./samples { invisibles, wide_spaces }
 
 fn profile(customer: Str, region: Str = "EMEA", seats: Int = 100, months: Int = 12) -> Profile {
   Profile {
@@ -39,7 +39,7 @@ test "a character around a name is ignored just if it would count as a blank" {
   for code in 0..=0xffff {
     padding = "{Char.of(u32(code)) else continue}"
     for written in ["{padding}emea", "emea{padding}", " {padding} emea {padding} "] {
-      expect (Name(written) == Name("EMEA")) == padding.is_blank()
+      expect (Name(written) == Name("EMEA")) == (Name.read(padding) is none)
     }
   }
 }
@@ -47,17 +47,17 @@ test "a character around a name is ignored just if it would count as a blank" {
 test "a character inside a name is a space, or nothing, just if it's ignored around one" {
   for code in 0..=0xffff {
     char = Char.of(u32(code)) else continue
-    (is_wide, has_no_width) = (wide_spaces.has(char), zero_width_spaces.has(char))
-    expect "{char}".is_blank() == (is_wide or has_no_width)
+    (is_wide, is_unseen) = (wide_spaces.has(char), invisibles.has(char))
+    expect (Name.read("{char}") is none) == (is_wide or is_unseen)
     expect (Name("mid{char}market") == Name("mid market")) == is_wide
     expect (Name("mid{char}{char}market") == Name("mid market")) == is_wide
-    expect (Name("mid{char}market") == Name("midmarket")) == has_no_width
-    expect (Name("mid {char} market") == Name("mid market")) == (is_wide or has_no_width)
+    expect (Name("mid{char}market") == Name("midmarket")) == is_unseen
+    expect (Name("mid {char} market") == Name("mid market")) == (is_wide or is_unseen)
   }
 }
 
-test "a space with no width doesn't part a letter from its accent" {
-  expect Name("Cafe{each(zero_width_spaces)}\u{301} Bar") == Name("CAF\u{c9} BAR")
+test "an invisible character doesn't part a letter from its accent" {
+  expect Name("Cafe{each(invisibles)}\u{301} Bar") == Name("CAF\u{c9} BAR")
 }
 
 test "a letter whose capital is two letters counts as those two" {

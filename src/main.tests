@@ -2,6 +2,7 @@
 import server/scenarios { CommandResult, run_command }
 import ./best_price { Assessment }
 import ./pricing { Rate }
+import ./samples { invisibles }
 
 const example_bytes: [u8] = embed "../examples/deal.json"
 
@@ -98,6 +99,19 @@ test "a blank isn't taken for an attribute's value" with scenarios {
       == `contract DELTA-27 has no attribute "segment", which the clause of BIRCH-26 tests`
     expect refusal_of(`"education"`, blank)
       == `"contracts[1].clause.tests[0].values[1]": can't be blank`
+  })
+}
+
+test "a name that's only an invisible character is blank, wherever it is" with scenarios {
+  with_tool(() => {
+    for char in invisibles {
+      blank = json.quote("{char}")
+      expect refusal_of(`"ACME-26"`, blank) == `"contracts[0].id": can't be blank`
+      expect refusal_of(`"Acme"`, blank) == `"contracts[0].customer": can't be blank`
+      expect refusal_of(`"Seats"`, blank) == `"deal.product": can't be blank`
+      expect refusal_of(`"education"`, blank).ends_with(`values[1]": can't be blank`)
+      expect refusal_of(`"EMEA"`, blank).contains(`has no attribute "region"`)
+    }
   })
 }
 

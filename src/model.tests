@@ -13,7 +13,7 @@ import ./contract { Terms }
 import ./payback { Invoice }
 import ./price { FineUsd, Usd }
 import ./pricing { Step }
-import ./samples { date, wide_spaces, zero_width_spaces }
+import ./samples { date, invisibles, wide_spaces }
 
 // Dollars for each unit-month.
 data Fraction { top: i128, bottom: i128 }
@@ -51,9 +51,9 @@ fn is_within(band: Band, theirs: Fraction, ours: Fraction) -> Bool {
       and is_less(Fraction { top: limit, bottom: 1 }, percent))
 }
 
-// Any run of spaces counts as one, and those with no width count as nothing.
+// Any run of spaces counts as one, and an invisible character as nothing.
 fn words(name: Str) -> List<Text> {
-  visible = unicode.split_where(name, char => zero_width_spaces.has(char)).join("")
+  visible = unicode.split_where(name, char => invisibles.has(char)).join("")
   unicode
     .split_where(visible, char => wide_spaces.has(char))
     .filter(word => word != "")
@@ -149,7 +149,7 @@ fn worth(terms: Terms, days: [Date], before: Fraction, after: Fraction) -> Usd {
 
 fn spelled(edit rng: random.Rng, name: Str) -> Text {
   wide = wide_spaces[rng.below(wide_spaces.size)]
-  unseen = zero_width_spaces[rng.below(zero_width_spaces.size)]
+  unseen = invisibles[rng.below(invisibles.size)]
   at = rng.below(name.size + 1)
   match rng.below(8) {
     0 => name.upper_ascii()
@@ -401,30 +401,58 @@ fn owed_in(book: [Terms]) -> List<(Text, List<Reduction>)> {
     .map(promise => (promise.holder.contract, promise.reductions))
 }
 
-test "doubling or swapping spaces never changes an amount or who is triggered" (seed: u64) {
-  var rng = random.new(seed)
-  var book = random_book(edit rng)
-  owed = owed_in(book)
+// Adds from one to three invisible characters, anywhere.
+fn with_invisibles(edit rng: random.Rng, name: Str) -> Text {
+  var chars = name.char_list()
+  for _ in 0..=rng.below(3) {
+    chars.insert(rng.below(chars.size + 1), invisibles[rng.below(invisibles.size)])
+  }
+
+  chars.map(char => "{char}").join("")
+}
+
+// Changes the spelling of every customer, product and value.
+fn respell_names(edit book: List<Terms>, respelled: fn(Str) -> Text) {
   for edit terms in book {
-    terms.customer = respaced(edit rng, terms.customer)
-    terms.product = respaced(edit rng, terms.product)
-    terms.attributes["region"] = respaced(edit rng, region(terms))
+    terms.customer = respelled(terms.customer)
+    terms.product = respelled(terms.product)
+    terms.attributes["region"] = respelled(region(terms))
     if edit terms.clause is some(promise) {
       promise.tests = promise.tests.map(comparison => match comparison {
         :one_of(choices) =>
-          Test.one_of(Allowed { ..choices, values: all_respaced(edit rng, choices.values) })
+          Test.one_of(Allowed { ..choices, values: all_respelled(choices.values, respelled) })
         :none_of(choices) =>
-          :none_of(Choices { ..choices, values: all_respaced(edit rng, choices.values) })
+          :none_of(Choices { ..choices, values: all_respelled(choices.values, respelled) })
         else => comparison
       })
     }
   }
+}
 
+fn all_respelled(values: [Name], respelled: fn(Str) -> Text) -> List<Name> {
+  values.map(value => Name.read(respelled("{value}")) else panic("a value stays visible"))
+}
+
+test "doubling or swapping spaces never changes an amount or who is triggered" (seed: u64) {
+  var rng = random.new(seed)
+  var book = random_book(edit rng)
+  owed = owed_in(book)
+  respell_names(edit book, name => respaced(edit rng, name))
   expect owed_in(book) == owed
 }
 
-fn all_respaced(edit rng: random.Rng, values: [Name]) -> List<Name> {
-  values.map(value => Name(respaced(edit rng, "{value}")))
+// The accounts, without their customers' names.
+fn payable_in(book: [Terms]) -> List<Account> {
+  statement(book, date("2028-03-01")).accounts
+    .map(account => Account { ..account, holder: Party { ..account.holder, customer: "" } })
+}
+
+test "adding invisible characters never changes an amount in either report" (seed: u64) {
+  var rng = random.new(seed)
+  var book = random_billed_book(edit rng, date("2028-03-01"))
+  (owed, payable) = (owed_in(book), payable_in(book))
+  respell_names(edit book, name => with_invisibles(edit rng, name))
+  expect owed_in(book) == owed and payable_in(book) == payable
 }
 
 test "a missing or blank attribute is refused, or else its value couldn't have mattered" {
@@ -433,9 +461,10 @@ test "a missing or blank attribute is refused, or else its value couldn't have m
     var rng = random.new(u64(seed))
     var book = random_book(edit rng)
     (deal, bare) = (book.size - 1, rng.below(book.size))
-    book[bare].attributes = match rng.below(3) {
+    book[bare].attributes = match rng.below(4) {
       0 => Map()
       1 => Map.of_pairs([("region", Text(""))])
+      2 => Map.of_pairs([("region", with_invisibles(edit rng, " "))])
       else => Map.of_pairs([("region", Text(" "))])
     }
 

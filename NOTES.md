@@ -32,6 +32,8 @@
 15. A lump sum never changes a price, an assessment or another contract's account.
 16. A statement never refunds money on a guess that an invoice was paid.
 17. A contract has units in every month that it's in force.
+18. Adding an invisible character (README.md lists them) to a customer, a product or a value never
+    changes an amount.
 
 ## Other rules
 - A cut lasts only while every contract in its chain is in force. That limits future revenue lost as
@@ -44,7 +46,8 @@
   that customer's first contract, by way of another customer's clause.
 - In an assessment, `paid_through` alone divides refunds from future revenue lost. Prepaid days are
   refunded even if they haven't come, and past days that are unpaid count as future revenue lost.
-- Beyond case and spaces, spelling is never guessed at, and there are no lists of known names.
+- Beyond case, spaces and the invisible characters, spelling is never guessed at, and there are no
+  lists of known names.
 - All amounts are in one currency, and terms are whole months. There's no early termination.
 - A month runs from the start's day of the month. One that starts on a day that a month lacks, such
   as the 31st, turns over on that month's last day. Its quantity is spread evenly over its own days.
@@ -58,9 +61,8 @@
 - Of equally low prices, the chain starts at the contract whose id sorts first, and is a shortest
   one from there. The order of the input never matters.
 - Customers, products, attributes' values and a clause's `values` are compared ignoring case and
-  surrounding spaces. Inside one, any run of spaces, tabs and line breaks counts as one space, and a
-  space with no width (U+200B to U+200D, U+2060 and U+FEFF) counts as nothing. Ids and attributes'
-  names are compared exactly.
+  surrounding spaces. Inside one, any run of spaces, tabs and line breaks counts as one space, and an
+  invisible character counts as nothing. Ids and attributes' names are compared exactly.
 - "ß" is the same as "ss", and a ligature such as "ﬁ" is the same as its letters. Rule 9 counts
   those as differences of case, so "Weiß GmbH" and "Weiss GmbH" are one customer.
 - Earlier cuts are listed only for the deal's product, and for the days of the deal's term.

@@ -117,12 +117,16 @@ one of the clause's tests:
   and the first three of twelve months free, a deal at $30 refunds $450 for those three, before
   anything has been paid. A statement holds that back for the first invoice that can cover it.
 - **Beyond case and spaces, names have to be spelled alike.** In a customer, a product or a value,
-  spaces at either end are ignored, any other run of them counts as one, and a space with no width
-  counts as nothing. But "Team Seat" and "TeamSeats" are other products than "Team Seats". There's
-  no list of known names, so a misspelling isn't refused, and can hide a refund or invent one.
+  spaces at either end are ignored, and any other run of them counts as one. But "Team Seat" and
+  "TeamSeats" are other products than "Team Seats". There's no list of known names, so a misspelling
+  isn't refused, and can hide a refund or invent one.
   So that you can spot a misspelled product, the report names both as they were written, with the
   deal's first: `the deal is for another product ("Team Seat", not "Team Seats")`. In the library
   and in JSON, the reason `other_product` has them as `deal_product` and `holder_product`.
+- **Only these invisible characters count as nothing:** spaces with no width (U+200B to U+200D,
+  U+2060 and U+FEFF), the soft hyphen (U+00AD), direction marks (U+061C, U+200E, U+200F, U+202A to
+  U+202E and U+2066 to U+2069) and variation selectors (U+FE00 to U+FE0F). A name that has only
+  those and spaces is blank. Any other character makes another name, even if it can't be seen.
 
 ## The library
 The entry points are `assess` and `statement`, in the module src/best_price.stet. They use no files
@@ -168,8 +172,8 @@ They have two limits:
   counts everything before `as_of` as paid, whether or not the cash has come in. "Given back" is
   just what's in `given_back`, so nothing stops a refund or rebate that isn't recorded there from
   being paid again. A contract that's left out of the input causes no cut.
-- **Which spellings count as the same name is only tested.** The tests try every kind of space, and
-  every letter and digit, inside a name.
+- **Which spellings count as the same name is only tested,** as is which are blank. The tests try
+  every kind of space, every invisible character above, and every letter and digit, inside a name.
 
 Below, the price that a contract is *due* is what it should pay on a day, once every promise is
 kept. A *true chain* starts at a contract that was signed at the new price, each contract after that
@@ -241,6 +245,7 @@ Only tested, against examples and a separate model that goes day by day:
 - that an attribute which may be left out couldn't have changed the answer
 - that doubling a space, or swapping one with width for another, changes no amount and nobody who
   is triggered
+- that adding one of the invisible characters to a customer, a product or a value changes no amount
 
 Only tested by examples: reading the input, which problem is named for faulty terms, the report, the
 JSON and the exit codes.

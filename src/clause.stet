@@ -8,7 +8,7 @@ pub type Name { key: Text }
 
 pub fn Name.new(written: Str) -> Name {
   // A blank says nothing of a contract, so it must never be compared as if it were a name.
-  proved require not written.is_blank()
+  proved require not is_blank_name(written)
 
   claim result.is_for(written)
 
@@ -17,14 +17,14 @@ pub fn Name.new(written: Str) -> Name {
 
 pub spec fn Name.is_for(self, written: Str) -> Bool { @key == key_for(written) }
 
-// A run of spaces counts as one, and a space with no width as nothing. `name_key` ignores case and
+// A run of spaces counts as one, and an invisible character as nothing. `name_key` ignores case and
 // a space at either end. It comes last, so that it can join a letter to its accent.
 fn key_for(written: Str) -> Text {
   var tidy = ""
   for char in written.chars {
     if char.is_space() {
       if not tidy.ends_with(" ") { tidy.push(' ') }
-    } else if not is_zero_width_space(char) {
+    } else if not is_invisible(char) {
       tidy.push_char(char)
     }
   }
@@ -32,8 +32,20 @@ fn key_for(written: Str) -> Text {
   unicode.name_key(tidy)
 }
 
-fn is_zero_width_space(char: Char) -> Bool {
-  char is '\u{200b}'..='\u{200d}' | '\u{2060}' | '\u{feff}'
+// Use this for a name, and not `Str.is_blank`, which knows only some of the invisible characters.
+pub fn is_blank_name(written: Str) -> Bool {
+  written.chars.all(char => char.is_space() or is_invisible(char))
+}
+
+fn is_invisible(char: Char) -> Bool {
+  match char {
+    '\u{200b}'..='\u{200d}' | '\u{2060}' | '\u{feff}' => true  // spaces with no width
+    '\u{ad}' => true                                           // the soft hyphen
+    '\u{61c}' | '\u{200e}' | '\u{200f}' => true                // direction marks
+    '\u{202a}'..='\u{202e}' | '\u{2066}'..='\u{2069}' => true  // direction marks around a run
+    '\u{fe00}'..='\u{fe0f}' => true                            // variation selectors
+    else => false
+  }
 }
 
 pub Name is Shown {
@@ -44,9 +56,9 @@ pub Name is FromText {
   misfit = "can't be blank"
 
   fn read(text: Str) -> Name? {
-    claim if result is some(name) { name.is_for(text) } else { text.is_blank() }
+    claim if result is some(name) { name.is_for(text) } else { is_blank_name(text) }
 
-    if text.is_blank() { none } else { Name(text) }
+    if is_blank_name(text) { none } else { Name(text) }
   }
 }
 

@@ -3,14 +3,14 @@ part meter, proofs/usage
 
 import json { Json }
 import time { Date }
-import ./clause { Clause, Name, Profile, TermMonths, passes }
+import ./clause { Clause, Name, Profile, TermMonths, is_blank_name, passes }
 import ./days { Days }
 import ./price {
   NonNegative, Positive, UnitPrice, Usage, Usd, is_saving, micros_per_cent, parts_per_unit_month,
 }
 import ./pricing { Credit, Step, has_a_price, net_fees, schedule, units }
 
-pub type Label = Text where not it.is_blank(), "can't be blank"
+pub type Label = Text where not is_blank_name(it), "can't be blank"
 
 // One customer's purchase of one product. It lasts as many months as its ramp has.
 pub data Terms {
@@ -74,7 +74,7 @@ fn stated_attributes(terms: Terms) -> Map<Text, Name> {
 
   var stated = Map<Text, Name>()
   for name, value in terms.attributes {
-    if not value.is_blank() { stated[name] = Name(value) }
+    if not is_blank_name(value) { stated[name] = Name(value) }
   }
 
   stated
@@ -258,13 +258,13 @@ spec fn is_profile_of(terms: Terms, profile: Profile) -> Bool {
 spec fn are_attributes_of(terms: Terms, attributes: Map<Text, Name>) -> Bool {
   opaque
   (every name, _ in attributes { states(terms, name) }) and every name, value in terms.attributes {
-    value.is_blank() or (attributes.get(name) is some(found) and found.is_for(value))
+    is_blank_name(value) or (attributes.get(name) is some(found) and found.is_for(value))
   }
 }
 
 // The terms give this attribute a value, and a blank isn't one.
 spec fn states(terms: Terms, attribute: Text) -> Bool {
-  terms.attributes.get(attribute) is some(value) and not value.is_blank()
+  terms.attributes.get(attribute) is some(value) and not is_blank_name(value)
 }
 
 spec fn are_days_of(terms: Terms, days: Days) -> Bool {

@@ -574,6 +574,25 @@ test "an invisible character doesn't get a buyer past none_of" with scenarios {
   })
 }
 
+test "a contract that's entered twice is refused, with both ids as they were written"
+    with scenarios {
+  with_tool(() => {
+    options = each("", "--statement")
+    id = each("A ", "a", "A\u{200b}")
+    expect run_on(delta(), [paid_up(), paid_up().replace(`"A"`, json.quote(id))], options)
+      == refused("two contracts have the same id, written as \"A\" and \"{id}\"")
+    expect run_on(delta(), [paid_up(), written("d", "Delta", 50)], options)
+      == refused(`two contracts have the same id, written as "d" and "D"`)
+  })
+}
+
+test "a copy of a contract under another id has its own account" with scenarios {
+  with_tool(() => {
+    expect payments(delta(), [paid_up(), paid_up().replace(`"A"`, `"A2"`)])
+      == usual_payments() + usual_payments()
+  })
+}
+
 const example_book: [u8] = embed "../examples/book.json"
 const example_statement: [u8] = embed "../examples/statement.json"
 

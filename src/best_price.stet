@@ -101,6 +101,9 @@ pub fn assess(existing: [Terms], deal: Terms, as_of: Date) -> Assessment fails R
       and owed.gives_back_at_most_the_fees(result, checked)
   }
 
+  // No contract is counted twice, however its id is spelled.
+  claim if succeeds { owed.has_no_repeats(existing + [deal]) }
+
   // No refund rests on a guess at an attribute, and input is refused only for a fault that it has.
   claim if succeeds {
     checked_contracts(existing + [deal]) returns checked and owed.has_every_attribute(checked)

@@ -17,6 +17,8 @@ pub fn Name.new(written: Str) -> Name {
 
 pub spec fn Name.is_for(self, written: Str) -> Bool { @key == key_for(written) }
 
+pub spec fn is_same_name(a: Str, b: Str) -> Bool { key_for(a) == key_for(b) }
+
 // A run of spaces counts as one, and an invisible character as nothing. `name_key` ignores case and
 // a space at either end. It comes last, so that it can join a letter to its accent.
 fn key_for(written: Str) -> Text {

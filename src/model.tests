@@ -455,6 +455,24 @@ test "adding invisible characters never changes an amount in either report" (see
   expect owed_in(book) == owed and payable_in(book) == payable
 }
 
+test "respelling an id never gets a repeat accepted" (seed: u64) {
+  var rng = random.new(seed)
+  as_of = random_day(edit rng)
+  var book = random_billed_book(edit rng, as_of)
+  for edit terms in book { terms.id = spelled(edit rng, "order {terms.id}") }
+  ids = book.map(terms => terms.id)
+  expect statement(book, as_of).accounts.all(account => ids.has(account.holder.contract))
+
+  var repeat = copy book[rng.below(book.size)]
+  repeat.id = respaced(edit rng, repeat.id)
+  if rng.below(2) == 0 { repeat.id = repeat.id.upper_ascii() }
+  if rng.below(2) == 0 { repeat.id = " {repeat.id} " }
+  if rng.below(2) == 0 { repeat.id = with_invisibles(edit rng, repeat.id) }
+  book.insert(rng.below(book.size + 1), repeat)
+  expect statement(book, as_of) fails :repeated_id(_)
+  expect assess(book[..book.size - 1], book[book.size - 1], as_of) fails :repeated_id(_)
+}
+
 test "a missing or blank attribute is refused, or else its value couldn't have mattered" {
   var accepted = 0, refused = 0
   for seed in 0..400 {

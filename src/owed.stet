@@ -2,7 +2,7 @@
 // for every product, and then the deal.
 import time { Date }
 import ./best_price { Assessment, EarlierCut, Party, PriceCut, Reduction, Refusal, Triggered }
-import ./clause { reads }
+import ./clause { is_same_name, reads }
 import ./contract { Contract, Terms, is_valid }
 import ./days { Days }
 import ./due { is_due_on, is_lowered }
@@ -207,6 +207,13 @@ pub spec fn has_no_unfilled_list(terms: Terms) -> Bool {
   promise = terms.clause else return true
   every comparison in promise.tests {
     if comparison is :one_of(allowed) { allowed.values.size >= 1 }
+  }
+}
+
+// No two ids would be the same as customers' names.
+pub spec fn has_no_repeats(book: [Terms]) -> Bool {
+  every at in 0..book.size {
+    every earlier in 0..at { not is_same_name(book[earlier].id, book[at].id) }
   }
 }
 

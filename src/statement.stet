@@ -57,6 +57,9 @@ pub fn statement(contracts: [Terms], as_of: Date) -> Statement fails Refusal {
       and payable.has_true_totals(result)
   }
 
+  // No contract is paid twice, however its id is spelled.
+  claim if succeeds { owed.has_no_repeats(contracts) }
+
   // No account rests on a guess or an unfilled list, and input is refused only for a fault that it
   // has.
   claim if succeeds {

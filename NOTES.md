@@ -34,6 +34,7 @@
 17. A contract has units in every month that it's in force.
 18. Adding an invisible character (README.md lists them) to a customer, a product or a value never
     changes an amount.
+19. Respelling an id by case, spaces or invisible characters never gets a repeat accepted.
 
 ## Other rules
 - A cut lasts only while every contract in its chain is in force. That limits future revenue lost as
@@ -62,7 +63,8 @@
   one from there. The order of the input never matters.
 - Customers, products, attributes' values and a clause's `values` are compared ignoring case and
   surrounding spaces. Inside one, any run of spaces, tabs and line breaks counts as one space, and an
-  invisible character counts as nothing. Ids and attributes' names are compared exactly.
+  invisible character counts as nothing. Attributes' names are compared exactly.
+- Ids are compared in that same way to find a repeat, but are shown and sorted as they were written.
 - "ß" is the same as "ss", and a ligature such as "ﬁ" is the same as its letters. Rule 9 counts
   those as differences of case, so "Weiß GmbH" and "Weiss GmbH" are one customer.
 - Earlier cuts are listed only for the deal's product, and for the days of the deal's term.

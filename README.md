@@ -85,7 +85,7 @@ each contract have these fields, and unknown ones are refused.
 
 | Field | Meaning |
 |-|-|
-| `id`, `customer`, `product` | A contract is for one product. Give each product of a larger order its own id. |
+| `id`, `customer`, `product` | A contract is for one product. Give each product of a larger order its own id. Two ids, including the deal's, are refused if they'd be the same as customers' names, such as "A", "A " and "a". |
 | `start` | Its first day. It lasts as many months as its ramp has. |
 | `ramp` | A list of steps, each with `months`, `quantity` and `unit_price`, in dollars for one unit for one month, to six places. A price may be 0, but a quantity may not. Enter only months that have units, as separate contracts if there's a gap. |
 | `free_months` | Optional. This many months at the start of the ramp cost nothing. For free months elsewhere, use a step with a price of 0. |
@@ -186,11 +186,12 @@ Proved of both:
   and meets all of the clause's tests, each with the meaning in the table above.
 - **Matching.** It always ends. The price that's due is never above the signed one, or above what a
   comparable buyer is due that day. It's never cut below the lowest of those.
-- **Refusals.** Repeated ids and faulty terms, such as credits above the fees, are always refused.
-  So is a missing or blank attribute that a clause would read, though an assessment looks for one
-  only in contracts for the deal's product that overlap its term. Each such refusal names a contract
-  that really has the fault. The only other refusals are a statement's for `paid_through`, below,
-  and one of totals that are too large, which takes fees of more than about $92 quadrillion.
+- **Refusals.** Two ids that are the same as names are always refused, and so are faulty terms, such
+  as credits above the fees. So is a missing or blank attribute that a clause would read, though an
+  assessment looks for one only in contracts for the deal's product that overlap its term. Each such
+  refusal names a contract that really has the fault, or both ids. The only other refusals are a
+  statement's for `paid_through`, below, and one of totals that are too large, which takes fees of
+  more than about $92 quadrillion.
 - **Empty lists and months.** No answer rests on a `one_of` with no values, or on a step with no
   units. That's checked whenever one is read or built.
 
@@ -246,6 +247,7 @@ Only tested, against examples and a separate model that goes day by day:
 - that doubling a space, or swapping one with width for another, changes no amount and nobody who
   is triggered
 - that adding one of the invisible characters to a customer, a product or a value changes no amount
+- that respelling an id by case, spaces or those characters never gets a repeat accepted
 
 Only tested by examples: reading the input, which problem is named for faulty terms, the report, the
 JSON and the exit codes.

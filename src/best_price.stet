@@ -4,7 +4,7 @@ part statement, proofs/best_price, proofs/whole_book, proofs/account, proofs/sta
 
 import json { Json }
 import time { Date }
-import ./clause { Clause, Test }
+import ./clause { Clause, Name, Test }
 import ./contract { Contract, Terms, has_unique_ids }
 import ./due { is_among }
 import ./days { Days }
@@ -71,7 +71,7 @@ pub data PriceCut {
 
 pub type Refusal =
   | bad_contract(id: Text, problem: pricing.Problem)
-  | repeated_id(id: Text)
+  | repeated_id(first: Text, second: Text)  // both as they were written
   | missing_attribute(id: Text, attribute: Text, holder: Text)
   | missing_paid_through(ids: List<Text>)  // only from `statement`
   | totals_too_large
@@ -79,7 +79,9 @@ pub type Refusal =
 pub fn Refusal.message(self) -> Text {
   match self {
     :bad_contract(id, problem) => "contract {id}: {problem.message}"
-    :repeated_id(id) => "two contracts have the id {id}"
+    :repeated_id(first, second) if first == second => "two contracts have the id {first}"
+    :repeated_id(first, second) =>
+      "two contracts have the same id, written as \"{first}\" and \"{second}\""
     :missing_attribute(id, attribute, holder) =>
       "contract {id} has no attribute \"{attribute}\", which the clause of {holder} tests"
     :missing_paid_through(ids) => "paid_through is needed for each contract that has a cut and "
@@ -156,18 +158,23 @@ fn checked_contracts(book: [Terms]) -> List<Contract> fails Refusal {
   }
 
   claim if succeeds {
-    every terms in book { contract.is_valid(terms) }
+    owed.has_no_repeats(book) and every terms in book { contract.is_valid(terms) }
   }
 
   claim if fails refusal { owed.is_faulty(book, refusal) }
 
-  var contracts = List<Contract>(), ids = Set<Text>()
+  var contracts = List<Contract>(), positions = Map<Name, Int>()
   for at, terms in book {
-    invariant every id in ids {
-      any earlier in 0..at { book[earlier].id == id }
+    invariant every id, earlier in positions { 0 <= earlier < at and id.is_for(book[earlier].id) }
+    invariant every earlier in 0..at {
+      any id, _ in positions { id.is_for(book[earlier].id) }
     }
 
-    if not ids.add(terms.id) { fail :repeated_id(terms.id) }
+    invariant owed.has_no_repeats(book[..at])
+
+    id = Name(terms.id)
+    if positions.get(id) is some(earlier) { fail :repeated_id(book[earlier].id, terms.id) }
+    positions[id] = at
     contracts.push(Contract(terms) catch problem { fail :bad_contract(terms.id, problem) })
   }
 

@@ -72,8 +72,17 @@ test "a product is the same however it's spelled" {
   expect amounts(assess(chained, deal, april)) == ["A 300.00 900.00", "B 150.00 450.00"]
 }
 
-test "ids and attributes' names are compared exactly" {
-  expect assess(chained, Terms { ..plain("D", 50), id: "a" }, april).refunds == 450
+test "ids are shown and sorted as they were written" {
+  existing = [
+    Terms { ..chained[0], id: " B" },
+    Terms { ..chained[1], id: "a" },
+    matching(plain("C", 60), ["D"]),
+  ]
+  expect assess(existing, plain("D", 50), april).triggered.map(promise => promise.holder.contract)
+    == [" B", "C", "a"]
+}
+
+test "attributes' names are compared exactly" {
   misspelled = Terms { ..plain("D", 50), attributes: Map.of_pairs([("Name", Text("D"))]) }
   expect assess([chained[1]], misspelled, april) fails :missing_attribute("D", "name", "A")
 }
@@ -115,7 +124,8 @@ test "each promise that isn't triggered has its reason" {
 }
 
 test "a faulty contract or a repeated id is refused" {
-  expect assess(chained, plain("A", 50), april) fails :repeated_id("A")
+  expect assess(chained, plain("A", 50), april) fails :repeated_id("A", "A")
+  expect assess(chained, plain("a", 50), april) fails :repeated_id("A", "a")
   expect assess(chained, Terms { ..plain("D", 50), free_months: 13 }, april) fails :bad_contract(
     "D",
     :too_many_free_months,

@@ -469,8 +469,8 @@ test "respelling an id never gets a repeat accepted" (seed: u64) {
   if rng.below(2) == 0 { repeat.id = " {repeat.id} " }
   if rng.below(2) == 0 { repeat.id = with_invisibles(edit rng, repeat.id) }
   book.insert(rng.below(book.size + 1), repeat)
-  expect statement(book, as_of) fails :repeated_id(_)
-  expect assess(book[..book.size - 1], book[book.size - 1], as_of) fails :repeated_id(_)
+  expect statement(book, as_of) fails :repeated_id(_, _)
+  expect assess(book[..book.size - 1], book[book.size - 1], as_of) fails :repeated_id(_, _)
 }
 
 test "a missing or blank attribute is refused, or else its value couldn't have mattered" {

@@ -220,8 +220,8 @@ pub spec fn has_no_repeats(book: [Terms]) -> Bool {
 // The book really has the repeated id or the faulty contract that `refusal` names.
 pub spec fn is_faulty(book: [Terms], refusal: Refusal) -> Bool {
   match refusal {
-    :repeated_id(id) => any at in 0..book.size {
-      book[at].id == id and any other in 0..at { book[other].id == id }
+    :repeated_id(first, second) => is_same_name(first, second) and any at in 0..book.size {
+      book[at].id == second and any other in 0..at { book[other].id == first }
     }
     :bad_contract(id, _) => any terms in book { terms.id == id and not is_valid(terms) }
     :missing_attribute(_, _, _) | :missing_paid_through(_) | :totals_too_large => false

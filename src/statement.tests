@@ -102,7 +102,7 @@ test "a statement names the contracts that need paid_through, whatever their pro
 
 test "a statement refuses a repeated id or a faulty contract, whatever its product" {
   disk = Terms { ..seats("A", 60), product: "Disk" }
-  expect statement([acme, disk], april_first) fails :repeated_id("A")
+  expect statement([acme, disk], april_first) fails :repeated_id("A", "A")
   expect statement(
     [acme, Terms { ..disk, id: "F", free_months: 13 }],
     april_first,

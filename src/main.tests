@@ -593,6 +593,43 @@ test "a copy of a contract under another id has its own account" with scenarios 
   })
 }
 
+// It's invoiced monthly, and its last three months cost nothing. A deal at $30 saves it $18,000.
+fn ends_free(last_paid_day: Str) -> Text {
+  paid_through(last_paid_day, with_ramp(birch(), [(9, 100, 60), (3, 100, 0)]))
+}
+
+const free_invoices: List<Text> = [
+  "invoice 2027-10-01 to 2027-10-31: $0.00, rebate $0.00, to pay $0.00",
+  "invoice 2027-11-01 to 2027-11-30: $0.00, rebate $0.00, to pay $0.00",
+  "invoice 2027-12-01 to 2027-12-31: $0.00, rebate $0.00, to pay $0.00",
+]
+
+test "a closing refund is released as the invoices for $0 begin" with scenarios {
+  with_tool(() => {
+    (deal, holder) = (written("D", "Delta", 30), ends_free("2027-09-30"))
+    expect payments(deal, [holder], "2030-01-01") == ["refund now $18,000.00"]
+    expect payments(deal, [holder], "2027-11-01")
+      == ["refund now $15,000.00", free_invoices[1], free_invoices[2], "closing refund $3,000.00"]
+    expect payments(deal, [holder], "2027-11-02")
+      == ["refund now $16,500.00", free_invoices[2], "closing refund $1,500.00"]
+    expect run_on(deal, [holder], as_of: "2030-01-01").stdout
+      .contains("As of 2030-01-01: refund $13,500.00, future revenue lost $4,500.00")
+  })
+}
+
+test "an invoice for $0 isn't paid while an earlier one is unpaid" with scenarios {
+  with_tool(() => {
+    expect payments(written("D", "Delta", 30), [ends_free("2027-08-31")], "2030-01-01") == [
+      "refund now $12,000.00",
+      "invoice 2027-09-01 to 2027-09-30: $6,000.00, rebate $1,500.00, to pay $4,500.00",
+      free_invoices[0],
+      free_invoices[1],
+      free_invoices[2],
+      "closing refund $4,500.00",
+    ]
+  })
+}
+
 const example_book: [u8] = embed "../examples/book.json"
 const example_statement: [u8] = embed "../examples/statement.json"
 

@@ -53,6 +53,15 @@ pub spec fn settles_any_lump_sum(account: Account, holder: Contract) -> Bool {
   }
 }
 
+// Once the term has ended and every invoice above $0 has been paid for, nothing is due later.
+pub spec fn settles_in_the_end(account: Account, holder: Contract, as_of: Date) -> Bool {
+  is_paid_up = every at in 0..invoice_count(holder) {
+    invoice_amount(holder, at) == 0 or invoiced_until(holder, at) <= holder.last_paid_day(as_of)
+  }
+
+  if is_paid_up and holder.days.end <= as_of.day_number() { due_later(account) == 0 } else { true }
+}
+
 // The account's cuts are the ones that are due, and its amounts follow from them by the rules.
 pub spec fn follows_the_rules(
   account: Account,

@@ -32,8 +32,8 @@ pub data Account {
 // An invoice is paid if its first day has been paid for. A contract that has a cut and starts
 // before `as_of` has to say how far that is, by its `paid_through`.
 pub fn statement(contracts: [Terms], as_of: Date) -> Statement fails Refusal {
-  // Every account adds up, nothing goes back before that much has been invoiced, and nothing is
-  // refunded on a guess that an invoice was paid.
+  // Every account adds up, nothing goes back before that much has been invoiced, nothing is
+  // refunded on a guess that an invoice was paid, and nothing is held back for ever.
   claim if succeeds {
     checked_contracts(contracts) returns checked and every account in result.accounts {
       any holder in checked {
@@ -42,6 +42,7 @@ pub fn statement(contracts: [Terms], as_of: Date) -> Statement fails Refusal {
           and payable.stays_within_invoices(account, holder)
           and payable.refunds_on_no_guess(account, holder)
           and payable.settles_any_lump_sum(account, holder)
+          and payable.settles_in_the_end(account, holder, as_of)
           and payable.follows_the_rules(account, holder, checked, as_of)
       }
     }

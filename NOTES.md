@@ -35,6 +35,7 @@
 18. Adding an invisible character (README.md lists them) to a customer, a product or a value never
     changes an amount.
 19. Respelling an id by case, spaces or invisible characters never gets a repeat accepted.
+20. Once a term has ended and every invoice above $0 is paid, nothing is due later.
 
 ## Other rules
 - A cut lasts only while every contract in its chain is in force. That limits future revenue lost as
@@ -86,7 +87,9 @@
   invoice may cover fewer. An invoice is for its months at the ramp's prices, with free months at
   nothing. Credits come off the earliest invoices first, and take none below zero. The running total
   is rounded down to a cent, and each invoice is the increase in it.
-- An invoice counts as paid, in full, if its first day has been paid for.
+- An invoice counts as paid, in full, if its first day has been paid for. So does one for $0 that
+  starts before `as_of`, if every earlier invoice counts as paid. That holds for a first invoice
+  too, even if `paid_through` is before the start.
 - It's refused if any contract has a cut, starts before `as_of` and has no `paid_through`, even if
   that cut hasn't begun. A contract with no cut still defaults to the day before `as_of`, which
   decides only which of its invoices are listed.

@@ -59,6 +59,9 @@ and as a rebate on each later one. What no invoice has room for is a `closing re
 been given back than is owed, the excess is shown as `overpaid`, and isn't charged back. With
 `--json` it looks like [examples/statement.json](examples/statement.json).
 
+An invoice for $0 also counts as paid if it starts before `as_of` and every earlier invoice counts as
+paid. So a closing refund moves into the refund now as the last invoices begin, or are paid.
+
 A statement doesn't guess what has been paid. It's refused if any contract has a cut, starts before
 `as_of` and has no `paid_through`, and the message names each such contract. If nothing has been
 paid, give a date before the start.
@@ -91,7 +94,7 @@ each contract have these fields, and unknown ones are refused.
 | `free_months` | Optional. This many months at the start of the ramp cost nothing. For free months elsewhere, use a step with a price of 0. |
 | `credits` | Optional. A list of dollar amounts that come off the fees. |
 | `attributes` | Optional. Whatever the clauses ask about, such as `{"region": "EMEA"}`. A blank value counts as missing. |
-| `paid_through` | The last day that has been paid for. A statement needs it if the contract has a cut and starts before `as_of`. Otherwise it's optional, and by default is the day before `as_of`. In an assessment, a cut is a refund up to that day, and future revenue lost after it. In a statement, an invoice is paid if it starts by that day. |
+| `paid_through` | The last day that has been paid for. A statement needs it if the contract has a cut and starts before `as_of`. Otherwise it's optional, and by default is the day before `as_of`. In an assessment, a cut is a refund up to that day, and future revenue lost after it. In a statement, an invoice is paid if it starts by that day, and one for $0 may be paid without that. |
 | `clause` | Optional. The promise, as `{"tests": [...]}`. |
 | `invoice_months` | Optional. How many months are invoiced at a time, in advance. By default it's 1. |
 | `given_back` | Optional. A list of dollar amounts already refunded or rebated under the clause. They change no price or invoice, and can't add up to more than the fees, after free months and credits. |
@@ -215,8 +218,11 @@ Proved of a statement:
 - **Never ahead of the invoices.** No refund or rebate takes the total given back on a contract
   above what it has been invoiced by then, or above its fees. That includes a lump sum.
 - **No guess at payments.** Money is refunded only on a contract that has a `paid_through`, and only
-  against invoices that start by that day. A book is always refused if a contract has a cut, starts
-  before `as_of` and has none. The refusal for that names every such contract, and no other.
+  against invoices that start by that day or are for $0. A book is always refused if a contract has
+  a cut, starts before `as_of` and has none. The refusal for that names every such contract, and no
+  other.
+- **Nothing is held back for ever.** Once a term has ended and every invoice above $0 is paid,
+  nothing is due later.
 - **Lump sums.** If a contract takes one, and its paid invoices come to at least what it's owed,
   nothing is left for a rebate or a closing refund.
 - **Accounts.** A contract has one account if it has a cut or has been given something back, and

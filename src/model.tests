@@ -638,7 +638,8 @@ fn model_account(terms: Terms, cuts: [PriceCut], due: Map<Date, Fraction>, as_of
   for invoice in invoices_of(terms) {
     invoiced += invoice.amount
     earned = min(saving_through(invoice.last_day, terms, due), invoiced)
-    if is_paid(invoice, terms, as_of) {
+    is_waived = invoice.amount == 0 and invoice.first_day < as_of and unpaid.is_empty()
+    if is_paid(invoice, terms, as_of) or is_waived {
       refund_now = max((if terms.lump_sum { owed } else { earned }) - given_back, 0)
 
       // No refund may take the total given back above what has been invoiced.
@@ -827,9 +828,19 @@ test "paying what each month's statement says gives back just what's owed, and n
   opening = date("2027-12-20")
   var book = random_billed_book(edit rng, opening).map(terms => Terms { ..terms, given_back: [] })
   if each(false, true) { book = with_some_lump_sums(edit rng, book) }
+  skips_free_invoices = each(false, true)
   for month in 0..14 {
     as_of = opening.plus_months(month) else panic("it's near 2028")
-    for edit terms in book { terms.paid_through = day_before(as_of) }
+    for edit terms in book {
+      last_real =
+        invoices_of(terms).last_where(each => each.amount > 0 and each.first_day < as_of)?.first_day
+      terms.paid_through = if skips_free_invoices {
+        last_real else opening
+      } else {
+        day_before(as_of)
+      }
+    }
+
     for account in statement(book, as_of).accounts {
       edit terms =
         book.first_where(each => each.id == account.holder.contract) else panic("unknown id")

@@ -104,9 +104,15 @@ pub spec fn lists_unpaid_invoices(account: Account, holder: Contract, as_of: Dat
   paid = paid_count(account, holder)
   paid >= 0
     and (every at in 0..invoice_count(holder) {
-      (at < paid) == (invoiced_until(holder, at) <= holder.last_paid_day(as_of))
+      (at < paid) == counts_as_paid(holder, at, as_of, are_earlier_paid: at <= paid)
     })
     and every at, invoice in account.invoices { shows_invoice(invoice, holder, paid + at) }
+}
+
+pub spec fn counts_as_paid(holder: Contract, at: Int, as_of: Date, are_earlier_paid: Bool) -> Bool {
+  first_day = invoiced_until(holder, at)
+  first_day <= holder.last_paid_day(as_of)
+    or (invoice_amount(holder, at) == 0 and first_day < as_of.day_number() and are_earlier_paid)
 }
 
 pub spec fn shows_invoice(invoice: Invoice, holder: Contract, at: Int) -> Bool {

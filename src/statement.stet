@@ -29,8 +29,8 @@ pub data Account {
 }
 
 // Covers every product and every contract's whole term. A new deal is just one more of `contracts`.
-// An invoice is paid if its first day has been paid for. A contract that has a cut and starts
-// before `as_of` has to say how far that is, by its `paid_through`.
+// An invoice is paid if it starts by `paid_through`, which a contract needs if it has a cut and
+// starts before `as_of`. So is one for $0 that starts before `as_of`, if every earlier invoice is.
 pub fn statement(contracts: [Terms], as_of: Date) -> Statement fails Refusal {
   // Every account adds up, nothing goes back before that much has been invoiced, nothing is
   // refunded on a guess that an invoice was paid, and nothing is held back for ever.
@@ -206,9 +206,7 @@ fn account_for(market: Market, holder: Contract, cuts: [Cut], as_of: Date) -> Ac
 
   bills = invoicing.bills(holder)
   saved = savings.saved_until(holder, cuts, bills.map(bill => Int(bill.days.end)))
-
-  // Paid days are the earliest ones, so an invoice with any has had its first day paid for.
-  paid = bills.partition_point(bill => holder.paid_days(bill.days, as_of) is not none)
+  paid = bills.find_where(bill => is_outstanding(bill, holder, as_of)) else bills.size
   given_back = holder.given_back()
   plan = payback.plan(bills, saved, paid, given_back, holder.terms.lump_sum)
   account = Account {
@@ -225,7 +223,17 @@ fn account_for(market: Market, holder: Contract, cuts: [Cut], as_of: Date) -> Ac
   proof unpaid_are_listed(account, holder, bills, saved, paid, as_of)
   proof amounts_follow_the_rules(account, holder, cuts.map(drop_of), bills, saved, paid)
   proof payback_is_safe(account, holder, bills, saved, paid)
+  proof nothing_is_held_for_ever(account, holder, bills, saved, paid, as_of)
   account
+}
+
+// The invoices before the first outstanding one count as paid.
+fn is_outstanding(bill: invoicing.Bill, holder: Contract, as_of: Date) -> Bool {
+  // Nobody pays an invoice for $0, so `paid_through` might never reach it.
+  if bill.amount == 0 and bill.days.first < as_of.day_number() { return false }
+
+  // Paid days are the earliest ones, so an invoice with any has had its first day paid for.
+  holder.paid_days(bill.days, as_of) is none
 }
 
 fn due_later(account: Account) -> Usd {

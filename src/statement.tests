@@ -124,14 +124,30 @@ test "a saving that no invoice has room for is a closing refund" {
   expect totals([rebated, seats("D", 30)], date("2028-01-01")) == (4500, 0, 0)
 }
 
+test "an invoice for $0 between two others releases its saving only once it has begun" {
+  ramp = [
+    Step { months: 3, quantity: 100, unit_price: 60 },
+    Step { months: 3, quantity: 100, unit_price: 0 },
+    Step { months: 6, quantity: 100, unit_price: 60 },
+  ]
+  book = [Terms { ..acme, ramp }, seats("D", 30)]
+  expect only_account(book).refund_now == 4500 and rebates(only_account(book)) == [0, 9000, 4500]
+
+  begun = only_account(book, date(each("2027-04-02", "2030-01-01")))
+  expect begun.refund_now == 9000 and rebates(begun) == [4500, 4500]
+}
+
 test "credits put off the rebates, and nothing is refunded while no invoice is paid" {
   holder = Terms { ..acme, credits: [36_000], invoice_months: 5, paid_through: date("2026-12-31") }
-  account = only_account([holder, seats("D", 10)])
+  account = only_account([holder, seats("D", 10)], date("2027-01-01"))
   expect cuts_of(account) == ["2027-01-01..2027-12-31 30 to 10 by D>A"] and account.owed == 24_000
   expect account.invoices.map(invoice => "{invoice.first_day}..{invoice.last_day}")
     == ["2027-01-01..2027-05-31", "2027-06-01..2027-10-31", "2027-11-01..2027-12-31"]
   expect billed(account) == [0, 24_000, 12_000] and rebates(account) == [0, 20_000, 4000]
   expect totals([holder, seats("D", 10)]) == (0, 24_000, 0)
+
+  // Once it has begun, the invoice for $0 counts as paid.
+  expect only_account([holder, seats("D", 10)]).invoices == account.invoices[1..]
 }
 
 test "an invoice is paid once its first day is, and no cent is lost to rounding" {

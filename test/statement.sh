@@ -51,6 +51,14 @@ write_book '
   contract("Seats", "2027-01-01", 95000, 50, "")'
 expect_totals 'refund now $950,180.00, due later $949,820.00, overpaid $0.00'
 
+# Nothing has been paid, but 24,000 invoices for $0 have begun, so only the last one is listed.
+write_book '
+  unpaid = unstated ",\"paid_through\":\"0001-01-01\",\"free_months\":24000"
+  contract("Seats", "0027-04-01", 24001, 60, unpaid)
+  contract("Seats", "0027-04-01", 24001, 0, "")'
+expect_totals 'refund now $0.00, due later $60.00, overpaid $0.00'
+[ "$(grep -c '^  invoice' out)" = 1 ] || { echo "expected one invoice to be listed"; exit 1; }
+
 write_book '
   for (n = 0; n < 50000; n++) {
     contract("P" n, "2027-01-01", 4, 60, clause)

@@ -16,6 +16,7 @@ spec fn reports_account(
     and payable.lists_unpaid_invoices(account, holder, as_of)
     and payable.has_amounts(account, holder, cuts.map(drop_of))
     and is_safe(account, holder)
+    and payable.settles_in_the_end(account, holder, as_of)
 }
 
 spec fn is_safe(account: Account, holder: Contract) -> Bool {
@@ -75,23 +76,17 @@ proof fn unpaid_are_listed(
   paid: Int,
   as_of: Date,
 ) {
-  spec last_paid = holder.last_paid_day(as_of)
-
   require is_planned(account, holder, bills, saved, paid)
-  require paid == 0 or bills[paid - 1].days.first <= last_paid
-  require paid == bills.size or last_paid < bills[paid].days.first
+  require every at in 0..paid { payable.counts_as_paid(holder, at, as_of, true) }
+  require paid == bills.size or not payable.counts_as_paid(holder, paid, as_of, true)
 
   claim payable.lists_unpaid_invoices(account, holder, as_of)
 
-  prove every at in 0..bills.size {
-    (at < paid) == (payable.invoiced_until(holder, at) <= last_paid)
+  // Invoices are in order of date, so those after an unpaid one haven't been paid for either.
+  prove every at in paid..bills.size {
+    holder.last_paid_day(as_of) < payable.invoiced_until(holder, at)
   } by {
-    // Invoices are in order of date, so those before a paid one are paid, and the rest aren't.
-    if at < paid {
-      bills_go_forward(holder, bills, at, paid - 1)
-    } else {
-      bills_go_forward(holder, bills, paid, at)
-    }
+    bills_go_forward(holder, bills, paid, at)
   }
 }
 
@@ -126,4 +121,22 @@ proof fn payback_is_safe(
   claim is_safe(account, holder)
 
   prove payable.adds_up(account)
+}
+
+// Every invoice has begun by the end of the term, so only one above $0 can then be unpaid.
+proof fn nothing_is_held_for_ever(
+  account: Account,
+  holder: Contract,
+  bills: [invoicing.Bill],
+  saved: [Usd],
+  paid: Int,
+  as_of: Date,
+) {
+  require is_planned(account, holder, bills, saved, paid)
+  require account.owed.units * 10_000 <= holder.price.micros
+  require paid == bills.size or not payable.counts_as_paid(holder, paid, as_of, true)
+
+  claim payable.settles_in_the_end(account, holder, as_of)
+
+  if paid < bills.size { bills_go_forward(holder, bills, paid, bills.size - 1) }
 }

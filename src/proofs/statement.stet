@@ -44,6 +44,7 @@ spec fn reports_accounts(
 spec fn is_account_of(account: Account, holder: Contract, book: [Contract], as_of: Date) -> Bool {
   owed.shows_party(account.holder, holder)
     and is_safe(account, holder)
+    and payable.settles_in_the_end(account, holder, as_of)
     and payable.follows_the_rules(account, holder, book, as_of)
 }
 

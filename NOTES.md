@@ -1,13 +1,7 @@
 # Notes
 
 ## Open questions about the spec
-1. **May a lump sum be more than the contract has been invoiced so far?** Its ticket refunds all
-   that's owed now, but rule 12 forbids giving back more than has been invoiced, and the ticket
-   doesn't lift that rule. So here a lump sum stops at the sum of the paid invoices, and the rest is
-   due later. With 100 seats at $60 invoiced monthly for a year, a cut to $50 and one invoice paid,
-   $6,000 of the $12,000 is refunded now. That's common early in a long contract that's invoiced
-   monthly, and such a customer gets more than one payment. The alternative is to exempt lump sums
-   from rule 12, and pay out cash that we haven't received.
+None.
 
 ## Rules that must always hold
 1. A deal triggers my clause only if it meets every one of my clause's tests.

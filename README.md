@@ -77,9 +77,9 @@ refunds the difference.
 
 **A lump sum never takes the total given back above the sum of the paid invoices,** since we'd be
 returning cash that we haven't had. If those come to less than is owed, the rest is shown as rebates
-and any closing refund, as usual. Each later statement refunds as much of it as the paid invoices
-then cover. So to make just one payment, grant no rebates, and wait for a statement that leaves
-nothing for later.
+and any closing refund, as usual, with no special mark. Each later statement refunds as much of it
+as the paid invoices then cover. So to make just one payment, grant no rebates, and wait for a
+statement that leaves nothing for later.
 
 ### The input
 [examples/deal.json](examples/deal.json) is a whole input. It has `contracts`, the new `deal`, and
@@ -98,7 +98,7 @@ each contract have these fields, and unknown ones are refused.
 | `clause` | Optional. The promise, as `{"tests": [...]}`. |
 | `invoice_months` | Optional. How many months are invoiced at a time, in advance. By default it's 1. |
 | `given_back` | Optional. A list of dollar amounts already refunded or rebated under the clause. They change no price or invoice, and can't add up to more than the fees, after free months and credits. |
-| `lump_sum` | Optional. `true` to take what's owed as one refund, and not as rebates. By default it's `false`. |
+| `lump_sum` | Optional. `true` to take what's owed as one refund, and not as rebates. By default it's `false`, and `null` is refused. |
 
 An assessment checks the last three, and otherwise ignores them.
 
@@ -122,14 +122,22 @@ one of the clause's tests:
 - **Beyond case and spaces, names have to be spelled alike.** In a customer, a product or a value,
   spaces at either end are ignored, and any other run of them counts as one. But "Team Seat" and
   "TeamSeats" are other products than "Team Seats". There's no list of known names, so a misspelling
-  isn't refused, and can hide a refund or invent one.
-  So that you can spot a misspelled product, the report names both as they were written, with the
-  deal's first: `the deal is for another product ("Team Seat", not "Team Seats")`. In the library
-  and in JSON, the reason `other_product` has them as `deal_product` and `holder_product`.
+  or a placeholder such as "TBD" is taken at its word, and can hide a refund or invent one. Turkish
+  dotted and dotless "i" get no special treatment, so "Işık" and "IŞIK" are two names.
+- **A statement doesn't list promises with no cut,** so it gives no sign of a misspelling. An
+  assessment lists them, and names both products as they were written, with the deal's first:
+  `the deal is for another product ("Team Seat", not "Team Seats")`. In the library and in JSON, the
+  reason `other_product` has them as `deal_product` and `holder_product`.
 - **Only these invisible characters count as nothing:** spaces with no width (U+200B to U+200D,
   U+2060 and U+FEFF), the soft hyphen (U+00AD), direction marks (U+061C, U+200E, U+200F, U+202A to
   U+202E and U+2066 to U+2069) and variation selectors (U+FE00 to U+FE0F). A name that has only
   those and spaces is blank. Any other character makes another name, even if it can't be seen.
+- **Keep an ended contract in the book** while any contract that it cut has an account. Otherwise
+  what was given back for its cut is set against other cuts, or is shown as overpaid.
+- **A free trial in the book counts like any other contract,** so it can cut prices to $0 for as
+  long as it lasts.
+- **Money returned under a clause goes in `given_back`, and never in `credits`,** even if it went
+  back as a credit note. Credits lower the effective price, which changes what's owed.
 
 ## The library
 The entry points are `assess` and `statement`, in the module src/best_price.stet. They use no files

@@ -82,10 +82,10 @@ proof fn unpaid_are_listed(
 
   claim payable.lists_unpaid_invoices(account, holder, as_of)
 
-  // Invoices are in order of date, so those after an unpaid one haven't been paid for either.
   prove every at in paid..bills.size {
     holder.last_paid_day(as_of) < payable.invoiced_until(holder, at)
   } by {
+    // Invoices are in order of date, so those after an unpaid one haven't been paid for either.
     bills_go_forward(holder, bills, paid, at)
   }
 }

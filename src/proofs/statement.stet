@@ -230,7 +230,6 @@ proof fn no_refund_is_a_guess(account: Account, holder: Contract, book: [Contrac
 
   cut_means_lowered(account, holder, book, as_of)
   prove payable.invoiced_until(holder, 0) == holder.days.first
-  prove every end: Int { payable.saved(holder, [], end) == 0 }
   prove if account.cuts.is_empty() { account.refund_now == 0 }
   prove if holder.terms.paid_through is none and as_of.day_number() <= holder.days.first {
     payable.paid_count(account, holder) == 0

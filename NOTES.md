@@ -57,8 +57,8 @@ None.
 - Of equally low prices, the chain starts at the contract whose id sorts first, and is a shortest
   one from there. The order of the input never matters.
 - Customers, products, attributes' values and a clause's `values` are compared ignoring case and
-  surrounding spaces. Inside one, any run of spaces, tabs and line breaks counts as one space, and an
-  invisible character counts as nothing. Attributes' names are compared exactly.
+  surrounding spaces. Inside one, any run of spaces, tabs and line breaks counts as one space, and
+  an invisible character counts as nothing. Attributes' names are compared exactly.
 - Ids are compared in that same way to find a repeat, but are shown and sorted as they were written.
 - "ß" is the same as "ss", and a ligature such as "ﬁ" is the same as its letters. Rule 9 counts
   those as differences of case, so "Weiß GmbH" and "Weiss GmbH" are one customer.

@@ -59,8 +59,8 @@ and as a rebate on each later one. What no invoice has room for is a `closing re
 been given back than is owed, the excess is shown as `overpaid`, and isn't charged back. With
 `--json` it looks like [examples/statement.json](examples/statement.json).
 
-An invoice for $0 also counts as paid if it starts before `as_of` and every earlier invoice counts as
-paid. So a closing refund moves into the refund now as the last invoices begin, or are paid.
+An invoice for $0 also counts as paid if it starts before `as_of` and every earlier invoice counts
+as paid. So a closing refund moves into the refund now as the last invoices begin, or are paid.
 
 A statement doesn't guess what has been paid. It's refused if any contract has a cut, starts before
 `as_of` and has no `paid_through`, and the message names each such contract. If nothing has been

@@ -8,7 +8,7 @@ const example_bytes: [u8] = embed "../examples/deal.json"
 
 fn example() -> Text { example_bytes.utf8_lossy() }
 
-fn with_tool(scene: fn()) {
+pub fn with_tool(scene: fn()) {
   scenarios.run(main, autostart: false, files: [("deal.json", example())], scene)
 }
 
@@ -170,77 +170,6 @@ const birch_is_cut: List<Text> = [
   "  A (Birch Bank), signed at $60.00: refund $3,000.00, future revenue lost $9,000.00",
   "    2027-01-01 to 2027-12-31: cut from $60.00 to $50.00, by D -> A",
 ]
-
-test "a stray space inside a product doesn't hide a refund" with scenarios {
-  with_tool(() => {
-    product = each("team  seats", "Team\u{a0}Seats", "Team\tSeats", "Team Se\u{200b}ats")
-    expect findings(delta(product), [birch()]) == birch_is_cut
-  })
-}
-
-test "a stray space inside a customer doesn't invent a refund" with scenarios {
-  with_tool(() => {
-    deal = written("D", "Birch\u{a0}Bank", 50)
-    expect findings(deal, [birch()])
-      == [nothing_owed, "  A (Birch Bank), signed at $60.00: the deal is with the same customer"]
-    expect run_on(deal, [birch()]).stdout.starts_with("Deal D (Birch\u{a0}Bank),")
-  })
-}
-
-test "a stray space inside an attribute doesn't get a buyer past none_of" with scenarios {
-  with_tool(() => {
-    holder = birch(`{"test": "none_of", "attribute": "segment", "values": ["public sector"]}`)
-    expect findings(delta(attributes: [("segment", "public  sector")]), [holder]) == [
-      nothing_owed,
-      "  A (Birch Bank), signed at $60.00: the clause needs segment to be none of [public sector]",
-    ]
-  })
-}
-
-test "stray spaces in attributes and a clause's values don't break a chain" with scenarios {
-  with_tool(() => {
-    deal = delta(attributes: [("region", "North\u{202f}America"), ("segment", "enterprise")])
-    holder = birch(`{"test": "same", "attribute": "region"}`, attributes: [
-      ("region", "North America"),
-      ("segment", "mid  market"),
-    ])
-
-    cedar = written(
-      "C",
-      "Cedar",
-      55,
-      attributes: [("region", "EMEA")],
-      tests: `{"test": "one_of", "attribute": "segment", "values": ["mid\u00a0market"]}`,
-    )
-
-    expect findings(deal, [holder, cedar]) == [
-      "As of 2027-04-01: refund $4,500.00, future revenue lost $13,500.00",
-      "  A (Birch Bank), signed at $60.00: refund $3,000.00, future revenue lost $9,000.00",
-      "    2027-01-01 to 2027-12-31: cut from $60.00 to $50.00, by D -> A",
-      "  C (Cedar), signed at $55.00: refund $1,500.00, future revenue lost $4,500.00",
-      "    2027-01-01 to 2027-12-31: cut from $55.00 to $50.00, by D -> A -> C",
-    ]
-  })
-}
-
-test "a misspelled product is another one, and both are named as they were written" with scenarios {
-  with_tool(() => {
-    product = each("Team Seat", "TeamSeats", " team\u{a0} SEAT")
-    expect findings(delta(product), [birch()]) == [
-      nothing_owed,
-      "  A (Birch Bank), signed at $60.00: the deal is for another product "
-        + "(\"{product}\", not \"Team Seats\")",
-    ]
-
-    printed = json.parse(run_on(delta(product), [birch()], "--json").stdout)
-    reason = printed.at("untriggered").item(0).at("reason")
-    expect reason.decode<Map<Text, Text>>() == Map.of_pairs([
-      ("kind", "other_product"),
-      ("deal_product", product),
-      ("holder_product", "Team Seats"),
-    ])
-  })
-}
 
 test "a one_of with no values is refused, whatever contract it's in" with scenarios {
   with_tool(() => {
@@ -541,55 +470,6 @@ test "a cut lasts for just the months that have units, even at a price of 0" wit
       .starts_with("Statement as of 2027-04-01: refund now $1,000.00, due later $0.00,")
     expect payments(with_ramp(delta(), [(2, 100, 0), (10, 100, 60)]), [paid_up()])
       == usual_payments()
-  })
-}
-
-test "an invisible character in a product doesn't hide a refund" with scenarios {
-  with_tool(() => {
-    product = each(
-      "Team Se\u{ad}ats",
-      "Team Seats\u{200e}",
-      "Team Seats\u{fe0f}",
-      "\u{2066}Team Seats\u{2069}",
-    )
-    expect payments(delta(product), [paid_up()]) == usual_payments()
-    expect payments(delta("Team Se-ats"), [paid_up()]) == ["Nothing is owed."]
-  })
-}
-
-test "an invisible character in a customer doesn't invent a refund" with scenarios {
-  with_tool(() => {
-    expect payments(written("D", "Acme\u{200e}", 50), [paid_up()]) == ["Nothing is owed."]
-  })
-}
-
-test "an invisible character doesn't get a buyer past none_of" with scenarios {
-  with_tool(() => {
-    barred = `{"test": "none_of", "attribute": "segment", "values": ["government"]}`
-    holder = paid_through("2027-03-31", birch(barred))
-    expect payments(delta(attributes: [("segment", "govern\u{ad}ment")]), [holder])
-      == ["Nothing is owed."]
-    expect run_on(delta(attributes: [("segment", "\u{200e}")]), [holder], "--statement")
-      == refused(`contract D has no attribute "segment", which the clause of A tests`)
-  })
-}
-
-test "a contract that's entered twice is refused, with both ids as they were written"
-    with scenarios {
-  with_tool(() => {
-    options = each("", "--statement")
-    id = each("A ", "a", "A\u{200b}")
-    expect run_on(delta(), [paid_up(), paid_up().replace(`"A"`, json.quote(id))], options)
-      == refused("two contracts have the same id, written as \"A\" and \"{id}\"")
-    expect run_on(delta(), [paid_up(), written("d", "Delta", 50)], options)
-      == refused(`two contracts have the same id, written as "d" and "D"`)
-  })
-}
-
-test "a copy of a contract under another id has its own account" with scenarios {
-  with_tool(() => {
-    expect payments(delta(), [paid_up(), paid_up().replace(`"A"`, `"A2"`)])
-      == usual_payments() + usual_payments()
   })
 }
 

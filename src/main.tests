@@ -2,28 +2,20 @@
 import server/scenarios { CommandResult, run_command }
 import ./best_price { Assessment }
 import ./pricing { Rate }
-import ./samples { invisibles }
 
 const example_bytes: [u8] = embed "../examples/deal.json"
 
-fn example() -> Text { example_bytes.utf8_lossy() }
+pub fn example_deal() -> Text { example_bytes.utf8_lossy() }
 
 pub fn with_tool(scene: fn()) {
-  scenarios.run(main, autostart: false, files: [("deal.json", example())], scene)
-}
-
-// Returns the message with which the example is refused, once `from` is replaced in it.
-fn refusal_of(from: Str, to: Str) -> Text {
-  outcome = run_command("", input: example().replace(from, to))
-  expect outcome.exit_code == 1 and outcome.stdout == ""
-  outcome.stderr.trim_prefix("best-price: ").trim()
+  scenarios.run(main, autostart: false, files: [("deal.json", example_deal())], scene)
 }
 
 test "the example is assessed, from a file or standard input" with scenarios {
   with_tool(() => {
     outcome = run_command("--json deal.json")
     expect outcome.exit_code == 0
-      and run_command(each("--json", "--json -"), input: example()) == outcome
+      and run_command(each("--json", "--json -"), input: example_deal()) == outcome
 
     // Acme drops $8 on 150 seats and Birch $5 on 200, from February to December. Acme has paid for
     // two of those months, and Birch for five.
@@ -50,68 +42,12 @@ test "the JSON keeps the names that other programs read" with scenarios {
 
     // At this price Acme undercuts Birch without the deal, which undercuts neither.
     outcome =
-      run_command("--json", input: example().replace(`"unit_price": 58`, `"unit_price": 45`))
+      run_command("--json", input: example_deal().replace(`"unit_price": 58`, `"unit_price": 45`))
     printed = json.parse(outcome.stdout)
     expect printed.at("untriggered").item(0).at("reason").at("kind").text() == "not_cheaper"
     earlier = printed.at("earlier_cuts").item(0)
     expect earlier.at("holder").at("contract").text() == "BIRCH-26"
     expect earlier.at("cut").at("first_day").text() == "2027-02-01"
-  })
-}
-
-test "a clause's values are read whatever their spelling" with scenarios {
-  with_tool(() => {
-    // Birch's cut comes through Acme, which is commercial.
-    outcome = run_command("", input: example().replace(`"education"`, `" COMMERCIAL "`))
-    expect outcome.stdout.contains("refund $2,400.00, future revenue lost $10,800.00\nPrices")
-  })
-}
-
-test "a mistake in the input is refused, and named" with scenarios {
-  with_tool(() => {
-    expect refusal_of("free_months", "free_month").contains("Did you mean free_months?")
-    expect refusal_of(`"max_percent"`, `"max"`).contains("Did you mean max_percent?")
-    expect refusal_of("[2400]", "[-1]") == `"deal.credits[0]": must be at least 0`
-    expect refusal_of("[2400]", "[24.001]")
-      == `"deal.credits[0]": must have at most 2 digits after the point`
-    expect refusal_of("[2400]", "[99999]")
-      == "contract DELTA-27: its credits are more than its fees"
-    expect refusal_of("2027-02-01", "2027-02-30")
-      == `"deal.start": must be a date, such as 2026-01-02`
-    expect refusal_of(`"months": 6`, `"months": 0`) == `"deal.ramp[0].months": must be at least 1`
-    expect refusal_of(`"Acme"`, `" "`) == `"contracts[0].customer": can't be blank`
-    expect refusal_of(`"volume"`, `"size"`)
-      .ends_with("must be same, one_of, none_of, volume or term")
-    expect refusal_of(`"max_percent": 100`, `"min_percent": 101, "max_percent": 100`)
-      == `"contracts[0].clause.tests[1]": min_percent is above max_percent`
-    expect refusal_of(`"attribute": "segment"`, `"attribute": "sector"`)
-      == `contract DELTA-27 has no attribute "sector", which the clause of BIRCH-26 tests`
-    expect refusal_of("BIRCH-26", "ACME-26") == "two contracts have the id ACME-26"
-  })
-}
-
-test "a blank isn't taken for an attribute's value" with scenarios {
-  with_tool(() => {
-    blank = each(`""`, `" "`, `"\u00a0\u200b"`)
-    expect refusal_of(`"EMEA"`, blank)
-      == `contract DELTA-27 has no attribute "region", which the clause of ACME-26 tests`
-    expect refusal_of(`"commercial"`, blank)
-      == `contract DELTA-27 has no attribute "segment", which the clause of BIRCH-26 tests`
-    expect refusal_of(`"education"`, blank)
-      == `"contracts[1].clause.tests[0].values[1]": can't be blank`
-  })
-}
-
-test "a name that's only an invisible character is blank, wherever it is" with scenarios {
-  with_tool(() => {
-    for char in invisibles {
-      blank = json.quote("{char}")
-      expect refusal_of(`"ACME-26"`, blank) == `"contracts[0].id": can't be blank`
-      expect refusal_of(`"Acme"`, blank) == `"contracts[0].customer": can't be blank`
-      expect refusal_of(`"Seats"`, blank) == `"deal.product": can't be blank`
-      expect refusal_of(`"education"`, blank).ends_with(`values[1]": can't be blank`)
-      expect refusal_of(`"EMEA"`, blank).contains(`has no attribute "region"`)
-    }
   })
 }
 
@@ -163,106 +99,9 @@ fn findings(deal: Str, contracts: [Text]) -> List<Text> {
     .map(line => Text(line))
 }
 
-const nothing_owed: Text = "As of 2027-04-01: refund $0.00, future revenue lost $0.00"
-
-const birch_is_cut: List<Text> = [
-  "As of 2027-04-01: refund $3,000.00, future revenue lost $9,000.00",
-  "  A (Birch Bank), signed at $60.00: refund $3,000.00, future revenue lost $9,000.00",
-  "    2027-01-01 to 2027-12-31: cut from $60.00 to $50.00, by D -> A",
-]
-
-test "a one_of with no values is refused, whatever contract it's in" with scenarios {
-  with_tool(() => {
-    unfilled = `{"test": "one_of", "attribute": "region", "values": []}`
-    deal = delta(attributes: [("region", "EMEA")])
-    holder = each(
-      birch(unfilled),
-      birch(unfilled, product: "Disk"),
-      birch(unfilled).replace("2027-01-01", "2020-01-01"),
-    )
-
-    options = each("", "--json", "--statement")
-    expect run_on(deal, [holder], options) == CommandResult {
-      exit_code: 1,
-      stderr: "best-price: \"contracts[0].clause.tests[0].values\": needs at least one value\n",
-    }
-
-    promising = written("D", "Delta", 50, attributes: [("region", "EMEA")], tests: unfilled)
-    expect run_on(promising, [birch()], options) == CommandResult {
-      exit_code: 1,
-      stderr: "best-price: \"deal.clause.tests[0].values\": needs at least one value\n",
-    }
-  })
-}
-
-test "a none_of with no values excludes nobody" with scenarios {
-  with_tool(() => {
-    holder = birch(`{"test": "none_of", "attribute": "region", "values": []}`)
-    expect findings(delta(attributes: [("region", "EMEA")]), [holder]) == birch_is_cut
-  })
-}
-
-test "prepaid days are refunded even if they haven't come" with scenarios {
-  with_tool(() => {
-    prepaid = birch().replace(`"start"`, `"paid_through": "2027-12-31", "start"`)
-    expect findings(delta().replace("2027-01-01", "2027-07-01"), [prepaid]) == [
-      "As of 2027-04-01: refund $6,000.00, future revenue lost $0.00",
-      "  A (Birch Bank), signed at $60.00: refund $6,000.00, future revenue lost $0.00",
-      "    2027-07-01 to 2027-12-31: cut from $60.00 to $50.00, by D -> A",
-    ]
-  })
-}
-
 // Adds these fields to a contract that `written` returned.
 fn with_fields(contract: Str, fields: Str) -> Text {
   contract.replace(`"start"`, "{fields}, \"start\"")
-}
-
-test "an assessment ignores how a contract is invoiced, and what it's been given back"
-    with scenarios {
-  with_tool(() => {
-    fields = each(`"invoice_months": 60`, `"given_back": [1000, 500]`, `"given_back": [72000]`)
-    expect findings(delta(), [with_fields(birch(), fields)]) == birch_is_cut
-  })
-}
-
-test "an assessment ignores lump_sum" with scenarios {
-  with_tool(() => {
-    field = each(`"lump_sum": true`, `"lump_sum": false`)
-    holder = with_fields(birch(), "\"invoice_months\": 3, {field}")
-    expect findings(with_fields(delta(), field), [holder]) == birch_is_cut
-  })
-}
-
-test "a lump_sum that isn't true or false is refused, and named" with scenarios {
-  with_tool(() => {
-    value = each(`"yes"`, "1", "0", `"true"`, "null", "[]")
-    field = "\"lump_sum\": {value}"
-    reason = if value == "null" { "is null" } else { "must be true or false" }
-    options = each("", "--statement")
-    expect run_on(delta(), [with_fields(birch(), field)], options)
-      == CommandResult { exit_code: 1, stderr: "best-price: \"contracts[0].lump_sum\": {reason}\n" }
-
-    expect run_on(with_fields(delta(), field), [birch()], options)
-      == CommandResult { exit_code: 1, stderr: "best-price: \"deal.lump_sum\": {reason}\n" }
-  })
-}
-
-test "a bad invoice_months or given_back is refused, and named" with scenarios {
-  with_tool(() => {
-    (fields, message) = each(
-      (`"invoice_months": 0`, `"contracts[0].invoice_months": must be at least 1`),
-      (`"given_back": [-1]`, `"contracts[0].given_back[0]": must be at least 0`),
-      (
-        `"given_back": [1.005]`,
-        `"contracts[0].given_back[0]": must have at most 2 digits after the point`,
-      ),
-      (`"given_back": [72000, 0.01]`, "contract A: its given_back adds up to more than its fees"),
-    )
-
-    expect run_on(delta(), [with_fields(birch(), fields)], each("", "--statement"))
-      == CommandResult { exit_code: 1, stderr: "best-price: {message}\n" }
-  })
 }
 
 fn paid_through(last_day: Str, contract: Str) -> Text {
@@ -355,19 +194,6 @@ test "lump_sum doesn't give a contract an account" with scenarios {
   })
 }
 
-test "a statement refuses a misspelled field, or a missing attribute" with scenarios {
-  with_tool(() => {
-    misspelled = run_without_deal([with_fields(birch(), `"givenback": [1]`)], "--statement")
-    expect misspelled.exit_code == 1 and misspelled.stderr.contains("Did you mean given_back?")
-
-    holder = birch(`{"test": "same", "attribute": "region"}`, attributes: [("region", "EU")])
-    expect run_without_deal([holder, written("E", "Echo", 40)], "--statement") == CommandResult {
-      exit_code: 1,
-      stderr: "best-price: contract E has no attribute \"region\", which the clause of A tests\n",
-    }
-  })
-}
-
 fn refused(message: Str) -> CommandResult {
   CommandResult { exit_code: 1, stderr: "best-price: {message}\n" }
 }
@@ -451,18 +277,6 @@ fn with_ramp(contract: Str, steps: [(Int, Int, Rate)]) -> Text {
 fn paid_up() -> Text { paid_through("2027-03-31", quarterly("")) }
 
 fn usual_payments() -> List<Text> { [Text("refund now $3,000.00")] + rebated_quarters[1..] }
-
-test "a step with no units is refused, whatever contract it's in" with scenarios {
-  with_tool(() => {
-    options = each("", "--statement")
-    expect run_on(with_ramp(delta(), [(1, 1, 50), (11, 0, 50)]), [paid_up()], options)
-      == refused(`"deal.ramp[1].quantity": must be at least 1`)
-
-    holder = paid_up().replace("Team Seats", each("Team Seats", "Disk"))
-    expect run_on(delta(), [with_ramp(holder, [(1, 1, 60), (11, 0, 60)])], options)
-      == refused(`"contracts[0].ramp[1].quantity": must be at least 1`)
-  })
-}
 
 test "a cut lasts for just the months that have units, even at a price of 0" with scenarios {
   with_tool(() => {

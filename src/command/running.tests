@@ -4,7 +4,7 @@ import json { Json }
 import server/scenarios { CommandResult, run_command }
 import ./written { Written }
 
-data Input is Json { as_of: Text, deal: Written?, contracts: List<Written> }
+data Input is Json { as_of: Text, deal: json.Tree?, contracts: List<json.Tree> }
 
 pub fn run_on(
   deal: Written?,
@@ -12,7 +12,13 @@ pub fn run_on(
   options: Str = "",
   as_of: Str = "2027-04-01",
 ) -> CommandResult {
-  run_command(options, input: json.encode(Input { as_of, deal, contracts }))
+  input = Input {
+    as_of,
+    deal: deal?.as_json(),
+    contracts: contracts.map(contract => contract.as_json()),
+  }
+
+  run_command(options, input: json.encode(input))
 }
 
 pub fn refused(message: Str) -> CommandResult {

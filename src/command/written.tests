@@ -1,7 +1,6 @@
 // Contracts as a user writes them for the command. They aren't `Terms`, which couldn't hold a
 // mistake, would tidy a clause's values, and would write out every default.
-import format { Flat }
-import json { Json, RawJson }
+import json { Json }
 import ../price { FineUsd, Usd }
 
 // A field that's none is left out of the JSON.
@@ -18,10 +17,22 @@ pub data Written {
   invoice_months: Int? = none,
   given_back: List<Usd>? = none,
   lump_sum: Bool? = none,
-  mistakes: Flat<Map<Text, RawJson>> = Flat(Map()),  // further fields, from `mistake`
+  mistake: Mistake? = none,
 }
 
-pub Written is Json
+Written is Json { skip mistake }
+
+// A field with a name or a value that Written can't hold. The value is JSON.
+pub data Mistake { field: Text, value: Text }
+
+pub fn Written.as_json(self) -> json.Tree {
+  var fields = json.parse(json.encode(self)).tree()
+  if @mistake is some(wrong) {
+    expect fields.put(wrong.field, json.parse(wrong.value).tree())
+  }
+
+  fields
+}
 
 pub data WrittenStep { months: Int, quantity: Int, unit_price: FineUsd }
 pub data WrittenClause { tests: List<WrittenTest> }
@@ -39,11 +50,6 @@ pub fn step(unit_price: FineUsd, months: Int = 12, quantity: Int = 100) -> Writt
 
 pub fn attributes(pairs: [(Str, Str)]) -> Map<Text, Text> {
   Map.of(pairs, ((name, value)) => (Text(name), Text(value)))
-}
-
-// A field whose name or value, which is given as JSON, is one that Written can't hold.
-pub fn mistake(field: Str, value: Str) -> Flat<Map<Text, RawJson>> {
-  Flat(Map.of_pairs([(Text(field), RawJson.read_json(value) else panic("a value is JSON"))]))
 }
 
 // Each of these clauses has just the test that it's named for.

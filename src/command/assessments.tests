@@ -1,8 +1,9 @@
 // What the command's assessment says.
+import json
 import server/scenarios { run_command }
 import ../main { example_deal, with_tool }
-import ./running { findings, usual_findings }
-import ./written { Written, attributes, bare_acme, delta, none_of }
+import ./running { findings, report_on, usual_findings }
+import ./written { Written, acme, attributes, bare_acme, delta, none_of }
 
 test "a clause's values are read whatever their spelling" with scenarios {
   with_tool(() => {
@@ -49,5 +50,17 @@ test "an assessment ignores lump_sum" with scenarios {
     lump_sum = each(true, false)
     holder = Written { ..bare_acme, invoice_months: 3, lump_sum }
     expect findings(Written { ..delta, lump_sum }, [holder]) == usual_findings
+  })
+}
+
+test "a reason with no details is just its kind in the JSON" with scenarios {
+  with_tool(() => {
+    (holder, reason) = each(
+      (Written { ..acme, customer: "delta" }, `{"kind":"same_customer"}`),
+      (Written { ..acme, start: "2026-01-01" }, `{"kind":"no_shared_days"}`),
+    )
+
+    printed = json.parse(report_on(delta, [holder], "--json"))
+    expect printed.at("untriggered").item(0).at("reason").json() == reason
   })
 }

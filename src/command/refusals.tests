@@ -3,7 +3,7 @@ import json
 import server/scenarios { run_command }
 import ../main { example_deal, with_tool }
 import ../samples { invisibles }
-import ./running { refused, run_on }
+import ./running { needs_paid_through, refused, run_on }
 import ./written { Mistake, Written, acme, attributes, bare_acme, delta, one_of, same, step }
 
 // Returns the message with which examples/deal.json is refused, once `from` is mistyped as `to`.
@@ -136,5 +136,34 @@ test "a statement refuses a misspelled field, or a missing attribute" with scena
     echo = Written { id: "E", customer: "Echo", ramp: [step(40)] }
     expect run_on(none, [holder, echo], "--statement")
       == refused(`contract E has no attribute "region", which the clause of A tests`)
+  })
+}
+
+test "of a faulty contract and a repeated id, the one that comes first is named" with scenarios {
+  with_tool(() => {
+    options = each("", "--statement")
+    repeat = Written { ..acme, id: "a" }
+    expect run_on(delta, [Written { ..acme, free_months: 13 }, repeat], options)
+      == refused("contract A: it has more free months than months")
+    expect run_on(delta, [acme, Written { ..repeat, free_months: 13 }], options)
+      == refused(`two contracts have the same id, written as "A" and "a"`)
+  })
+}
+
+test "an empty ramp is named before its free months" with scenarios {
+  with_tool(() => {
+    expect run_on(delta, [Written { ..acme, ramp: [], free_months: 1 }], each("", "--statement"))
+      == refused("contract A: its ramp has no units")
+  })
+}
+
+test "a missing attribute is named before a missing paid_through" with scenarios {
+  with_tool(() => {
+    in_eu = attributes([("region", "EU")])
+    holder = Written { ..acme, attributes: in_eu, clause: same("region"), paid_through: none }
+    expect run_on(delta, [holder], "--statement")
+      == refused(`contract D has no attribute "region", which the clause of A tests`)
+    expect run_on(Written { ..delta, attributes: in_eu }, [holder], "--statement")
+      == refused("{needs_paid_through}: A")
   })
 }

@@ -53,6 +53,14 @@ pub fn payments(deal: Written, contracts: [Written], as_of: Str = "2027-04-01") 
     .map(line => Text(line.trim()))
 }
 
+// The lines of a statement that give each account and its cuts.
+pub fn cuts(deal: Written, contracts: [Written], as_of: Str = "2027-04-01") -> List<Text> {
+  report_on(deal, contracts, "--statement", as_of)
+    .lines()
+    .filter(line => line.contains("signed at") or line.contains("cut from"))
+    .map(line => Text(line.trim()))
+}
+
 pub const costs_nothing: Text = "As of 2027-04-01: refund $0.00, future revenue lost $0.00"
 
 // The findings when `delta` cuts Acme to $50.
@@ -72,3 +80,6 @@ pub const rebated_quarters: List<Text> = [
 
 // Its payments, since it has paid the first of them.
 pub const usual_payments: List<Text> = [Text("refund now $3,000.00")] + rebated_quarters[1..]
+
+pub const needs_paid_through: Text =
+  "paid_through is needed for each contract that has a cut and starts before as_of"

@@ -67,6 +67,10 @@ pub fn none_of(attribute: Str, values: [Text]) -> WrittenClause {
   WrittenClause { tests: [WrittenTest { test: "none_of", attribute, values }] }
 }
 
+pub fn term(min_percent: Int) -> WrittenClause {
+  WrittenClause { tests: [WrittenTest { test: "term", min_percent }] }
+}
+
 // Contract A is always Acme's. It has 100 seats for 2027 at $60, and a clause.
 pub const bare_acme = Written { id: "A", customer: "Acme", ramp: [step(60)], clause: no_tests }
 

@@ -14,18 +14,46 @@ fn promised(terms: Terms, promise: Clause = Clause { tests: [] }) -> Terms {
   Terms { ..terms, clause: promise, paid_through: date("2027-03-31") }
 }
 
-fn paid_through(last_day: Str, terms: Terms) -> Terms {
-  Terms { ..terms, paid_through: date(last_day) }
+const acme = promised(Terms { ..seats("A", 60), invoice_months: 3 })
+const lump_sum = Terms { ..acme, lump_sum: true }
+
+// Its last invoice is for $0. A deal at $30 saves it $18,000.
+const ends_free = Terms {
+  ..acme,
+  ramp: [
+    Step { months: 9, quantity: 100, unit_price: 60 },
+    Step { months: 3, quantity: 100, unit_price: 0 },
+  ],
 }
 
-const acme = promised(Terms { ..seats("A", 60), invoice_months: 3 })
+// Its fees are the most that a contract can have.
+const largest_ramp: List<Step> = [
+  Step { months: 1, quantity: Int.max_value(), unit_price: 0.000001 },
+]
+
+fn in_region(terms: Terms, region: Str) -> Terms {
+  Terms { ..terms, attributes: Map.of_pairs([("region", Text(region))]) }
+}
+
+fn six_contracts() -> List<Terms> {
+  same_region = Clause { tests: [:same(Attribute { attribute: "region" })] }
+  as_long = Clause { tests: [:term(Band { min_percent: 100 })] }
+  [
+    Terms { ..seats("G", 9), product: "Disk" },
+    promised(Terms { ..seats("F", 10), product: "Disk", invoice_months: 12 }),
+    in_region(seats("E", 40, "2027-10-01", 3), "EU"),
+    in_region(seats("D", 50, months: 6), "EU"),
+    in_region(promised(Terms { ..seats("B", 55), invoice_months: 12 }, as_long), "US"),
+    in_region(Terms { ..acme, clause: same_region }, "EU"),
+  ]
+}
 
 fn only_account(book: [Terms], as_of: Date = april_first) -> Account {
   [account] = statement(book, as_of).accounts else panic("there should be one account")
   account
 }
 
-fn billed(account: Account) -> List<Usd> { account.invoices.map(invoice => invoice.amount) }
+fn invoiced(account: Account) -> List<Usd> { account.invoices.map(invoice => invoice.amount) }
 
 fn rebates(account: Account) -> List<Usd> { account.invoices.map(invoice => invoice.rebate) }
 
@@ -43,7 +71,7 @@ fn totals(book: [Terms], as_of: Date = april_first) -> (Usd, Usd, Usd) {
 
 test "what's been given back comes off the refund now, and then off the rebates" {
   some_back = only_account([Terms { ..acme, given_back: [1000, 500] }, seats("D", 50)])
-  expect some_back.owed == 12_000 and billed(some_back) == [18_000, 18_000, 18_000]
+  expect some_back.owed == 12_000 and invoiced(some_back) == [18_000, 18_000, 18_000]
   expect some_back.given_back == 1500 and some_back.refund_now == 1500
   expect rebates(some_back) == [3000, 3000, 3000]
 
@@ -55,23 +83,6 @@ test "what's been given back comes off the refund now, and then off the rebates"
   expect too_much.refund_now == 0 and rebates(too_much) == [0, 0, 0]
   expect too_much.closing_refund == 0 and too_much.overpaid == 1000
   expect totals([Terms { ..acme, given_back: [72_000] }, seats("D", 50)]) == (0, 0, 60_000)
-}
-
-fn in_region(terms: Terms, region: Str) -> Terms {
-  Terms { ..terms, attributes: Map.of_pairs([("region", Text(region))]) }
-}
-
-fn six_contracts() -> List<Terms> {
-  same_region = Clause { tests: [:same(Attribute { attribute: "region" })] }
-  as_long = Clause { tests: [:term(Band { min_percent: 100 })] }
-  [
-    Terms { ..seats("G", 9), product: "Disk" },
-    promised(Terms { ..seats("F", 10), product: "Disk", invoice_months: 12 }),
-    in_region(seats("E", 40, "2027-10-01", 3), "EU"),
-    in_region(seats("D", 50, months: 6), "EU"),
-    in_region(promised(Terms { ..seats("B", 55), invoice_months: 12 }, as_long), "US"),
-    in_region(Terms { ..acme, clause: same_region }, "EU"),
-  ]
 }
 
 test "a statement covers every product, and every contract's whole term" {
@@ -110,17 +121,13 @@ test "a statement refuses a repeated id or a faulty contract, whatever its produ
 }
 
 test "a saving that no invoice has room for is a closing refund" {
-  ramp = [
-    Step { months: 9, quantity: 100, unit_price: 60 },
-    Step { months: 3, quantity: 100, unit_price: 0 },
-  ]
-  book = [Terms { ..acme, ramp }, seats("D", 30)]
+  book = [ends_free, seats("D", 30)]
   account = only_account(book)
   expect account.owed == 18_000 and account.closing_refund == 4500
-  expect billed(account) == [18_000, 18_000, 0] and rebates(account) == [4500, 4500, 0]
+  expect invoiced(account) == [18_000, 18_000, 0] and rebates(account) == [4500, 4500, 0]
   expect totals(book) == (4500, 13_500, 0)
 
-  rebated = paid_through("2027-12-31", Terms { ..acme, ramp, given_back: [4500, 4500, 4500] })
+  rebated = Terms { ..ends_free, paid_through: date("2027-12-31"), given_back: [4500, 4500, 4500] }
   expect totals([rebated, seats("D", 30)], date("2028-01-01")) == (4500, 0, 0)
 }
 
@@ -143,7 +150,7 @@ test "credits put off the rebates, and nothing is refunded while no invoice is p
   expect cuts_of(account) == ["2027-01-01..2027-12-31 30 to 10 by D>A"] and account.owed == 24_000
   expect account.invoices.map(invoice => "{invoice.first_day}..{invoice.last_day}")
     == ["2027-01-01..2027-05-31", "2027-06-01..2027-10-31", "2027-11-01..2027-12-31"]
-  expect billed(account) == [0, 24_000, 12_000] and rebates(account) == [0, 20_000, 4000]
+  expect invoiced(account) == [0, 24_000, 12_000] and rebates(account) == [0, 20_000, 4000]
   expect totals([holder, seats("D", 10)]) == (0, 24_000, 0)
 
   // Once it has begun, the invoice for $0 counts as paid.
@@ -153,13 +160,13 @@ test "credits put off the rebates, and nothing is refunded while no invoice is p
 test "an invoice is paid once its first day is, and no cent is lost to rounding" {
   ramp: List<Step> = [Step { months: 3, quantity: 1, unit_price: 10.005 }]
   holder = Terms { ..acme, ramp, invoice_months: 1 }
-  book = [paid_through("2026-12-31", holder), seats("D", 0)]
+  book = [Terms { ..holder, paid_through: date("2026-12-31") }, seats("D", 0)]
   unpaid = only_account(book, date("2027-01-01"))
-  expect unpaid.owed == 30.01 and billed(unpaid) == [10, 10.01, 10]
+  expect unpaid.owed == 30.01 and invoiced(unpaid) == [10, 10.01, 10]
   expect unpaid.invoices.all(invoice => invoice.to_pay == 0)
   expect totals(book, date("2027-01-01")) == (0, 30.01, 0)
 
-  begun = [paid_through("2027-01-01", holder), seats("D", 0)]
+  begun = [Terms { ..holder, paid_through: date("2027-01-01") }, seats("D", 0)]
   expect only_account(begun, date("2027-01-02")).invoices == unpaid.invoices[1..]
   expect totals(begun, date("2027-01-02")) == (10, 20.01, 0)
 }
@@ -190,8 +197,6 @@ test "an overpayment isn't set against the same customer's other contract" {
   expect totals([acme, second, seats("D", 50)]) == (3000, 9000, 8000)
 }
 
-const lump_sum = Terms { ..acme, lump_sum: true }
-
 test "what's been given back comes off a lump sum" {
   expect totals([Terms { ..lump_sum, given_back: [1000, 500] }, seats("D", 50)]) == (10_500, 0, 0)
   expect totals([Terms { ..lump_sum, given_back: [12_000] }, seats("D", 50)]) == (0, 0, 0)
@@ -220,14 +225,10 @@ test "what a later deal adds to a lump sum is refunded, even before its cut begi
 }
 
 test "a lump sum takes in the closing refund" {
-  ramp = [
-    Step { months: 9, quantity: 100, unit_price: 60 },
-    Step { months: 3, quantity: 100, unit_price: 0 },
-  ]
-  holder = paid_through("2027-04-30", Terms { ..acme, ramp })
+  holder = Terms { ..ends_free, paid_through: date("2027-04-30") }
   at_once = only_account([Terms { ..holder, lump_sum: true }, seats("D", 30)], date("2027-05-01"))
   expect at_once.owed == 18_000 and at_once.refund_now == 18_000 and at_once.closing_refund == 0
-  expect billed(at_once) == [18_000, 0] and rebates(at_once) == [0, 0]
+  expect invoiced(at_once) == [18_000, 0] and rebates(at_once) == [0, 0]
 
   spread = only_account([holder, seats("D", 30)], date("2027-05-01"))
   expect spread.refund_now == 9000
@@ -236,15 +237,16 @@ test "a lump sum takes in the closing refund" {
 }
 
 test "a lump sum stops at the paid invoices, and a later statement refunds the rest" {
-  monthly = paid_through("2027-01-31", Terms { ..lump_sum, invoice_months: 1 })
+  monthly = Terms { ..lump_sum, invoice_months: 1, paid_through: date("2027-01-31") }
   first = only_account([monthly, seats("D", 50)], date("2027-02-01"))
   expect first.owed == 12_000 and first.refund_now == 6000
   expect rebates(first) == [0, 0, 0, 0, 0, 1000, 1000, 1000, 1000, 1000, 1000]
 
   refunded = Terms { ..monthly, given_back: [6000] }
   expect totals([refunded, seats("D", 50)], date("2027-02-01")) == (0, 6000, 0)
-  expect totals([paid_through("2027-02-28", refunded), seats("D", 50)], date("2027-03-01"))
-    == (6000, 0, 0)
+
+  month_later = Terms { ..refunded, paid_through: date("2027-02-28") }
+  expect totals([month_later, seats("D", 50)], date("2027-03-01")) == (6000, 0, 0)
 }
 
 test "no lump sum is refunded before any cash has come in" {
@@ -254,13 +256,12 @@ test "no lump sum is refunded before any cash has come in" {
 }
 
 test "the largest contract can be paid back in full" {
-  ramp: List<Step> = [Step { months: 1, quantity: Int.max_value(), unit_price: 0.000001 }]
-  expect totals([Terms { ..acme, ramp }, seats("D", 0)]) == (9_223_372_036_854.77, 0, 0)
+  expect totals([Terms { ..acme, ramp: largest_ramp }, seats("D", 0)])
+    == (9_223_372_036_854.77, 0, 0)
 }
 
 test "a statement whose totals don't fit is refused" {
-  ramp: List<Step> = [Step { months: 1, quantity: Int.max_value(), unit_price: 0.000001 }]
-  most = Terms { ..seats("A", 60), ramp, given_back: [9_223_372_036_854.77] }
+  most = Terms { ..seats("A", 60), ramp: largest_ramp, given_back: [9_223_372_036_854.77] }
   book = List.filled_by(10_001, at => Terms { ..most, id: "C{at}" })
   expect statement(book, april_first) fails :totals_too_large
   expect totals(book[1..]) == (0, 0, 92_233_720_368_547_700)

@@ -1,6 +1,7 @@
 #!/bin/sh
 # Runs the built program's statement on large books whose answers are known. Each takes seconds.
 set -eu
+. "$(dirname "$0")/helpers/book.sh"
 
 expect_totals() {
   timeout 60 "$PROGRAM" --statement book.json > out || { echo "exit code $? for $1"; exit 1; }
@@ -8,69 +9,49 @@ expect_totals() {
   [ "$totals" = "Statement as of 2027-04-01: $1" ] || { echo "expected $1, not $totals"; exit 1; }
 }
 
-# Writes book.json by the awk STATEMENTS, which call `contract` for each contract of one seat.
-write_book() {
-  awk '
-    function contract(product, start, months, price, fields) {
-      if (count++) printf ","
-      printf "{\"id\":\"C%d\",\"customer\":\"c%d\",\"product\":\"%s\",", count, count, product
-      printf "\"start\":\"%s\",", start
-      printf "\"ramp\":[{\"months\":%d,\"quantity\":1,\"unit_price\":%d}]%s}", months, price, fields
-    }
-    BEGIN {
-      unstated = ",\"clause\":{\"tests\":[]}"
-      clause = unstated ",\"paid_through\":\"2027-03-31\""
-      printf "{\"as_of\":\"2027-04-01\",\"contracts\":["
-      '"$1"'
-      print "]}"
-    }' > book.json
-}
-
 # 10,000 contracts overlap, and nearly all start on different days. Each of 100 holders saves $10 a
 # month for 60 years, of which three months have been paid for.
 write_book '
-  for (n = 0; n < 100; n++) contract("Seats", "2027-01-01", 720, 60, clause)
-  contract("Seats", "2027-01-01", 720, 50, "")
-  for (n = 0; n < 9899; n++) {
-    start = sprintf("%d-%02d-%02d", 2027 + int(n / 336), 1 + int(n / 28) % 12, 1 + n % 28)
-    contract("Seats", start, 360, 51 + n % 30, "")
-  }'
+  holder = clause() paid_through("2027-03-31")
+  for (n = 0; n < 100; n++) contract("Seats", "2027-01-01", 720, 60, holder)
+  contract("Seats", "2027-01-01", 720, 50)
+  for (n = 0; n < 9899; n++) contract("Seats", nth_date(n), 360, 51 + n % 30)'
 expect_totals 'refund now $3,000.00, due later $717,000.00, overpaid $0.00'
 
 # Time has to grow in step with a contract's invoices, and with the number of products.
 write_book '
-  contract("Seats", "2027-01-01", 95000, 60, clause)
-  contract("Seats", "2027-01-01", 95000, 50, "")'
+  contract("Seats", "2027-01-01", 95000, 60, clause() paid_through("2027-03-31"))
+  contract("Seats", "2027-01-01", 95000, 50)'
 expect_totals 'refund now $30.00, due later $949,970.00, overpaid $0.00'
 
 # Of two lump sums of $950,000, one is prepaid, and the other stops at its three paid invoices.
 write_book '
-  lump_sum = ",\"lump_sum\":true"
-  contract("Seats", "2027-01-01", 95000, 60, unstated lump_sum ",\"paid_through\":\"9999-01-01\"")
-  contract("Seats", "2027-01-01", 95000, 60, clause lump_sum)
-  contract("Seats", "2027-01-01", 95000, 50, "")'
+  lump_sum = clause() "\"lump_sum\":true,"
+  contract("Seats", "2027-01-01", 95000, 60, lump_sum paid_through("9999-01-01"))
+  contract("Seats", "2027-01-01", 95000, 60, lump_sum paid_through("2027-03-31"))
+  contract("Seats", "2027-01-01", 95000, 50)'
 expect_totals 'refund now $950,180.00, due later $949,820.00, overpaid $0.00'
 
 # Nothing has been paid, but 24,000 invoices for $0 have begun, so only the last one is listed.
 write_book '
-  unpaid = unstated ",\"paid_through\":\"0001-01-01\",\"free_months\":24000"
+  unpaid = clause() paid_through("0001-01-01") "\"free_months\":24000,"
   contract("Seats", "0027-04-01", 24001, 60, unpaid)
-  contract("Seats", "0027-04-01", 24001, 0, "")'
+  contract("Seats", "0027-04-01", 24001, 0)'
 expect_totals 'refund now $0.00, due later $60.00, overpaid $0.00'
 [ "$(grep -c '^  invoice' out)" = 1 ] || { echo "expected one invoice to be listed"; exit 1; }
 
 write_book '
   for (n = 0; n < 50000; n++) {
-    contract("P" n, "2027-01-01", 4, 60, clause)
-    contract("P" n, "2027-01-01", 4, 50, "")
+    contract("P" n, "2027-01-01", 4, 60, clause() paid_through("2027-03-31"))
+    contract("P" n, "2027-01-01", 4, 50)
   }'
 expect_totals 'refund now $1,500,000.00, due later $500,000.00, overpaid $0.00'
 
 # However many contracts lack paid_through, the refusal names them all.
 write_book '
   for (n = 0; n < 50000; n++) {
-    contract("P" n, "2027-01-01", 4, 60, unstated)
-    contract("P" n, "2027-01-01", 4, 50, "")
+    contract("P" n, "2027-01-01", 4, 60, clause())
+    contract("P" n, "2027-01-01", 4, 50)
   }'
 code=0
 timeout 60 "$PROGRAM" --statement book.json > out 2> err || code=$?

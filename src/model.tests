@@ -3,98 +3,21 @@
 // mistake with the code.
 import random
 import time { Date }
-import unicode
 import ./best_price {
   Account, Assessment, FailedTests, Party, PriceCut, Products, Reason, Reduction, Refusal,
   Statement, Untriggered, assess, statement,
 }
 import ./clause { Allowed, Attribute, Band, Choices, Clause, Name, Test }
 import ./contract { Terms }
+import ./model/cuts { expect_best_chain, expect_true_chain, expect_whole_runs, prices_reported }
+import ./model/matching {
+  Fraction, fees_in_micros, is_in_force, is_less, is_same_name, micros_in_a_cent, month_start,
+  party, passes, plus, prices_on, region, schedule, share_a_day, shown, signed_price,
+}
 import ./payback { Invoice }
 import ./price { FineUsd, Usd }
 import ./pricing { Step }
 import ./samples { date, invisibles, wide_spaces }
-
-// Dollars for each unit-month.
-data Fraction { top: i128, bottom: i128 }
-
-fn is_less(a: Fraction, b: Fraction) -> Bool { a.top * b.bottom < b.top * a.bottom }
-
-fn shown(price: Fraction) -> FineUsd {
-  FineUsd.units(Int((price.top * 2_000_000 + price.bottom) / (price.bottom * 2)))
-}
-
-// The step that applies in each month.
-fn schedule(terms: Terms) -> List<Step> {
-  terms.ramp.flat_map(step => List.filled(step.months, step))
-}
-
-fn units(terms: Terms) -> Int { schedule(terms).sum(step => step.quantity) }
-
-fn fees_in_micros(terms: Terms) -> Int {
-  schedule(terms)[terms.free_months..].sum(step => step.quantity * step.unit_price.units)
-    - terms.credits.sum(credit => credit.units * 10_000)
-}
-
-fn month_start(terms: Terms, month: Int) -> Date {
-  terms.start.plus_months(month) else panic("it's near 2028")
-}
-
-fn is_in_force(terms: Terms, day: Date) -> Bool {
-  terms.start <= day and day < month_start(terms, terms.ramp.sum(step => step.months))
-}
-
-fn is_within(band: Band, theirs: Fraction, ours: Fraction) -> Bool {
-  percent = Fraction { top: 100 * theirs.top * ours.bottom, bottom: theirs.bottom * ours.top }
-  not is_less(percent, Fraction { top: band.min_percent, bottom: 1 })
-    and not (band.max_percent is some(limit)
-      and is_less(Fraction { top: limit, bottom: 1 }, percent))
-}
-
-// Any run of spaces counts as one, and an invisible character as nothing.
-fn words(name: Str) -> List<Text> {
-  visible = unicode.split_where(name, char => invisibles.has(char)).join("")
-  unicode
-    .split_where(visible, char => wide_spaces.has(char))
-    .filter(word => word != "")
-    .map(word => word.lower_ascii())
-}
-
-fn is_same_name(a: Str, b: Str) -> Bool { words(a) == words(b) }
-
-fn region(terms: Terms) -> Text {
-  terms.attributes.get("region") else panic("every contract has one")
-}
-
-fn is_listed(values: [Name], name: Str) -> Bool {
-  values.any(value => is_same_name("{value}", name))
-}
-
-fn passes(comparison: Test, holder: Terms, buyer: Terms) -> Bool {
-  (theirs, ours) = (schedule(buyer).size, schedule(holder).size)
-  match comparison {
-    :same(_) => is_same_name(region(holder), region(buyer))
-    :one_of(choices) => is_listed(choices.values, region(buyer))
-    :none_of(choices) => not is_listed(choices.values, region(buyer))
-    :volume(band) => is_within(
-      band,
-      Fraction { top: units(buyer), bottom: theirs },
-      Fraction { top: units(holder), bottom: ours },
-    )
-    :term(band) =>
-      is_within(band, Fraction { top: theirs, bottom: 1 }, Fraction { top: ours, bottom: 1 })
-  }
-}
-
-fn is_comparable(holder: Terms, buyer: Terms) -> Bool {
-  holder.clause is some(promise)
-    and is_same_name(buyer.product, holder.product)
-    and not is_same_name(buyer.customer, holder.customer)
-    and promise.tests.all(comparison => passes(comparison, holder, buyer))
-}
-
-// If two contracts share a day, they share the day on which the later one starts.
-fn share_a_day(a: Terms, b: Terms) -> Bool { is_in_force(a, b.start) or is_in_force(b, a.start) }
 
 fn reason_not_triggered(holder: Terms, deal: Terms) -> Reason {
   if not is_same_name(holder.product, deal.product) {
@@ -106,31 +29,6 @@ fn reason_not_triggered(holder: Terms, deal: Terms) -> Reason {
   promise = holder.clause else panic("only a promise has a reason")
   failed = promise.tests.filter(comparison => not passes(comparison, holder, deal))
   if failed.is_empty() { :not_cheaper } else { :not_comparable(FailedTests { failed }) }
-}
-
-fn signed_price(terms: Terms) -> Fraction {
-  Fraction { top: fees_in_micros(terms), bottom: units(terms) * 1_000_000 }
-}
-
-// Matches one broken promise after another, until there are none.
-fn prices_on(day: Date, book: [Terms]) -> List<Fraction> {
-  var prices = book.map(signed_price), has_changed = true
-  while has_changed {
-    has_changed = false
-    for h, holder in book {
-      for b, buyer in book {
-        if is_less(prices[b], prices[h])
-            and is_in_force(holder, day)
-            and is_in_force(buyer, day)
-            and is_comparable(holder, buyer) {
-          prices[h] = prices[b]
-          has_changed = true
-        }
-      }
-    }
-  }
-
-  prices
 }
 
 // What the drop from `before` to `after` is worth on these days, in whole cents.
@@ -215,57 +113,6 @@ fn random_day(edit rng: random.Rng) -> Date {
   )
 }
 
-fn expect_true_chain(cut: PriceCut, id: Str, book: [Terms]) {
-  chain =
-    cut.chain.map(link => book.first_where(terms => terms.id == link) else panic("unknown id"))
-  expect cut.chain[cut.chain.size - 1] == id
-  expect Set.of(cut.chain).size == chain.size
-  expect shown(signed_price(chain[0])) == cut.price_after
-  expect chain.all(terms => is_in_force(terms, cut.first_day) and is_in_force(terms, cut.last_day))
-  for link in 1..chain.size { expect is_comparable(chain[link], chain[link - 1]) }
-}
-
-// Of the contracts that could have cut `holder` to `price`, finds the one whose id sorts first, and
-// the size of a shortest chain from it. A chain only runs through contracts that it cuts.
-fn best_chain(holder: Int, price: Fraction, day: Date, book: [Terms]) -> (Text, Int) {
-  var sources = List<(Text, Int)>(), size = 1
-  var seen: List<Int> = [holder], frontier: List<Int> = [holder]
-  while not frontier.is_empty() {
-    size += 1
-    var next = List<Int>()
-    for b, buyer in book {
-      is_matched = frontier.any(h => is_comparable(book[h], buyer))
-      if seen.has(b) or not is_in_force(buyer, day) or not is_matched { continue }
-      seen.push(b)
-      if is_less(price, signed_price(buyer)) {
-        next.push(b)
-      } else {
-        sources.push((buyer.id, size))
-      }
-    }
-
-    frontier = next
-  }
-
-  sources.min() else panic("a price that was cut came from somewhere")
-}
-
-fn expect_best_chain(cuts: [PriceCut], holder: Int, price: Fraction, day: Date, book: [Terms]) {
-  for cut in cuts_on(day, cuts) {
-    expect (cut.chain[0], cut.chain.size) == best_chain(holder, price, day, book)
-  }
-}
-
-// Cuts are in order of date, and one that just carries on isn't reported as two.
-fn expect_whole_runs(cuts: [PriceCut]) {
-  for at in 1..cuts.size {
-    (last, cut) = (cuts[at - 1], cuts[at])
-    gap = time.days_between(last.last_day, cut.first_day)
-    expect gap > 1
-      or (gap == 1 and (last.price_before, last.chain) != (cut.price_before, cut.chain))
-  }
-}
-
 // The deal is the last of the book.
 fn expect_matches_model(assessment: Assessment, book: [Terms], as_of: Date) {
   (existing, deal) = (book[..book.size - 1], book[book.size - 1])
@@ -329,22 +176,6 @@ fn expect_matches_model(assessment: Assessment, book: [Terms], as_of: Date) {
   }
 
   expect assessment.refunds == refunds and assessment.future_revenue_lost == lost
-}
-
-fn party(terms: Terms) -> Party {
-  Party {
-    contract: terms.id,
-    customer: terms.customer,
-    effective_price: shown(signed_price(terms)),
-  }
-}
-
-fn cuts_on(day: Date, cuts: [PriceCut]) -> List<PriceCut> {
-  cuts.filter(cut => cut.first_day <= day and day <= cut.last_day)
-}
-
-fn prices_reported(cuts: [PriceCut], day: Date) -> List<(FineUsd, FineUsd)> {
-  cuts_on(day, cuts).map(cut => (cut.price_before, cut.price_after))
 }
 
 fn random_book(edit rng: random.Rng) -> List<Terms> {
@@ -521,7 +352,7 @@ test "deal after deal never gives back more than a contract's fees" (seed: u64) 
   }
 
   for terms in book {
-    expect (given_back.get(terms.id) else 0).units * 10_000 <= fees_in_micros(terms)
+    expect (given_back.get(terms.id) else 0).units * micros_in_a_cent <= fees_in_micros(terms)
   }
 }
 
@@ -539,7 +370,7 @@ fn with_billing(edit rng: random.Rng, take terms: Terms) -> Terms {
 
   if rng.below(4) == 0 { terms.credits.push(part_of_fees(edit rng, terms, 2)) }
   if rng.below(5) == 0 {
-    terms.credits.push(Usd.units(fees_in_micros(terms) / 10_000))
+    terms.credits.push(Usd.units(fees_in_micros(terms) / micros_in_a_cent))
   }
 
   terms.invoice_months = 1 + rng.below(4)
@@ -550,7 +381,7 @@ fn with_billing(edit rng: random.Rng, take terms: Terms) -> Terms {
 
 // An amount from nothing up to the fees over `divisor`.
 fn part_of_fees(edit rng: random.Rng, terms: Terms, divisor: Int) -> Usd {
-  Usd.units(rng.below(fees_in_micros(terms) / 10_000 / divisor + 1))
+  Usd.units(rng.below(fees_in_micros(terms) / micros_in_a_cent / divisor + 1))
 }
 
 fn day_before(day: Date) -> Date { day.plus_days(-1) else panic("it's near 2028") }
@@ -575,7 +406,7 @@ fn with_some_lump_sums(edit rng: random.Rng, book: [Terms]) -> List<Terms> {
 // Every invoice of the contract, with no rebate.
 fn invoices_of(terms: Terms) -> List<Invoice> {
   var invoices = List<Invoice>(), month = 0, exact_total = 0
-  var credit_left = terms.credits.sum(credit => credit.units * 10_000)
+  var credit_left = terms.credits.sum(credit => credit.units * micros_in_a_cent)
   for steps in schedule(terms).chunks(terms.invoice_months) {
     first_day = month_start(terms, month)
     var micros = 0
@@ -587,7 +418,7 @@ fn invoices_of(terms: Terms) -> List<Invoice> {
     credited = min(credit_left, micros)
     credit_left -= credited
     exact_total += micros - credited
-    amount = Usd.units(exact_total / 10_000) - invoices.sum(invoice => invoice.amount)
+    amount = Usd.units(exact_total / micros_in_a_cent) - invoices.sum(invoice => invoice.amount)
     last_day = day_before(month_start(terms, month))
     invoices.push(Invoice { first_day, last_day, amount, rebate: 0, to_pay: amount })
   }
@@ -601,13 +432,6 @@ fn is_paid(invoice: Invoice, terms: Terms, as_of: Date) -> Bool {
   } else {
     invoice.first_day < as_of
   }
-}
-
-fn plus(a: Fraction, b: Fraction) -> Fraction {
-  (top, bottom) = (a.top * b.bottom + b.top * a.bottom, a.bottom * b.bottom)
-  var common = bottom, rest = top % bottom
-  while rest != 0 { (common, rest) = (rest, common % rest) }
-  Fraction { top: top / common, bottom: bottom / common }
 }
 
 // Adds up each day's exact saving through `last_day`, and then rounds down to a cent.

@@ -9,41 +9,18 @@ import ./best_price {
 }
 import ./clause { Allowed, Attribute, Band, Choices, Clause, Name, Test }
 import ./contract { Terms }
-import ./model/cuts { expect_best_chain, expect_true_chain, expect_whole_runs, prices_reported }
 import ./model/matching {
   Fraction, fees_in_micros, is_in_force, is_less, is_same_name, micros_in_a_cent, month_start,
   party, passes, plus, prices_on, region, schedule, share_a_day, shown, signed_price,
 }
+import ./model/assessments { expect_assessment_matches_model }
+import ./model/statements {
+  expect_statement_matches_model, invoices_of, is_paid, lacking_paid_through, rebated,
+}
 import ./payback { Invoice }
 import ./price { FineUsd, Usd }
 import ./pricing { Step }
-import ./samples { date, invisibles, wide_spaces }
-
-fn reason_not_triggered(holder: Terms, deal: Terms) -> Reason {
-  if not is_same_name(holder.product, deal.product) {
-    return :other_product(Products { deal_product: deal.product, holder_product: holder.product })
-  }
-
-  if is_same_name(holder.customer, deal.customer) { return :same_customer }
-  if not share_a_day(holder, deal) { return :no_shared_days }
-  promise = holder.clause else panic("only a promise has a reason")
-  failed = promise.tests.filter(comparison => not passes(comparison, holder, deal))
-  if failed.is_empty() { :not_cheaper } else { :not_comparable(FailedTests { failed }) }
-}
-
-// What the drop from `before` to `after` is worth on these days, in whole cents.
-fn worth(terms: Terms, days: [Date], before: Fraction, after: Fraction) -> Usd {
-  whole = 28 * 29 * 30 * 31
-  var used = 0
-  for month, step in schedule(terms) {
-    (first, end) = (month_start(terms, month), month_start(terms, month + 1))
-    used += days.count(day => first <= day and day < end) * step.quantity * whole
-      / time.days_between(first, end)
-  }
-
-  drop = before.top * after.bottom - after.top * before.bottom
-  Usd.units(Int(drop * used * 100 / (before.bottom * after.bottom * whole)))
-}
+import ./samples { date, day_before, invisibles, wide_spaces }
 
 fn spelled(edit rng: random.Rng, name: Str) -> Text {
   wide = wide_spaces[rng.below(wide_spaces.size)]
@@ -113,71 +90,6 @@ fn random_day(edit rng: random.Rng) -> Date {
   )
 }
 
-// The deal is the last of the book.
-fn expect_matches_model(assessment: Assessment, book: [Terms], as_of: Date) {
-  (existing, deal) = (book[..book.size - 1], book[book.size - 1])
-  expect assessment.as_of == as_of and assessment.deal == party(deal)
-  expect assessment.triggered.map(found => found.holder.contract).is_sorted()
-  expect assessment.untriggered.map(found => found.holder.contract).is_sorted()
-  expect assessment.earlier_cuts.map(found => found.holder.contract).is_sorted()
-
-  calendar = date("2027-12-30").through(date("2028-10-16"))
-  before = calendar.map(day => prices_on(day, existing) + [signed_price(deal)])
-  after = calendar.map(day => prices_on(day, book))
-  var refunds: Usd = 0, lost: Usd = 0
-  for at, terms in book {
-    promise = assessment.triggered.first_where(found => found.holder.contract == terms.id)
-    reductions = promise?.reductions else []
-    caused = reductions.map(reduction => reduction.cut)
-    earlier =
-      assessment.earlier_cuts.filter(found => found.holder == party(terms)).map(found => found.cut)
-    for d, day in calendar {
-      (signed, was, now) = (signed_price(terms), before[d][at], after[d][at])
-      expect prices_reported(caused, day)
-        == if is_less(now, was) { [(shown(was), shown(now))] } else { [] }
-
-      is_relevant = is_in_force(deal, day) and is_same_name(terms.product, deal.product)
-      expect prices_reported(earlier, day)
-        == if is_relevant and is_less(was, signed) { [(shown(signed), shown(was))] } else { [] }
-
-      expect_best_chain(caused, at, now, day, book)
-      expect_best_chain(earlier, at, was, day, existing)
-    }
-
-    expect_whole_runs(caused)
-    expect_whole_runs(earlier)
-    for cut in earlier { expect_true_chain(cut, terms.id, existing) }
-    for reduction in reductions {
-      expect_true_chain(reduction.cut, terms.id, book)
-      expect reduction.cut.chain.has(deal.id)
-      days = reduction.cut.first_day.through(reduction.cut.last_day)
-      paid =
-        days.filter(day => if terms.paid_through is some(last) { day <= last } else { day < as_of })
-      d = time.days_between(calendar[0], days[0])
-      expect reduction.refund == worth(terms, paid, before[d][at], after[d][at])
-      expect reduction.refund + reduction.future_revenue_lost
-        == worth(terms, days, before[d][at], after[d][at])
-    }
-
-    is_untriggered = at < existing.size and terms.clause is not none and promise is none
-    expect assessment.untriggered.filter(found => found.holder.contract == terms.id)
-      == if is_untriggered {
-        [Untriggered { holder: party(terms), reason: reason_not_triggered(terms, deal) }]
-      } else {
-        []
-      }
-
-    found = promise else continue
-    expect found.holder == party(terms) and not reductions.is_empty()
-    expect found.refund == reductions.sum(reduction => reduction.refund)
-    expect found.future_revenue_lost == reductions.sum(reduction => reduction.future_revenue_lost)
-    refunds += found.refund
-    lost += found.future_revenue_lost
-  }
-
-  expect assessment.refunds == refunds and assessment.future_revenue_lost == lost
-}
-
 fn random_book(edit rng: random.Rng) -> List<Terms> {
   List.filled_by(2 + rng.below(6), at => random_terms(edit rng, "C{at}"))
 }
@@ -190,7 +102,7 @@ test "an assessment agrees with a model that goes day by day" {
     book = random_book(edit rng)
     as_of = random_day(edit rng)
     assessment = assess(book[..book.size - 1], book[book.size - 1], as_of)
-    expect_matches_model(assessment, book, as_of)
+    expect_assessment_matches_model(assessment, book, as_of)
     for promise in assessment.triggered {
       chained += promise.reductions.count(reduction => reduction.cut.chain.size > 2)
       after_earlier += promise.reductions.count(
@@ -384,8 +296,6 @@ fn part_of_fees(edit rng: random.Rng, terms: Terms, divisor: Int) -> Usd {
   Usd.units(rng.below(fees_in_micros(terms) / micros_in_a_cent / divisor + 1))
 }
 
-fn day_before(day: Date) -> Date { day.plus_days(-1) else panic("it's near 2028") }
-
 // Each contract that could have a cut, and starts before `as_of`, says how far it has been paid
 // for.
 fn random_billed_book(edit rng: random.Rng, as_of: Date) -> List<Terms> {
@@ -402,125 +312,6 @@ fn random_billed_book(edit rng: random.Rng, as_of: Date) -> List<Terms> {
 fn with_some_lump_sums(edit rng: random.Rng, book: [Terms]) -> List<Terms> {
   book.map(terms => Terms { ..terms, lump_sum: rng.below(3) > 0 })
 }
-
-// Every invoice of the contract, with no rebate.
-fn invoices_of(terms: Terms) -> List<Invoice> {
-  var invoices = List<Invoice>(), month = 0, exact_total = 0
-  var credit_left = terms.credits.sum(credit => credit.units * micros_in_a_cent)
-  for steps in schedule(terms).chunks(terms.invoice_months) {
-    first_day = month_start(terms, month)
-    var micros = 0
-    for step in steps {
-      if month >= terms.free_months { micros += step.quantity * step.unit_price.units }
-      month += 1
-    }
-
-    credited = min(credit_left, micros)
-    credit_left -= credited
-    exact_total += micros - credited
-    amount = Usd.units(exact_total / micros_in_a_cent) - invoices.sum(invoice => invoice.amount)
-    last_day = day_before(month_start(terms, month))
-    invoices.push(Invoice { first_day, last_day, amount, rebate: 0, to_pay: amount })
-  }
-
-  invoices
-}
-
-fn is_paid(invoice: Invoice, terms: Terms, as_of: Date) -> Bool {
-  if terms.paid_through is some(last) {
-    invoice.first_day <= last
-  } else {
-    invoice.first_day < as_of
-  }
-}
-
-// Adds up each day's exact saving through `last_day`, and then rounds down to a cent.
-fn saving_through(last_day: Date, terms: Terms, due: Map<Date, Fraction>) -> Usd {
-  signed = signed_price(terms)
-  var saving = Fraction { top: 0, bottom: 1 }
-  for month, step in schedule(terms) {
-    (first, end) = (month_start(terms, month), month_start(terms, month + 1))
-    for day in first.through(min(end, last_day)) {
-      if day == end { break }
-      price = due.get(day) else panic("the calendar covers every term")
-      drop = plus(signed, Fraction { ..price, top: -price.top })
-      saving = plus(saving, Fraction {
-        top: drop.top * step.quantity,
-        bottom: drop.bottom * time.days_between(first, end),
-      })
-    }
-  }
-
-  Usd.units(Int(saving.top * 100 / saving.bottom))
-}
-
-// The cuts are checked separately.
-fn model_account(terms: Terms, cuts: [PriceCut], due: Map<Date, Fraction>, as_of: Date) -> Account {
-  given_back = terms.given_back.sum(amount => Usd(amount))
-  owed = saving_through(date("2099-01-01"), terms, due)
-  var invoiced: Usd = 0, refund_now: Usd = 0, unpaid = List<Invoice>()
-  for invoice in invoices_of(terms) {
-    invoiced += invoice.amount
-    earned = min(saving_through(invoice.last_day, terms, due), invoiced)
-    is_waived = invoice.amount == 0 and invoice.first_day < as_of and unpaid.is_empty()
-    if is_paid(invoice, terms, as_of) or is_waived {
-      refund_now = max((if terms.lump_sum { owed } else { earned }) - given_back, 0)
-
-      // No refund may take the total given back above what has been invoiced.
-      if given_back + refund_now > invoiced { refund_now = max(invoiced - given_back, 0) }
-    } else {
-      left = earned - given_back - refund_now - unpaid.sum(earlier => earlier.rebate)
-      rebate = min(max(left, 0), invoice.amount)
-      unpaid.push(Invoice { ..invoice, rebate, to_pay: invoice.amount - rebate })
-    }
-  }
-
-  left = owed - given_back - refund_now - unpaid.sum(invoice => invoice.rebate)
-  Account {
-    holder: party(terms),
-    cuts,
-    owed,
-    given_back,
-    refund_now,
-    invoices: unpaid,
-    closing_refund: max(left, 0),
-    overpaid: max(given_back - owed, 0),
-  }
-}
-
-// The book is in order of id.
-fn expect_statement_matches_model(found: Statement, book: [Terms], as_of: Date) {
-  calendar = date("2027-12-30").through(date("2028-12-16"))
-  prices = calendar.map(day => prices_on(day, book))
-  var accounts = List<Account>()
-  for at, terms in book {
-    cuts = found.accounts.first_where(account => account.holder.contract == terms.id)?.cuts else []
-    var due = Map<Date, Fraction>()
-    for d, day in calendar {
-      (signed, now) = (signed_price(terms), prices[d][at])
-      due[day] = now
-      expect prices_reported(cuts, day)
-        == if is_less(now, signed) { [(shown(signed), shown(now))] } else { [] }
-      expect_best_chain(cuts, at, now, day, book)
-    }
-
-    expect_whole_runs(cuts)
-    for cut in cuts { expect_true_chain(cut, terms.id, book) }
-    if not cuts.is_empty() or terms.given_back.any(amount => amount > 0) {
-      accounts.push(model_account(terms, cuts, due, as_of))
-    }
-  }
-
-  expect found == Statement {
-    as_of,
-    refund_now: accounts.sum(account => account.refund_now),
-    due_later: accounts.sum(account => rebated(account) + account.closing_refund),
-    overpaid: accounts.sum(account => account.overpaid),
-    accounts,
-  }
-}
-
-fn rebated(account: Account) -> Usd { account.invoices.sum(invoice => invoice.rebate) }
 
 test "a statement agrees with a model that goes day by day" {
   set_time_limit(120s)
@@ -570,13 +361,7 @@ test "a statement is refused for just the contracts that have a cut, have begun 
     var rng = random.new(u64(seed))
     var book = random_book(edit rng).map(terms => with_billing(edit rng, terms))
     as_of = random_day(edit rng)
-    prices = date("2027-12-30").through(date("2028-12-16")).map(day => prices_on(day, book))
-    var lacking = List<Text>()
-    for at, terms in book {
-      has_cut = prices.any(due => is_less(due[at], signed_price(terms)))
-      if has_cut and terms.start < as_of and terms.paid_through is none { lacking.push(terms.id) }
-    }
-
+    lacking = lacking_paid_through(book, as_of)
     if lacking.is_empty() {
       expect_statement_matches_model(statement(book, as_of), book, as_of)
       accepted += 1

@@ -23,6 +23,15 @@ pub const invisibles: List<Char> = (
 
 pub fn date(text: Str) -> Date { Date.read(text) else panic("a test's date is valid") }
 
+pub fn day_before(day: Date) -> Date {
+  day.plus_days(-1) else panic("a test's date has a day before it")
+}
+
+// Returns the existing contracts and the deal, which is the last of the book.
+pub fn split_deal(book: [Terms]) -> ([Terms], Terms) {
+  (book[..book.size - 1], book[book.size - 1])
+}
+
 // A contract for 10 seats. Its id is also its customer, and its attribute "name".
 pub fn plain(id: Str, unit_price: Rate, start: Str = "2027-01-01", months: Int = 12) -> Terms {
   Terms {

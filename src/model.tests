@@ -7,12 +7,16 @@ import ./best_price {
   Account, Assessment, FailedTests, Party, PriceCut, Products, Reason, Reduction, Refusal,
   Statement, Untriggered, assess, statement,
 }
-import ./clause { Allowed, Attribute, Band, Choices, Clause, Name, Test }
 import ./contract { Terms }
 import ./model/matching {
   Fraction, fees_in_micros, is_in_force, is_less, is_same_name, micros_in_a_cent, month_start,
   party, passes, plus, prices_on, region, schedule, share_a_day, shown, signed_price,
 }
+import ./drawn/books {
+  assess_last, part_of_fees, random_billed_book, random_book, random_day, random_terms, regions,
+  with_billing, with_some_lump_sums,
+}
+import ./drawn/respelling { respaced, respell_names, spelled, with_invisibles }
 import ./model/assessments { expect_assessment_matches_model }
 import ./model/statements {
   expect_statement_matches_model, invoices_of, is_paid, lacking_paid_through, rebated,
@@ -22,78 +26,6 @@ import ./price { FineUsd, Usd }
 import ./pricing { Step }
 import ./samples { date, day_before, invisibles, wide_spaces }
 
-fn spelled(edit rng: random.Rng, name: Str) -> Text {
-  wide = wide_spaces[rng.below(wide_spaces.size)]
-  unseen = invisibles[rng.below(invisibles.size)]
-  at = rng.below(name.size + 1)
-  match rng.below(8) {
-    0 => name.upper_ascii()
-    1 => " {name} "
-    2 => name.replace(" ", "  ")
-    3 => name.replace(" ", "{wide}")
-    4 => name.replace(" ", "{wide}{unseen} ")
-    5 => "{name[..at]}{unseen}{name[at..]}"
-    else => name
-  }
-}
-
-// Some of these differ only in whether they have a space, or in one letter.
-const regions: List<Text> = ["north east", "northeast", "south east"]
-const other_products: List<Text> = ["Storage", "TeamSeats", "Team Seat"]
-
-// Few values are used, so that ties, circles and contracts that just touch are common.
-fn random_terms(edit rng: random.Rng, id: Str) -> Terms {
-  ramp = List.filled_by(1 + rng.below(2), _ => Step {
-    months: 1 + rng.below(3),
-    quantity: 1 + rng.below(3),
-    unit_price: FineUsd(10 + rng.below(4)),
-  })
-
-  tests = List.filled_by(rng.below(3), _ => {
-    values = List.filled_by(1 + rng.below(2), _ => Name(spelled(edit rng, regions[rng.below(3)])))
-    band = Band {
-      min_percent: u32(50 * rng.below(3)),
-      max_percent: if rng.below(3) == 0 { none } else { u32(100 + 50 * rng.below(3)) },
-    }
-
-    match rng.below(5) {
-      0 => Test.same(Attribute { attribute: "region" })
-      1 => :one_of(Allowed { attribute: "region", values })
-      // Only this list may be empty.
-      2 => :none_of(Choices { attribute: "region", values: values[rng.below(2)..] })
-      3 => :volume(band)
-      else => :term(band)
-    }
-  })
-
-  product = if rng.below(12) == 0 { other_products[rng.below(3)] } else { "Team Seats" }
-  Terms {
-    id,
-    customer: spelled(edit rng, "customer {rng.below(12)}"),
-    product: spelled(edit rng, product),
-    attributes: Map.of_pairs([("region", spelled(edit rng, regions[rng.below(3)]))]),
-    start: random_day(edit rng),
-    free_months: if ramp.size > 1 and rng.below(4) == 0 { 1 } else { 0 },
-    ramp,
-    credits: if rng.below(4) == 0 { [Usd.units(rng.below(1000))] } else { [] },
-    paid_through: if rng.below(4) == 0 { random_day(edit rng) } else { none },
-    clause: if rng.below(5) == 0 { none } else { Clause { tests } },
-  }
-}
-
-fn random_day(edit rng: random.Rng) -> Date {
-  date(
-    [
-      "2027-12-31", "2028-01-01", "2028-01-30", "2028-01-31", "2028-02-01", "2028-02-29",
-      "2028-03-01", "2028-04-15",
-    ][rng.below(8)]
-  )
-}
-
-fn random_book(edit rng: random.Rng) -> List<Terms> {
-  List.filled_by(2 + rng.below(6), at => random_terms(edit rng, "C{at}"))
-}
-
 test "an assessment agrees with a model that goes day by day" {
   set_time_limit(120s)
   var chained = 0, after_earlier = 0
@@ -101,7 +33,7 @@ test "an assessment agrees with a model that goes day by day" {
     var rng = random.new(u64(seed))
     book = random_book(edit rng)
     as_of = random_day(edit rng)
-    assessment = assess(book[..book.size - 1], book[book.size - 1], as_of)
+    assessment = assess_last(book, as_of)
     expect_assessment_matches_model(assessment, book, as_of)
     for promise in assessment.triggered {
       chained += promise.reductions.count(reduction => reduction.cut.chain.size > 2)
@@ -124,56 +56,10 @@ test "the order of the contracts makes no difference" (seed: u64) {
   expect assess(existing, deal, date("2028-03-01")) == assessment
 }
 
-// Swaps each space that has a width for one or two of any kind.
-fn respaced(edit rng: random.Rng, name: Str) -> Text {
-  var changed = ""
-  for char in name.chars {
-    if wide_spaces.has(char) {
-      changed.add("{wide_spaces[rng.below(wide_spaces.size)]}".repeat(1 + rng.below(2)))
-    } else {
-      changed.push_char(char)
-    }
-  }
-
-  changed
-}
-
 // Who is triggered, with their cuts and amounts. The deal is the last of the book.
 fn owed_in(book: [Terms]) -> List<(Text, List<Reduction>)> {
-  assess(book[..book.size - 1], book[book.size - 1], date("2028-03-01")).triggered
+  assess_last(book, date("2028-03-01")).triggered
     .map(promise => (promise.holder.contract, promise.reductions))
-}
-
-// Adds from one to three invisible characters, anywhere.
-fn with_invisibles(edit rng: random.Rng, name: Str) -> Text {
-  var chars = name.char_list()
-  for _ in 0..=rng.below(3) {
-    chars.insert(rng.below(chars.size + 1), invisibles[rng.below(invisibles.size)])
-  }
-
-  chars.map(char => "{char}").join("")
-}
-
-// Changes the spelling of every customer, product and value.
-fn respell_names(edit book: List<Terms>, respelled: fn(Str) -> Text) {
-  for edit terms in book {
-    terms.customer = respelled(terms.customer)
-    terms.product = respelled(terms.product)
-    terms.attributes["region"] = respelled(region(terms))
-    if edit terms.clause is some(promise) {
-      promise.tests = promise.tests.map(comparison => match comparison {
-        :one_of(choices) =>
-          Test.one_of(Allowed { ..choices, values: all_respelled(choices.values, respelled) })
-        :none_of(choices) =>
-          :none_of(Choices { ..choices, values: all_respelled(choices.values, respelled) })
-        else => comparison
-      })
-    }
-  }
-}
-
-fn all_respelled(values: [Name], respelled: fn(Str) -> Text) -> List<Name> {
-  values.map(value => Name.read(respelled("{value}")) else panic("a value stays visible"))
 }
 
 test "doubling or swapping spaces never changes an amount or who is triggered" (seed: u64) {
@@ -213,7 +99,7 @@ test "respelling an id never gets a repeat accepted" (seed: u64) {
   if rng.below(2) == 0 { repeat.id = with_invisibles(edit rng, repeat.id) }
   book.insert(rng.below(book.size + 1), repeat)
   expect statement(book, as_of) fails :repeated_id(_, _)
-  expect assess(book[..book.size - 1], book[book.size - 1], as_of) fails :repeated_id(_, _)
+  expect assess_last(book, as_of) fails :repeated_id(_, _)
 }
 
 test "a missing or blank attribute is refused, or else its value couldn't have mattered" {
@@ -221,7 +107,7 @@ test "a missing or blank attribute is refused, or else its value couldn't have m
   for seed in 0..400 {
     var rng = random.new(u64(seed))
     var book = random_book(edit rng)
-    (deal, bare) = (book.size - 1, rng.below(book.size))
+    bare = rng.below(book.size)
     book[bare].attributes = match rng.below(4) {
       0 => Map()
       1 => Map.of_pairs([("region", Text(""))])
@@ -229,7 +115,7 @@ test "a missing or blank attribute is refused, or else its value couldn't have m
       else => Map.of_pairs([("region", Text(" "))])
     }
 
-    assessment = assess(book[..deal], book[deal], date("2028-03-01")) catch refusal {
+    assessment = assess_last(book, date("2028-03-01")) catch refusal {
       expect refusal is :missing_attribute(id, "region", _) and id == book[bare].id
       refused += 1
       continue
@@ -238,7 +124,7 @@ test "a missing or blank attribute is refused, or else its value couldn't have m
     accepted += 1
     for guess in regions {
       book[bare].attributes["region"] = guess
-      expect assess(book[..deal], book[deal], date("2028-03-01")) == assessment
+      expect assess_last(book, date("2028-03-01")) == assessment
     }
   }
 
@@ -266,51 +152,6 @@ test "deal after deal never gives back more than a contract's fees" (seed: u64) 
   for terms in book {
     expect (given_back.get(terms.id) else 0).units * micros_in_a_cent <= fees_in_micros(terms)
   }
-}
-
-// Varies what only a statement reads. It also adds prices with parts of a cent, late months that
-// cost nothing, large credits and deep discounts, since those pull the invoices apart from the
-// savings.
-fn with_billing(edit rng: random.Rng, take terms: Terms) -> Terms {
-  for edit step in terms.ramp {
-    if rng.below(3) == 0 { step.unit_price += FineUsd.units(rng.below(10_000)) }
-  }
-
-  if rng.below(2) == 0 {
-    terms.ramp.push(Step { months: 1 + rng.below(2), quantity: 1 + rng.below(2), unit_price: 0 })
-  }
-
-  if rng.below(4) == 0 { terms.credits.push(part_of_fees(edit rng, terms, 2)) }
-  if rng.below(5) == 0 {
-    terms.credits.push(Usd.units(fees_in_micros(terms) / micros_in_a_cent))
-  }
-
-  terms.invoice_months = 1 + rng.below(4)
-  terms.given_back =
-    List.filled_by(rng.below(3), _ => part_of_fees(edit rng, terms, 2 << rng.below(6)))
-  terms
-}
-
-// An amount from nothing up to the fees over `divisor`.
-fn part_of_fees(edit rng: random.Rng, terms: Terms, divisor: Int) -> Usd {
-  Usd.units(rng.below(fees_in_micros(terms) / micros_in_a_cent / divisor + 1))
-}
-
-// Each contract that could have a cut, and starts before `as_of`, says how far it has been paid
-// for.
-fn random_billed_book(edit rng: random.Rng, as_of: Date) -> List<Terms> {
-  var book = random_book(edit rng).map(terms => with_billing(edit rng, terms))
-  for edit terms in book {
-    if terms.clause is not none and terms.start < as_of and terms.paid_through is none {
-      terms.paid_through = day_before(as_of)
-    }
-  }
-
-  book
-}
-
-fn with_some_lump_sums(edit rng: random.Rng, book: [Terms]) -> List<Terms> {
-  book.map(terms => Terms { ..terms, lump_sum: rng.below(3) > 0 })
 }
 
 test "a statement agrees with a model that goes day by day" {
@@ -387,10 +228,10 @@ test "money given back changes no price, no assessment and no other account" (se
   var rng = random.new(seed)
   as_of = random_day(edit rng)
   book = random_billed_book(edit rng, as_of)
-  (at, deal) = (rng.below(book.size), book.size - 1)
+  at = rng.below(book.size)
   var changed = copy book
   changed[at].given_back = [part_of_fees(edit rng, book[at], 1)]
-  expect assess(changed[..deal], changed[deal], as_of) == assess(book[..deal], book[deal], as_of)
+  expect assess_last(changed, as_of) == assess_last(book, as_of)
 
   (before, after) = (statement(book, as_of).accounts, statement(changed, as_of).accounts)
   expect before.filter(account => account.holder.contract != book[at].id)
@@ -403,8 +244,7 @@ test "a lump sum changes only when its own contract is paid, and never delays th
   as_of = random_day(edit rng)
   billed = random_billed_book(edit rng, as_of)
   book = with_some_lump_sums(edit rng, billed)
-  deal = book.size - 1
-  expect assess(book[..deal], book[deal], as_of) == assess(billed[..deal], billed[deal], as_of)
+  expect assess_last(book, as_of) == assess_last(billed, as_of)
 
   (before, after) = (statement(billed, as_of).accounts, statement(book, as_of).accounts)
   expect after.size == before.size

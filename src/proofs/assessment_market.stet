@@ -1,18 +1,6 @@
 // Lemmas that carry what's proved of the timeline over to the assessment.
 part of best_price
 
-// `shown` is `cut`, with dates for days and ids for positions.
-spec fn copies_cut(shown: PriceCut, contracts: [Contract], holder: Contract, cut: Cut) -> Bool {
-  opaque
-  chain = cut.after.chain
-  owed.shows_drop(shown, drop_of(cut))
-    and shown.chain.size == chain.size + 1
-    and shown.chain[chain.size] == holder.terms.id
-    and every at, link in chain {
-      0 <= link < contracts.size and shown.chain[at] == contracts[link].terms.id
-    }
-}
-
 spec fn values_cut(reduction: Reduction, holder: Contract, cut: Cut, as_of: Date) -> Bool {
   owed.has_amounts(reduction, holder, drop_of(cut), as_of)
 }

@@ -140,33 +140,6 @@ proof fn cut_is_caused_by_deal(
   prove shown.chain.has(contracts[deal].terms.id)
 }
 
-proof fn chain_is_true(
-  shown: PriceCut,
-  book: [Contract],
-  contracts: [Contract],
-  at: Int,
-  cut: Cut,
-  term: Days,
-) {
-  require 0 <= at < contracts.size, every each in contracts { is_among(book, each) }
-  require copies_cut(shown, contracts, contracts[at], cut),
-    timeline.is_sound(contracts, at, cut, term)
-
-  claim owed.is_true_chain(shown.chain, contracts[at], drop_of(cut), book)
-
-  links = cut.after.chain + [at]
-  prove every step, link in links {
-    0 <= link < contracts.size
-      and shown.chain[step] == contracts[link].terms.id
-      and is_among(book, contracts[link])
-      and contracts[link].days.covers(cut.days)
-  }
-
-  prove every step in 1..links.size {
-    owed.is_link(shown.chain[step - 1], shown.chain[step], cut.days, book)
-  }
-}
-
 proof fn no_promise_is_missed(
   triggered: [Triggered],
   book: [Contract],

@@ -242,8 +242,8 @@ Proved of a statement:
   refund now, each rebate, the closing refund and what's overpaid are just what the rules in
   NOTES.md give.
 
-To read the exact wording, see src/due.stet for the price that's due, src/owed.stet for an
-assessment and src/payable.stet for a statement. The proofs trust Stet's calendar and its big
+To read the exact wording, see src/due.stet for the price that's due, src/assessment_spec.stet
+for an assessment and src/statement_spec.stet for a statement. The proofs trust Stet's calendar and its big
 integers.
 
 Only tested, against examples and a separate model that goes day by day:

@@ -1,6 +1,7 @@
 // `assess` finds what one new deal costs, and whose promises it triggers.
 part of best_price
 
+import ./assessment_spec
 import ./clause { Clause, Test }
 import ./timeline { History }
 
@@ -52,31 +53,33 @@ pub fn assess(existing: [Terms], deal: Terms, as_of: Date) -> Assessment fails R
   // `checked` is the existing contracts, and then the deal.
   claim if succeeds {
     checked_contracts(existing + [deal]) returns checked
-      and owed.has_only_owed_cuts(result, checked, as_of)
-      and owed.misses_no_cut(result, checked)
-      and owed.has_the_earlier_cuts(result, checked)
-      and owed.has_true_totals(result)
-      and owed.gives_back_at_most_the_fees(result, checked)
+      and assessment_spec.has_only_owed_cuts(result, checked, as_of)
+      and assessment_spec.misses_no_cut(result, checked)
+      and assessment_spec.has_the_earlier_cuts(result, checked)
+      and assessment_spec.has_true_totals(result)
+      and assessment_spec.gives_back_at_most_the_fees(result, checked)
   }
 
   // No contract is counted twice, however its id is spelled.
-  claim if succeeds { owed.has_no_repeats(existing + [deal]) }
+  claim if succeeds { input_spec.has_no_repeats(existing + [deal]) }
 
   // No refund rests on a guess at an attribute, and input is refused only for a fault that it has.
   claim if succeeds {
-    checked_contracts(existing + [deal]) returns checked and owed.has_every_attribute(checked)
+    checked_contracts(existing + [deal]) returns checked
+      and assessment_spec.has_every_attribute(checked)
   }
 
   claim if fails refusal {
-    owed.is_faulty(existing + [deal], refusal)
+    input_spec.is_faulty(existing + [deal], refusal)
       or (checked_contracts(existing + [deal]) returns checked
-        and (owed.is_missing(checked, refusal) or owed.is_too_large(checked, refusal)))
+        and (assessment_spec.is_missing(checked, refusal)
+          or input_spec.is_too_large(checked, refusal)))
   }
 
   // No assessment rests on a list that was left unfilled. SomeNames sees to that, and this keeps
   // it from being loosened.
   claim if succeeds {
-    every terms in existing + [deal] { owed.has_no_unfilled_list(terms) }
+    every terms in existing + [deal] { input_spec.has_no_unfilled_list(terms) }
   }
 
   book = checked_contracts(existing + [deal])

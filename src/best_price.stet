@@ -9,10 +9,11 @@ part proofs/statement_account, proofs/statement_book
 import json { Json }
 import time { Date }
 import ./contract { Contract, Terms, has_unique_ids }
-import ./due { is_among }
+import ./cut_spec
 import ./days { Days }
+import ./due { is_among }
+import ./input_spec
 import ./market { Market }
-import ./owed
 import ./price { FineUsd, Usd }
 import ./timeline { Cut, drop_of }
 
@@ -30,7 +31,7 @@ pub data PriceCut {
 }
 
 fn party(contract: Contract) -> Party {
-  claim owed.shows_party(result, contract)
+  claim cut_spec.shows_party(result, contract)
 
   Party {
     contract: contract.terms.id,

@@ -31,10 +31,10 @@ fn checked_contracts(book: [Terms]) -> List<Contract> fails Refusal {
   }
 
   claim if succeeds {
-    owed.has_no_repeats(book) and every terms in book { contract.is_valid(terms) }
+    input_spec.has_no_repeats(book) and every terms in book { contract.is_valid(terms) }
   }
 
-  claim if fails refusal { owed.is_faulty(book, refusal) }
+  claim if fails refusal { input_spec.is_faulty(book, refusal) }
 
   var contracts = List<Contract>(), positions = Map<Name, Int>()
   for at, terms in book {
@@ -43,7 +43,7 @@ fn checked_contracts(book: [Terms]) -> List<Contract> fails Refusal {
       any id, _ in positions { id.is_for(book[earlier].id) }
     }
 
-    invariant owed.has_no_repeats(book[..at])
+    invariant input_spec.has_no_repeats(book[..at])
 
     id = Name(terms.id)
     if positions.get(id) is some(earlier) { fail :repeated_id(book[earlier].id, terms.id) }
@@ -58,7 +58,7 @@ fn checked_contracts(book: [Terms]) -> List<Contract> fails Refusal {
 fn check_attributes(contracts: [Contract]) fails Refusal {
   claim if succeeds {
     every holder in contracts {
-      every other in contracts { owed.has_what_is_read(other, holder) }
+      every other in contracts { input_spec.has_what_is_read(other, holder) }
     }
   }
 
@@ -67,7 +67,7 @@ fn check_attributes(contracts: [Contract]) fails Refusal {
       any other in contracts {
         other.terms.id == id
           and holder.terms.id == holder_id
-          and owed.lacks(other, attribute, holder)
+          and input_spec.lacks(other, attribute, holder)
       }
     }
   }

@@ -1,9 +1,9 @@
 // Works out what a contract is invoiced, and when.
 import ./contract { Contract }
 import ./days { Days }
-import ./payable { invoice_count, invoiced, invoiced_until, months_invoiced }
 import ./price { Usd, micros_per_cent }
 import ./pricing
+import ./statement_spec { invoice_count, invoiced, invoiced_until, months_invoiced }
 
 // An invoice as signed, before any rebate.
 pub data Bill {

@@ -3,8 +3,8 @@ part proofs/savings
 
 import big { Integer }
 import ./contract { Contract, Meter }
-import ./payable
 import ./price { UnitPrice, Usd, micros_per_cent, parts_per_unit_month }
+import ./statement_spec
 import ./timeline { Cut, drop_of }
 
 // For each of the days `ends`, returns what the cuts save up to that day, rounded down to a cent.
@@ -14,9 +14,11 @@ pub fn saved_until(holder: Contract, cuts: [Cut], ends: [Int]) -> List<Usd> {
   proved require every at in 1..ends.size { ends[at - 1] <= ends[at] }
 
   spec drops = cuts.map(drop_of)
-  spec in_all = payable.saved(holder, drops, holder.days.end)
+  spec in_all = statement_spec.saved(holder, drops, holder.days.end)
   claim result.size == ends.size
-  claim every at, amount in result { amount.units == payable.saved(holder, drops, ends[at]) }
+  claim every at, amount in result {
+    amount.units == statement_spec.saved(holder, drops, ends[at])
+  }
 
   // The saving at any time is part of the whole, which is no more than the fees.
   claim every amount in result {

@@ -2,9 +2,9 @@
 part of best_price
 
 import ./invoicing
-import ./payable
 import ./payback { Invoice }
 import ./savings
+import ./statement_spec
 
 pub data Statement {
   as_of: Date,
@@ -37,13 +37,13 @@ pub fn statement(contracts: [Terms], as_of: Date) -> Statement fails Refusal {
   claim if succeeds {
     checked_contracts(contracts) returns checked and every account in result.accounts {
       any holder in checked {
-        owed.shows_party(account.holder, holder)
-          and payable.adds_up(account)
-          and payable.stays_within_invoices(account, holder)
-          and payable.refunds_on_no_guess(account, holder)
-          and payable.settles_any_lump_sum(account, holder)
-          and payable.settles_in_the_end(account, holder, as_of)
-          and payable.follows_the_rules(account, holder, checked, as_of)
+        cut_spec.shows_party(account.holder, holder)
+          and statement_spec.adds_up(account)
+          and statement_spec.stays_within_invoices(account, holder)
+          and statement_spec.refunds_on_no_guess(account, holder)
+          and statement_spec.settles_any_lump_sum(account, holder)
+          and statement_spec.settles_in_the_end(account, holder, as_of)
+          and statement_spec.follows_the_rules(account, holder, checked, as_of)
       }
     }
   }
@@ -52,31 +52,31 @@ pub fn statement(contracts: [Terms], as_of: Date) -> Statement fails Refusal {
   claim if succeeds {
     checked_contracts(contracts) returns checked
       and (every holder in checked {
-        payable.has_any_account_due(result.accounts, holder, checked)
+        statement_spec.has_any_account_due(result.accounts, holder, checked)
       })
       and result.accounts.all_distinct(account => account.holder.contract)
-      and payable.has_true_totals(result)
+      and statement_spec.has_true_totals(result)
   }
 
   // No contract is paid twice, however its id is spelled.
-  claim if succeeds { owed.has_no_repeats(contracts) }
+  claim if succeeds { input_spec.has_no_repeats(contracts) }
 
   // No account rests on a guess or an unfilled list, and input is refused only for a fault that it
   // has.
   claim if succeeds {
     checked_contracts(contracts) returns checked and every holder in checked {
-      payable.has_every_attribute(holder, checked)
-        and not payable.lacks_paid_through(holder, checked, as_of)
-        and owed.has_no_unfilled_list(holder.terms)
+      statement_spec.has_every_attribute(holder, checked)
+        and not statement_spec.lacks_paid_through(holder, checked, as_of)
+        and input_spec.has_no_unfilled_list(holder.terms)
     }
   }
 
   claim if fails refusal {
-    owed.is_faulty(contracts, refusal)
+    input_spec.is_faulty(contracts, refusal)
       or (checked_contracts(contracts) returns checked
-        and (payable.is_missing(checked, refusal)
-          or payable.names_who_lacks_paid_through(refusal, checked, as_of)
-          or owed.is_too_large(checked, refusal)))
+        and (statement_spec.is_missing(checked, refusal)
+          or statement_spec.names_who_lacks_paid_through(refusal, checked, as_of)
+          or input_spec.is_too_large(checked, refusal)))
   }
 
   book = checked_contracts(contracts)
@@ -86,7 +86,7 @@ pub fn statement(contracts: [Terms], as_of: Date) -> Statement fails Refusal {
   prove every account in accounts {
     every holder in book {
       if is_account_of(account, holder, book, as_of) {
-        payable.refunds_on_no_guess(account, holder)
+        statement_spec.refunds_on_no_guess(account, holder)
       }
     }
   } by {
@@ -114,13 +114,13 @@ pub fn statement(contracts: [Terms], as_of: Date) -> Statement fails Refusal {
 // If an unpaid invoice were taken for paid, the rebate that it was sent with would be refunded too.
 fn check_paid_through(book: [Contract], accounts: [Account], as_of: Date) fails Refusal {
   proved require every holder in book {
-    has_cut(holder, accounts) == payable.is_ever_lowered(holder, book)
+    has_cut(holder, accounts) == statement_spec.is_ever_lowered(holder, book)
   }
 
   claim if fails refusal {
-    payable.names_who_lacks_paid_through(refusal, book, as_of)
+    statement_spec.names_who_lacks_paid_through(refusal, book, as_of)
   } else {
-    every holder in book { not payable.lacks_paid_through(holder, book, as_of) }
+    every holder in book { not statement_spec.lacks_paid_through(holder, book, as_of) }
   }
 
   cut_ids = Set.of(accounts.filter_map(account => {
@@ -150,7 +150,7 @@ fn all_accounts(book: [Contract], as_of: Date) -> List<Account> fails Refusal {
       and result.all_distinct(account => account.holder.contract)
   }
 
-  claim if fails refusal { payable.is_missing(book, refusal) }
+  claim if fails refusal { statement_spec.is_missing(book, refusal) }
 
   var accounts = List<Account>()
   by_product = book.group_by(contract => contract.profile.product)
@@ -237,7 +237,7 @@ fn is_outstanding(bill: invoicing.Bill, holder: Contract, as_of: Date) -> Bool {
 }
 
 fn due_later(account: Account) -> Usd {
-  claim result.units == payable.due_later(account)
+  claim result.units == statement_spec.due_later(account)
 
   account.invoices.sum(invoice => invoice.rebate) + account.closing_refund
 }

@@ -3,10 +3,10 @@
 part proofs/timeline
 
 import ./contract { Contract, has_unique_ids }
+import ./cut_spec { Drop }
 import ./days { Days }
 import ./due { is_among, is_due_on, is_lowered }
 import ./market { Market, Standing, is_explained }
-import ./owed { Drop }
 import ./price { UnitPrice }
 
 // A run of days on which a contract's price drops from `before`, all for the same reason.

@@ -36,11 +36,16 @@ proof fn market_stands_for_book(
     contracts[deal].days.has(day)
 
   claim due.are_alike(contracts, book, day, contracts[at])
-  claim due.are_alike(contracts.without(deal), owed.existing(book), day, contracts[at])
+  claim due.are_alike(contracts.without(deal), assessment_spec.existing(book), day, contracts[at])
 
   timeline.all_but_the_deal(contracts, deal)
   due.same_rivals_are_alike(contracts, book, day, contracts[at])
-  due.same_rivals_are_alike(contracts.without(deal), owed.existing(book), day, contracts[at])
+  due.same_rivals_are_alike(
+    contracts.without(deal),
+    assessment_spec.existing(book),
+    day,
+    contracts[at],
+  )
 }
 
 proof fn promises_are_owed(
@@ -55,14 +60,14 @@ proof fn promises_are_owed(
   require reports_all(triggered, contracts, histories, as_of)
 
   claim every promise in triggered {
-    any holder in book { owed.is_owed(promise, holder, book, as_of) }
+    any holder in book { assessment_spec.is_owed(promise, holder, book, as_of) }
   }
 
   prove every promise in triggered {
     every at, history in histories {
       if not history.caused.is_empty()
           and reports(promise, contracts, contracts[at], history.caused, as_of) {
-        owed.is_owed(promise, contracts[at], book, as_of)
+        assessment_spec.is_owed(promise, contracts[at], book, as_of)
       }
     }
   } by {
@@ -83,13 +88,13 @@ proof fn promise_is_owed(
   require 0 <= at < contracts.size, not histories[at].caused.is_empty()
   require reports(promise, contracts, contracts[at], histories[at].caused, as_of)
 
-  claim owed.is_owed(promise, contracts[at], book, as_of)
+  claim assessment_spec.is_owed(promise, contracts[at], book, as_of)
 
   cuts = histories[at].caused
   prove every index, reduction in promise.reductions {
-    owed.is_caused_by_deal(reduction.cut, contracts[at], drop_of(cuts[index]), book)
-      and owed.has_amounts(reduction, contracts[at], drop_of(cuts[index]), as_of)
-      and owed.shows_drop(reduction.cut, drop_of(cuts[index]))
+    assessment_spec.is_caused_by_deal(reduction.cut, contracts[at], drop_of(cuts[index]), book)
+      and assessment_spec.has_amounts(reduction, contracts[at], drop_of(cuts[index]), as_of)
+      and cut_spec.shows_drop(reduction.cut, drop_of(cuts[index]))
   } by {
     cut_is_caused_by_deal(reduction.cut, book, contracts, deal, at, cuts[index])
   }
@@ -109,16 +114,22 @@ proof fn cut_is_caused_by_deal(
   require due.is_due_on(contracts.without(deal), cut.days, contracts[at], cut.before)
   require due.is_due_on(contracts, cut.days, contracts[at], cut.after.price)
 
-  claim owed.is_caused_by_deal(shown, contracts[at], drop_of(cut), book)
+  claim assessment_spec.is_caused_by_deal(shown, contracts[at], drop_of(cut), book)
 
   prove every day in cut.days.first..cut.days.end {
-    due.is_due(owed.existing(book), day, contracts[at], cut.before)
+    due.is_due(assessment_spec.existing(book), day, contracts[at], cut.before)
       and due.is_due(book, day, contracts[at], cut.after.price)
   } by {
     market_stands_for_book(book, contracts, deal, at, day)
 
     // Both prices carry over from the market to the book.
-    due.alike_are_due(contracts.without(deal), owed.existing(book), day, contracts[at], cut.before)
+    due.alike_are_due(
+      contracts.without(deal),
+      assessment_spec.existing(book),
+      day,
+      contracts[at],
+      cut.before,
+    )
     due.alike_are_due(contracts, book, day, contracts[at], cut.after.price)
   }
 
@@ -153,14 +164,14 @@ proof fn no_promise_is_missed(
 
   claim every holder in book {
     every day: Int {
-      if due.is_lowered(owed.existing(book), book, day, holder) {
-        owed.has_reduction(triggered, holder, day)
+      if due.is_lowered(assessment_spec.existing(book), book, day, holder) {
+        assessment_spec.has_reduction(triggered, holder, day)
       }
     }
   } by {
     deal_lowers_only_its_market(book, day, holder)
     prove every at in 0..contracts.size {
-      if identical(contracts[at], holder) { owed.has_reduction(triggered, holder, day) }
+      if identical(contracts[at], holder) { assessment_spec.has_reduction(triggered, holder, day) }
     } by {
       lowered_day_is_reported(triggered, book, contracts, deal, histories, as_of, at, day)
     }
@@ -168,14 +179,14 @@ proof fn no_promise_is_missed(
 }
 
 proof fn deal_lowers_only_its_market(book: [Contract], day: Int, holder: Contract) {
-  require book.size > 0, due.is_lowered(owed.existing(book), book, day, holder)
+  require book.size > 0, due.is_lowered(assessment_spec.existing(book), book, day, holder)
 
   spec deal = book[book.size - 1]
-  claim deal.days.has(day) and owed.is_in_scope(holder, deal)
+  claim deal.days.has(day) and assessment_spec.is_in_scope(holder, deal)
 
-  due.lowered_is_in_force(owed.existing(book), book, day, holder)
+  due.lowered_is_in_force(assessment_spec.existing(book), book, day, holder)
   if not deal.days.has(day) or deal.profile.product != holder.profile.product {
-    due.same_rivals_are_alike(owed.existing(book), book, day, holder)
+    due.same_rivals_are_alike(assessment_spec.existing(book), book, day, holder)
   }
 }
 
@@ -192,9 +203,9 @@ proof fn lowered_day_is_reported(
   require is_drawn_from(book, contracts, deal), are_histories(histories, contracts, deal)
   require reports_all(triggered, contracts, histories, as_of)
   require 0 <= at < contracts.size, contracts[deal].days.has(day)
-  require due.is_lowered(owed.existing(book), book, day, contracts[at])
+  require due.is_lowered(assessment_spec.existing(book), book, day, contracts[at])
 
-  claim owed.has_reduction(triggered, contracts[at], day)
+  claim assessment_spec.has_reduction(triggered, contracts[at], day)
 
   market_stands_for_book(book, contracts, deal, at, day)
   cuts = histories[at].caused
@@ -202,9 +213,9 @@ proof fn lowered_day_is_reported(
   prove every promise in triggered {
     every index, cut in cuts {
       if reports(promise, contracts, contracts[at], cuts, as_of) and cut.days.has(day) {
-        owed.shows_party(promise.holder, contracts[at])
+        cut_spec.shows_party(promise.holder, contracts[at])
           and index < promise.reductions.size
-          and owed.is_on(promise.reductions[index].cut, day)
+          and assessment_spec.is_on(promise.reductions[index].cut, day)
       }
     }
   }
@@ -221,14 +232,14 @@ proof fn earlier_cuts_are_due(
   require lists_all(listed, contracts, histories)
 
   claim every earlier in listed {
-    any holder in book { owed.was_due(earlier, holder, book) }
+    any holder in book { assessment_spec.was_due(earlier, holder, book) }
   }
 
   prove every earlier in listed {
     every at, history in histories {
       every cut in history.earlier {
         if lists(earlier, contracts, contracts[at], cut) {
-          owed.was_due(earlier, contracts[at], book)
+          assessment_spec.was_due(earlier, contracts[at], book)
         }
       }
     }
@@ -251,15 +262,15 @@ proof fn earlier_cut_is_due(
   require due.is_due_on([], cut.days, contracts[at], cut.before)
   require due.is_due_on(contracts.without(deal), cut.days, contracts[at], cut.after.price)
 
-  claim owed.was_due(earlier, contracts[at], book)
+  claim assessment_spec.was_due(earlier, contracts[at], book)
 
   prove every day in cut.days.first..cut.days.end {
-    due.is_due(owed.existing(book), day, contracts[at], cut.after.price)
+    due.is_due(assessment_spec.existing(book), day, contracts[at], cut.after.price)
   } by {
     market_stands_for_book(book, contracts, deal, at, day)
     due.alike_are_due(
       contracts.without(deal),
-      owed.existing(book),
+      assessment_spec.existing(book),
       day,
       contracts[at],
       cut.after.price,
@@ -281,13 +292,13 @@ proof fn no_earlier_cut_is_missed(
   require is_drawn_from(book, contracts, deal), are_histories(histories, contracts, deal)
   require lists_all(listed, contracts, histories)
 
-  claim owed.misses_no_earlier_cut(listed, book)
+  claim assessment_spec.misses_no_earlier_cut(listed, book)
 
   term = contracts[deal].days
   prove every at, holder in contracts {
     every day in term.first..term.end {
-      if due.is_lowered([], owed.existing(book), day, holder) {
-        owed.has_earlier_cut(listed, holder, day)
+      if due.is_lowered([], assessment_spec.existing(book), day, holder) {
+        assessment_spec.has_earlier_cut(listed, holder, day)
       }
     }
   } by {

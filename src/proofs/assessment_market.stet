@@ -2,7 +2,7 @@
 part of best_price
 
 spec fn values_cut(reduction: Reduction, holder: Contract, cut: Cut, as_of: Date) -> Bool {
-  owed.has_amounts(reduction, holder, drop_of(cut), as_of)
+  assessment_spec.has_amounts(reduction, holder, drop_of(cut), as_of)
 }
 
 spec fn reports(
@@ -13,8 +13,8 @@ spec fn reports(
   as_of: Date,
 ) -> Bool {
   opaque
-  owed.shows_party(promise.holder, holder)
-    and owed.adds_up(promise)
+  cut_spec.shows_party(promise.holder, holder)
+    and assessment_spec.adds_up(promise)
     and promise.reductions.size == cuts.size
     and every at, reduction in promise.reductions {
       copies_cut(reduction.cut, contracts, holder, cuts[at])
@@ -45,7 +45,7 @@ spec fn reports_all(
 }
 
 spec fn lists(earlier: EarlierCut, contracts: [Contract], holder: Contract, cut: Cut) -> Bool {
-  owed.shows_party(earlier.holder, holder) and copies_cut(earlier.cut, contracts, holder, cut)
+  cut_spec.shows_party(earlier.holder, holder) and copies_cut(earlier.cut, contracts, holder, cut)
 }
 
 // Each earlier cut of the histories is listed, and nothing else is.
@@ -65,9 +65,11 @@ spec fn lists_all(listed: [EarlierCut], contracts: [Contract], histories: [Histo
 
 // The market has just those contracts of the book that are for the deal's product in its term.
 spec fn is_market_for(deal: Contract, book: [Contract], contracts: [Contract]) -> Bool {
-  (every each in contracts { is_among(book, each) and owed.is_in_scope(each, deal) })
+  (every each in contracts {
+    is_among(book, each) and assessment_spec.is_in_scope(each, deal)
+  })
     and every each in book {
-      if owed.is_in_scope(each, deal) { is_among(contracts, each) }
+      if assessment_spec.is_in_scope(each, deal) { is_among(contracts, each) }
     }
 }
 
@@ -84,15 +86,16 @@ proof fn promises_are_within_fees(
   require every at, history in histories { timeline.are_sound(contracts, at, history.caused, term) }
 
   claim every promise in triggered {
-    owed.adds_up(promise) and any holder in book {
-      owed.shows_party(promise.holder, holder) and owed.is_within_fees(promise, holder)
+    assessment_spec.adds_up(promise) and any holder in book {
+      cut_spec.shows_party(promise.holder, holder)
+        and assessment_spec.is_within_fees(promise, holder)
     }
   }
 
   prove every promise in triggered {
     every at, history in histories {
       if reports(promise, contracts, contracts[at], history.caused, as_of) {
-        owed.is_within_fees(promise, contracts[at])
+        assessment_spec.is_within_fees(promise, contracts[at])
       }
     }
   } by {
@@ -105,17 +108,18 @@ proof fn totals_are_within_fees(triggered: [Triggered], book: [Contract]) {
   require triggered.all_distinct(promise => promise.holder.contract)
   require every promise in triggered {
     any holder in book {
-      owed.shows_party(promise.holder, holder) and owed.is_within_fees(promise, holder)
+      cut_spec.shows_party(promise.holder, holder)
+        and assessment_spec.is_within_fees(promise, holder)
     }
   }
 
   spec refunds = triggered.sum(promise => promise.refund.units)
   spec lost = triggered.sum(promise => promise.future_revenue_lost.units)
-  claim refunds >= 0 and lost >= 0 and (refunds + lost) * 10_000 <= owed.fees(book)
+  claim refunds >= 0 and lost >= 0 and (refunds + lost) * 10_000 <= input_spec.fees(book)
 
   if triggered.last() is some(last)
       and book.find_where(holder => {
-        owed.shows_party(last.holder, holder) and owed.is_within_fees(last, holder)
+        cut_spec.shows_party(last.holder, holder) and assessment_spec.is_within_fees(last, holder)
       }) is some(at) {
     totals_are_within_fees(triggered[..triggered.size - 1], book.without(at))
   }
@@ -133,14 +137,15 @@ proof fn savings_are_within_fees(
   require 0 <= at < contracts.size, timeline.are_sound(contracts, at, cuts, term)
   require reports(promise, contracts, contracts[at], cuts, as_of)
 
-  claim owed.is_within_fees(promise, contracts[at])
+  claim assessment_spec.is_within_fees(promise, contracts[at])
 
   holder = contracts[at]
   reductions = promise.reductions
   savings_are_within_cost(reductions, holder, cuts, as_of, cuts.size, holder.days.end)
   contract.term_uses_every_unit(holder)
-  prove reductions.sum(owed.cents) == promise.refund.units + promise.future_revenue_lost.units
-  price.whole_cost_is_the_fees(reductions.sum(owed.cents), holder.price)
+  prove reductions.sum(assessment_spec.cents)
+    == promise.refund.units + promise.future_revenue_lost.units
+  price.whole_cost_is_the_fees(reductions.sum(assessment_spec.cents), holder.price)
 }
 
 proof fn savings_are_within_cost(
@@ -162,7 +167,7 @@ proof fn savings_are_within_cost(
   require count == 0 or cuts[count - 1].days.end <= end
 
   claim price.is_within_cost(
-    reductions[..count].sum(owed.cents),
+    reductions[..count].sum(assessment_spec.cents),
     holder.price,
     holder.used(holder.days.first, end),
   )
@@ -172,7 +177,7 @@ proof fn savings_are_within_cost(
   if count > 0 {
     cut = cuts[count - 1]
     days = cut.days
-    saved = owed.cents(reductions[count - 1])
+    saved = assessment_spec.cents(reductions[count - 1])
     savings_are_within_cost(reductions, holder, cuts, as_of, count - 1, days.first)
     contract.usage_adds_up(holder, holder.days.first, days.first, end)
     contract.usage_adds_up(holder, days.first, days.end, end)

@@ -5,7 +5,7 @@ part of best_price
 spec fn copies_cut(shown: PriceCut, contracts: [Contract], holder: Contract, cut: Cut) -> Bool {
   opaque
   chain = cut.after.chain
-  owed.shows_drop(shown, drop_of(cut))
+  cut_spec.shows_drop(shown, drop_of(cut))
     and shown.chain.size == chain.size + 1
     and shown.chain[chain.size] == holder.terms.id
     and every at, link in chain {
@@ -25,7 +25,7 @@ proof fn chain_is_true(
   require copies_cut(shown, contracts, contracts[at], cut),
     timeline.is_sound(contracts, at, cut, term)
 
-  claim owed.is_true_chain(shown.chain, contracts[at], drop_of(cut), book)
+  claim cut_spec.is_true_chain(shown.chain, contracts[at], drop_of(cut), book)
 
   links = cut.after.chain + [at]
   prove every step, link in links {
@@ -36,6 +36,6 @@ proof fn chain_is_true(
   }
 
   prove every step in 1..links.size {
-    owed.is_link(shown.chain[step - 1], shown.chain[step], cut.days, book)
+    cut_spec.is_link(shown.chain[step - 1], shown.chain[step], cut.days, book)
   }
 }

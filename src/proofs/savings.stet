@@ -87,7 +87,7 @@ proof fn gap_is_exact(before: UnitPrice, after: UnitPrice, scale: Int) {
 proof fn total_is_exact(holder: Contract, cuts: [Cut], end: Int, scale: Int) {
   require are_from_signed(holder, cuts), is_common(scale, holder, cuts)
 
-  spec exact = payable.exact_saving(holder, cuts.map(drop_of), end)
+  spec exact = statement_spec.exact_saving(holder, cuts.map(drop_of), end)
   claim scaled_total(holder, cuts, end, scale) * exact.bottom == exact.top * scale
   claim scaled_total(holder, cuts, end, scale) >= 0
 
@@ -101,7 +101,7 @@ proof fn total_is_exact(holder: Contract, cuts: [Cut], end: Int, scale: Int) {
   }
 }
 
-proof fn equal_fractions_round_alike(exact: payable.Fraction, total: Int, scale: Int) {
+proof fn equal_fractions_round_alike(exact: statement_spec.Fraction, total: Int, scale: Int) {
   require exact.bottom > 0, scale > 0, total >= 0, total * exact.bottom == exact.top * scale
 
   spec per_cent = parts_per_unit_month * 10_000
@@ -116,10 +116,15 @@ proof fn scaling_is_exact(holder: Contract, cuts: [Cut], end: Int, scale: Int) {
   require are_from_signed(holder, cuts), is_common(scale, holder, cuts)
 
   spec total = scaled_total(holder, cuts, end, scale)
-  claim total >= 0 and payable.saved(holder, cuts.map(drop_of), end) == cents_in(total, scale)
+  claim total >= 0
+    and statement_spec.saved(holder, cuts.map(drop_of), end) == cents_in(total, scale)
 
   total_is_exact(holder, cuts, end, scale)
-  equal_fractions_round_alike(payable.exact_saving(holder, cuts.map(drop_of), end), total, scale)
+  equal_fractions_round_alike(
+    statement_spec.exact_saving(holder, cuts.map(drop_of), end),
+    total,
+    scale,
+  )
 }
 
 // No day is in two cuts, and each day's saving is no more than that day cost as signed.
@@ -174,8 +179,8 @@ proof fn cents_are_within_fees(some_total: Int, whole_total: Int, price: UnitPri
 proof fn saving_is_bounded(holder: Contract, cuts: [Cut], end: Int, scale: Int) {
   require are_from_signed(holder, cuts), is_common(scale, holder, cuts)
 
-  spec in_all = payable.saved(holder, cuts.map(drop_of), holder.days.end)
-  claim 0 <= payable.saved(holder, cuts.map(drop_of), end) <= in_all
+  spec in_all = statement_spec.saved(holder, cuts.map(drop_of), holder.days.end)
+  claim 0 <= statement_spec.saved(holder, cuts.map(drop_of), end) <= in_all
   claim in_all * 10_000 <= holder.price.micros
 
   scaling_is_exact(holder, cuts, end, scale)

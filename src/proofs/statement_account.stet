@@ -9,21 +9,21 @@ spec fn reports_account(
   as_of: Date,
 ) -> Bool {
   opaque
-  owed.shows_party(account.holder, holder)
+  cut_spec.shows_party(account.holder, holder)
     and account.given_back.units == contract.cents_given_back(holder.terms)
     and account.cuts.size == cuts.size
     and (every at, cut in cuts { copies_cut(account.cuts[at], contracts, holder, cut) })
-    and payable.lists_unpaid_invoices(account, holder, as_of)
-    and payable.has_amounts(account, holder, cuts.map(drop_of))
+    and statement_spec.lists_unpaid_invoices(account, holder, as_of)
+    and statement_spec.has_amounts(account, holder, cuts.map(drop_of))
     and is_safe(account, holder)
-    and payable.settles_in_the_end(account, holder, as_of)
+    and statement_spec.settles_in_the_end(account, holder, as_of)
 }
 
 spec fn is_safe(account: Account, holder: Contract) -> Bool {
   opaque
-  payable.adds_up(account)
-    and payable.stays_within_invoices(account, holder)
-    and payable.settles_any_lump_sum(account, holder)
+  statement_spec.adds_up(account)
+    and statement_spec.stays_within_invoices(account, holder)
+    and statement_spec.settles_any_lump_sum(account, holder)
 }
 
 // These are the claims of `invoicing.bills` and `payback.plan`.
@@ -36,7 +36,7 @@ spec fn is_planned(
 ) -> Bool {
   given_back = account.given_back.units
   refunded = given_back + account.refund_now.units
-  bills.size == payable.invoice_count(holder)
+  bills.size == statement_spec.invoice_count(holder)
     and bills.size >= 1
     and invoicing.are_first_bills(holder, bills)
     and bills[bills.size - 1].days.end == holder.days.end
@@ -77,13 +77,13 @@ proof fn unpaid_are_listed(
   as_of: Date,
 ) {
   require is_planned(account, holder, bills, saved, paid)
-  require every at in 0..paid { payable.counts_as_paid(holder, at, as_of, true) }
-  require paid == bills.size or not payable.counts_as_paid(holder, paid, as_of, true)
+  require every at in 0..paid { statement_spec.counts_as_paid(holder, at, as_of, true) }
+  require paid == bills.size or not statement_spec.counts_as_paid(holder, paid, as_of, true)
 
-  claim payable.lists_unpaid_invoices(account, holder, as_of)
+  claim statement_spec.lists_unpaid_invoices(account, holder, as_of)
 
   prove every at in paid..bills.size {
-    holder.last_paid_day(as_of) < payable.invoiced_until(holder, at)
+    holder.last_paid_day(as_of) < statement_spec.invoiced_until(holder, at)
   } by {
     // Invoices are in order of date, so those after an unpaid one haven't been paid for either.
     bills_go_forward(holder, bills, paid, at)
@@ -93,17 +93,17 @@ proof fn unpaid_are_listed(
 proof fn amounts_follow_the_rules(
   account: Account,
   holder: Contract,
-  drops: [owed.Drop],
+  drops: [cut_spec.Drop],
   bills: [invoicing.Bill],
   saved: [Usd],
   paid: Int,
 ) {
   require is_planned(account, holder, bills, saved, paid)
   require every at, amount in saved {
-    amount.units == payable.saved(holder, drops, bills[at].days.end)
+    amount.units == statement_spec.saved(holder, drops, bills[at].days.end)
   }
 
-  claim payable.has_amounts(account, holder, drops)
+  claim statement_spec.has_amounts(account, holder, drops)
 }
 
 proof fn payback_is_safe(
@@ -120,7 +120,7 @@ proof fn payback_is_safe(
 
   claim is_safe(account, holder)
 
-  prove payable.adds_up(account)
+  prove statement_spec.adds_up(account)
 }
 
 // Every invoice has begun by the end of the term, so only one above $0 can then be unpaid.
@@ -134,9 +134,9 @@ proof fn nothing_is_held_for_ever(
 ) {
   require is_planned(account, holder, bills, saved, paid)
   require account.owed.units * 10_000 <= holder.price.micros
-  require paid == bills.size or not payable.counts_as_paid(holder, paid, as_of, true)
+  require paid == bills.size or not statement_spec.counts_as_paid(holder, paid, as_of, true)
 
-  claim payable.settles_in_the_end(account, holder, as_of)
+  claim statement_spec.settles_in_the_end(account, holder, as_of)
 
   if paid < bills.size { bills_go_forward(holder, bills, paid, bills.size - 1) }
 }

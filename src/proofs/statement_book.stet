@@ -42,14 +42,15 @@ spec fn reports_accounts(
 }
 
 spec fn is_account_of(account: Account, holder: Contract, book: [Contract], as_of: Date) -> Bool {
-  owed.shows_party(account.holder, holder)
+  cut_spec.shows_party(account.holder, holder)
     and is_safe(account, holder)
-    and payable.settles_in_the_end(account, holder, as_of)
-    and payable.follows_the_rules(account, holder, book, as_of)
+    and statement_spec.settles_in_the_end(account, holder, as_of)
+    and statement_spec.follows_the_rules(account, holder, book, as_of)
 }
 
 spec fn is_covered(holder: Contract, accounts: [Account], book: [Contract]) -> Bool {
-  payable.has_every_attribute(holder, book) and payable.has_any_account_due(accounts, holder, book)
+  statement_spec.has_every_attribute(holder, book)
+    and statement_spec.has_any_account_due(accounts, holder, book)
 }
 
 // Contracts for other products can't affect a price.
@@ -97,12 +98,12 @@ proof fn cuts_are_due(
   require timeline.are_whole_term_cuts(contracts, at, cuts), shown.size == cuts.size
   require every index, cut in cuts { copies_cut(shown[index], contracts, contracts[at], cut) }
 
-  claim payable.are_due(shown, contracts[at], cuts.map(drop_of), book)
+  claim statement_spec.are_due(shown, contracts[at], cuts.map(drop_of), book)
 
   holder = contracts[at]
   prove every index, cut in cuts {
-    owed.shows_drop(shown[index], drop_of(cut))
-      and owed.is_true_chain(shown[index].chain, holder, drop_of(cut), book)
+    cut_spec.shows_drop(shown[index], drop_of(cut))
+      and cut_spec.is_true_chain(shown[index].chain, holder, drop_of(cut), book)
   } by {
     chain_is_true(shown[index], book, contracts, at, cut, holder.days)
   }
@@ -164,10 +165,14 @@ proof fn no_account_is_missed(
   require reports_accounts(accounts, contracts, cuts, as_of)
 
   claim every holder in book {
-    if holder.profile.product == product { payable.has_any_account_due(accounts, holder, book) }
+    if holder.profile.product == product {
+      statement_spec.has_any_account_due(accounts, holder, book)
+    }
   }
 
-  prove every at, holder in contracts { payable.has_any_account_due(accounts, holder, book) } by {
+  prove every at, holder in contracts {
+    statement_spec.has_any_account_due(accounts, holder, book)
+  } by {
     prove every day: Int {
       if due.is_lowered([], book, day, holder) { not cuts[at].is_empty() }
     } by {
@@ -183,12 +188,13 @@ spec fn has_cut(holder: Contract, accounts: [Account]) -> Bool {
 }
 
 proof fn cut_means_lowered(account: Account, holder: Contract, book: [Contract], as_of: Date) {
-  require payable.follows_the_rules(account, holder, book, as_of)
+  require statement_spec.follows_the_rules(account, holder, book, as_of)
 
-  claim account.cuts.is_empty() == not payable.is_ever_lowered(holder, book)
+  claim account.cuts.is_empty() == not statement_spec.is_ever_lowered(holder, book)
 
-  prove every drops: payable.Drops {
-    if payable.are_due(account.cuts, holder, drops.list, book) and not account.cuts.is_empty() {
+  prove every drops: statement_spec.Drops {
+    if statement_spec.are_due(account.cuts, holder, drops.list, book)
+        and not account.cuts.is_empty() {
       due.is_lowered([], book, drops.list[0].days.first, holder)
     }
   } by {
@@ -204,16 +210,16 @@ proof fn cuts_show_who_is_lowered(accounts: [Account], book: [Contract], as_of: 
     any holder in book { is_account_of(account, holder, book, as_of) }
   }
 
-  require every holder in book { payable.has_any_account_due(accounts, holder, book) }
+  require every holder in book { statement_spec.has_any_account_due(accounts, holder, book) }
 
   claim every holder in book {
-    has_cut(holder, accounts) == payable.is_ever_lowered(holder, book)
+    has_cut(holder, accounts) == statement_spec.is_ever_lowered(holder, book)
   }
 
   prove every account in accounts {
     every holder in book {
       if account.holder.contract == holder.terms.id {
-        account.cuts.is_empty() == not payable.is_ever_lowered(holder, book)
+        account.cuts.is_empty() == not statement_spec.is_ever_lowered(holder, book)
       }
     }
   } by {
@@ -223,23 +229,23 @@ proof fn cuts_show_who_is_lowered(accounts: [Account], book: [Contract], as_of: 
 
 // Without paid_through, either no invoice has begun, or there's no cut and so nothing to refund.
 proof fn no_refund_is_a_guess(account: Account, holder: Contract, book: [Contract], as_of: Date) {
-  require payable.follows_the_rules(account, holder, book, as_of)
-  require not payable.lacks_paid_through(holder, book, as_of)
+  require statement_spec.follows_the_rules(account, holder, book, as_of)
+  require not statement_spec.lacks_paid_through(holder, book, as_of)
 
-  claim payable.refunds_on_no_guess(account, holder)
+  claim statement_spec.refunds_on_no_guess(account, holder)
 
   cut_means_lowered(account, holder, book, as_of)
-  prove payable.invoiced_until(holder, 0) == holder.days.first
+  prove statement_spec.invoiced_until(holder, 0) == holder.days.first
   prove if account.cuts.is_empty() { account.refund_now == 0 }
   prove if holder.terms.paid_through is none and as_of.day_number() <= holder.days.first {
-    payable.paid_count(account, holder) == 0
+    statement_spec.paid_count(account, holder) == 0
   }
 }
 
 spec fn is_within_fees(account: Account, holder: Contract) -> Bool {
   account.holder.contract == holder.terms.id
     and 0 <= account.refund_now.units * 10_000 <= holder.price.micros
-    and 0 <= payable.due_later(account) * 10_000 <= holder.price.micros
+    and 0 <= statement_spec.due_later(account) * 10_000 <= holder.price.micros
     and 0 <= account.overpaid.units * 10_000 <= holder.price.micros
 }
 
@@ -250,9 +256,9 @@ proof fn account_totals_are_within_fees(accounts: [Account], book: [Contract]) {
     any holder in book { is_within_fees(account, holder) }
   }
 
-  claim 0 <= accounts.sum(account => account.refund_now.units) * 10_000 <= owed.fees(book)
-  claim 0 <= accounts.sum(payable.due_later) * 10_000 <= owed.fees(book)
-  claim 0 <= accounts.sum(account => account.overpaid.units) * 10_000 <= owed.fees(book)
+  claim 0 <= accounts.sum(account => account.refund_now.units) * 10_000 <= input_spec.fees(book)
+  claim 0 <= accounts.sum(statement_spec.due_later) * 10_000 <= input_spec.fees(book)
+  claim 0 <= accounts.sum(account => account.overpaid.units) * 10_000 <= input_spec.fees(book)
 
   if accounts.last() is some(last)
       and book.find_where(holder => is_within_fees(last, holder)) is some(at) {
@@ -261,7 +267,7 @@ proof fn account_totals_are_within_fees(accounts: [Account], book: [Contract]) {
 }
 
 proof fn safe_is_within_fees(account: Account, holder: Contract) {
-  require is_safe(account, holder), owed.shows_party(account.holder, holder)
+  require is_safe(account, holder), cut_spec.shows_party(account.holder, holder)
 
   claim is_within_fees(account, holder)
 }

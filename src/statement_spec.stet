@@ -2,8 +2,9 @@
 import time { Date }
 import ./best_price { Account, PriceCut, Refusal, Statement }
 import ./contract { Contract, cents_given_back, month_start }
+import ./cut_spec { Drop, is_true_chain, shows_drop, shows_party }
 import ./due { is_due_on, is_lowered }
-import ./owed { Drop }
+import ./input_spec { has_what_is_read, lacks }
 import ./payback { Invoice }
 import ./price { parts_per_unit_month }
 import ./pricing { net_fees, schedule }
@@ -85,11 +86,11 @@ pub spec fn are_due(cuts: [PriceCut], holder: Contract, drops: [Drop], book: [Co
   opaque
   cuts.size == drops.size
     and (every at, drop in drops {
-      owed.shows_drop(cuts[at], drop)
+      shows_drop(cuts[at], drop)
         and drop.before == holder.price
         and drop.after.is_below(drop.before)
         and is_due_on(book, drop.days, holder, drop.after)
-        and owed.is_true_chain(cuts[at].chain, holder, drop, book)
+        and is_true_chain(cuts[at].chain, holder, drop, book)
     })
     and (every at in 1..drops.size { drops[at - 1].days.end <= drops[at].days.first })
     and every day: Int {
@@ -148,7 +149,7 @@ pub spec fn has_amounts(account: Account, holder: Contract, drops: [Drop]) -> Bo
 pub spec fn has_any_account_due(accounts: [Account], holder: Contract, book: [Contract]) -> Bool {
   opaque
   if cents_given_back(holder.terms) > 0 or is_ever_lowered(holder, book) {
-    any account in accounts { owed.shows_party(account.holder, holder) }
+    any account in accounts { shows_party(account.holder, holder) }
   } else {
     true
   }
@@ -167,7 +168,7 @@ pub spec fn due_later(account: Account) -> Int {
 // No contract for the holder's product lacks an attribute that the holder's clause would read.
 pub spec fn has_every_attribute(holder: Contract, book: [Contract]) -> Bool {
   every other in book {
-    if other.profile.product == holder.profile.product { owed.has_what_is_read(other, holder) }
+    if other.profile.product == holder.profile.product { has_what_is_read(other, holder) }
   }
 }
 
@@ -179,7 +180,7 @@ pub spec fn is_missing(book: [Contract], refusal: Refusal) -> Bool {
       other.terms.id == id
         and holder.terms.id == holder_id
         and other.profile.product == holder.profile.product
-        and owed.lacks(other, attribute, holder)
+        and lacks(other, attribute, holder)
     }
   }
 }

@@ -1,12 +1,12 @@
 // Says what a right assessment holds. Only claims use this. A `book` is all the existing contracts,
 // for every product, and then the deal.
 import time { Date }
-import ./best_price { Assessment, EarlierCut, Party, PriceCut, Reduction, Refusal, Triggered }
-import ./clause { is_same_name, reads }
-import ./contract { Contract, Terms, is_valid }
-import ./days { Days }
+import ./best_price { Assessment, EarlierCut, PriceCut, Reduction, Refusal, Triggered }
+import ./contract { Contract }
+import ./cut_spec { Drop, is_true_chain, shows_drop, shows_party }
 import ./due { is_due_on, is_lowered }
-import ./price { UnitPrice, is_saving }
+import ./input_spec { has_what_is_read, lacks }
+import ./price { is_saving }
 
 pub spec fn has_only_owed_cuts(assessment: Assessment, book: [Contract], as_of: Date) -> Bool {
   every promise in assessment.triggered {
@@ -97,9 +97,6 @@ pub spec fn is_owed(promise: Triggered, holder: Contract, book: [Contract], as_o
     }
 }
 
-// The exact days and prices behind a PriceCut.
-pub spec data Drop { days: Days, before: UnitPrice, after: UnitPrice }
-
 // On each of its days, the cut is from the price that's due without the deal to the lower one
 // that's due with it. The deal is part of the chain, and so is in force on all of them.
 pub spec fn is_caused_by_deal(
@@ -133,46 +130,11 @@ pub spec fn was_due(earlier: EarlierCut, holder: Contract, book: [Contract]) -> 
   }
 }
 
-// The chain runs from a contract that was signed at the new price to the holder. Each contract in
-// it has to match the one before, and is in force on all the days.
-pub spec fn is_true_chain(chain: [Text], holder: Contract, drop: Drop, book: [Contract]) -> Bool {
-  opaque
-  chain.size >= 2
-    and chain[chain.size - 1] == holder.terms.id
-    and (any source in book { source.terms.id == chain[0] and source.price == drop.after })
-    and every at in 1..chain.size { is_link(chain[at - 1], chain[at], drop.days, book) }
-}
-
-pub spec fn is_link(buyer_id: Text, holder_id: Text, days: Days, book: [Contract]) -> Bool {
-  any buyer in book {
-    any holder in book {
-      buyer.terms.id == buyer_id
-        and holder.terms.id == holder_id
-        and holder.must_match(buyer)
-        and buyer.days.covers(days)
-        and holder.days.covers(days)
-    }
-  }
-}
-
 // The contract is for the deal's product, and is in force at some time in the deal's term.
 pub spec fn is_in_scope(contract: Contract, deal: Contract) -> Bool {
   contract.profile.product == deal.profile.product
     and contract.days.first < deal.days.end
     and deal.days.first < contract.days.end
-}
-
-pub spec fn shows_party(party: Party, contract: Contract) -> Bool {
-  party.contract == contract.terms.id
-    and party.customer == contract.terms.customer
-    and contract.price.is_shown_as(party.effective_price)
-}
-
-pub spec fn shows_drop(cut: PriceCut, drop: Drop) -> Bool {
-  cut.first_day.day_number() == drop.days.first
-    and cut.last_day.day_number() == drop.days.end - 1
-    and drop.before.is_shown_as(cut.price_before)
-    and drop.after.is_shown_as(cut.price_after)
 }
 
 // The refund is the saving on those of the days that have been paid for, and the two amounts
@@ -202,40 +164,6 @@ pub spec fn is_within_fees(promise: Triggered, holder: Contract) -> Bool {
     and (promise.refund.units + promise.future_revenue_lost.units) * 10_000 <= holder.price.micros
 }
 
-// Each one_of test has a value, since otherwise nobody could pass it.
-pub spec fn has_no_unfilled_list(terms: Terms) -> Bool {
-  promise = terms.clause else return true
-  every comparison in promise.tests {
-    if comparison is :one_of(allowed) { allowed.values.size >= 1 }
-  }
-}
-
-// No two ids would be the same as customers' names.
-pub spec fn has_no_repeats(book: [Terms]) -> Bool {
-  every at in 0..book.size {
-    every earlier in 0..at { not is_same_name(book[earlier].id, book[at].id) }
-  }
-}
-
-// The book really has the repeated id or the faulty contract that `refusal` names.
-pub spec fn is_faulty(book: [Terms], refusal: Refusal) -> Bool {
-  match refusal {
-    :repeated_id(first, second) => is_same_name(first, second) and any at in 0..book.size {
-      book[at].id == second and any other in 0..at { book[other].id == first }
-    }
-    :bad_contract(id, _) => any terms in book { terms.id == id and not is_valid(terms) }
-    :missing_attribute(_, _, _) | :missing_paid_through(_) | :totals_too_large => false
-  }
-}
-
-// The book's fees really add up to more than a Usd can hold, which is about $92 quadrillion.
-pub spec fn is_too_large(book: [Contract], refusal: Refusal) -> Bool {
-  refusal is :totals_too_large and fees(book) > Int.max_value() * 10_000
-}
-
-// In millionths of a dollar.
-pub spec fn fees(book: [Contract]) -> Int { book.sum(contract => contract.price.micros) }
-
 pub spec fn has_every_attribute(book: [Contract]) -> Bool {
   deal = book.last() else return false
   every holder in book {
@@ -257,24 +185,5 @@ pub spec fn is_missing(book: [Contract], refusal: Refusal) -> Bool {
         and is_in_scope(other, deal)
         and lacks(other, attribute, holder)
     }
-  }
-}
-
-pub spec fn has_what_is_read(contract: Contract, holder: Contract) -> Bool {
-  opaque
-  every attribute: Text { not lacks(contract, attribute, holder) }
-}
-
-// The holder's clause would read this attribute of `contract`, which doesn't have it. A clause
-// reads those of other customers who share a day with it, and its holder's own to see if they're
-// the same.
-pub spec fn lacks(contract: Contract, attribute: Text, holder: Contract) -> Bool {
-  promise = holder.terms.clause else return false
-  is_own = contract.terms.id == holder.terms.id
-  is_rival = contract.profile.customer != holder.profile.customer
-    and contract.days.first < holder.days.end
-    and holder.days.first < contract.days.end
-  not contract.profile.attributes.has(attribute) and any comparison in promise.tests {
-    reads(comparison, attribute) and if is_own { comparison is :same(_) } else { is_rival }
   }
 }

@@ -56,7 +56,7 @@ pub fn assess(existing: [Terms], deal: Terms, as_of: Date) -> Assessment fails R
       and assessment_spec.has_only_owed_cuts(result, checked, as_of)
       and assessment_spec.misses_no_cut(result, checked)
       and assessment_spec.has_the_earlier_cuts(result, checked)
-      and assessment_spec.has_true_totals(result)
+      and assessment_spec.totals_sum_the_promises(result)
       and assessment_spec.gives_back_at_most_the_fees(result, checked)
   }
 
@@ -66,13 +66,13 @@ pub fn assess(existing: [Terms], deal: Terms, as_of: Date) -> Assessment fails R
   // No refund rests on a guess at an attribute, and input is refused only for a fault that it has.
   claim if succeeds {
     checked_contracts(existing + [deal]) returns checked
-      and assessment_spec.has_every_attribute(checked)
+      and assessment_spec.has_attributes_in_scope(checked)
   }
 
   claim if fails refusal {
     input_spec.is_faulty(existing + [deal], refusal)
       or (checked_contracts(existing + [deal]) returns checked
-        and (assessment_spec.is_missing(checked, refusal)
+        and (assessment_spec.names_attribute_missing_in_scope(checked, refusal)
           or input_spec.is_too_large(checked, refusal)))
   }
 

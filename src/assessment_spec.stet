@@ -43,12 +43,12 @@ pub spec fn misses_no_earlier_cut(listed: [EarlierCut], book: [Contract]) -> Boo
   }
 }
 
-pub spec fn has_true_totals(assessment: Assessment) -> Bool {
+pub spec fn totals_sum_the_promises(assessment: Assessment) -> Bool {
   triggered = assessment.triggered
   assessment.refunds.units == triggered.sum(promise => promise.refund.units)
     and assessment.future_revenue_lost.units
       == triggered.sum(promise => promise.future_revenue_lost.units)
-    and every promise in triggered { adds_up(promise) }
+    and every promise in triggered { promise_adds_up(promise) }
 }
 
 // No contract is listed twice, is billed for a cut, or gets back more than its fees.
@@ -56,7 +56,7 @@ pub spec fn gives_back_at_most_the_fees(assessment: Assessment, book: [Contract]
   assessment.triggered.all_distinct(promise => promise.holder.contract)
     and every promise in assessment.triggered {
       any holder in book {
-        shows_party(promise.holder, holder) and is_within_fees(promise, holder)
+        shows_party(promise.holder, holder) and promise_is_within_fees(promise, holder)
       }
     }
 }
@@ -92,7 +92,7 @@ pub spec fn is_owed(promise: Triggered, holder: Contract, book: [Contract], as_o
     and every reduction in reductions {
       any drop: Drop {
         is_caused_by_deal(reduction.cut, holder, drop, book)
-          and has_amounts(reduction, holder, drop, as_of)
+          and has_reduction_amounts(reduction, holder, drop, as_of)
       }
     }
 }
@@ -139,7 +139,12 @@ pub spec fn is_in_scope(contract: Contract, deal: Contract) -> Bool {
 
 // The refund is the saving on those of the days that have been paid for, and the two amounts
 // together are the saving on all of them.
-pub spec fn has_amounts(reduction: Reduction, holder: Contract, drop: Drop, as_of: Date) -> Bool {
+pub spec fn has_reduction_amounts(
+  reduction: Reduction,
+  holder: Contract,
+  drop: Drop,
+  as_of: Date,
+) -> Bool {
   days = drop.days
   paid_end = min(days.end, holder.last_paid_day(as_of) + 1)
   is_saving(reduction.refund.units, drop.before, drop.after, holder.used(days.first, paid_end))
@@ -152,19 +157,19 @@ pub spec fn cents(reduction: Reduction) -> Int {
   reduction.refund.units + reduction.future_revenue_lost.units
 }
 
-pub spec fn adds_up(promise: Triggered) -> Bool {
+pub spec fn promise_adds_up(promise: Triggered) -> Bool {
   promise.refund.units == promise.reductions.sum(reduction => reduction.refund.units)
     and promise.future_revenue_lost.units
       == promise.reductions.sum(reduction => reduction.future_revenue_lost.units)
 }
 
-pub spec fn is_within_fees(promise: Triggered, holder: Contract) -> Bool {
+pub spec fn promise_is_within_fees(promise: Triggered, holder: Contract) -> Bool {
   promise.refund >= 0
     and promise.future_revenue_lost >= 0
     and (promise.refund.units + promise.future_revenue_lost.units) * 10_000 <= holder.price.micros
 }
 
-pub spec fn has_every_attribute(book: [Contract]) -> Bool {
+pub spec fn has_attributes_in_scope(book: [Contract]) -> Bool {
   deal = book.last() else return false
   every holder in book {
     every other in book {
@@ -174,7 +179,7 @@ pub spec fn has_every_attribute(book: [Contract]) -> Bool {
 }
 
 // The book really lacks the attribute that `refusal` names, where a clause would read it.
-pub spec fn is_missing(book: [Contract], refusal: Refusal) -> Bool {
+pub spec fn names_attribute_missing_in_scope(book: [Contract], refusal: Refusal) -> Bool {
   :missing_attribute(id, attribute, holder_id) = refusal else return false
   deal = book.last() else return false
   any holder in book {

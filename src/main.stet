@@ -37,7 +37,11 @@ fn assessment_of(source: [u8], is_json: Bool) -> Text {
   // A misspelled field is refused, since skipping a credit or a clause would hide a refund.
   input = json.decode_strict<Input>(source)
   assessment = best_price.assess(input.contracts, input.deal, input.as_of)
-  if is_json { json.pretty(json.encode(assessment)) + "\n" } else { report.text(assessment) }
+  if is_json {
+    json.pretty(json.encode(assessment)) + "\n"
+  } else {
+    report.assessment_text(assessment)
+  }
 }
 
 fn statement_of(source: [u8], is_json: Bool) -> Text {

@@ -6,7 +6,7 @@ import ./price { FineUsd, Usd }
 
 const about_prices: Text = "Prices are effective prices, for one unit for one month."
 
-pub fn text(assessment: Assessment) -> Text {
+pub fn assessment_text(assessment: Assessment) -> Text {
   var lines: List<Text> = [
     "Deal {party(assessment.deal)}",
     "As of {assessment.as_of}: {amounts(assessment.refunds, assessment.future_revenue_lost)}",

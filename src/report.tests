@@ -4,7 +4,7 @@ import ./pricing { Step }
 import ./samples { date, matching, plain }
 
 fn report_on(existing: [Terms], deal: Terms) -> Text {
-  text(best_price.assess(existing, deal, date("2027-04-01")))
+  assessment_text(best_price.assess(existing, deal, date("2027-04-01")))
 }
 
 test "several reductions each show their amounts, and earlier cuts are set apart" {

@@ -38,7 +38,7 @@ pub fn statement(contracts: [Terms], as_of: Date) -> Statement fails Refusal {
     checked_contracts(contracts) returns checked and every account in result.accounts {
       any holder in checked {
         cut_spec.shows_party(account.holder, holder)
-          and statement_spec.adds_up(account)
+          and statement_spec.account_adds_up(account)
           and statement_spec.stays_within_invoices(account, holder)
           and statement_spec.refunds_on_no_guess(account, holder)
           and statement_spec.settles_any_lump_sum(account, holder)
@@ -55,7 +55,7 @@ pub fn statement(contracts: [Terms], as_of: Date) -> Statement fails Refusal {
         statement_spec.has_any_account_due(result.accounts, holder, checked)
       })
       and result.accounts.all_distinct(account => account.holder.contract)
-      and statement_spec.has_true_totals(result)
+      and statement_spec.totals_sum_the_accounts(result)
   }
 
   // No contract is paid twice, however its id is spelled.
@@ -65,7 +65,7 @@ pub fn statement(contracts: [Terms], as_of: Date) -> Statement fails Refusal {
   // has.
   claim if succeeds {
     checked_contracts(contracts) returns checked and every holder in checked {
-      statement_spec.has_every_attribute(holder, checked)
+      statement_spec.has_attributes_for_clause(holder, checked)
         and not statement_spec.lacks_paid_through(holder, checked, as_of)
         and input_spec.has_no_unfilled_list(holder.terms)
     }
@@ -74,7 +74,7 @@ pub fn statement(contracts: [Terms], as_of: Date) -> Statement fails Refusal {
   claim if fails refusal {
     input_spec.is_faulty(contracts, refusal)
       or (checked_contracts(contracts) returns checked
-        and (statement_spec.is_missing(checked, refusal)
+        and (statement_spec.names_attribute_missing_in_book(checked, refusal)
           or statement_spec.names_who_lacks_paid_through(refusal, checked, as_of)
           or input_spec.is_too_large(checked, refusal)))
   }
@@ -95,7 +95,7 @@ pub fn statement(contracts: [Terms], as_of: Date) -> Statement fails Refusal {
 
   prove every account in accounts {
     every holder in book {
-      if is_account_of(account, holder, book, as_of) { is_within_fees(account, holder) }
+      if is_account_of(account, holder, book, as_of) { account_is_within_fees(account, holder) }
     }
   } by {
     safe_is_within_fees(account, holder)
@@ -150,7 +150,9 @@ fn all_accounts(book: [Contract], as_of: Date) -> List<Account> fails Refusal {
       and result.all_distinct(account => account.holder.contract)
   }
 
-  claim if fails refusal { statement_spec.is_missing(book, refusal) }
+  claim if fails refusal {
+    statement_spec.names_attribute_missing_in_book(book, refusal)
+  }
 
   var accounts = List<Account>()
   by_product = book.group_by(contract => contract.profile.product)

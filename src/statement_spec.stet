@@ -10,7 +10,7 @@ import ./price { parts_per_unit_month }
 import ./pricing { net_fees, schedule }
 
 // What's been given back and what will be come to exactly what's owed plus what's overpaid.
-pub spec fn adds_up(account: Account) -> Bool {
+pub spec fn account_adds_up(account: Account) -> Bool {
   returned(account, account.invoices.size) + account.closing_refund.units
       == account.owed.units + account.overpaid.units
     and account.owed >= 0
@@ -74,7 +74,8 @@ pub spec fn follows_the_rules(
   (not account.cuts.is_empty() or account.given_back > 0)
     and lists_unpaid_invoices(account, holder, as_of)
     and any drops: Drops {
-      are_due(account.cuts, holder, drops.list, book) and has_amounts(account, holder, drops.list)
+      are_due(account.cuts, holder, drops.list, book)
+        and has_account_amounts(account, holder, drops.list)
     }
 }
 
@@ -123,7 +124,7 @@ pub spec fn shows_invoice(invoice: Invoice, holder: Contract, at: Int) -> Bool {
     and invoice.to_pay.units == invoice.amount.units - invoice.rebate.units
 }
 
-pub spec fn has_amounts(account: Account, holder: Contract, drops: [Drop]) -> Bool {
+pub spec fn has_account_amounts(account: Account, holder: Contract, drops: [Drop]) -> Bool {
   opaque
   paid = paid_count(account, holder)
   given_back = account.given_back.units
@@ -155,7 +156,7 @@ pub spec fn has_any_account_due(accounts: [Account], holder: Contract, book: [Co
   }
 }
 
-pub spec fn has_true_totals(statement: Statement) -> Bool {
+pub spec fn totals_sum_the_accounts(statement: Statement) -> Bool {
   statement.refund_now.units == statement.accounts.sum(account => account.refund_now.units)
     and statement.due_later.units == statement.accounts.sum(due_later)
     and statement.overpaid.units == statement.accounts.sum(account => account.overpaid.units)
@@ -166,14 +167,14 @@ pub spec fn due_later(account: Account) -> Int {
 }
 
 // No contract for the holder's product lacks an attribute that the holder's clause would read.
-pub spec fn has_every_attribute(holder: Contract, book: [Contract]) -> Bool {
+pub spec fn has_attributes_for_clause(holder: Contract, book: [Contract]) -> Bool {
   every other in book {
     if other.profile.product == holder.profile.product { has_what_is_read(other, holder) }
   }
 }
 
 // The book really lacks the attribute that `refusal` names, where a clause would read it.
-pub spec fn is_missing(book: [Contract], refusal: Refusal) -> Bool {
+pub spec fn names_attribute_missing_in_book(book: [Contract], refusal: Refusal) -> Bool {
   :missing_attribute(id, attribute, holder_id) = refusal else return false
   any holder in book {
     any other in book {

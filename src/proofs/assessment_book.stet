@@ -93,7 +93,12 @@ proof fn promise_is_owed(
   cuts = histories[at].caused
   prove every index, reduction in promise.reductions {
     assessment_spec.is_caused_by_deal(reduction.cut, contracts[at], drop_of(cuts[index]), book)
-      and assessment_spec.has_amounts(reduction, contracts[at], drop_of(cuts[index]), as_of)
+      and assessment_spec.has_reduction_amounts(
+        reduction,
+        contracts[at],
+        drop_of(cuts[index]),
+        as_of,
+      )
       and cut_spec.shows_drop(reduction.cut, drop_of(cuts[index]))
   } by {
     cut_is_caused_by_deal(reduction.cut, book, contracts, deal, at, cuts[index])

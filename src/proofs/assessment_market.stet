@@ -2,7 +2,7 @@
 part of best_price
 
 spec fn values_cut(reduction: Reduction, holder: Contract, cut: Cut, as_of: Date) -> Bool {
-  assessment_spec.has_amounts(reduction, holder, drop_of(cut), as_of)
+  assessment_spec.has_reduction_amounts(reduction, holder, drop_of(cut), as_of)
 }
 
 spec fn reports(
@@ -14,7 +14,7 @@ spec fn reports(
 ) -> Bool {
   opaque
   cut_spec.shows_party(promise.holder, holder)
-    and assessment_spec.adds_up(promise)
+    and assessment_spec.promise_adds_up(promise)
     and promise.reductions.size == cuts.size
     and every at, reduction in promise.reductions {
       copies_cut(reduction.cut, contracts, holder, cuts[at])
@@ -86,16 +86,16 @@ proof fn promises_are_within_fees(
   require every at, history in histories { timeline.are_sound(contracts, at, history.caused, term) }
 
   claim every promise in triggered {
-    assessment_spec.adds_up(promise) and any holder in book {
+    assessment_spec.promise_adds_up(promise) and any holder in book {
       cut_spec.shows_party(promise.holder, holder)
-        and assessment_spec.is_within_fees(promise, holder)
+        and assessment_spec.promise_is_within_fees(promise, holder)
     }
   }
 
   prove every promise in triggered {
     every at, history in histories {
       if reports(promise, contracts, contracts[at], history.caused, as_of) {
-        assessment_spec.is_within_fees(promise, contracts[at])
+        assessment_spec.promise_is_within_fees(promise, contracts[at])
       }
     }
   } by {
@@ -109,7 +109,7 @@ proof fn totals_are_within_fees(triggered: [Triggered], book: [Contract]) {
   require every promise in triggered {
     any holder in book {
       cut_spec.shows_party(promise.holder, holder)
-        and assessment_spec.is_within_fees(promise, holder)
+        and assessment_spec.promise_is_within_fees(promise, holder)
     }
   }
 
@@ -119,7 +119,8 @@ proof fn totals_are_within_fees(triggered: [Triggered], book: [Contract]) {
 
   if triggered.last() is some(last)
       and book.find_where(holder => {
-        cut_spec.shows_party(last.holder, holder) and assessment_spec.is_within_fees(last, holder)
+        cut_spec.shows_party(last.holder, holder)
+          and assessment_spec.promise_is_within_fees(last, holder)
       }) is some(at) {
     totals_are_within_fees(triggered[..triggered.size - 1], book.without(at))
   }
@@ -137,7 +138,7 @@ proof fn savings_are_within_fees(
   require 0 <= at < contracts.size, timeline.are_sound(contracts, at, cuts, term)
   require reports(promise, contracts, contracts[at], cuts, as_of)
 
-  claim assessment_spec.is_within_fees(promise, contracts[at])
+  claim assessment_spec.promise_is_within_fees(promise, contracts[at])
 
   holder = contracts[at]
   reductions = promise.reductions

@@ -14,14 +14,14 @@ spec fn reports_account(
     and account.cuts.size == cuts.size
     and (every at, cut in cuts { copies_cut(account.cuts[at], contracts, holder, cut) })
     and statement_spec.lists_unpaid_invoices(account, holder, as_of)
-    and statement_spec.has_amounts(account, holder, cuts.map(drop_of))
+    and statement_spec.has_account_amounts(account, holder, cuts.map(drop_of))
     and is_safe(account, holder)
     and statement_spec.settles_in_the_end(account, holder, as_of)
 }
 
 spec fn is_safe(account: Account, holder: Contract) -> Bool {
   opaque
-  statement_spec.adds_up(account)
+  statement_spec.account_adds_up(account)
     and statement_spec.stays_within_invoices(account, holder)
     and statement_spec.settles_any_lump_sum(account, holder)
 }
@@ -103,7 +103,7 @@ proof fn amounts_follow_the_rules(
     amount.units == statement_spec.saved(holder, drops, bills[at].days.end)
   }
 
-  claim statement_spec.has_amounts(account, holder, drops)
+  claim statement_spec.has_account_amounts(account, holder, drops)
 }
 
 proof fn payback_is_safe(
@@ -120,7 +120,7 @@ proof fn payback_is_safe(
 
   claim is_safe(account, holder)
 
-  prove statement_spec.adds_up(account)
+  prove statement_spec.account_adds_up(account)
 }
 
 // Every invoice has begun by the end of the term, so only one above $0 can then be unpaid.

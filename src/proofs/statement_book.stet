@@ -49,7 +49,7 @@ spec fn is_account_of(account: Account, holder: Contract, book: [Contract], as_o
 }
 
 spec fn is_covered(holder: Contract, accounts: [Account], book: [Contract]) -> Bool {
-  statement_spec.has_every_attribute(holder, book)
+  statement_spec.has_attributes_for_clause(holder, book)
     and statement_spec.has_any_account_due(accounts, holder, book)
 }
 
@@ -242,7 +242,7 @@ proof fn no_refund_is_a_guess(account: Account, holder: Contract, book: [Contrac
   }
 }
 
-spec fn is_within_fees(account: Account, holder: Contract) -> Bool {
+spec fn account_is_within_fees(account: Account, holder: Contract) -> Bool {
   account.holder.contract == holder.terms.id
     and 0 <= account.refund_now.units * 10_000 <= holder.price.micros
     and 0 <= statement_spec.due_later(account) * 10_000 <= holder.price.micros
@@ -253,7 +253,7 @@ spec fn is_within_fees(account: Account, holder: Contract) -> Bool {
 proof fn account_totals_are_within_fees(accounts: [Account], book: [Contract]) {
   require accounts.all_distinct(account => account.holder.contract)
   require every account in accounts {
-    any holder in book { is_within_fees(account, holder) }
+    any holder in book { account_is_within_fees(account, holder) }
   }
 
   claim 0 <= accounts.sum(account => account.refund_now.units) * 10_000 <= input_spec.fees(book)
@@ -261,7 +261,7 @@ proof fn account_totals_are_within_fees(accounts: [Account], book: [Contract]) {
   claim 0 <= accounts.sum(account => account.overpaid.units) * 10_000 <= input_spec.fees(book)
 
   if accounts.last() is some(last)
-      and book.find_where(holder => is_within_fees(last, holder)) is some(at) {
+      and book.find_where(holder => account_is_within_fees(last, holder)) is some(at) {
     account_totals_are_within_fees(accounts[..accounts.size - 1], book.without(at))
   }
 }
@@ -269,5 +269,5 @@ proof fn account_totals_are_within_fees(accounts: [Account], book: [Contract]) {
 proof fn safe_is_within_fees(account: Account, holder: Contract) {
   require is_safe(account, holder), cut_spec.shows_party(account.holder, holder)
 
-  claim is_within_fees(account, holder)
+  claim account_is_within_fees(account, holder)
 }

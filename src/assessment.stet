@@ -61,7 +61,7 @@ pub fn assess(existing: [Terms], deal: Terms, as_of: Date) -> Assessment fails R
   }
 
   // No contract is counted twice, however its id is spelled.
-  claim if succeeds { input_spec.has_no_repeats(existing + [deal]) }
+  claim if succeeds { input_spec.ids_differ_as_names(existing + [deal]) }
 
   // No refund rests on a guess at an attribute, and input is refused only for a fault that it has.
   claim if succeeds {
@@ -113,9 +113,9 @@ pub fn assess(existing: [Terms], deal: Terms, as_of: Date) -> Assessment fails R
 
 // No other contract can be in a chain with the deal.
 fn market_for(deal: Contract, book: [Contract]) -> Market {
-  proved require has_unique_ids(book)
+  proved require ids_differ_as_written(book)
 
-  claim has_unique_ids(result.contracts)
+  claim ids_differ_as_written(result.contracts)
   claim is_market_for(deal, book, result.contracts)
 
   Market(book.filter(contract => {
@@ -125,7 +125,7 @@ fn market_for(deal: Contract, book: [Contract]) -> Market {
 }
 
 fn triggered_promises(market: Market, histories: [History], as_of: Date) -> List<Triggered> {
-  proved require histories.size == market.contracts.size and has_unique_ids(market.contracts)
+  proved require histories.size == market.contracts.size and ids_differ_as_written(market.contracts)
 
   claim reports_all(result, market.contracts, histories, as_of)
   claim result.all_distinct(promise => promise.holder.contract)

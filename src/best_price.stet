@@ -8,7 +8,7 @@ part proofs/statement_account, proofs/statement_book
 
 import json { Json }
 import time { Date }
-import ./contract { Contract, Terms, has_unique_ids }
+import ./contract { Contract, Terms, ids_differ_as_written }
 import ./cut_spec
 import ./days { Days }
 import ./due { is_among }

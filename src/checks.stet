@@ -27,11 +27,11 @@ pub fn Refusal.message(self) -> Text {
 
 fn checked_contracts(book: [Terms]) -> List<Contract> fails Refusal {
   claim if succeeds {
-    identical(result.map(contract => contract.terms), book) and has_unique_ids(result)
+    identical(result.map(contract => contract.terms), book) and ids_differ_as_written(result)
   }
 
   claim if succeeds {
-    input_spec.has_no_repeats(book) and every terms in book { contract.is_valid(terms) }
+    input_spec.ids_differ_as_names(book) and every terms in book { contract.is_valid(terms) }
   }
 
   claim if fails refusal { input_spec.is_faulty(book, refusal) }
@@ -43,7 +43,7 @@ fn checked_contracts(book: [Terms]) -> List<Contract> fails Refusal {
       any id, _ in positions { id.is_for(book[earlier].id) }
     }
 
-    invariant input_spec.has_no_repeats(book[..at])
+    invariant input_spec.ids_differ_as_names(book[..at])
 
     id = Name(terms.id)
     if positions.get(id) is some(earlier) { fail :repeated_id(book[earlier].id, terms.id) }

@@ -80,17 +80,17 @@ pub data Profile {
 pub data Clause { tests: List<Test> }
 
 pub type Test =
-  | same(Attribute)   // the buyer's attribute is the same as the holder's
-  | one_of(Allowed)   // the buyer's attribute is one of these
-  | none_of(Choices)  // the buyer's attribute is none of these
-  | volume(Band)      // the buyer's average monthly quantity, against the holder's
-  | term(Band)        // the buyer's number of months, against the holder's
+  | same(Attribute)    // the buyer's attribute is the same as the holder's
+  | one_of(Allowed)    // the buyer's attribute is one of these
+  | none_of(Excluded)  // the buyer's attribute is none of these
+  | volume(Band)       // the buyer's average monthly quantity, against the holder's
+  | term(Band)         // the buyer's number of months, against the holder's
 
 pub Test is Json { tag = :member("test") }
 
 pub data Attribute { attribute: Text }
 pub data Allowed { attribute: Text, values: SomeNames }
-pub data Choices { attribute: Text, values: List<Name> }
+pub data Excluded { attribute: Text, values: List<Name> }
 
 // Nobody could pass a one_of with no values, so that list must have been left unfilled.
 pub type SomeNames = List<Name> where not it.is_empty(), "needs at least one value"
@@ -116,8 +116,8 @@ pub fn Test.attribute(self) -> Str? {
 
   match self {
     :same(comparison) => comparison.attribute
-    :one_of(choices) => choices.attribute
-    :none_of(choices) => choices.attribute
+    :one_of(allowed) => allowed.attribute
+    :none_of(excluded) => excluded.attribute
     :volume(_) | :term(_) => none
   }
 }
@@ -133,10 +133,10 @@ pub fn Test.is_met(self, holder: Profile, buyer: Profile) -> Bool {
     :same(comparison) => buyer.attributes.get(comparison.attribute) is some(theirs)
       and holder.attributes.get(comparison.attribute) is some(ours)
       and theirs == ours
-    :one_of(choices) =>
-      buyer.attributes.get(choices.attribute) is some(name) and choices.values.has(name)
-    :none_of(choices) =>
-      buyer.attributes.get(choices.attribute) is some(name) and not choices.values.has(name)
+    :one_of(allowed) =>
+      buyer.attributes.get(allowed.attribute) is some(name) and allowed.values.has(name)
+    :none_of(excluded) =>
+      buyer.attributes.get(excluded.attribute) is some(name) and not excluded.values.has(name)
     // Both averages are multiplied by both terms, so that nothing is divided.
     :volume(band) =>
       band.allows(i128(buyer.unit_months) * holder.months, i128(holder.unit_months) * buyer.months)
@@ -161,11 +161,11 @@ pub spec fn passes(comparison: Test, holder: Profile, buyer: Profile) -> Bool {
   match comparison {
     :same(same) => holder.attributes.has(same.attribute)
       and buyer.attributes.get(same.attribute) == holder.attributes.get(same.attribute)
-    :one_of(choices) => any value in choices.values {
-      buyer.attributes.get(choices.attribute) == value
+    :one_of(allowed) => any value in allowed.values {
+      buyer.attributes.get(allowed.attribute) == value
     }
-    :none_of(choices) => buyer.attributes.has(choices.attribute)
-      and every value in choices.values { buyer.attributes.get(choices.attribute) != value }
+    :none_of(excluded) => buyer.attributes.has(excluded.attribute)
+      and every value in excluded.values { buyer.attributes.get(excluded.attribute) != value }
     :volume(band) =>
       is_within(band, buyer.unit_months * holder.months, buyer.months * holder.unit_months)
     :term(band) => is_within(band, buyer.months, holder.months)
@@ -175,7 +175,7 @@ pub spec fn passes(comparison: Test, holder: Profile, buyer: Profile) -> Bool {
 pub spec fn reads(comparison: Test, attribute: Str) -> Bool {
   (comparison is :same(same) and same.attribute == attribute)
     or (comparison is :one_of(allowed) and allowed.attribute == attribute)
-    or (comparison is :none_of(barred) and barred.attribute == attribute)
+    or (comparison is :none_of(excluded) and excluded.attribute == attribute)
 }
 
 // The exact fraction `top / bottom`, as a percentage, is in the band or at one of its ends.

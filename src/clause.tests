@@ -26,13 +26,13 @@ test "a clause with no tests covers every other buyer of the product" {
 
 test "attributes are compared whatever their case" {
   west = Allowed { attribute: "region", values: [Name("emea"), Name("Americas")] }
-  barred = Choices { attribute: "region", values: west.values }
+  excluded = Excluded { attribute: "region", values: west.values }
   expect is_covered(profile("Birch", "emea "), [same_region])
   expect not is_covered(profile("Birch", "APAC"), [same_region])
   expect is_covered(profile("Birch", "AMERICAS"), [:one_of(west)])
   expect not is_covered(profile("Birch", "APAC"), [:one_of(west)])
-  expect is_covered(profile("Birch", "APAC"), [:none_of(barred)])
-  expect not is_covered(profile("Birch", "EMEA"), [:none_of(barred)])
+  expect is_covered(profile("Birch", "APAC"), [:none_of(excluded)])
+  expect not is_covered(profile("Birch", "EMEA"), [:none_of(excluded)])
 }
 
 test "a character around a name is ignored just if it would count as a blank" {

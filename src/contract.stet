@@ -12,6 +12,9 @@ import ./pricing { Credit, Step, has_a_price, net_fees, schedule, units }
 
 pub type Label = Text where not is_blank_name(it), "can't be blank"
 
+// Money that went back to a customer under its clause. Unlike a Credit, it changes no price.
+pub type Repayment = Usd where it >= 0
+
 // One customer's purchase of one product. It lasts as many months as its ramp has.
 pub data Terms {
   id: Label,
@@ -24,9 +27,9 @@ pub data Terms {
   credits: List<Credit> = [],
   paid_through: Date? = none,  // the last day that the customer has paid for
   clause: Clause? = none,
-  invoice_months: Positive = 1,   // how many months are invoiced at a time
-  given_back: List<Credit> = [],  // already refunded or rebated under the clause
-  lump_sum: Bool = false,         // takes what it's owed as early as it can, and not as rebates
+  invoice_months: Positive = 1,      // how many months are invoiced at a time
+  given_back: List<Repayment> = [],  // already refunded or rebated under the clause
+  lump_sum: Bool = false,            // takes what it's owed as early as it can, and not as rebates
 }
 
 pub Terms is Json
@@ -275,6 +278,8 @@ spec fn are_days_of(terms: Terms, days: Days) -> Bool {
     and days.end == month_start(terms.start, months)
 }
 
-pub spec fn has_unique_ids(contracts: [Contract]) -> Bool {
+// Each id picks out one contract, which is all that most proofs need. The input has to meet the
+// stricter `input_spec.ids_differ_as_names`.
+pub spec fn ids_differ_as_written(contracts: [Contract]) -> Bool {
   contracts.all_distinct(contract => contract.terms.id)
 }

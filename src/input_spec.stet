@@ -4,7 +4,7 @@ import ./clause { is_same_name, reads }
 import ./contract { Contract, Terms, is_valid }
 
 // No two ids would be the same as customers' names.
-pub spec fn has_no_repeats(book: [Terms]) -> Bool {
+pub spec fn ids_differ_as_names(book: [Terms]) -> Bool {
   every at in 0..book.size {
     every earlier in 0..at { not is_same_name(book[earlier].id, book[at].id) }
   }

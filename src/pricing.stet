@@ -2,7 +2,7 @@
 import ./price { FineUsd, NonNegative, Positive, UnitPrice, Usd, micros_per_cent }
 
 pub type Rate = FineUsd where it >= 0
-pub type Credit = Usd where it >= 0
+pub type Credit = Usd where it >= 0  // comes off the fees, and so lowers the effective price
 
 // A run of months with the same quantity. `unit_price` is for one unit for one month. A month with
 // no units would cut other prices, though nobody pays less in it.

@@ -114,8 +114,8 @@ fn reason(reason: Reason) -> Text {
 fn requirement(comparison: Test) -> Text {
   match comparison {
     :same(same) => "the same {same.attribute}"
-    :one_of(choices) => "{choices.attribute} to be one of {list(choices.values)}"
-    :none_of(choices) => "{choices.attribute} to be none of {list(choices.values)}"
+    :one_of(allowed) => "{allowed.attribute} to be one of {list(allowed.values)}"
+    :none_of(excluded) => "{excluded.attribute} to be none of {list(excluded.values)}"
     :volume(band) => "a volume of {percentages(band)} of this contract's"
     :term(band) => "a term of {percentages(band)} of this contract's"
   }

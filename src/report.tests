@@ -1,4 +1,4 @@
-import ./clause { Allowed, Attribute, Choices, Clause }
+import ./clause { Allowed, Attribute, Excluded, Clause }
 import ./contract { Terms }
 import ./pricing { Step }
 import ./samples { date, matching, plain }
@@ -62,12 +62,12 @@ test "each reason has its own words" {
 }
 
 const west = Allowed { attribute: "region", values: [Name("EMEA"), Name("Americas")] }
-const barred = Choices { attribute: "region", values: west.values }
+const excluded = Excluded { attribute: "region", values: west.values }
 
 test requirement {
   :same(Attribute { attribute: "region" })        => "the same region"
   :one_of(west)                                   => "region to be one of [emea, americas]"
-  :none_of(barred)                                => "region to be none of [emea, americas]"
+  :none_of(excluded)                              => "region to be none of [emea, americas]"
   :volume(Band { max_percent: 50 })               => "a volume of at most 50% of this contract's"
   :term(Band { min_percent: 1, max_percent: 50 }) => "a term of 1% to 50% of this contract's"
 }

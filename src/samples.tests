@@ -46,6 +46,6 @@ pub fn plain(id: Str, unit_price: Rate, start: Str = "2027-01-01", months: Int =
 
 // Adds a clause under which just these contracts are comparable.
 pub fn matching(terms: Terms, ids: [Str]) -> Terms {
-  choices = Allowed { attribute: "name", values: ids.map(id => Name(id)) }
-  Terms { ..terms, clause: Clause { tests: [:one_of(choices)] } }
+  allowed = Allowed { attribute: "name", values: ids.map(id => Name(id)) }
+  Terms { ..terms, clause: Clause { tests: [:one_of(allowed)] } }
 }

@@ -59,7 +59,7 @@ pub fn statement(contracts: [Terms], as_of: Date) -> Statement fails Refusal {
   }
 
   // No contract is paid twice, however its id is spelled.
-  claim if succeeds { input_spec.has_no_repeats(contracts) }
+  claim if succeeds { input_spec.ids_differ_as_names(contracts) }
 
   // No account rests on a guess or an unfilled list, and input is refused only for a fault that it
   // has.
@@ -140,7 +140,7 @@ fn check_paid_through(book: [Contract], accounts: [Account], as_of: Date) fails 
 }
 
 fn all_accounts(book: [Contract], as_of: Date) -> List<Account> fails Refusal {
-  proved require has_unique_ids(book)
+  proved require ids_differ_as_written(book)
 
   claim if succeeds {
     (every account in result {
@@ -170,7 +170,7 @@ fn all_accounts(book: [Contract], as_of: Date) -> List<Account> fails Refusal {
     invariant accounts.all_distinct(account => account.holder.contract)
 
     market = Market(same_product)
-    prove is_market_of(product, book, market.contracts) and has_unique_ids(market.contracts)
+    prove is_market_of(product, book, market.contracts) and ids_differ_as_written(market.contracts)
     check_attributes(market.contracts)
     cuts = timeline.whole_term_cuts(market)
     found = accounts_in(market, cuts, as_of)
@@ -184,7 +184,7 @@ fn all_accounts(book: [Contract], as_of: Date) -> List<Account> fails Refusal {
 }
 
 fn accounts_in(market: Market, cuts: [List<Cut>], as_of: Date) -> List<Account> {
-  proved require has_unique_ids(market.contracts) and are_all_cuts(market.contracts, cuts)
+  proved require ids_differ_as_written(market.contracts) and are_all_cuts(market.contracts, cuts)
 
   claim reports_accounts(result, market.contracts, cuts, as_of)
   claim result.all_distinct(account => account.holder.contract)

@@ -2,7 +2,7 @@
 // market with the deal and without it.
 part proofs/timeline
 
-import ./contract { Contract, has_unique_ids }
+import ./contract { Contract, ids_differ_as_written }
 import ./cut_spec { Drop }
 import ./days { Days }
 import ./due { is_among, is_due_on, is_lowered }
@@ -21,7 +21,7 @@ pub data History {
 // Returns a history for each contract of the market, in which `deal` is the new one.
 pub fn histories(market: Market, deal: Int) -> List<History> {
   require 0 <= deal < market.contracts.size
-  proved require has_unique_ids(market.contracts)
+  proved require ids_differ_as_written(market.contracts)
 
   spec term = market.contracts[deal].days
   claim terminates
@@ -163,7 +163,7 @@ fn record_days(market: Market, deal: Int, days: Days, edit found: List<History>)
   spec contracts = market.contracts
   spec term = contracts[deal].days
   proved require 0 <= deal < market.contracts.size and found.size == market.contracts.size
-  proved require has_unique_ids(contracts)
+  proved require ids_differ_as_written(contracts)
   proved require term.covers(days) and is_steady(contracts, days)
   proved require every at in 0..found.size {
     is_sound_until(contracts, at, found[at], term, days.first)

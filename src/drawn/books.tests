@@ -2,7 +2,7 @@
 import random
 import time { Date }
 import ../best_price { Assessment, assess }
-import ../clause { Allowed, Attribute, Band, Choices, Clause, Name, Test }
+import ../clause { Allowed, Attribute, Band, Excluded, Clause, Name, Test }
 import ../contract { Terms }
 import ../model/matching { fees_in_micros, micros_in_a_cent }
 import ../price { FineUsd, Usd }
@@ -43,7 +43,7 @@ pub fn random_terms(edit rng: random.Rng, id: Str) -> Terms {
       0 => Test.same(Attribute { attribute: "region" })
       1 => :one_of(Allowed { attribute: "region", values })
       // Only this list may be empty.
-      2 => :none_of(Choices { attribute: "region", values: values[rng.below(2)..] })
+      2 => :none_of(Excluded { attribute: "region", values: values[rng.below(2)..] })
       3 => :volume(band)
       else => :term(band)
     }

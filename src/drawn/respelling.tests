@@ -1,6 +1,6 @@
 // Ways to spell a name differently, without making it another name.
 import random
-import ../clause { Allowed, Choices, Name, Test }
+import ../clause { Allowed, Excluded, Name, Test }
 import ../contract { Terms }
 import ../model/matching { region }
 import ../samples { invisibles, wide_spaces }
@@ -53,10 +53,10 @@ pub fn respell_names(edit book: List<Terms>, respelled: fn(Str) -> Text) {
     terms.attributes["region"] = respelled(region(terms))
     if edit terms.clause is some(promise) {
       promise.tests = promise.tests.map(comparison => match comparison {
-        :one_of(choices) =>
-          Test.one_of(Allowed { ..choices, values: all_respelled(choices.values, respelled) })
-        :none_of(choices) =>
-          :none_of(Choices { ..choices, values: all_respelled(choices.values, respelled) })
+        :one_of(allowed) =>
+          Test.one_of(Allowed { ..allowed, values: all_respelled(allowed.values, respelled) })
+        :none_of(excluded) =>
+          :none_of(Excluded { ..excluded, values: all_respelled(excluded.values, respelled) })
         else => comparison
       })
     }

@@ -104,8 +104,8 @@ pub fn passes(comparison: Test, holder: Terms, buyer: Terms) -> Bool {
   (theirs, ours) = (schedule(buyer).size, schedule(holder).size)
   match comparison {
     :same(_) => is_same_name(region(holder), region(buyer))
-    :one_of(choices) => is_listed(choices.values, region(buyer))
-    :none_of(choices) => not is_listed(choices.values, region(buyer))
+    :one_of(allowed) => is_listed(allowed.values, region(buyer))
+    :none_of(excluded) => not is_listed(excluded.values, region(buyer))
     :volume(band) => is_within(
       band,
       Fraction { top: units(buyer), bottom: theirs },

@@ -6,8 +6,8 @@ spec fn is_drawn_from(book: [Contract], contracts: [Contract], deal: Int) -> Boo
   0 <= deal < contracts.size
     and book.size > 0
     and identical(contracts[deal], book[book.size - 1])
-    and has_unique_ids(book)
-    and has_unique_ids(contracts)
+    and ids_differ_as_written(book)
+    and ids_differ_as_written(contracts)
     and is_market_for(contracts[deal], book, contracts)
 }
 

@@ -205,7 +205,7 @@ proof fn cut_means_lowered(account: Account, holder: Contract, book: [Contract],
 }
 
 proof fn cuts_show_who_is_lowered(accounts: [Account], book: [Contract], as_of: Date) {
-  require has_unique_ids(book)
+  require ids_differ_as_written(book)
   require every account in accounts {
     any holder in book { is_account_of(account, holder, book, as_of) }
   }

@@ -58,7 +58,7 @@ proof fn signed_is_due_on(days: Days, holder: Contract) {
 }
 
 pub proof fn all_but_the_deal(contracts: [Contract], deal: Int) {
-  require 0 <= deal < contracts.size, has_unique_ids(contracts)
+  require 0 <= deal < contracts.size, ids_differ_as_written(contracts)
 
   claim every contract in contracts.without(deal) { is_among(contracts, contract) }
   claim every at, contract in contracts {

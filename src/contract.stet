@@ -87,7 +87,7 @@ fn term_in_months(ramp: [Step]) -> TermMonths fails pricing.Problem {
   claim succeeds == (1 <= schedule(ramp).size <= 120_000)
   claim if succeeds { result == schedule(ramp).size }
 
-  if ramp.is_empty() { fail :no_units }
+  if ramp.is_empty() { fail :empty_ramp }
   TermMonths.of(ramp.sum(step => i128(step.months))) else fail :ends_too_late
 }
 

@@ -25,7 +25,7 @@ test "no more can have been given back than the fees, after free months and cred
 test "a term has to fit in the calendar" {
   expect Contract(plain("A", 60, "9999-01-01")) fails :ends_too_late
   expect Contract(plain("A", 60, months: Int.max_value())) fails :ends_too_late
-  expect Contract(Terms { ..plain("A", 60), ramp: [] }) fails :no_units
+  expect Contract(Terms { ..plain("A", 60), ramp: [] }) fails :empty_ramp
 }
 
 test "the limit that a refusal gives is the first last day that's refused" {

@@ -12,7 +12,7 @@ pub data Step { months: Positive, quantity: Positive, unit_price: Rate }
 pub data Month { quantity: Positive, unit_price: Rate }
 
 pub table Problem         | message: Str {
-  no_units                | "its ramp has no units"
+  empty_ramp              | "its ramp has no units"
   too_many_free_months    | "it has more free months than months"
   credits_exceed_fees     | "its credits are more than its fees"
   given_back_exceeds_fees | "its given_back adds up to more than its fees"
@@ -36,6 +36,8 @@ pub fn months_of(ramp: [Step]) -> List<Month> {
 // All that the customer pays, over all that they get. The first `free_months` cost nothing, but
 // their units count.
 pub fn effective_price(months: [Month], free_months: NonNegative, credits: [Credit]) -> UnitPrice {
+  proved require not months.is_empty()
+
   claim if succeeds {
     result.unit_months == units(months) and result.micros == net_fees(months, free_months, credits)
   }
@@ -60,7 +62,7 @@ pub fn effective_price(months: [Month], free_months: NonNegative, credits: [Cred
     micros -= credit.units * micros_per_cent
   }
 
-  UnitPrice { micros, unit_months: Positive.of(unit_months) else fail Problem.no_units }
+  UnitPrice { micros, unit_months }
 }
 
 // Each step of the ramp, once for each of its months.

@@ -31,8 +31,7 @@ test "a price may be zero, but not negative" {
   expect price_of([flat_year], free_months: 13) fails :too_many_free_months
 }
 
-test "a contract needs some units, and sums that fit" {
-  expect price_of([]) fails :no_units
+test "a contract's sums have to fit" {
   expect price_of([Step { ..flat_year, quantity: Int.max_value(), unit_price: 0 }]) fails :too_large
   expect price_of([Step { ..flat_year, quantity: 1 << 40 }]) fails :too_large
 

@@ -6,7 +6,7 @@ import ./contract { Contract }
 import ./cut_spec { Drop, is_true_chain, shows_drop, shows_party }
 import ./due { is_due_on, is_lowered }
 import ./input_spec { has_what_is_read, lacks }
-import ./price { is_saving }
+import ./price { is_saving, micros_per_cent }
 
 pub spec fn has_only_owed_cuts(assessment: Assessment, book: [Contract], as_of: Date) -> Bool {
   every promise in assessment.triggered {
@@ -166,7 +166,8 @@ pub spec fn promise_adds_up(promise: Triggered) -> Bool {
 pub spec fn promise_is_within_fees(promise: Triggered, holder: Contract) -> Bool {
   promise.refund >= 0
     and promise.future_revenue_lost >= 0
-    and (promise.refund.units + promise.future_revenue_lost.units) * 10_000 <= holder.price.micros
+    and (promise.refund.units + promise.future_revenue_lost.units) * micros_per_cent
+      <= holder.price.micros
 }
 
 pub spec fn has_attributes_in_scope(book: [Contract]) -> Bool {

@@ -14,7 +14,7 @@ import ./days { Days }
 import ./due { is_among }
 import ./input_spec
 import ./market { Market }
-import ./price { FineUsd, Usd }
+import ./price { FineUsd, Usd, micros_per_cent }
 import ./timeline { Cut, drop_of }
 
 // A contract, with its effective unit price as signed.

@@ -43,7 +43,7 @@ pub type Contract {
   // Everything that's worked out agrees with the terms.
   claim is_price_of(@terms, @price) and is_profile_of(@terms, @profile)
   claim are_days_of(@terms, @days)
-  claim cents_given_back(@terms) * 10_000 <= @price.micros
+  claim cents_given_back(@terms) * micros_per_cent <= @price.micros
 
   // It's in force, and so can cut another's price, only in months in which something is bought.
   claim every step in @terms.ramp { step.quantity >= 1 }
@@ -224,7 +224,7 @@ pub spec fn is_valid(terms: Terms) -> Bool {
   opaque
   is_in_calendar(terms.start, schedule(terms.ramp).size)
     and has_a_price(schedule(terms.ramp), terms.free_months, terms.credits)
-    and cents_given_back(terms) * 10_000
+    and cents_given_back(terms) * micros_per_cent
       <= net_fees(schedule(terms.ramp), terms.free_months, terms.credits)
 }
 

@@ -2,6 +2,7 @@
 import ./best_price { Refusal }
 import ./clause { is_same_name, reads }
 import ./contract { Contract, Terms, is_valid }
+import ./price { micros_per_cent }
 
 // No two ids would be the same as customers' names.
 pub spec fn ids_differ_as_names(book: [Terms]) -> Bool {
@@ -31,7 +32,7 @@ pub spec fn is_faulty(book: [Terms], refusal: Refusal) -> Bool {
 
 // The book's fees really add up to more than a Usd can hold, which is about $92 quadrillion.
 pub spec fn is_too_large(book: [Contract], refusal: Refusal) -> Bool {
-  refusal is :totals_too_large and fees(book) > Int.max_value() * 10_000
+  refusal is :totals_too_large and fees(book) > Int.max_value() * micros_per_cent
 }
 
 // In millionths of a dollar.

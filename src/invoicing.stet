@@ -19,7 +19,7 @@ pub fn bills(contract: Contract) -> List<Bill> {
   // Together they cover the whole term, and come to its fees.
   claim result.last() is some(last)
     and last.days.end == contract.days.end
-    and last.running_total.units == contract.price.micros / 10_000
+    and last.running_total.units == contract.price.micros / micros_per_cent
 
   terms = contract.terms
   months = pricing.months_of(terms.ramp)
@@ -30,7 +30,7 @@ pub fn bills(contract: Contract) -> List<Bill> {
       and (listed.size - 1) * terms.invoice_months < months.size
     invariant micros == pricing.gross_fees(months[..from], terms.free_months)
     invariant so_far.units == invoiced(contract, listed.size)
-      and so_far.units == max(micros / 10_000 - credits, 0)
+      and so_far.units == max(micros / micros_per_cent - credits, 0)
     invariant are_first_bills(contract, listed)
 
     to = from + min(terms.invoice_months, months.size - from)

@@ -11,6 +11,10 @@ pub type FineUsd = Decimal(6)
 
 pub const micros_per_cent = 10_000
 
+// The code and its claims both use that number, so a slip in it would fool them alike. This holds
+// it to the two types.
+claim FineUsd.units(micros_per_cent) == 0.01 and Usd.units(1) == 0.01
+
 pub type NonNegative = Int where it >= 0
 pub type Positive = Int where it >= 1
 

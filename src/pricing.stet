@@ -82,7 +82,7 @@ pub spec fn gross_fees(months: [Month], free_months: Int) -> Int {
 }
 
 pub spec fn net_fees(months: [Month], free_months: Int, credits: [Credit]) -> Int {
-  gross_fees(months, free_months) - credits.sum(credit => credit.units) * 10_000
+  gross_fees(months, free_months) - credits.sum(credit => credit.units) * micros_per_cent
 }
 
 pub spec fn has_a_price(months: [Month], free_months: Int, credits: [Credit]) -> Bool {

@@ -22,7 +22,7 @@ pub fn saved_until(holder: Contract, cuts: [Cut], ends: [Int]) -> List<Usd> {
 
   // The saving at any time is part of the whole, which is no more than the fees.
   claim every amount in result {
-    0 <= amount.units <= in_all and amount.units * 10_000 <= holder.price.micros
+    0 <= amount.units <= in_all and amount.units * micros_per_cent <= holder.price.micros
   }
 
   meter = Meter(holder)

@@ -6,7 +6,7 @@ import ./cut_spec { Drop, is_true_chain, shows_drop, shows_party }
 import ./due { is_due_on, is_lowered }
 import ./input_spec { has_what_is_read, lacks }
 import ./payback { Invoice }
-import ./price { parts_per_unit_month }
+import ./price { micros_per_cent, parts_per_unit_month }
 import ./pricing { net_fees, schedule }
 
 // What's been given back and what will be come to exactly what's owed plus what's overpaid.
@@ -31,7 +31,7 @@ pub spec fn stays_within_invoices(account: Account, holder: Contract) -> Bool {
       invoice.rebate == 0 or returned(account, at + 1) <= invoiced(holder, paid + at + 1)
     })
     and (account.closing_refund == 0 or in_all <= invoiced(holder, invoice_count(holder)))
-    and in_all * 10_000 <= holder.price.micros
+    and in_all * micros_per_cent <= holder.price.micros
 }
 
 // Money is refunded only if the terms say that each invoice which it rests on was paid, or else
@@ -245,7 +245,7 @@ pub spec fn invoiced_until(holder: Contract, count: Int) -> Int {
 pub spec fn invoiced(holder: Contract, count: Int) -> Int {
   opaque
   months = schedule(holder.terms.ramp)[..months_invoiced(holder, count)]
-  max(net_fees(months, holder.terms.free_months, holder.terms.credits), 0) / 10_000
+  max(net_fees(months, holder.terms.free_months, holder.terms.credits), 0) / micros_per_cent
 }
 
 pub spec fn invoice_amount(holder: Contract, at: Int) -> Int {
@@ -256,7 +256,7 @@ pub spec fn invoice_amount(holder: Contract, at: Int) -> Int {
 pub spec fn saved(holder: Contract, drops: [Drop], end: Int) -> Int {
   opaque
   exact = exact_saving(holder, drops, end)
-  exact.top / (exact.bottom * (parts_per_unit_month * 10_000))
+  exact.top / (exact.bottom * (parts_per_unit_month * micros_per_cent))
 }
 
 pub spec data Fraction { top: Int, bottom: Int }

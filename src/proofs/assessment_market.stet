@@ -115,7 +115,7 @@ proof fn totals_are_within_fees(triggered: [Triggered], book: [Contract]) {
 
   spec refunds = triggered.sum(promise => promise.refund.units)
   spec lost = triggered.sum(promise => promise.future_revenue_lost.units)
-  claim refunds >= 0 and lost >= 0 and (refunds + lost) * 10_000 <= input_spec.fees(book)
+  claim refunds >= 0 and lost >= 0 and (refunds + lost) * micros_per_cent <= input_spec.fees(book)
 
   if triggered.last() is some(last)
       and book.find_where(holder => {

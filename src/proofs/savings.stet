@@ -104,7 +104,7 @@ proof fn total_is_exact(holder: Contract, cuts: [Cut], end: Int, scale: Int) {
 proof fn equal_fractions_round_alike(exact: statement_spec.Fraction, total: Int, scale: Int) {
   require exact.bottom > 0, scale > 0, total >= 0, total * exact.bottom == exact.top * scale
 
-  spec per_cent = parts_per_unit_month * 10_000
+  spec per_cent = parts_per_unit_month * micros_per_cent
   claim cents_in(total, scale) == exact.top / (exact.bottom * per_cent)
 
   cents = cents_in(total, scale)
@@ -173,7 +173,7 @@ proof fn cents_are_within_fees(some_total: Int, whole_total: Int, price: UnitPri
     <= scaled(price, scale) * (price.unit_months * parts_per_unit_month)
 
   claim 0 <= cents_in(some_total, scale) <= cents_in(whole_total, scale)
-  claim cents_in(whole_total, scale) * 10_000 <= price.micros
+  claim cents_in(whole_total, scale) * micros_per_cent <= price.micros
 }
 
 proof fn saving_is_bounded(holder: Contract, cuts: [Cut], end: Int, scale: Int) {
@@ -181,7 +181,7 @@ proof fn saving_is_bounded(holder: Contract, cuts: [Cut], end: Int, scale: Int) 
 
   spec in_all = statement_spec.saved(holder, cuts.map(drop_of), holder.days.end)
   claim 0 <= statement_spec.saved(holder, cuts.map(drop_of), end) <= in_all
-  claim in_all * 10_000 <= holder.price.micros
+  claim in_all * micros_per_cent <= holder.price.micros
 
   scaling_is_exact(holder, cuts, end, scale)
   prove every cut in cuts {

@@ -40,7 +40,7 @@ spec fn is_planned(
     and bills.size >= 1
     and invoicing.are_first_bills(holder, bills)
     and bills[bills.size - 1].days.end == holder.days.end
-    and bills[bills.size - 1].running_total.units == holder.price.micros / 10_000
+    and bills[bills.size - 1].running_total.units == holder.price.micros / micros_per_cent
     and saved.size == bills.size
     and 0 <= paid <= bills.size
     and given_back == contract.cents_given_back(holder.terms)
@@ -114,7 +114,7 @@ proof fn payback_is_safe(
   paid: Int,
 ) {
   require is_planned(account, holder, bills, saved, paid)
-  require 0 <= account.owed.units * 10_000 <= holder.price.micros
+  require 0 <= account.owed.units * micros_per_cent <= holder.price.micros
   require account.refund_now.units + payback.rebates(account.invoices)
     <= max(account.owed.units - account.given_back.units, 0)
 
@@ -133,7 +133,7 @@ proof fn nothing_is_held_for_ever(
   as_of: Date,
 ) {
   require is_planned(account, holder, bills, saved, paid)
-  require account.owed.units * 10_000 <= holder.price.micros
+  require account.owed.units * micros_per_cent <= holder.price.micros
   require paid == bills.size or not statement_spec.counts_as_paid(holder, paid, as_of, true)
 
   claim statement_spec.settles_in_the_end(account, holder, as_of)

@@ -244,9 +244,9 @@ proof fn no_refund_is_a_guess(account: Account, holder: Contract, book: [Contrac
 
 spec fn account_is_within_fees(account: Account, holder: Contract) -> Bool {
   account.holder.contract == holder.terms.id
-    and 0 <= account.refund_now.units * 10_000 <= holder.price.micros
-    and 0 <= statement_spec.due_later(account) * 10_000 <= holder.price.micros
-    and 0 <= account.overpaid.units * 10_000 <= holder.price.micros
+    and 0 <= account.refund_now.units * micros_per_cent <= holder.price.micros
+    and 0 <= statement_spec.due_later(account) * micros_per_cent <= holder.price.micros
+    and 0 <= account.overpaid.units * micros_per_cent <= holder.price.micros
 }
 
 // Each account is within the fees of a different contract.
@@ -256,9 +256,13 @@ proof fn account_totals_are_within_fees(accounts: [Account], book: [Contract]) {
     any holder in book { account_is_within_fees(account, holder) }
   }
 
-  claim 0 <= accounts.sum(account => account.refund_now.units) * 10_000 <= input_spec.fees(book)
-  claim 0 <= accounts.sum(statement_spec.due_later) * 10_000 <= input_spec.fees(book)
-  claim 0 <= accounts.sum(account => account.overpaid.units) * 10_000 <= input_spec.fees(book)
+  claim 0
+    <= accounts.sum(account => account.refund_now.units) * micros_per_cent
+    <= input_spec.fees(book)
+  claim 0 <= accounts.sum(statement_spec.due_later) * micros_per_cent <= input_spec.fees(book)
+  claim 0
+    <= accounts.sum(account => account.overpaid.units) * micros_per_cent
+    <= input_spec.fees(book)
 
   if accounts.last() is some(last)
       and book.find_where(holder => account_is_within_fees(last, holder)) is some(at) {

@@ -156,21 +156,21 @@ pub fn Contract.saving(self, days: Days, before: UnitPrice, after: UnitPrice) ->
   saved else panic("a saving is no more than the contract's fees")
 }
 
-// Returns those of `days` that the customer has paid for, or none if there aren't any. Unless the
-// terms say otherwise, they've paid for the days before `as_of`.
+// Unless the terms say otherwise, the customer has paid for the days before `as_of`.
+pub fn Contract.first_unpaid_day(self, as_of: Date) -> Int {
+  claim result == @last_paid_day(as_of) + 1
+
+  if @terms.paid_through is some(last) { last.day_number() + 1 } else { as_of.day_number() }
+}
+
+// Returns those of `days` that the customer has paid for, or none if there aren't any.
 pub fn Contract.paid_days(self, days: Days, as_of: Date) -> Days? {
   claim if result is some(paid) { days.covers(paid) }
   claim every day: Int {
     (result is some(paid) and paid.has(day)) == (days.has(day) and day <= @last_paid_day(as_of))
   }
 
-  unpaid_from = if @terms.paid_through is some(last) {
-    last.day_number() + 1
-  } else {
-    as_of.day_number()
-  }
-
-  end = min(days.end, unpaid_from)
+  end = min(days.end, @first_unpaid_day(as_of))
   if days.first < end { Days { first: days.first, end } } else { none }
 }
 

@@ -1,11 +1,14 @@
 import ./contract { Terms }
 import ./pricing { Step }
-import ./samples { plain }
+import ./samples { date, plain }
 
-fn amounts(terms: Terms) -> List<Usd> { bills(Contract(terms)).map(bill => bill.amount) }
+fn amounts(terms: Terms) -> List<Usd> {
+  invoices_for(Contract(terms)).map(invoice => invoice.amount)
+}
 
 fn dates(terms: Terms) -> List<Text> {
-  bills(Contract(terms)).map(bill => "{bill.days.first_date()}..{bill.days.last_date()}")
+  invoices_for(Contract(terms))
+    .map(invoice => "{invoice.days.first_date()}..{invoice.days.last_date()}")
 }
 
 test "a contract is invoiced monthly unless it says otherwise" {
@@ -41,7 +44,28 @@ test "an invoice follows the ramp, even where a free month's price is too large 
 
 test "it's the running total that's rounded down" {
   ramp: List<Step> = [Step { months: 3, quantity: 1, unit_price: 10.005 }]
-  expect bills(Contract(Terms { ..plain("A", 60), ramp }))
-      .map(bill => (bill.amount, bill.running_total))
+  expect invoices_for(Contract(Terms { ..plain("A", 60), ramp }))
+      .map(invoice => (invoice.amount, invoice.running_total))
     == [(10, 10), (10.01, 20.01), (10, 30.01)]
+}
+
+fn paid(terms: Terms, as_of: Str) -> Int {
+  contract = Contract(terms)
+  count_paid(contract, invoices_for(contract), date(as_of))
+}
+
+test "an invoice is paid once its first day has been paid for" {
+  expect paid(Terms { ..plain("A", 60), paid_through: date("2027-02-28") }, "2030-01-01") == 2
+  expect paid(Terms { ..plain("A", 60), paid_through: date("2027-03-01") }, "2020-01-01") == 3
+  expect paid(plain("A", 60), "2027-03-01") == 2 and paid(plain("A", 60), "2030-01-01") == 12
+}
+
+test "an invoice for $0 is paid once it has begun, if the earlier ones are" {
+  ramp: List<Step> = [
+    Step { months: 1, quantity: 10, unit_price: 60 },
+    Step { months: 2, quantity: 10, unit_price: 0 },
+  ]
+  terms = Terms { ..plain("A", 60), ramp, paid_through: date("2027-01-01") }
+  expect paid(terms, "2027-03-01") == 2 and paid(terms, "2027-03-02") == 3
+  expect paid(Terms { ..terms, paid_through: date("2026-12-31") }, "2027-03-02") == 0
 }

@@ -1,23 +1,29 @@
 // Decides when the money that a contract is owed goes back to the customer.
 import time { Date }
-import ./invoicing { Bill }
+import ./invoicing { Invoice }
 import ./price { Usd }
 
 pub data Payback {
   owed: Usd,
   refund_now: Usd,
-  invoices: List<Invoice>,
+  invoices: List<UnpaidInvoice>,
   closing_refund: Usd,
   overpaid: Usd,
 }
 
-// An invoice that hasn't been paid yet.
-pub data Invoice { first_day: Date, last_day: Date, amount: Usd, rebate: Usd, to_pay: Usd }
+// An invoice as a statement lists it, with its rebate.
+pub data UnpaidInvoice { first_day: Date, last_day: Date, amount: Usd, rebate: Usd, to_pay: Usd }
 
-// `saved` has the saving through the last day of each of the contract's `bills`, of which the first
-// `paid` have been paid.
-pub fn plan(bills: [Bill], saved: [Usd], paid: Int, given_back: Usd, is_lump_sum: Bool) -> Payback {
-  require bills.size >= 1 and saved.size == bills.size and 0 <= paid <= bills.size
+// `saved` has the saving through the last day of each of the contract's `invoices`, of which the
+// first `paid` have been paid.
+pub fn plan(
+  invoices: [Invoice],
+  saved: [Usd],
+  paid: Int,
+  given_back: Usd,
+  is_lump_sum: Bool,
+) -> Payback {
+  require invoices.size >= 1 and saved.size == invoices.size and 0 <= paid <= invoices.size
 
   // Each of the rules is followed.
   claim result.owed == saved[saved.size - 1]
@@ -26,13 +32,13 @@ pub fn plan(bills: [Bill], saved: [Usd], paid: Int, given_back: Usd, is_lump_sum
       0
     } else {
       refundable = if is_lump_sum { result.owed } else { saved[paid - 1] }
-      max(min(refundable.units, bills[paid - 1].running_total.units) - given_back.units, 0)
+      max(min(refundable.units, invoices[paid - 1].running_total.units) - given_back.units, 0)
     }
 
-  claim result.invoices.size == bills.size - paid
+  claim result.invoices.size == invoices.size - paid
   claim are_rebated(
     result.invoices,
-    bills[paid..],
+    invoices[paid..],
     saved[paid..],
     given_back.units + result.refund_now.units,
   )
@@ -54,49 +60,54 @@ pub fn plan(bills: [Bill], saved: [Usd], paid: Int, given_back: Usd, is_lump_sum
   } else {
     // A lump sum doesn't wait for the saving, but it still waits for the invoices.
     saving = if is_lump_sum { owed } else { saved[paid - 1] }
-    max(earned(bills[paid - 1], saving) - given_back, 0)
+    max(earned(invoices[paid - 1], saving) - given_back, 0)
   }
 
-  var invoices = List<Invoice>(), returned = given_back + refund_now
-  for at in paid..bills.size {
-    invariant returned.units == given_back.units + refund_now.units + rebates(invoices)
+  var unpaid = List<UnpaidInvoice>(), returned = given_back + refund_now
+  for at in paid..invoices.size {
+    invariant returned.units == given_back.units + refund_now.units + rebates(unpaid)
 
-    bill = bills[at]
-    rebate = (earned(bill, saved[at]) - returned).clamp(0, bill.amount)
+    invoice = invoices[at]
+    rebate = (earned(invoice, saved[at]) - returned).clamp(0, invoice.amount)
     returned += rebate
-    invoices.push(Invoice {
-      first_day: bill.days.first_date(),
-      last_day: bill.days.last_date(),
-      amount: bill.amount,
+    unpaid.push(UnpaidInvoice {
+      first_day: invoice.days.first_date(),
+      last_day: invoice.days.last_date(),
+      amount: invoice.amount,
       rebate,
-      to_pay: bill.amount - rebate,
+      to_pay: invoice.amount - rebate,
     })
   }
 
   Payback {
     owed,
     refund_now,
-    invoices,
+    invoices: unpaid,
     closing_refund: max(owed - returned, 0),
     overpaid: max(given_back - owed, 0),
   }
 }
 
 // A saving isn't earned until that much has been invoiced, or we'd return cash that we never had.
-fn earned(bill: Bill, saved: Usd) -> Usd { min(saved, bill.running_total) }
+fn earned(invoice: Invoice, saved: Usd) -> Usd { min(saved, invoice.running_total) }
 
-pub spec fn rebates(invoices: [Invoice]) -> Int { invoices.sum(invoice => invoice.rebate.units) }
+pub spec fn rebates(unpaid: [UnpaidInvoice]) -> Int { unpaid.sum(invoice => invoice.rebate.units) }
 
-// Each invoice is one of the `unpaid` bills, with its rebate. `returned` went back before the
+// Each listed invoice is one of those `signed`, with its rebate. `returned` went back before the
 // first.
-pub spec fn are_rebated(invoices: [Invoice], unpaid: [Bill], saved: [Usd], returned: Int) -> Bool {
-  invoices.size <= unpaid.size and invoices.size <= saved.size and every at, invoice in invoices {
-    bill = unpaid[at]
-    left = min(saved[at].units, bill.running_total.units) - returned - rebates(invoices[..at])
-    invoice.first_day.day_number() == bill.days.first
-      and invoice.last_day.day_number() == bill.days.end - 1
-      and invoice.amount == bill.amount
-      and invoice.rebate.units == min(max(left, 0), bill.amount.units)
-      and invoice.to_pay.units == invoice.amount.units - invoice.rebate.units
+pub spec fn are_rebated(
+  listed: [UnpaidInvoice],
+  signed: [Invoice],
+  saved: [Usd],
+  returned: Int,
+) -> Bool {
+  listed.size <= signed.size and listed.size <= saved.size and every at, unpaid in listed {
+    invoice = signed[at]
+    left = min(saved[at].units, invoice.running_total.units) - returned - rebates(listed[..at])
+    unpaid.first_day.day_number() == invoice.days.first
+      and unpaid.last_day.day_number() == invoice.days.end - 1
+      and unpaid.amount == invoice.amount
+      and unpaid.rebate.units == min(max(left, 0), invoice.amount.units)
+      and unpaid.to_pay.units == unpaid.amount.units - unpaid.rebate.units
   }
 }

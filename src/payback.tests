@@ -9,13 +9,13 @@ fn planned(
   given_back: Usd = 0,
   is_lump_sum: Bool = false,
 ) -> (Usd, List<Usd>, Usd, Usd) {
-  bills = List.filled_by(amounts.size, at => Bill {
+  invoices = List.filled_by(amounts.size, at => Invoice {
     days: Days { first: at, end: at + 1 },
     amount: amounts[at],
     running_total: amounts[..at + 1].sum(),
   })
 
-  payback = plan(bills, saved, paid, given_back, is_lump_sum)
+  payback = plan(invoices, saved, paid, given_back, is_lump_sum)
   expect payback.invoices.all(invoice => invoice.rebate + invoice.to_pay == invoice.amount)
   (
     payback.refund_now,

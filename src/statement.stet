@@ -2,7 +2,7 @@
 part of best_price
 
 import ./invoicing
-import ./payback { Invoice }
+import ./payback { UnpaidInvoice }
 import ./savings
 import ./statement_spec
 
@@ -23,7 +23,7 @@ pub data Account {
   owed: Usd,  // over its whole term
   given_back: Usd,
   refund_now: Usd,
-  invoices: List<Invoice>,  // those that are unpaid
+  invoices: List<UnpaidInvoice>,
   closing_refund: Usd,
   overpaid: Usd,
 }
@@ -206,11 +206,11 @@ fn account_for(market: Market, holder: Contract, cuts: [Cut], as_of: Date) -> Ac
 
   claim reports_account(result, market.contracts, holder, cuts, as_of)
 
-  bills = invoicing.bills(holder)
-  saved = savings.saved_until(holder, cuts, bills.map(bill => Int(bill.days.end)))
-  paid = bills.find_where(bill => is_outstanding(bill, holder, as_of)) else bills.size
+  invoices = invoicing.invoices_for(holder)
+  saved = savings.saved_until(holder, cuts, invoices.map(invoice => Int(invoice.days.end)))
+  paid = invoicing.count_paid(holder, invoices, as_of)
   given_back = holder.given_back()
-  plan = payback.plan(bills, saved, paid, given_back, holder.terms.lump_sum)
+  plan = payback.plan(invoices, saved, paid, given_back, holder.terms.lump_sum)
   account = Account {
     holder: party(holder),
     cuts: cuts.map(cut => price_cut(market, holder, cut)),
@@ -222,20 +222,11 @@ fn account_for(market: Market, holder: Contract, cuts: [Cut], as_of: Date) -> Ac
     overpaid: plan.overpaid,
   }
 
-  proof unpaid_are_listed(account, holder, bills, saved, paid, as_of)
-  proof amounts_follow_the_rules(account, holder, cuts.map(drop_of), bills, saved, paid)
-  proof payback_is_safe(account, holder, bills, saved, paid)
-  proof nothing_is_held_for_ever(account, holder, bills, saved, paid, as_of)
+  proof unpaid_are_listed(account, holder, invoices, saved, paid, as_of)
+  proof amounts_follow_the_rules(account, holder, cuts.map(drop_of), invoices, saved, paid)
+  proof payback_is_safe(account, holder, invoices, saved, paid)
+  proof nothing_is_held_for_ever(account, holder, invoices, saved, paid, as_of)
   account
-}
-
-// The invoices before the first outstanding one count as paid.
-fn is_outstanding(bill: invoicing.Bill, holder: Contract, as_of: Date) -> Bool {
-  // Nobody pays an invoice for $0, so `paid_through` might never reach it.
-  if bill.amount == 0 and bill.days.first < as_of.day_number() { return false }
-
-  // Paid days are the earliest ones, so an invoice with any has had its first day paid for.
-  holder.paid_days(bill.days, as_of) is none
 }
 
 fn due_later(account: Account) -> Usd {

@@ -5,7 +5,7 @@ import ./contract { Contract, cents_given_back, month_start }
 import ./cut_spec { Drop, is_true_chain, shows_drop, shows_party }
 import ./due { is_due_on, is_lowered }
 import ./input_spec { has_what_is_read, lacks }
-import ./payback { Invoice }
+import ./payback { UnpaidInvoice }
 import ./price { micros_per_cent, parts_per_unit_month }
 import ./pricing { net_fees, schedule }
 
@@ -105,19 +105,23 @@ pub spec fn lists_unpaid_invoices(account: Account, holder: Contract, as_of: Dat
   opaque
   paid = paid_count(account, holder)
   paid >= 0
-    and (every at in 0..invoice_count(holder) {
-      (at < paid) == counts_as_paid(holder, at, as_of, are_earlier_paid: at <= paid)
-    })
+    and (every at in 0..invoice_count(holder) { (at < paid) == counts_as_paid(holder, at, as_of) })
     and every at, invoice in account.invoices { shows_invoice(invoice, holder, paid + at) }
 }
 
-pub spec fn counts_as_paid(holder: Contract, at: Int, as_of: Date, are_earlier_paid: Bool) -> Bool {
+// An invoice counts as paid if its first day has been paid for. So does one for $0 that starts
+// before `as_of`, if every earlier invoice counts as paid.
+pub spec fn counts_as_paid(holder: Contract, at: Int, as_of: Date) -> Bool {
+  decreases at
+
   first_day = invoiced_until(holder, at)
   first_day <= holder.last_paid_day(as_of)
-    or (invoice_amount(holder, at) == 0 and first_day < as_of.day_number() and are_earlier_paid)
+    or (invoice_amount(holder, at) == 0
+      and first_day < as_of.day_number()
+      and every earlier in 0..at { counts_as_paid(holder, earlier, as_of) })
 }
 
-pub spec fn shows_invoice(invoice: Invoice, holder: Contract, at: Int) -> Bool {
+pub spec fn shows_invoice(invoice: UnpaidInvoice, holder: Contract, at: Int) -> Bool {
   invoice.first_day.day_number() == invoiced_until(holder, at)
     and invoice.last_day.day_number() == invoiced_until(holder, at + 1) - 1
     and invoice.amount.units == invoice_amount(holder, at)

@@ -5,7 +5,7 @@ import ../best_price { Account, Party, PriceCut, assess, statement }
 import ../contract { Terms }
 import ../model/matching { fees_in_micros, micros_in_a_cent }
 import ../model/statements { invoices_of, is_paid }
-import ../payback { Invoice }
+import ../payback { UnpaidInvoice }
 import ../price { Usd }
 import ../pricing { Step }
 import ../samples { date, day_before }
@@ -21,7 +21,7 @@ fn cuts_and_owed(accounts: [Account]) -> List<(Party, List<PriceCut>, Usd)> {
 }
 
 fn without_payments(account: Account) -> Account {
-  invoices = account.invoices.map(each => Invoice { ..each, rebate: 0, to_pay: each.amount })
+  invoices = account.invoices.map(each => UnpaidInvoice { ..each, rebate: 0, to_pay: each.amount })
   Account { ..account, refund_now: 0, invoices, closing_refund: 0 }
 }
 

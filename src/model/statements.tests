@@ -2,7 +2,7 @@
 import time { Date }
 import ../best_price { Account, PriceCut, Statement }
 import ../contract { Terms }
-import ../payback { Invoice }
+import ../payback { UnpaidInvoice }
 import ../price { Usd }
 import ../samples { date, day_before }
 import ./cuts { expect_best_chain, expect_true_chain, expect_whole_runs, prices_reported }
@@ -15,8 +15,8 @@ import ./matching {
 fn every_day() -> List<Date> { date("2027-12-30").through(date("2028-12-16")) }
 
 // Every invoice of the contract, with no rebate.
-pub fn invoices_of(terms: Terms) -> List<Invoice> {
-  var invoices = List<Invoice>(), month = 0, exact_total = 0
+pub fn invoices_of(terms: Terms) -> List<UnpaidInvoice> {
+  var invoices = List<UnpaidInvoice>(), month = 0, exact_total = 0
   var credit_left = terms.credits.sum(credit => credit.units * micros_in_a_cent)
   for steps in schedule(terms).chunks(terms.invoice_months) {
     first_day = month_start(terms, month)
@@ -31,13 +31,13 @@ pub fn invoices_of(terms: Terms) -> List<Invoice> {
     exact_total += micros - credited
     amount = Usd.units(exact_total / micros_in_a_cent) - invoices.sum(invoice => invoice.amount)
     last_day = day_before(month_start(terms, month))
-    invoices.push(Invoice { first_day, last_day, amount, rebate: 0, to_pay: amount })
+    invoices.push(UnpaidInvoice { first_day, last_day, amount, rebate: 0, to_pay: amount })
   }
 
   invoices
 }
 
-pub fn is_paid(invoice: Invoice, terms: Terms, as_of: Date) -> Bool {
+pub fn is_paid(invoice: UnpaidInvoice, terms: Terms, as_of: Date) -> Bool {
   if terms.paid_through is some(last) {
     invoice.first_day <= last
   } else {
@@ -81,7 +81,7 @@ fn saving_through(last_day: Date, terms: Terms, due: Map<Date, Fraction>) -> Usd
 fn model_account(terms: Terms, cuts: [PriceCut], due: Map<Date, Fraction>, as_of: Date) -> Account {
   given_back = terms.given_back.sum(amount => Usd(amount))
   owed = saving_through(date("2099-01-01"), terms, due)
-  var invoiced: Usd = 0, refund_now: Usd = 0, unpaid = List<Invoice>()
+  var invoiced: Usd = 0, refund_now: Usd = 0, unpaid = List<UnpaidInvoice>()
   for invoice in invoices_of(terms) {
     invoiced += invoice.amount
     earned = min(saving_through(invoice.last_day, terms, due), invoiced)
@@ -94,7 +94,7 @@ fn model_account(terms: Terms, cuts: [PriceCut], due: Map<Date, Fraction>, as_of
     } else {
       left = earned - given_back - refund_now - unpaid.sum(earlier => earlier.rebate)
       rebate = min(max(left, 0), invoice.amount)
-      unpaid.push(Invoice { ..invoice, rebate, to_pay: invoice.amount - rebate })
+      unpaid.push(UnpaidInvoice { ..invoice, rebate, to_pay: invoice.amount - rebate })
     }
   }
 

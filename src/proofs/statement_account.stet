@@ -26,23 +26,23 @@ spec fn is_safe(account: Account, holder: Contract) -> Bool {
     and statement_spec.settles_any_lump_sum(account, holder)
 }
 
-// These are the claims of `invoicing.bills` and `payback.plan`.
+// These are the claims of `invoicing.invoices_for` and `payback.plan`.
 spec fn is_planned(
   account: Account,
   holder: Contract,
-  bills: [invoicing.Bill],
+  invoices: [invoicing.Invoice],
   saved: [Usd],
   paid: Int,
 ) -> Bool {
   given_back = account.given_back.units
   refunded = given_back + account.refund_now.units
-  bills.size == statement_spec.invoice_count(holder)
-    and bills.size >= 1
-    and invoicing.are_first_bills(holder, bills)
-    and bills[bills.size - 1].days.end == holder.days.end
-    and bills[bills.size - 1].running_total.units == holder.price.micros / micros_per_cent
-    and saved.size == bills.size
-    and 0 <= paid <= bills.size
+  invoices.size == statement_spec.invoice_count(holder)
+    and invoices.size >= 1
+    and invoicing.are_first_invoices(holder, invoices)
+    and invoices[invoices.size - 1].days.end == holder.days.end
+    and invoices[invoices.size - 1].running_total.units == holder.price.micros / micros_per_cent
+    and saved.size == invoices.size
+    and 0 <= paid <= invoices.size
     and given_back == contract.cents_given_back(holder.terms)
     and account.owed == saved[saved.size - 1]
     and account.refund_now.units
@@ -50,57 +50,42 @@ spec fn is_planned(
         0
       } else {
         refundable = if holder.terms.lump_sum { account.owed } else { saved[paid - 1] }
-        max(min(refundable.units, bills[paid - 1].running_total.units) - given_back, 0)
+        max(min(refundable.units, invoices[paid - 1].running_total.units) - given_back, 0)
       })
-    and account.invoices.size == bills.size - paid
-    and payback.are_rebated(account.invoices, bills[paid..], saved[paid..], refunded)
+    and account.invoices.size == invoices.size - paid
+    and payback.are_rebated(account.invoices, invoices[paid..], saved[paid..], refunded)
     and account.closing_refund.units
       == max(account.owed.units - refunded - payback.rebates(account.invoices), 0)
     and account.overpaid.units == max(given_back - account.owed.units, 0)
 }
 
-proof fn bills_go_forward(holder: Contract, bills: [invoicing.Bill], from: Int, to: Int) {
-  require invoicing.are_first_bills(holder, bills), 0 <= from <= to < bills.size
-  decreases to
-
-  claim bills[from].days.first <= bills[to].days.first
-
-  if from < to { bills_go_forward(holder, bills, from, to - 1) }
-}
-
 proof fn unpaid_are_listed(
   account: Account,
   holder: Contract,
-  bills: [invoicing.Bill],
+  invoices: [invoicing.Invoice],
   saved: [Usd],
   paid: Int,
   as_of: Date,
 ) {
-  require is_planned(account, holder, bills, saved, paid)
-  require every at in 0..paid { statement_spec.counts_as_paid(holder, at, as_of, true) }
-  require paid == bills.size or not statement_spec.counts_as_paid(holder, paid, as_of, true)
+  require is_planned(account, holder, invoices, saved, paid)
+  require every at in 0..invoices.size {
+    (at < paid) == statement_spec.counts_as_paid(holder, at, as_of)
+  }
 
   claim statement_spec.lists_unpaid_invoices(account, holder, as_of)
-
-  prove every at in paid..bills.size {
-    holder.last_paid_day(as_of) < statement_spec.invoiced_until(holder, at)
-  } by {
-    // Invoices are in order of date, so those after an unpaid one haven't been paid for either.
-    bills_go_forward(holder, bills, paid, at)
-  }
 }
 
 proof fn amounts_follow_the_rules(
   account: Account,
   holder: Contract,
   drops: [cut_spec.Drop],
-  bills: [invoicing.Bill],
+  invoices: [invoicing.Invoice],
   saved: [Usd],
   paid: Int,
 ) {
-  require is_planned(account, holder, bills, saved, paid)
+  require is_planned(account, holder, invoices, saved, paid)
   require every at, amount in saved {
-    amount.units == statement_spec.saved(holder, drops, bills[at].days.end)
+    amount.units == statement_spec.saved(holder, drops, invoices[at].days.end)
   }
 
   claim statement_spec.has_account_amounts(account, holder, drops)
@@ -109,11 +94,11 @@ proof fn amounts_follow_the_rules(
 proof fn payback_is_safe(
   account: Account,
   holder: Contract,
-  bills: [invoicing.Bill],
+  invoices: [invoicing.Invoice],
   saved: [Usd],
   paid: Int,
 ) {
-  require is_planned(account, holder, bills, saved, paid)
+  require is_planned(account, holder, invoices, saved, paid)
   require 0 <= account.owed.units * micros_per_cent <= holder.price.micros
   require account.refund_now.units + payback.rebates(account.invoices)
     <= max(account.owed.units - account.given_back.units, 0)
@@ -127,16 +112,24 @@ proof fn payback_is_safe(
 proof fn nothing_is_held_for_ever(
   account: Account,
   holder: Contract,
-  bills: [invoicing.Bill],
+  invoices: [invoicing.Invoice],
   saved: [Usd],
   paid: Int,
   as_of: Date,
 ) {
-  require is_planned(account, holder, bills, saved, paid)
+  require is_planned(account, holder, invoices, saved, paid)
   require account.owed.units * micros_per_cent <= holder.price.micros
-  require paid == bills.size or not statement_spec.counts_as_paid(holder, paid, as_of, true)
+  require every at in 0..invoices.size {
+    (at < paid) == statement_spec.counts_as_paid(holder, at, as_of)
+  }
 
   claim statement_spec.settles_in_the_end(account, holder, as_of)
 
-  if paid < bills.size { bills_go_forward(holder, bills, paid, bills.size - 1) }
+  if paid < invoices.size {
+    invoicing.invoices_go_forward(holder, invoices, paid, invoices.size - 1)
+    prove not statement_spec.counts_as_paid(holder, paid, as_of)
+    prove every earlier in 0..paid { statement_spec.counts_as_paid(holder, earlier, as_of) }
+    prove holder.last_paid_day(as_of) < statement_spec.invoiced_until(holder, paid)
+    prove statement_spec.invoice_amount(holder, paid) != 0 or as_of.day_number() < holder.days.end
+  }
 }

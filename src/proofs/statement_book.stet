@@ -239,6 +239,9 @@ proof fn no_refund_is_a_guess(account: Account, holder: Contract, book: [Contrac
   prove if account.cuts.is_empty() { account.refund_now == 0 }
   prove if holder.terms.paid_through is none and as_of.day_number() <= holder.days.first {
     statement_spec.paid_count(account, holder) == 0
+  } by {
+    prove not statement_spec.counts_as_paid(holder, 0, as_of)
+    prove statement_spec.lists_unpaid_invoices(account, holder, as_of)
   }
 }
 

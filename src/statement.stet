@@ -81,27 +81,9 @@ pub fn statement(contracts: [Terms], as_of: Date) -> Statement fails Refusal {
 
   book = checked_contracts(contracts)
   accounts = all_accounts(book, as_of)
-  proof cuts_show_who_is_lowered(accounts, book, as_of)
   check_paid_through(book, accounts, as_of)
-  prove every account in accounts {
-    every holder in book {
-      if is_account_of(account, holder, book, as_of) {
-        statement_spec.refunds_on_no_guess(account, holder)
-      }
-    }
-  } by {
-    no_refund_is_a_guess(account, holder, book, as_of)
-  }
+  proof accounts_make_a_statement(accounts, book, as_of)
 
-  prove every account in accounts {
-    every holder in book {
-      if is_account_of(account, holder, book, as_of) { account_is_within_fees(account, holder) }
-    }
-  } by {
-    safe_is_within_fees(account, holder)
-  }
-
-  proof account_totals_are_within_fees(accounts, book)
   Statement {
     as_of,
     refund_now: total(accounts.map(account => account.refund_now)),
@@ -113,9 +95,7 @@ pub fn statement(contracts: [Terms], as_of: Date) -> Statement fails Refusal {
 
 // If an unpaid invoice were taken for paid, the rebate that it was sent with would be refunded too.
 fn check_paid_through(book: [Contract], accounts: [Account], as_of: Date) fails Refusal {
-  proved require every holder in book {
-    has_cut(holder, accounts) == statement_spec.is_ever_lowered(holder, book)
-  }
+  proved require ids_differ_as_written(book) and are_accounts_of(accounts, book, as_of)
 
   claim if fails refusal {
     statement_spec.names_who_lacks_paid_through(refusal, book, as_of)
@@ -123,6 +103,7 @@ fn check_paid_through(book: [Contract], accounts: [Account], as_of: Date) fails 
     every holder in book { not statement_spec.lacks_paid_through(holder, book, as_of) }
   }
 
+  proof cuts_show_who_is_lowered(accounts, book, as_of)
   cut_ids = Set.of(accounts.filter_map(account => {
     if account.cuts.is_empty() { none } else { account.holder.contract }
   }))
@@ -142,13 +123,7 @@ fn check_paid_through(book: [Contract], accounts: [Account], as_of: Date) fails 
 fn all_accounts(book: [Contract], as_of: Date) -> List<Account> fails Refusal {
   proved require ids_differ_as_written(book)
 
-  claim if succeeds {
-    (every account in result {
-      any holder in book { is_account_of(account, holder, book, as_of) }
-    })
-      and (every holder in book { is_covered(holder, result, book) })
-      and result.all_distinct(account => account.holder.contract)
-  }
+  claim if succeeds { are_accounts_of(result, book, as_of) }
 
   claim if fails refusal {
     statement_spec.names_attribute_missing_in_book(book, refusal)
@@ -223,9 +198,8 @@ fn account_for(market: Market, holder: Contract, cuts: [Cut], as_of: Date) -> Ac
   }
 
   proof unpaid_are_listed(account, holder, invoices, saved, paid, as_of)
-  proof amounts_follow_the_rules(account, holder, cuts.map(drop_of), invoices, saved, paid)
-  proof payback_is_safe(account, holder, invoices, saved, paid)
-  proof nothing_is_held_for_ever(account, holder, invoices, saved, paid, as_of)
+  proof amounts_follow_the_rules(account, holder, cuts.map(drop_of), invoices, saved, paid, as_of)
+  proof plan_keeps_payback_rules(account, holder, invoices, saved, paid, as_of)
   account
 }
 

@@ -15,24 +15,26 @@ spec fn reports_account(
     and (every at, cut in cuts { copies_cut(account.cuts[at], contracts, holder, cut) })
     and statement_spec.lists_unpaid_invoices(account, holder, as_of)
     and statement_spec.has_account_amounts(account, holder, cuts.map(drop_of))
-    and is_safe(account, holder)
-    and statement_spec.settles_in_the_end(account, holder, as_of)
+    and keeps_payback_rules(account, holder, as_of)
 }
 
-spec fn is_safe(account: Account, holder: Contract) -> Bool {
+// The rules about paying back that hold of one account, whatever else is in the book.
+spec fn keeps_payback_rules(account: Account, holder: Contract, as_of: Date) -> Bool {
   opaque
   statement_spec.account_adds_up(account)
     and statement_spec.stays_within_invoices(account, holder)
     and statement_spec.settles_any_lump_sum(account, holder)
+    and statement_spec.settles_in_the_end(account, holder, as_of)
 }
 
-// These are the claims of `invoicing.invoices_for` and `payback.plan`.
+// These are the claims of `invoicing.invoices_for`, `invoicing.count_paid` and `payback.plan`.
 spec fn is_planned(
   account: Account,
   holder: Contract,
   invoices: [invoicing.Invoice],
   saved: [Usd],
   paid: Int,
+  as_of: Date,
 ) -> Bool {
   given_back = account.given_back.units
   refunded = given_back + account.refund_now.units
@@ -43,6 +45,9 @@ spec fn is_planned(
     and invoices[invoices.size - 1].running_total.units == holder.price.micros / micros_per_cent
     and saved.size == invoices.size
     and 0 <= paid <= invoices.size
+    and (every at in 0..invoices.size {
+      (at < paid) == statement_spec.counts_as_paid(holder, at, as_of)
+    })
     and given_back == contract.cents_given_back(holder.terms)
     and account.owed == saved[saved.size - 1]
     and account.refund_now.units
@@ -67,10 +72,7 @@ proof fn unpaid_are_listed(
   paid: Int,
   as_of: Date,
 ) {
-  require is_planned(account, holder, invoices, saved, paid)
-  require every at in 0..invoices.size {
-    (at < paid) == statement_spec.counts_as_paid(holder, at, as_of)
-  }
+  require is_planned(account, holder, invoices, saved, paid, as_of)
 
   claim statement_spec.lists_unpaid_invoices(account, holder, as_of)
 }
@@ -82,8 +84,9 @@ proof fn amounts_follow_the_rules(
   invoices: [invoicing.Invoice],
   saved: [Usd],
   paid: Int,
+  as_of: Date,
 ) {
-  require is_planned(account, holder, invoices, saved, paid)
+  require is_planned(account, holder, invoices, saved, paid, as_of)
   require every at, amount in saved {
     amount.units == statement_spec.saved(holder, drops, invoices[at].days.end)
   }
@@ -91,21 +94,24 @@ proof fn amounts_follow_the_rules(
   claim statement_spec.has_account_amounts(account, holder, drops)
 }
 
-proof fn payback_is_safe(
+proof fn plan_keeps_payback_rules(
   account: Account,
   holder: Contract,
   invoices: [invoicing.Invoice],
   saved: [Usd],
   paid: Int,
+  as_of: Date,
 ) {
-  require is_planned(account, holder, invoices, saved, paid)
+  require is_planned(account, holder, invoices, saved, paid, as_of)
   require 0 <= account.owed.units * micros_per_cent <= holder.price.micros
   require account.refund_now.units + payback.rebates(account.invoices)
     <= max(account.owed.units - account.given_back.units, 0)
 
-  claim is_safe(account, holder)
+  claim keeps_payback_rules(account, holder, as_of)
 
   prove statement_spec.account_adds_up(account)
+
+  nothing_is_held_for_ever(account, holder, invoices, saved, paid, as_of)
 }
 
 // Every invoice has begun by the end of the term, so only one above $0 can then be unpaid.
@@ -117,11 +123,8 @@ proof fn nothing_is_held_for_ever(
   paid: Int,
   as_of: Date,
 ) {
-  require is_planned(account, holder, invoices, saved, paid)
+  require is_planned(account, holder, invoices, saved, paid, as_of)
   require account.owed.units * micros_per_cent <= holder.price.micros
-  require every at in 0..invoices.size {
-    (at < paid) == statement_spec.counts_as_paid(holder, at, as_of)
-  }
 
   claim statement_spec.settles_in_the_end(account, holder, as_of)
 

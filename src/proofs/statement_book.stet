@@ -43,14 +43,22 @@ spec fn reports_accounts(
 
 spec fn is_account_of(account: Account, holder: Contract, book: [Contract], as_of: Date) -> Bool {
   cut_spec.shows_party(account.holder, holder)
-    and is_safe(account, holder)
-    and statement_spec.settles_in_the_end(account, holder, as_of)
+    and keeps_payback_rules(account, holder, as_of)
     and statement_spec.follows_the_rules(account, holder, book, as_of)
 }
 
 spec fn is_covered(holder: Contract, accounts: [Account], book: [Contract]) -> Bool {
   statement_spec.has_attributes_for_clause(holder, book)
     and statement_spec.has_any_account_due(accounts, holder, book)
+}
+
+// Each account is right for one of the book's contracts, and none is missed or listed twice.
+spec fn are_accounts_of(accounts: [Account], book: [Contract], as_of: Date) -> Bool {
+  (every account in accounts {
+    any holder in book { is_account_of(account, holder, book, as_of) }
+  })
+    and (every holder in book { is_covered(holder, accounts, book) })
+    and accounts.all_distinct(account => account.holder.contract)
 }
 
 // Contracts for other products can't affect a price.
@@ -205,12 +213,7 @@ proof fn cut_means_lowered(account: Account, holder: Contract, book: [Contract],
 }
 
 proof fn cuts_show_who_is_lowered(accounts: [Account], book: [Contract], as_of: Date) {
-  require ids_differ_as_written(book)
-  require every account in accounts {
-    any holder in book { is_account_of(account, holder, book, as_of) }
-  }
-
-  require every holder in book { statement_spec.has_any_account_due(accounts, holder, book) }
+  require ids_differ_as_written(book), are_accounts_of(accounts, book, as_of)
 
   claim every holder in book {
     has_cut(holder, accounts) == statement_spec.is_ever_lowered(holder, book)
@@ -252,6 +255,19 @@ spec fn account_is_within_fees(account: Account, holder: Contract) -> Bool {
     and 0 <= account.overpaid.units * micros_per_cent <= holder.price.micros
 }
 
+spec fn are_totals_within_fees(accounts: [Account], book: [Contract]) -> Bool {
+  fees = input_spec.fees(book)
+  0 <= accounts.sum(account => account.refund_now.units) * micros_per_cent <= fees
+    and 0 <= accounts.sum(statement_spec.due_later) * micros_per_cent <= fees
+    and 0 <= accounts.sum(account => account.overpaid.units) * micros_per_cent <= fees
+}
+
+proof fn payback_is_within_fees(account: Account, holder: Contract, as_of: Date) {
+  require keeps_payback_rules(account, holder, as_of), cut_spec.shows_party(account.holder, holder)
+
+  claim account_is_within_fees(account, holder)
+}
+
 // Each account is within the fees of a different contract.
 proof fn account_totals_are_within_fees(accounts: [Account], book: [Contract]) {
   require accounts.all_distinct(account => account.holder.contract)
@@ -259,13 +275,7 @@ proof fn account_totals_are_within_fees(accounts: [Account], book: [Contract]) {
     any holder in book { account_is_within_fees(account, holder) }
   }
 
-  claim 0
-    <= accounts.sum(account => account.refund_now.units) * micros_per_cent
-    <= input_spec.fees(book)
-  claim 0 <= accounts.sum(statement_spec.due_later) * micros_per_cent <= input_spec.fees(book)
-  claim 0
-    <= accounts.sum(account => account.overpaid.units) * micros_per_cent
-    <= input_spec.fees(book)
+  claim are_totals_within_fees(accounts, book)
 
   if accounts.last() is some(last)
       and book.find_where(holder => account_is_within_fees(last, holder)) is some(at) {
@@ -273,8 +283,31 @@ proof fn account_totals_are_within_fees(accounts: [Account], book: [Contract]) {
   }
 }
 
-proof fn safe_is_within_fees(account: Account, holder: Contract) {
-  require is_safe(account, holder), cut_spec.shows_party(account.holder, holder)
+// What `statement` still needs of its accounts: no refund is a guess, and the totals are within the
+// book's fees.
+proof fn accounts_make_a_statement(accounts: [Account], book: [Contract], as_of: Date) {
+  require are_accounts_of(accounts, book, as_of)
+  require every holder in book { not statement_spec.lacks_paid_through(holder, book, as_of) }
 
-  claim account_is_within_fees(account, holder)
+  claim every account in accounts {
+    every holder in book {
+      if is_account_of(account, holder, book, as_of) {
+        statement_spec.refunds_on_no_guess(account, holder)
+      }
+    }
+  } by {
+    no_refund_is_a_guess(account, holder, book, as_of)
+  }
+
+  claim are_totals_within_fees(accounts, book)
+
+  prove every account in accounts {
+    every holder in book {
+      if is_account_of(account, holder, book, as_of) { account_is_within_fees(account, holder) }
+    }
+  } by {
+    payback_is_within_fees(account, holder, as_of)
+  }
+
+  account_totals_are_within_fees(accounts, book)
 }

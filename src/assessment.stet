@@ -3,6 +3,7 @@ part of best_price
 
 import ./assessment_spec
 import ./clause { Clause, Test }
+import ./contract { Meter }
 import ./timeline { History }
 
 pub data Assessment {
@@ -144,10 +145,15 @@ fn triggered_promises(market: Market, histories: [History], as_of: Date) -> List
 }
 
 fn triggered_promise(market: Market, holder: Contract, cuts: [Cut], as_of: Date) -> Triggered {
+  proved require not cuts.is_empty()
+
   claim reports(result, market.contracts, holder, cuts, as_of)
 
+  // The contract may go on far longer than its last cut.
+  meter = Meter(holder, cuts[cuts.size - 1].days.end)
+  reductions = cuts.map(cut => reduction_for(market, holder, meter, cut, as_of))
+
   // These sums are within one contract's fees, so they fit.
-  reductions = cuts.map(cut => reduction_for(market, holder, cut, as_of))
   Triggered {
     holder: party(holder),
     refund: reductions.sum(reduction => reduction.refund),
@@ -156,13 +162,21 @@ fn triggered_promise(market: Market, holder: Contract, cuts: [Cut], as_of: Date)
   }
 }
 
-fn reduction_for(market: Market, holder: Contract, cut: Cut, as_of: Date) -> Reduction {
+fn reduction_for(
+  market: Market,
+  holder: Contract,
+  meter: Meter,
+  cut: Cut,
+  as_of: Date,
+) -> Reduction {
+  proved require meter.is_for(holder)
+
   claim copies_cut(result.cut, market.contracts, holder, cut)
     and values_cut(result, holder, cut, as_of)
 
-  saving = holder.saving(cut.days, cut.before, cut.after.price)
+  saving = holder.saving(meter, cut.days, cut.before, cut.after.price)
   refund = if holder.paid_days(cut.days, as_of) is some(paid) {
-    holder.saving(paid, cut.before, cut.after.price)
+    holder.saving(meter, paid, cut.before, cut.after.price)
   } else {
     0
   }

@@ -116,36 +116,14 @@ pub fn Contract.days_in_months(self, from: Int, to: Int) -> Days {
   days_of_months(@terms.start, from, to) catch _ { panic("a contract's term is in the calendar") }
 }
 
-// What the customer buys on these days. Each month's quantity is spread evenly over its days.
-fn Contract.usage(self, days: Days) -> Usage {
-  claim result == @used(days.first, days.end)
-
-  // The months aren't kept in the contract, since a few bytes of input can stand for 120,000.
-  var used: Usage = 0
-  for at, month in pricing.months_of(@terms.ramp) {
-    invariant used == @months()[..at].sum(each => each.used(days.first, days.end))
-
-    whole = @days_in_months(at, at + 1)
-    if whole.first >= days.end {
-      proof later_months_are_unused(self, at, days.first, days.end)
-      break
-    }
-
-    if whole.overlap(days) is some(shared_days) {
-      used += i128(month.quantity) * shared_days.size() * (parts_per_unit_month / whole.size())
-    }
-  }
-
-  used
-}
-
 // How much less the customer pays for these days at `after` than at `before`.
-pub fn Contract.saving(self, days: Days, before: UnitPrice, after: UnitPrice) -> Usd {
+pub fn Contract.saving(self, meter: Meter, days: Days, before: UnitPrice, after: UnitPrice) -> Usd {
   require after.is_below(before) and not @price.is_below(before)
+  proved require meter.is_for(self)
 
   claim is_saving(result.units, before, after, @used(days.first, days.end))
 
-  saved = before.saving(after, @usage(days))
+  saved = before.saving(after, meter.usage(days))
 
   // No input reaches the panic below.
   prove saved is not none by {

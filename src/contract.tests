@@ -52,7 +52,10 @@ test "only a contract with a clause has to match another" {
 fn saving_of(terms: Terms, lower: Rate, first: Str, last: Str) -> Usd {
   contract = Contract(terms)
   days = Days { first: date(first).day_number(), end: date(last).day_number() + 1 }
-  contract.saving(days, contract.price, UnitPrice { micros: lower.units, unit_months: 1 })
+  contract.saving(Meter(contract, days.end), days, contract.price, UnitPrice {
+    micros: lower.units,
+    unit_months: 1,
+  })
 }
 
 test "part of a month is counted by that month's own days" {
@@ -88,19 +91,37 @@ test "every month's days add up to its quantity" (start: Date, months: u8) {
   }
 
   contract = Contract(terms)
-  expect contract.usage(contract.days) == i128(contract.price.unit_months) * parts_per_unit_month
+  expect Meter(contract, contract.days.end).usage(contract.days)
+    == i128(contract.price.unit_months) * parts_per_unit_month
 }
 
-test "a meter reads the usage up to any day" {
+// Adds up the days one by one, each at its own month's rate.
+fn usage_by_day(contract: Contract, days: Days) -> Int {
+  var used = 0
+  for at, month in pricing.months_of(contract.terms.ramp) {
+    whole = contract.days_in_months(at, at + 1)
+    for day in whole.first..whole.end {
+      if days.first <= day < days.end {
+        used += month.quantity * parts_per_unit_month / whole.size()
+      }
+    }
+  }
+
+  used
+}
+
+test "a meter reads the usage up to any day, even if it stops there" {
   ramp: List<Step> = [
     Step { months: 2, quantity: 7, unit_price: 60 },
     Step { months: 1, quantity: 1, unit_price: 60 },
     Step { months: 2, quantity: 50, unit_price: 60 },
   ]
   contract = Contract(Terms { ..plain("A", 60, each("2027-01-01", "2027-12-31")), ramp })
-  meter = Meter(contract)
-  first = contract.days.first - 3
-  for end in first + 1..contract.days.end + 3 {
-    expect meter.usage_until(end) == contract.usage(Days { first, end })
+  (first, last_end) = (contract.days.first + each(-3, 40), contract.days.end + 2)
+  for end in first + 1..=last_end {
+    days = Days { first, end }
+    for meter_end in [end, last_end] {
+      expect Meter(contract, meter_end).usage(days) == usage_by_day(contract, days)
+    }
   }
 }

@@ -1,13 +1,15 @@
-// Running totals of what a customer buys. With them, asking about each invoice of a long contract
-// doesn't mean going through all of its months each time.
+// Works out what a customer buys on a run of days. It keeps running totals, so that asking about
+// each cut or invoice of a long contract doesn't mean going through all of its months each time.
 part of contract
 
-pub type Meter { months: List<MeteredMonth> }
+// It covers the days before `end`. A Contract doesn't keep one, since a few bytes of input can
+// stand for 120,000 months.
+pub type Meter { months: List<MeteredMonth>, pub readonly end: Int }
 
 data MeteredMonth { days: Days, quantity: Positive, used_before: Usage }
 
-pub fn Meter.new(contract: Contract) -> Meter {
-  claim result.is_for(contract)
+pub fn Meter.new(contract: Contract, end: Int) -> Meter {
+  claim result.is_for(contract) and result.end == end
 
   var months = List<MeteredMonth>(), used_before: Usage = 0
   for at, month in pricing.months_of(contract.terms.ramp) {
@@ -15,15 +17,31 @@ pub fn Meter.new(contract: Contract) -> Meter {
     invariant used_before == whole_usage(contract.months()[..at])
 
     days = contract.days_in_months(at, at + 1)
+    if days.first >= end { break }
     months.push(MeteredMonth { days, quantity: month.quantity, used_before })
     used_before += i128(month.quantity) * parts_per_unit_month
   }
 
-  Meter { months }
+  Meter { months, end }
+}
+
+// What the customer buys on these days. Each month's quantity is spread evenly over its days.
+pub fn Meter.usage(self, days: Days) -> Usage {
+  require days.end <= @end
+
+  claim every contract: Contract {
+    if @is_for(contract) { result == contract.used(days.first, days.end) }
+  } by {
+    usage_is_a_difference(contract, days.first, days.end)
+  }
+
+  @usage_until(days.end) - @usage_until(days.first)
 }
 
 // What the customer buys from the start of the term up to the day `end`.
-pub fn Meter.usage_until(self, end: Int) -> Usage {
+fn Meter.usage_until(self, end: Int) -> Usage {
+  proved require end <= @end
+
   claim every contract: Contract {
     if @is_for(contract) { result == contract.used(contract.days.first, end) }
   }
@@ -45,7 +63,8 @@ pub fn Meter.usage_until(self, end: Int) -> Usage {
 
 pub spec fn Meter.is_for(self, contract: Contract) -> Bool {
   opaque
-  @months.size == contract.months().size and are_metered(contract.months(), @months)
+  all = contract.months()
+  are_metered(all, @months) and (@months.size == all.size or @end <= all[@months.size].first)
 }
 
 spec fn are_metered(months: [ContractMonth], metered: [MeteredMonth]) -> Bool {

@@ -3,6 +3,7 @@ part proofs/savings
 
 import big { Integer }
 import ./contract { Contract, Meter }
+import ./days { Days }
 import ./price { UnitPrice, Usd, micros_per_cent, parts_per_unit_month }
 import ./statement_spec
 import ./timeline { Cut, drop_of }
@@ -25,7 +26,7 @@ pub fn saved_until(holder: Contract, cuts: [Cut], ends: [Int]) -> List<Usd> {
     0 <= amount.units <= in_all and amount.units * micros_per_cent <= holder.price.micros
   }
 
-  meter = Meter(holder)
+  meter = Meter(holder, holder.days.end)
   scale = common_denominator(holder.price, cuts)
   var saved = List<Usd>(), ended = 0, from_ended = Integer.from_int(0)
   for at, end in ends {
@@ -100,8 +101,7 @@ fn scaled_saving(holder: Contract, meter: Meter, cut: Cut, end: Int, scale: Inte
 
   proof contract.usage_is_bounded(holder, cut.days.first, min(cut.days.end, end))
   if end <= cut.days.first { return Integer.from_int(0) }
-  proof contract.usage_adds_up(holder, holder.days.first, cut.days.first, min(cut.days.end, end))
-  usage = meter.usage_until(min(cut.days.end, end)) - meter.usage_until(cut.days.first)
+  usage = meter.usage(Days { first: cut.days.first, end: min(cut.days.end, end) })
   gap = scaled_price(cut.before, scale).sub(scaled_price(cut.after.price, scale))
   gap.mul(Integer.from_i128(usage))
 }

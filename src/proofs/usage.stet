@@ -11,6 +11,20 @@ pub proof fn usage_adds_up(contract: Contract, first: Int, middle: Int, end: Int
   }
 }
 
+// This holds even for days before the start, since nothing is bought on them.
+proof fn usage_is_a_difference(contract: Contract, first: Int, end: Int) {
+  spec start = contract.days.first
+
+  require first <= end
+
+  claim contract.used(start, first) + contract.used(first, end) == contract.used(start, end)
+
+  months_fill_the_term(contract)
+  prove every month in contract.months() {
+    month.used(start, first) + month.used(first, end) == month.used(start, end)
+  }
+}
+
 pub proof fn usage_is_bounded(contract: Contract, first: Int, end: Int) {
   claim 0 <= contract.used(first, end) <= contract.price.unit_months * parts_per_unit_month
   claim if end <= first { contract.used(first, end) == 0 }

@@ -4,7 +4,6 @@ part of best_price
 import ./assessment_spec
 import ./clause { Clause, Test }
 import ./contract { Meter }
-import ./timeline { History }
 
 pub data Assessment {
   as_of: Date,
@@ -90,16 +89,16 @@ pub fn assess(existing: [Terms], deal: Terms, as_of: Date) -> Assessment fails R
   deal_at = market.contracts.find_where(contract => contract.terms.id == deal.id)
     else panic("the deal is in its own market")
 
-  histories = timeline.histories(market, deal_at)
-  triggered = triggered_promises(market, histories, as_of)
-  proof promises_are_within_fees(triggered, book, market.contracts, histories, signed.days, as_of)
+  timeline.DealCuts { earlier, caused } = timeline.cuts_for_assessment(market, deal_at)
+  triggered = triggered_promises(market, caused, as_of)
+  proof promises_are_within_fees(triggered, book, market.contracts, caused, signed.days, as_of)
   proof totals_are_within_fees(triggered, book)
-  proof promises_are_owed(triggered, book, market.contracts, deal_at, histories, as_of)
-  proof no_promise_is_missed(triggered, book, market.contracts, deal_at, histories, as_of)
+  proof promises_are_owed(triggered, book, market.contracts, deal_at, caused, as_of)
+  proof no_promise_is_missed(triggered, book, market.contracts, deal_at, caused, as_of)
 
-  earlier_cuts = list_earlier_cuts(market, histories)
-  proof earlier_cuts_are_due(earlier_cuts, book, market.contracts, deal_at, histories)
-  proof no_earlier_cut_is_missed(earlier_cuts, book, market.contracts, deal_at, histories)
+  earlier_cuts = list_earlier_cuts(market, earlier)
+  proof earlier_cuts_are_due(earlier_cuts, book, market.contracts, deal_at, earlier)
+  proof no_earlier_cut_is_missed(earlier_cuts, book, market.contracts, deal_at, earlier)
 
   Assessment {
     as_of,
@@ -125,18 +124,18 @@ fn market_for(deal: Contract, book: [Contract]) -> Market {
   }))
 }
 
-fn triggered_promises(market: Market, histories: [History], as_of: Date) -> List<Triggered> {
-  proved require histories.size == market.contracts.size and ids_differ_as_written(market.contracts)
+fn triggered_promises(market: Market, caused: [List<Cut>], as_of: Date) -> List<Triggered> {
+  proved require caused.size == market.contracts.size and ids_differ_as_written(market.contracts)
 
-  claim reports_all(result, market.contracts, histories, as_of)
+  claim reports_all(result, market.contracts, caused, as_of)
   claim result.all_distinct(promise => promise.holder.contract)
 
   var triggered = List<Triggered>()
-  for at, history in histories {
-    invariant reports_all(triggered, market.contracts, histories[..at], as_of)
+  for at, cuts in caused {
+    invariant reports_all(triggered, market.contracts, caused[..at], as_of)
 
-    if not history.caused.is_empty() {
-      triggered.push(triggered_promise(market, market.contracts[at], history.caused, as_of))
+    if not cuts.is_empty() {
+      triggered.push(triggered_promise(market, market.contracts[at], cuts, as_of))
     }
   }
 
@@ -187,17 +186,17 @@ fn reduction_for(
   Reduction { cut: price_cut(market, holder, cut), refund, future_revenue_lost: saving - refund }
 }
 
-fn list_earlier_cuts(market: Market, histories: [History]) -> List<EarlierCut> {
-  proved require histories.size == market.contracts.size
+fn list_earlier_cuts(market: Market, found: [List<Cut>]) -> List<EarlierCut> {
+  proved require found.size == market.contracts.size
 
-  claim lists_all(result, market.contracts, histories)
+  claim lists_all(result, market.contracts, found)
 
   var listed = List<EarlierCut>()
-  for at, history in histories {
-    invariant lists_all(listed, market.contracts, histories[..at])
+  for at, cuts in found {
+    invariant lists_all(listed, market.contracts, found[..at])
 
     holder = market.contracts[at]
-    listed += history.earlier.map(cut => EarlierCut {
+    listed += cuts.map(cut => EarlierCut {
       holder: party(holder),
       cut: price_cut(market, holder, cut),
     })

@@ -147,7 +147,7 @@ fn all_accounts(book: [Contract], as_of: Date) -> List<Account> fails Refusal {
     market = Market(same_product)
     prove is_market_of(product, book, market.contracts) and ids_differ_as_written(market.contracts)
     check_attributes(market.contracts)
-    cuts = timeline.whole_term_cuts(market)
+    cuts = timeline.cuts_for_statement(market)
     found = accounts_in(market, cuts, as_of)
     proof accounts_are_right(found, book, product, market.contracts, cuts, as_of)
     proof no_account_is_missed(found, book, product, market.contracts, cuts, as_of)

@@ -1,5 +1,6 @@
-// Finds a market's price cuts, day by day. Those that a deal causes are found by settling the
-// market with the deal and without it.
+// Finds a market's price cuts. Both reports go through the calendar a run of steady days at a time,
+// and record how far each price drops. They differ in which days they cover, and in which prices
+// they compare.
 part proofs/timeline
 
 import ./contract { Contract, ids_differ_as_written }
@@ -12,62 +13,58 @@ import ./price { UnitPrice }
 // A run of days on which a contract's price drops from `before`, all for the same reason.
 pub data Cut { days: Days, before: UnitPrice, after: Standing }
 
-// One contract's cuts, in order of date.
-pub data History {
-  earlier: List<Cut> = [],  // from its signed price, and due whether or not there's a deal
-  caused: List<Cut> = [],   // the further drop that the deal brings
+// Each has a list of cuts for each contract of the market, in order of date.
+pub data DealCuts {
+  earlier: List<List<Cut>>,  // from its signed price, and due whether or not there's a deal
+  caused: List<List<Cut>>,   // the further drop that the deal brings
 }
 
-// Returns a history for each contract of the market, in which `deal` is the new one.
-pub fn histories(market: Market, deal: Int) -> List<History> {
+// Covers the term of the contract `deal`, and settles the market both with it and without it.
+pub fn cuts_for_assessment(market: Market, deal: Int) -> DealCuts {
   require 0 <= deal < market.contracts.size
   proved require ids_differ_as_written(market.contracts)
 
-  spec term = market.contracts[deal].days
   claim terminates
-  claim result.size == market.contracts.size
-  claim every holder in 0..result.size {
-    are_sound(market.contracts, holder, result[holder].earlier, term)
-      and are_sound(market.contracts, holder, result[holder].caused, term)
-  }
-
-  // No cut is missed, and each is from the price that was due to the one that now is.
-  claim every holder in 0..result.size {
-    is_exact_until(market.contracts, deal, holder, result[holder], term.end)
-  }
+  claim are_earlier_cuts(market.contracts, deal, result.earlier)
+  claim are_caused_cuts(market.contracts, deal, result.caused)
 
   contracts = market.contracts
-  var found = List.filled(contracts.size, History {})
-  var first = contracts[deal].days.first
-  while first < contracts[deal].days.end {
-    // Every cut so far ends by `first`, which is why no day can be in two of them.
-    invariant every holder in 0..found.size {
-      is_sound_until(contracts, holder, found[holder], term, first)
-    }
-
-    invariant every holder in 0..found.size {
-      is_exact_until(contracts, deal, holder, found[holder], first)
-    }
+  spec others = contracts.without(deal)
+  term = contracts[deal].days
+  signed = as_signed(contracts)
+  var earlier = no_cuts(contracts), caused = no_cuts(contracts), first = term.first
+  while first < term.end {
+    // The cuts are complete up to `first`, and none goes past it.
+    invariant are_all_until(contracts, [], others, earlier, term, first)
+    invariant are_all_until(contracts, others, contracts, caused, term, first)
 
     decreases term.end - first
 
-    days = steady_days(contracts, Days { first, end: contracts[deal].days.end })
-    record_days(market, deal, days, edit found)
+    days = steady_days(contracts, Days { first, end: term.end })
+    without_deal = standings_on(market, days, left_out: deal)
+    with_deal = standings_on(market, days)
+    proof signed_are_standings(contracts, days, signed)
+    proof recording_keeps_all(contracts, [], others, earlier, term, days, signed, without_deal)
+    proof recording_keeps_all(
+      contracts, others, contracts, caused, term, days, without_deal, with_deal,
+    )
+    record_drops(edit earlier, days, signed, without_deal)
+    record_drops(edit caused, days, without_deal, with_deal)
     first = days.end
   }
 
-  found
+  DealCuts { earlier, caused }
 }
 
-// Returns each contract's cuts over its whole term, in order of date. They're from its signed price
-// to the one that's due.
-pub fn whole_term_cuts(market: Market) -> List<List<Cut>> {
+// Covers each contract's whole term. Its cuts are in order of date, from its signed price to the
+// one that's due.
+pub fn cuts_for_statement(market: Market) -> List<List<Cut>> {
   claim terminates
   claim result.size == market.contracts.size
   claim every at, cuts in result { are_whole_term_cuts(market.contracts, at, cuts) }
 
   contracts = market.contracts
-  var found = List.filled(contracts.size, List<Cut>())
+  var found = no_cuts(contracts)
   prove every at, cuts in found {
     if contracts[at].terms.clause is none { are_whole_term_cuts(contracts, at, cuts) }
   } by {
@@ -75,15 +72,19 @@ pub fn whole_term_cuts(market: Market) -> List<List<Cut>> {
   }
 
   span = span_of_promises(contracts) else return found
+  signed = as_signed(contracts)
   var first = span.first
   while first < span.end {
-    // The cuts are complete up to `first`, and none goes past it.
-    invariant every at, cuts in found { are_cuts_between(contracts, at, cuts, span.first, first) }
+    invariant are_all_until(contracts, [], contracts, found, span, first)
+    invariant every at, cuts in found { start_from(contracts[at].price, cuts) }
 
     decreases span.end - first
 
     days = steady_days(contracts, Days { first, end: span.end })
-    record_cuts(market, proof_only(span.first), days, edit found)
+    settled = standings_on(market, days)
+    proof signed_are_standings(contracts, days, signed)
+    proof recording_keeps_all(contracts, [], contracts, found, span, days, signed, settled)
+    record_drops(edit found, days, signed, settled)
     first = days.end
   }
 
@@ -92,6 +93,12 @@ pub fn whole_term_cuts(market: Market) -> List<List<Cut>> {
   }
 
   found
+}
+
+fn no_cuts(contracts: [Contract]) -> List<List<Cut>> { List.filled(contracts.size, List<Cut>()) }
+
+fn as_signed(contracts: [Contract]) -> List<Standing> {
+  contracts.map(contract => Standing { price: contract.price, chain: [] })
 }
 
 // From the first day of any contract with a clause, to the last. Returns none if there's no clause.
@@ -113,38 +120,6 @@ fn span_of_promises(contracts: [Contract]) -> Days? {
   span
 }
 
-fn record_cuts(market: Market, since: ProofOnly<Int>, days: Days, edit found: List<List<Cut>>) {
-  spec contracts = market.contracts
-  proved require found.size == contracts.size and is_steady(contracts, days)
-  proved require every at, cuts in found {
-    are_cuts_between(contracts, at, cuts, since, days.first)
-  }
-
-  claim found.size == contracts.size
-  claim every at, cuts in found { are_cuts_between(contracts, at, cuts, since, days.end) }
-
-  in_force = market.contracts.map(contract => contract.days.covers(days))
-  standings = market.settle(in_force)
-  prove every at in 0..contracts.size {
-    is_due_on(contracts, days, contracts[at], standings[at].price)
-  } by {
-    settled_on_steady_days(contracts, in_force, standings, contracts, days, at)
-  }
-
-  for holder, contract in market.contracts {
-    after = standings[holder]
-    proof recording_keeps_cuts(contracts, holder, found[holder], since, Cut {
-      days,
-      before: contract.price,
-      after,
-    })
-
-    if after.price.is_below(contract.price) {
-      append(edit found[holder], Cut { days, before: contract.price, after })
-    }
-  }
-}
-
 // Returns the start of `rest`, up to the first day on which a contract begins or ends.
 fn steady_days(contracts: [Contract], rest: Days) -> Days {
   claim result.first == rest.first and result.end <= rest.end
@@ -159,71 +134,49 @@ fn steady_days(contracts: [Contract], rest: Days) -> Days {
   Days { first: rest.first, end }
 }
 
-fn record_days(market: Market, deal: Int, days: Days, edit found: List<History>) {
+// What each contract pays on these days, if the one that's `left_out` had never been signed.
+fn standings_on(market: Market, days: Days, left_out: Int? = none) -> List<Standing> {
   spec contracts = market.contracts
-  spec term = contracts[deal].days
-  proved require 0 <= deal < market.contracts.size and found.size == market.contracts.size
-  proved require ids_differ_as_written(contracts)
-  proved require term.covers(days) and is_steady(contracts, days)
-  proved require every at in 0..found.size {
-    is_sound_until(contracts, at, found[at], term, days.first)
+  spec among = if left_out is some(at) { contracts.without(at) } else { contracts }
+  proved require is_steady(contracts, days)
+  proved require if left_out is some(at) {
+    0 <= at < contracts.size and ids_differ_as_written(contracts)
   }
 
-  proved require every at in 0..found.size {
-    is_exact_until(contracts, deal, at, found[at], days.first)
-  }
-
-  claim found.size == contracts.size
-  claim every at in 0..found.size { is_sound_until(contracts, at, found[at], term, days.end) }
-  claim every at in 0..found.size { is_exact_until(contracts, deal, at, found[at], days.end) }
+  claim are_standings(contracts, among, days, result)
 
   var in_force = market.contracts.map(contract => contract.days.covers(days))
-  with_deal = market.settle(in_force)
-  spec others = contracts.without(deal)
-  prove every at in 0..contracts.size {
-    is_due_on(contracts, days, contracts[at], with_deal[at].price)
-  } by {
-    settled_on_steady_days(contracts, in_force, with_deal, contracts, days, at)
+  if left_out is some(at) {
+    proof all_but_the_deal(contracts, at)
+    in_force[at] = false
   }
 
-  in_force[deal] = false
-  without_deal = market.settle(in_force)
+  standings = market.settle(in_force)
   prove every at in 0..contracts.size {
-    is_due_on(others, days, contracts[at], without_deal[at].price)
+    is_due_on(among, days, contracts[at], standings[at].price)
   } by {
-    settled_on_steady_days(contracts, in_force, without_deal, others, days, at)
+    settled_on_steady_days(contracts, in_force, standings, among, days, at)
   }
 
-  for holder, contract in market.contracts {
-    // The histories are brought up to the end of these days, one holder at a time.
-    invariant every at in 0..holder { is_exact_until(contracts, deal, at, found[at], days.end) }
+  standings
+}
 
-    before = without_deal[holder]
-    after = with_deal[holder]
-    proof signed_is_due_on(days, contract)
-    proof recording_is_exact([], others, contract, found[holder].earlier, term.first, Cut {
-      days,
-      before: contract.price,
-      after: before,
-    })
+// Adds a cut on these days for each contract whose price is lower `after` than `before`.
+fn record_drops(edit found: List<List<Cut>>, days: Days, before: [Standing], after: [Standing]) {
+  proved require before.size == found.size and after.size == found.size
 
-    proof recording_is_exact(others, contracts, contract, found[holder].caused, term.first, Cut {
-      days,
-      before: before.price,
-      after,
-    })
+  claim found.size == before.size
+  claim every at, cuts in found {
+    cuts == recorded((old found)[at], days, before[at], after[at])
+  }
 
-    if before.price.is_below(contract.price) {
-      cut = Cut { days, before: contract.price, after: before }
-      proof appending_is_sound(contracts, holder, found[holder].earlier, cut, term)
-      append(edit found[holder].earlier, cut)
-    }
+  claim every at, cuts in found {
+    if start_from(before[at].price, (old found)[at]) { start_from(before[at].price, cuts) }
+  }
 
-    if after.price.is_below(before.price) {
-      cut = Cut { days, before: before.price, after }
-      prove is_sound(contracts, holder, cut, term)
-      proof appending_is_sound(contracts, holder, found[holder].caused, cut, term)
-      append(edit found[holder].caused, cut)
+  for holder, standing in after {
+    if standing.price.is_below(before[holder].price) {
+      append(edit found[holder], Cut { days, before: before[holder].price, after: standing })
     }
   }
 }
@@ -243,6 +196,76 @@ fn Cut.continues(self, last: Cut) -> Bool {
   last.days.end == @days.first and last.before.equals(@before) and last.after == @after
 }
 
+// In the deal's term, these are just what the other contracts take off each signed price.
+pub spec fn are_earlier_cuts(contracts: [Contract], deal: Int, found: [List<Cut>]) -> Bool {
+  0 <= deal < contracts.size
+    and are_all_until(
+      contracts,
+      [],
+      contracts.without(deal),
+      found,
+      contracts[deal].days,
+      contracts[deal].days.end,
+    )
+}
+
+// These are just what the deal takes off the prices that would be due without it.
+pub spec fn are_caused_cuts(contracts: [Contract], deal: Int, found: [List<Cut>]) -> Bool {
+  0 <= deal < contracts.size
+    and are_all_until(
+      contracts,
+      contracts.without(deal),
+      contracts,
+      found,
+      contracts[deal].days,
+      contracts[deal].days.end,
+    )
+}
+
+// Over the holder's whole term, these are just what the contracts take off its signed price.
+pub spec fn are_whole_term_cuts(contracts: [Contract], holder: Int, cuts: [Cut]) -> Bool {
+  opaque
+  if not (0 <= holder < contracts.size) { return false }
+  term = contracts[holder].days
+  are_sound(contracts, holder, cuts, term)
+    and start_from(contracts[holder].price, cuts)
+    and are_the_drops([], contracts, contracts[holder], cuts, term.first, term.end)
+}
+
+// From the start of `span` up to `end`, each contract's cuts are sound, and are just its drops.
+spec fn are_all_until(
+  contracts: [Contract],
+  before: [Contract],
+  after: [Contract],
+  found: [List<Cut>],
+  span: Days,
+  end: Int,
+) -> Bool {
+  found.size == contracts.size and every at, cuts in found {
+    are_cuts_until(contracts, before, after, at, cuts, span, end)
+  }
+}
+
+spec fn are_cuts_until(
+  contracts: [Contract],
+  before: [Contract],
+  after: [Contract],
+  holder: Int,
+  cuts: [Cut],
+  span: Days,
+  end: Int,
+) -> Bool {
+  opaque
+  0 <= holder < contracts.size
+    and are_sound(contracts, holder, cuts, span)
+    and (every cut in cuts { cut.days.end <= end })
+    and are_the_drops(before, after, contracts[holder], cuts, span.first, end)
+}
+
+spec fn start_from(price: UnitPrice, cuts: [Cut]) -> Bool {
+  every cut in cuts { cut.before == price }
+}
+
 pub spec fn drop_of(cut: Cut) -> Drop {
   Drop { days: cut.days, before: cut.before, after: cut.after.price }
 }
@@ -253,8 +276,8 @@ pub spec fn are_sound(contracts: [Contract], holder: Int, cuts: [Cut], term: Day
     and (every at in 1..cuts.size { cuts[at - 1].days.end <= cuts[at].days.first })
 }
 
-// The cut lowers the price, by a true chain of promises. On each of its days the holder, the deal
-// and the whole chain are in force.
+// The cut lowers the price, by a true chain of promises. On each of its days the holder and the
+// whole chain are in force, and the day is in `term`.
 pub spec fn is_sound(contracts: [Contract], holder: Int, cut: Cut, term: Days) -> Bool {
   cut.after.price.is_below(cut.before)
     and not contracts[holder].price.is_below(cut.before)
@@ -264,21 +287,6 @@ pub spec fn is_sound(contracts: [Contract], holder: Int, cut: Cut, term: Days) -
     and every link in cut.after.chain {
       0 <= link < contracts.size and contracts[link].days.covers(cut.days)
     }
-}
-
-// From the start of the deal's term up to `end`, the earlier cuts are just what the other contracts
-// take off the signed price, and those that the deal causes are just what it takes off the rest.
-pub spec fn is_exact_until(
-  contracts: [Contract],
-  deal: Int,
-  holder: Int,
-  history: History,
-  end: Int,
-) -> Bool {
-  first = contracts[deal].days.first
-  others = contracts.without(deal)
-  are_the_drops([], others, contracts[holder], history.earlier, first, end)
-    and are_the_drops(others, contracts, contracts[holder], history.caused, first, end)
 }
 
 // Each cut is from the price that's due among the contracts `before` to the one that's due among
@@ -303,34 +311,6 @@ pub spec fn are_the_drops(
     }
 }
 
-// Over the holder's whole term, these are just what the contracts take off its signed price.
-pub spec fn are_whole_term_cuts(contracts: [Contract], holder: Int, cuts: [Cut]) -> Bool {
-  0 <= holder < contracts.size
-    and are_cuts_between(
-      contracts,
-      holder,
-      cuts,
-      contracts[holder].days.first,
-      contracts[holder].days.end,
-    )
-}
-
-spec fn are_cuts_between(
-  contracts: [Contract],
-  holder: Int,
-  cuts: [Cut],
-  first: Int,
-  end: Int,
-) -> Bool {
-  opaque
-  0 <= holder < contracts.size
-    and are_sound(contracts, holder, cuts, contracts[holder].days)
-    and (every cut in cuts {
-      cut.before == contracts[holder].price and cut.days.end <= end
-    })
-    and are_the_drops([], contracts, contracts[holder], cuts, first, end)
-}
-
 // No contract is in force for just a part of these days.
 spec fn is_steady(contracts: [Contract], days: Days) -> Bool {
   every contract in contracts {
@@ -338,17 +318,31 @@ spec fn is_steady(contracts: [Contract], days: Days) -> Bool {
   }
 }
 
-spec fn is_sound_until(
+// On these days, each contract pays what's due `among` those contracts, by a chain that's in force.
+spec fn are_standings(
   contracts: [Contract],
-  holder: Int,
-  history: History,
-  term: Days,
-  end: Int,
+  among: [Contract],
+  days: Days,
+  standings: [Standing],
 ) -> Bool {
-  are_sound(contracts, holder, history.earlier, term)
-    and are_sound(contracts, holder, history.caused, term)
-    and (every cut in history.earlier { cut.days.end <= end })
-    and (every cut in history.caused { cut.days.end <= end })
+  standings.size == contracts.size and every at, standing in standings {
+    is_due_on(among, days, contracts[at], standing.price)
+      and not contracts[at].price.is_below(standing.price)
+      and is_explained(contracts, at, standing)
+      and every link in standing.chain {
+        0 <= link < contracts.size
+          and contracts[link].days.covers(days)
+          and contracts[at].days.covers(days)
+      }
+  }
+}
+
+spec fn recorded(cuts: [Cut], days: Days, before: Standing, after: Standing) -> [Cut] {
+  if after.price.is_below(before.price) {
+    appended(cuts, Cut { days, before: before.price, after })
+  } else {
+    cuts
+  }
 }
 
 spec fn appended(cuts: [Cut], cut: Cut) -> [Cut] {

@@ -7,9 +7,10 @@ fn describe(book: [Terms]) -> List<Text> {
   ids = market.contracts.map(contract => contract.terms.id)
   deal = ids.find("D") else panic("each test has a deal")
   var lines = List<Text>()
-  for holder, history in histories(market, deal) {
-    for cut in history.earlier { lines.push("{ids[holder]} earlier {describe_cut(cut, ids)}") }
-    for cut in history.caused { lines.push("{ids[holder]} {describe_cut(cut, ids)}") }
+  found = cuts_for_assessment(market, deal)
+  for holder, id in ids {
+    for cut in found.earlier[holder] { lines.push("{id} earlier {describe_cut(cut, ids)}") }
+    for cut in found.caused[holder] { lines.push("{id} {describe_cut(cut, ids)}") }
   }
 
   lines.sorted()
@@ -73,7 +74,7 @@ fn describe_whole_terms(book: [Terms]) -> List<Text> {
   market = Market(book.map(terms => Contract(terms)))
   ids = market.contracts.map(contract => contract.terms.id)
   var lines = List<Text>()
-  for holder, cuts in whole_term_cuts(market) {
+  for holder, cuts in cuts_for_statement(market) {
     for cut in cuts { lines.push("{ids[holder]} {describe_cut(cut, ids)}") }
   }
 

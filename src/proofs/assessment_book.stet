@@ -11,18 +11,6 @@ spec fn is_drawn_from(book: [Contract], contracts: [Contract], deal: Int) -> Boo
     and is_market_for(contracts[deal], book, contracts)
 }
 
-// These are the claims of `timeline.histories`.
-spec fn are_histories(histories: [History], contracts: [Contract], deal: Int) -> Bool {
-  0 <= deal < contracts.size
-    and histories.size == contracts.size
-    and every at, history in histories {
-      term = contracts[deal].days
-      timeline.are_sound(contracts, at, history.earlier, term)
-        and timeline.are_sound(contracts, at, history.caused, term)
-        and timeline.is_exact_until(contracts, deal, at, history, term.end)
-    }
-}
-
 // In the deal's term, the contracts that were left out of its market can't affect one that's in it.
 proof fn market_stands_for_book(
   book: [Contract],
@@ -53,25 +41,24 @@ proof fn promises_are_owed(
   book: [Contract],
   contracts: [Contract],
   deal: Int,
-  histories: [History],
+  caused: [List<Cut>],
   as_of: Date,
 ) {
-  require is_drawn_from(book, contracts, deal), are_histories(histories, contracts, deal)
-  require reports_all(triggered, contracts, histories, as_of)
+  require is_drawn_from(book, contracts, deal), timeline.are_caused_cuts(contracts, deal, caused)
+  require reports_all(triggered, contracts, caused, as_of)
 
   claim every promise in triggered {
     any holder in book { assessment_spec.is_owed(promise, holder, book, as_of) }
   }
 
   prove every promise in triggered {
-    every at, history in histories {
-      if not history.caused.is_empty()
-          and reports(promise, contracts, contracts[at], history.caused, as_of) {
+    every at, cuts in caused {
+      if not cuts.is_empty() and reports(promise, contracts, contracts[at], cuts, as_of) {
         assessment_spec.is_owed(promise, contracts[at], book, as_of)
       }
     }
   } by {
-    promise_is_owed(promise, book, contracts, deal, histories, at, as_of)
+    promise_is_owed(promise, book, contracts, deal, caused, at, as_of)
   }
 }
 
@@ -80,17 +67,17 @@ proof fn promise_is_owed(
   book: [Contract],
   contracts: [Contract],
   deal: Int,
-  histories: [History],
+  caused: [List<Cut>],
   at: Int,
   as_of: Date,
 ) {
-  require is_drawn_from(book, contracts, deal), are_histories(histories, contracts, deal)
-  require 0 <= at < contracts.size, not histories[at].caused.is_empty()
-  require reports(promise, contracts, contracts[at], histories[at].caused, as_of)
+  require is_drawn_from(book, contracts, deal), timeline.are_caused_cuts(contracts, deal, caused)
+  require 0 <= at < contracts.size, not caused[at].is_empty()
+  require reports(promise, contracts, contracts[at], caused[at], as_of)
 
   claim assessment_spec.is_owed(promise, contracts[at], book, as_of)
 
-  cuts = histories[at].caused
+  cuts = caused[at]
   prove every index, reduction in promise.reductions {
     assessment_spec.is_caused_by_deal(reduction.cut, contracts[at], drop_of(cuts[index]), book)
       and assessment_spec.has_reduction_amounts(
@@ -161,11 +148,11 @@ proof fn no_promise_is_missed(
   book: [Contract],
   contracts: [Contract],
   deal: Int,
-  histories: [History],
+  caused: [List<Cut>],
   as_of: Date,
 ) {
-  require is_drawn_from(book, contracts, deal), are_histories(histories, contracts, deal)
-  require reports_all(triggered, contracts, histories, as_of)
+  require is_drawn_from(book, contracts, deal), timeline.are_caused_cuts(contracts, deal, caused)
+  require reports_all(triggered, contracts, caused, as_of)
 
   claim every holder in book {
     every day: Int {
@@ -178,7 +165,7 @@ proof fn no_promise_is_missed(
     prove every at in 0..contracts.size {
       if identical(contracts[at], holder) { assessment_spec.has_reduction(triggered, holder, day) }
     } by {
-      lowered_day_is_reported(triggered, book, contracts, deal, histories, as_of, at, day)
+      lowered_day_is_reported(triggered, book, contracts, deal, caused, as_of, at, day)
     }
   }
 }
@@ -200,20 +187,20 @@ proof fn lowered_day_is_reported(
   book: [Contract],
   contracts: [Contract],
   deal: Int,
-  histories: [History],
+  caused: [List<Cut>],
   as_of: Date,
   at: Int,
   day: Int,
 ) {
-  require is_drawn_from(book, contracts, deal), are_histories(histories, contracts, deal)
-  require reports_all(triggered, contracts, histories, as_of)
+  require is_drawn_from(book, contracts, deal), timeline.are_caused_cuts(contracts, deal, caused)
+  require reports_all(triggered, contracts, caused, as_of)
   require 0 <= at < contracts.size, contracts[deal].days.has(day)
   require due.is_lowered(assessment_spec.existing(book), book, day, contracts[at])
 
   claim assessment_spec.has_reduction(triggered, contracts[at], day)
 
   market_stands_for_book(book, contracts, deal, at, day)
-  cuts = histories[at].caused
+  cuts = caused[at]
   prove any cut in cuts { cut.days.has(day) }
   prove every promise in triggered {
     every index, cut in cuts {
@@ -231,18 +218,18 @@ proof fn earlier_cuts_are_due(
   book: [Contract],
   contracts: [Contract],
   deal: Int,
-  histories: [History],
+  found: [List<Cut>],
 ) {
-  require is_drawn_from(book, contracts, deal), are_histories(histories, contracts, deal)
-  require lists_all(listed, contracts, histories)
+  require is_drawn_from(book, contracts, deal), timeline.are_earlier_cuts(contracts, deal, found)
+  require lists_all(listed, contracts, found)
 
   claim every earlier in listed {
     any holder in book { assessment_spec.was_due(earlier, holder, book) }
   }
 
   prove every earlier in listed {
-    every at, history in histories {
-      every cut in history.earlier {
+    every at, cuts in found {
+      every cut in cuts {
         if lists(earlier, contracts, contracts[at], cut) {
           assessment_spec.was_due(earlier, contracts[at], book)
         }
@@ -292,10 +279,10 @@ proof fn no_earlier_cut_is_missed(
   book: [Contract],
   contracts: [Contract],
   deal: Int,
-  histories: [History],
+  found: [List<Cut>],
 ) {
-  require is_drawn_from(book, contracts, deal), are_histories(histories, contracts, deal)
-  require lists_all(listed, contracts, histories)
+  require is_drawn_from(book, contracts, deal), timeline.are_earlier_cuts(contracts, deal, found)
+  require lists_all(listed, contracts, found)
 
   claim assessment_spec.misses_no_earlier_cut(listed, book)
 
@@ -309,6 +296,6 @@ proof fn no_earlier_cut_is_missed(
   } by {
     market_stands_for_book(book, contracts, deal, at, day)
     prove due.is_lowered([], contracts.without(deal), day, holder)
-    prove any cut in histories[at].earlier { cut.days.has(day) }
+    prove any cut in found[at] { cut.days.has(day) }
   }
 }

@@ -26,21 +26,20 @@ spec fn reports(
 spec fn reports_all(
   triggered: [Triggered],
   contracts: [Contract],
-  histories: [History],
+  caused: [List<Cut>],
   as_of: Date,
 ) -> Bool {
-  histories.size <= contracts.size
+  caused.size <= contracts.size
     and (every promise in triggered {
-      any at in 0..histories.size {
-        not histories[at].caused.is_empty()
+      any at in 0..caused.size {
+        not caused[at].is_empty()
           and promise.holder.contract == contracts[at].terms.id
-          and reports(promise, contracts, contracts[at], histories[at].caused, as_of)
+          and reports(promise, contracts, contracts[at], caused[at], as_of)
       }
     })
-    and every at, history in histories {
-      history.caused.is_empty() or any promise in triggered {
-        reports(promise, contracts, contracts[at], history.caused, as_of)
-      }
+    and every at, cuts in caused {
+      cuts.is_empty()
+        or any promise in triggered { reports(promise, contracts, contracts[at], cuts, as_of) }
     }
 }
 
@@ -48,16 +47,16 @@ spec fn lists(earlier: EarlierCut, contracts: [Contract], holder: Contract, cut:
   cut_spec.shows_party(earlier.holder, holder) and copies_cut(earlier.cut, contracts, holder, cut)
 }
 
-// Each earlier cut of the histories is listed, and nothing else is.
-spec fn lists_all(listed: [EarlierCut], contracts: [Contract], histories: [History]) -> Bool {
-  histories.size <= contracts.size
+// Each earlier cut that was found is listed, and nothing else is.
+spec fn lists_all(listed: [EarlierCut], contracts: [Contract], found: [List<Cut>]) -> Bool {
+  found.size <= contracts.size
     and (every earlier in listed {
-      any at in 0..histories.size {
-        any cut in histories[at].earlier { lists(earlier, contracts, contracts[at], cut) }
+      any at in 0..found.size {
+        any cut in found[at] { lists(earlier, contracts, contracts[at], cut) }
       }
     })
-    and every at, history in histories {
-      every cut in history.earlier {
+    and every at, cuts in found {
+      every cut in cuts {
         any earlier in listed { lists(earlier, contracts, contracts[at], cut) }
       }
     }
@@ -77,13 +76,13 @@ proof fn promises_are_within_fees(
   triggered: [Triggered],
   book: [Contract],
   contracts: [Contract],
-  histories: [History],
+  caused: [List<Cut>],
   term: Days,
   as_of: Date,
 ) {
-  require reports_all(triggered, contracts, histories, as_of)
+  require reports_all(triggered, contracts, caused, as_of)
   require every each in contracts { is_among(book, each) }
-  require every at, history in histories { timeline.are_sound(contracts, at, history.caused, term) }
+  require every at, cuts in caused { timeline.are_sound(contracts, at, cuts, term) }
 
   claim every promise in triggered {
     assessment_spec.promise_adds_up(promise) and any holder in book {
@@ -93,13 +92,13 @@ proof fn promises_are_within_fees(
   }
 
   prove every promise in triggered {
-    every at, history in histories {
-      if reports(promise, contracts, contracts[at], history.caused, as_of) {
+    every at, cuts in caused {
+      if reports(promise, contracts, contracts[at], cuts, as_of) {
         assessment_spec.promise_is_within_fees(promise, contracts[at])
       }
     }
   } by {
-    savings_are_within_fees(promise, contracts, at, history.caused, term, as_of)
+    savings_are_within_fees(promise, contracts, at, cuts, term, as_of)
   }
 }
 

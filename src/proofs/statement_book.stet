@@ -9,7 +9,7 @@ spec fn is_market_of(product: clause.Name, book: [Contract], contracts: [Contrac
     }
 }
 
-// These are the claims of `timeline.whole_term_cuts`.
+// These are the claims of `timeline.cuts_for_statement`.
 spec fn are_all_cuts(contracts: [Contract], cuts: [List<Cut>]) -> Bool {
   cuts.size == contracts.size
     and every at, listed in cuts { timeline.are_whole_term_cuts(contracts, at, listed) }

@@ -24,8 +24,8 @@ proof fn recording_is_exact(
   require is_due_on(before, days, holder, cut.before),
     is_due_on(after, days, holder, cut.after.price)
 
-  spec recorded = if cut.after.price.is_below(cut.before) { appended(cuts, cut) } else { cuts }
-  claim are_the_drops(before, after, holder, recorded, first, days.end)
+  spec longer = if cut.after.price.is_below(cut.before) { appended(cuts, cut) } else { cuts }
+  claim are_the_drops(before, after, holder, longer, first, days.end)
 }
 
 proof fn settled_on_steady_days(
@@ -66,35 +66,53 @@ pub proof fn all_but_the_deal(contracts: [Contract], deal: Int) {
   }
 }
 
-proof fn recording_keeps_cuts(
+proof fn signed_are_standings(contracts: [Contract], days: Days, signed: [Standing]) {
+  require signed.size == contracts.size
+  require every at, standing in signed {
+    standing.price == contracts[at].price and standing.chain.is_empty()
+  }
+
+  claim are_standings(contracts, [], days, signed)
+
+  prove every contract in contracts { is_due_on([], days, contract, contract.price) } by {
+    signed_is_due_on(days, contract)
+  }
+}
+
+// `was` and `now` are what's due on these days among the contracts `before` and `after`.
+proof fn recording_keeps_all(
   contracts: [Contract],
-  holder: Int,
-  cuts: [Cut],
-  first: Int,
-  cut: Cut,
+  before: [Contract],
+  after: [Contract],
+  found: [List<Cut>],
+  span: Days,
+  days: Days,
+  was: [Standing],
+  now: [Standing],
 ) {
-  spec is_lower = cut.after.price.is_below(cut.before)
+  require are_all_until(contracts, before, after, found, span, days.first), span.covers(days)
+  require are_standings(contracts, before, days, was), are_standings(contracts, after, days, now)
 
-  require 0 <= holder < contracts.size, cut.before == contracts[holder].price
-  require are_cuts_between(contracts, holder, cuts, first, cut.days.first)
-  require is_due_on(contracts, cut.days, contracts[holder], cut.after.price)
-  require if is_lower { is_sound(contracts, holder, cut, contracts[holder].days) }
-
-  claim are_cuts_between(
-    contracts,
-    holder,
-    if is_lower { appended(cuts, cut) } else { cuts },
-    first,
-    cut.days.end,
-  )
-
-  signed_is_due_on(cut.days, contracts[holder])
-  recording_is_exact([], contracts, contracts[holder], cuts, first, cut)
+  claim every at, cuts in found {
+    are_cuts_until(
+      contracts,
+      before,
+      after,
+      at,
+      recorded(cuts, days, was[at], now[at]),
+      span,
+      days.end,
+    )
+  } by {
+    cut = Cut { days, before: was[at].price, after: now[at] }
+    recording_is_exact(before, after, contracts[at], cuts, span.first, cut)
+    if cut.after.price.is_below(cut.before) { appending_is_sound(contracts, at, cuts, cut, span) }
+  }
 }
 
 proof fn span_covers_the_term(contracts: [Contract], holder: Int, cuts: [Cut], span: Days) {
-  require 0 <= holder < contracts.size,
-    are_cuts_between(contracts, holder, cuts, span.first, span.end)
+  require 0 <= holder < contracts.size, start_from(contracts[holder].price, cuts)
+  require are_cuts_until(contracts, [], contracts, holder, cuts, span, span.end)
   require contracts[holder].terms.clause is none or span.covers(contracts[holder].days)
 
   claim are_whole_term_cuts(contracts, holder, cuts)

@@ -63,6 +63,7 @@ pub fn count_paid(contract: Contract, invoices: [Invoice], as_of: Date) -> Int {
 
   unpaid_from = contract.first_unpaid_day(as_of)
   for at, invoice in invoices {
+    // The loop stops at the first unpaid invoice, so the rule's test of the earlier ones is met.
     invariant every earlier in 0..at { counts_as_paid(contract, earlier, as_of) }
 
     is_paid_for = invoice.days.first < unpaid_from

@@ -197,7 +197,6 @@ fn account_for(market: Market, holder: Contract, cuts: [Cut], as_of: Date) -> Ac
     overpaid: plan.overpaid,
   }
 
-  proof unpaid_are_listed(account, holder, invoices, saved, paid, as_of)
   proof amounts_follow_the_rules(account, holder, cuts.map(drop_of), invoices, saved, paid, as_of)
   proof plan_keeps_payback_rules(account, holder, invoices, saved, paid, as_of)
   account

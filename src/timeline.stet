@@ -146,10 +146,7 @@ fn standings_on(market: Market, days: Days, left_out: Int? = none) -> List<Stand
   claim are_standings(contracts, among, days, result)
 
   var in_force = market.contracts.map(contract => contract.days.covers(days))
-  if left_out is some(at) {
-    proof all_but_the_deal(contracts, at)
-    in_force[at] = false
-  }
+  if left_out is some(at) { in_force[at] = false }
 
   standings = market.settle(in_force)
   prove every at in 0..contracts.size {

@@ -1,7 +1,7 @@
 // Lemmas about the order of a contract's invoices.
 part of invoicing
 
-pub proof fn invoices_go_forward(holder: Contract, invoices: [Invoice], from: Int, to: Int) {
+proof fn invoices_go_forward(holder: Contract, invoices: [Invoice], from: Int, to: Int) {
   require are_first_invoices(holder, invoices), 0 <= from <= to < invoices.size
   decreases to
 
@@ -22,6 +22,7 @@ proof fn later_invoices_are_unpaid(
   require not counts_as_paid(holder, unpaid, as_of)
 
   claim every at in unpaid..invoices.size { not counts_as_paid(holder, at, as_of) } by {
+    // Its first day is no sooner than the unpaid one's, which hasn't been paid for.
     invoices_go_forward(holder, invoices, unpaid, at)
   }
 }

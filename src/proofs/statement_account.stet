@@ -64,19 +64,6 @@ spec fn is_planned(
     and account.overpaid.units == max(given_back - account.owed.units, 0)
 }
 
-proof fn unpaid_are_listed(
-  account: Account,
-  holder: Contract,
-  invoices: [invoicing.Invoice],
-  saved: [Usd],
-  paid: Int,
-  as_of: Date,
-) {
-  require is_planned(account, holder, invoices, saved, paid, as_of)
-
-  claim statement_spec.lists_unpaid_invoices(account, holder, as_of)
-}
-
 proof fn amounts_follow_the_rules(
   account: Account,
   holder: Contract,
@@ -128,11 +115,5 @@ proof fn nothing_is_held_for_ever(
 
   claim statement_spec.settles_in_the_end(account, holder, as_of)
 
-  if paid < invoices.size {
-    invoicing.invoices_go_forward(holder, invoices, paid, invoices.size - 1)
-    prove not statement_spec.counts_as_paid(holder, paid, as_of)
-    prove every earlier in 0..paid { statement_spec.counts_as_paid(holder, earlier, as_of) }
-    prove holder.last_paid_day(as_of) < statement_spec.invoiced_until(holder, paid)
-    prove statement_spec.invoice_amount(holder, paid) != 0 or as_of.day_number() < holder.days.end
-  }
+  if paid < invoices.size { prove not statement_spec.counts_as_paid(holder, paid, as_of) }
 }

@@ -238,7 +238,6 @@ proof fn no_refund_is_a_guess(account: Account, holder: Contract, book: [Contrac
   claim statement_spec.refunds_on_no_guess(account, holder)
 
   cut_means_lowered(account, holder, book, as_of)
-  prove statement_spec.invoiced_until(holder, 0) == holder.days.first
   prove if account.cuts.is_empty() { account.refund_now == 0 }
   prove if holder.terms.paid_through is none and as_of.day_number() <= holder.days.first {
     statement_spec.paid_count(account, holder) == 0
@@ -260,12 +259,6 @@ spec fn are_totals_within_fees(accounts: [Account], book: [Contract]) -> Bool {
   0 <= accounts.sum(account => account.refund_now.units) * micros_per_cent <= fees
     and 0 <= accounts.sum(statement_spec.due_later) * micros_per_cent <= fees
     and 0 <= accounts.sum(account => account.overpaid.units) * micros_per_cent <= fees
-}
-
-proof fn payback_is_within_fees(account: Account, holder: Contract, as_of: Date) {
-  require keeps_payback_rules(account, holder, as_of), cut_spec.shows_party(account.holder, holder)
-
-  claim account_is_within_fees(account, holder)
 }
 
 // Each account is within the fees of a different contract.
@@ -305,8 +298,6 @@ proof fn accounts_make_a_statement(accounts: [Account], book: [Contract], as_of:
     every holder in book {
       if is_account_of(account, holder, book, as_of) { account_is_within_fees(account, holder) }
     }
-  } by {
-    payback_is_within_fees(account, holder, as_of)
   }
 
   account_totals_are_within_fees(accounts, book)

@@ -144,7 +144,6 @@ proof fn only_the_last_month_is_partial(contract: Contract, begun: Int, end: Int
     prove every at in 0..begun - 1 {
       months[at].used(first, end) == months[at].quantity * parts_per_unit_month
     } by {
-      months_go_forward(contract.terms.start, at + 1, begun - 1)
       days_divide_a_month(months[at], first, end)
     }
 

@@ -161,6 +161,9 @@ fn standings_on(market: Market, days: Days, left_out: Int? = none) -> List<Stand
 // Adds a cut on these days for each contract whose price is lower `after` than `before`.
 fn record_drops(edit found: List<List<Cut>>, days: Days, before: [Standing], after: [Standing]) {
   proved require before.size == found.size and after.size == found.size
+  proved require every at, standing in after {
+    if standing.chain.is_empty() { not standing.price.is_below(before[at].price) }
+  }
 
   claim found.size == before.size
   claim every at, cuts in found {
@@ -172,7 +175,8 @@ fn record_drops(edit found: List<List<Cut>>, days: Days, before: [Standing], aft
   }
 
   for holder, standing in after {
-    if standing.price.is_below(before[holder].price) {
+    // Most contracts pay what they signed for, and that's quicker to see than to compare prices.
+    if not standing.chain.is_empty() and standing.price.is_below(before[holder].price) {
       append(edit found[holder], Cut { days, before: before[holder].price, after: standing })
     }
   }

@@ -10,8 +10,8 @@ proof fn invoices_go_forward(holder: Contract, invoices: [Invoice], from: Int, t
   if from < to { invoices_go_forward(holder, invoices, from, to - 1) }
 }
 
-// An invoice after an unpaid one starts later still, so it hasn't been paid for, and can't be
-// waived.
+// An invoice after an unpaid one starts later still, so it hasn't been paid for. Nor can it be
+// waived, since an earlier one is unpaid.
 proof fn later_invoices_are_unpaid(
   holder: Contract,
   invoices: [Invoice],
